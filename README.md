@@ -1,0 +1,3 @@
+# Matching Bags Without Tags
+
+An HTTP service on Postgres that matches untagged luggage to passengers' loss reports.

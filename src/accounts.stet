@@ -1,0 +1,24 @@
+// An admin adds accounts, and hands out their tokens.
+import json { Json }
+import server/auth
+import server/db { Tx }
+import server/http { Staff }
+import server/row
+import server/verbs { Verbs }
+import ./access { Role }
+
+pub fn add_routes(edit router: http.Router<Text>) { router.change("POST /accounts", add_account) }
+
+type Name = Text where 1 <= it.char_count() <= 100
+
+data NewAccount is Json { name: Name, role: Role }
+
+fn add_account(admin: Staff<Text>, edit tx: Tx, new: NewAccount) -> http.Response {
+  token = auth.new_token()
+  id = row.required(tx.execute_one<Int>("""
+    insert into {access.accounts(admin)} (name, role, token_hash)
+    values ({new.name}, {new.role}, {token.hash}) returning id
+    """))
+
+  http.json(201, json.object().put("id", id).finish()).with_token("token", token)
+}

@@ -1,0 +1,41 @@
+// These tests run the real server beside an empty database, on a simulated network and clock.
+import json
+import keys { FakeKeys }
+import server/db { Schema }
+import server/scenarios { TestClient, anonymous, as_user }
+import server/test_db
+
+with scenarios
+
+const admin_token: Str = "the admin's token for tests"
+
+// The test database accepts any client, so its password is empty.
+with Keys, KeyChecks =
+  FakeKeys.with_keys([("DATABASE_URL", "".bytes), ("ADMIN_TOKEN", admin_token.bytes)])
+
+fn with_server(scene: fn()) { test_db.run(main, database.Migrations.steps, scene) }
+
+fn with_token(name: Str, token: Str) -> TestClient {
+  as_user(name).with_header("authorization", "Bearer {token}")
+}
+
+fn admin() -> TestClient { with_token("admin", admin_token) }
+
+fn hire(name: Str, role: Role) -> TestClient {
+  body = json.object().put("name", name).put("role", role).finish()
+  with_token(name, admin().post("/accounts", body).text_at("token"))
+}
+
+// ## Accounts
+
+test "only an admin adds accounts" {
+  with_server(() => {
+    body = `{"name": "eve", "role": "supervisor"}`
+    expect anonymous().post("/accounts", body).status() == 401
+    for role in [Role.agent, Role.handler, Role.supervisor] {
+      expect hire("ann", role).post("/accounts", body).status() == 403
+    }
+
+    expect hire("bo", :admin).post("/accounts", body).status() == 201
+  })
+}
