@@ -1,0 +1,123 @@
+// What's in a bag, and how much it says that two descriptions have a word in common.
+//
+// Items are free text, and are compared by their words, so "Saxophone" matches "alto saxophones".
+import unicode
+
+pub type Item = Text
+  where it.char_count() <= 80 and not unicode.trim(it).is_empty(), "must be 1 to 80 characters"
+
+pub type Items = List<Item> where it.size <= 50, "must have at most 50 items"
+
+// ## Words
+
+const filler = Set.of(stems("an and for from in my of on one or pair set some the to two with"))
+
+// Returns the words of an item, without case, accents, plural endings or filler.
+pub fn words_of(item: Str) -> List<Text> { stems(item).filter(word => not filler.has(word)) }
+
+pub fn words_of_all(items: [Item]) -> Set<Text> { Set.of(items.flat_map(item => words_of(item))) }
+
+fn stems(text: Str) -> List<Text> {
+  folded = if text.is_ascii() { text.lower_ascii() } else { without_marks(text) }
+  unicode
+    .split_where(folded, c => not (unicode.is_letter(c) or unicode.is_digit(c)))
+    .filter(word => not is_too_short(word))
+    .map(word => stem(word))
+}
+
+// The s of "men's" or the 2 of "2 shirts" says nothing, but one Chinese character can be a word.
+fn is_too_short(word: Str) -> Bool { word.size < 2 }
+
+const arabic_stretch: Char = '\u{640}'
+
+// Accents and Arabic vowel marks are typed by some people and not by others.
+fn without_marks(text: Str) -> Text {
+  var plain = ""
+  for c in unicode.fold_full(unicode.nfkd(text)).chars {
+    if unicode.category(c) != :nonspacing_mark and c != arabic_stretch { plain.push_char(c) }
+  }
+
+  plain
+}
+
+// The first ending that fits is replaced. The result needn't be English, as long as a singular and
+// its plural meet: "battery" and "batteries" are both "batteri".
+const endings: List<(Text, Text)> = [
+  ("sses", "ss"),
+  ("ss", "ss"),
+  ("ches", "ch"),
+  ("shes", "sh"),
+  ("xes", "x"),
+  ("ies", "i"),
+  ("ie", "i"),
+  ("ys", "i"),
+  ("y", "i"),
+  ("oes", "o"),
+  ("oe", "o"),
+  ("rves", "rf"),
+  ("nives", "nife"),
+  ("lenses", "len"),
+  ("s", ""),
+]
+
+fn stem(word: Str) -> Text {
+  for (ending, replacement) in endings {
+    if word.strip_suffix(ending) is some(start) { return start + replacement }
+  }
+
+  word
+}
+
+// ## Rarity
+
+pub const max_weight = 30
+pub type Weight = Int where 0 <= it <= max_weight
+
+// A few bags can't show what's unusual: on a shelf of one, socks are as rare as a saxophone. So we
+// count as if there were this many more bags, half of which hold each everyday word. Real bags
+// outweigh them as the shelf fills.
+const assumed_bags = 400
+
+const everyday = Set.of(stems("""
+  abaya bag belt book bra cable charger clothes clothing coat comb cosmetics deodorant dress gift
+  hat jacket jeans kandura makeup pajamas pants perfume sandals scarf shampoo shirt shoes shorts
+  skirt slippers sneakers socks suit sweater toiletries toothbrush toothpaste top towel trousers
+  tshirt underwear
+  black blue brown gray green grey pink red white yellow
+  big cotton kids ladies large leather men new old plastic small women
+  أحذية بنطال جوارب حذاء عباية عطر قميص ملابس
+  """))
+
+// How many of the bags on the shelf hold each word.
+pub type Rarity { bags: Size = 0, holders: Map<Text, Size> = Map() }
+
+pub fn Rarity.new() -> Rarity { Rarity {} }
+
+pub fn Rarity.count_bag(edit self, words: Set<Text>) {
+  @bags += 1
+  for word in words { @holders.get_or_insert(word, 0) += 1 }
+}
+
+pub fn Rarity.weight(self, word: Str) -> Weight {
+  weigh(@holders.get(word) else 0, @bags, everyday.has(word))
+}
+
+// A word that's in half of all bags weighs 1, one in a tenth 5, and one in a hundredth 19.
+fn weigh(holders: Size, bags: Size, is_everyday: Bool) -> Weight {
+  assumed_holders = if is_everyday { assumed_bags / 2 } else { 1 }
+  one_in = 4 * (bags + assumed_bags) / (holders + assumed_holders)
+  (one_in.isqrt() - 1).clamp(0, max_weight)
+}
+
+// A word that fewer bags hold never weighs less, unless it alone is on the everyday list.
+pub proof fn rarer_never_weighs_less(few: Size, many: Size, bags: Size, is_everyday: Bool) {
+  require few <= many
+  claim weigh(few, bags, is_everyday) >= weigh(many, bags, is_everyday)
+  claim weigh(few, bags, false) >= weigh(many, bags, true)
+}
+
+// However small the shelf, a word that only one bag holds is worth far more than one that most do.
+pub proof fn rare_outweighs_common(many: Size, bags: Size) {
+  claim weigh(1, bags, false) >= 25
+  claim if many * 2 >= bags { weigh(many, bags, true) <= 1 }
+}

@@ -1,0 +1,58 @@
+test "two ways of writing one thing have the same words" {
+  (a, b) = each(
+    ("Saxophone", " SAXOPHONES "),
+    ("dress", "dresses"),
+    ("watch", "watches"),
+    ("box", "boxes"),
+    ("battery", "batteries"),
+    ("toy", "toys"),
+    ("hoodie", "hoodies"),
+    ("shoe", "a pair of shoes"),
+    ("scarf", "scarves"),
+    ("knife", "knives"),
+    ("glove", "gloves"),
+    ("lens", "lenses"),
+    ("men's T-shirt", "2 men shirts"),
+    ("Café crème", "cafe creme"),
+    ("إبريق", "ابريق"),
+    ("عُود", "عـــود"),
+  )
+
+  expect words_of(a) == words_of(b) and not words_of(a).is_empty()
+}
+
+test "different things keep different words" {
+  (a, b) = each(("cap", "cape"), ("suit", "suite"), ("iPhone 14", "iPhone 15"), ("茶", "酒"))
+  expect words_of(a) != words_of(b)
+}
+
+test "any text can be split into words, and none is empty" (item: Text) {
+  expect words_of(item).all(word => not word.is_empty())
+}
+
+test "a word counts once, however often it's listed" {
+  expect words_of_all(["drone", "drones", "drone battery"]).size == 2
+}
+
+test "an item can't be blank" { expect Item.of(each("", " ", "\u{a0}")) is none }
+
+test "on a shelf of one bag, socks are still ordinary" {
+  var rarity = Rarity()
+  rarity.count_bag(words_of_all(["socks", "saxophone"]))
+  expect rarity.weight("sock") == 1 and rarity.weight("saxophone") == 27
+}
+
+test "a word loses weight as more bags turn up with it" {
+  var rarity = Rarity()
+  for n in 0..10_000 {
+    var items: List<Item> = []
+    if n % 2 == 0 { items.push("dates") }
+    if n % 10 == 0 { items.push("laptop") }
+    if n % 100 == 0 { items.push("drone") }
+    if n == 0 { items.push("saxophone") }
+    rarity.count_bag(words_of_all(items))
+  }
+
+  weights = ["date", "laptop", "drone", "saxophone"].map(word => Int(rarity.weight(word)))
+  expect weights == [1, 5, 19, 30]
+}
