@@ -1,0 +1,72 @@
+// How much speaks for a candidate, in points.
+import json { Json }
+import ./looks { Likeness }
+import ./luggage { Candidate }
+import ./tags
+
+const strong_total = 50
+
+// Two totals that differ by no more than this can't be told apart.
+const close_margin = 10
+
+// It's kept in parts, so that a supervisor can see where the points came from.
+pub data Score { color: Int, shape: Int, tag: Int, contents: Int, route: Int }
+pub Score is Json
+
+pub fn Score.total(self) -> Int { @color + @shape + @tag + @contents + @route }
+
+pub fn Score.is_strong(self) -> Bool { @total() >= strong_total }
+
+// Returns whether `other` is too good to pass over in favor of this one.
+pub fn Score.is_rivaled_by(self, other: Score) -> Bool { other.total() >= @total() - close_margin }
+
+// The summed weights of the words in a report that a bag has, and of those that it lacks.
+pub data Overlap { shared: Size = 0, missing: Size = 0 }
+
+// A missing word costs only a fifth of its weight, since handlers don't list everything and people
+// have different words for things. What the passenger left out costs nothing.
+fn Overlap.points(self) -> Int { max(@shared - @missing / 5, 0) }
+
+table color_points(likeness: Likeness) -> Int {
+  :same      => 20
+  :similar   => 12
+  :different => 0
+}
+
+table shape_points(likeness: Likeness) -> Int {
+  :same      => 10
+  :similar   => 5
+  :different => 0
+}
+
+const serial_digit_points = 9
+const misrouted_points = -8
+
+pub fn score(candidate: Candidate, overlap: Overlap) -> Score {
+  spec reported_tag = candidate.report.description.tag
+  spec found_tag = candidate.bag.description.tag
+
+  // A whole tag that agrees is strong, whatever else is wrong.
+  claim if reported_tag == found_tag and not found_tag.has('?') { result.is_strong() }
+
+  // The world is full of black suitcases, so looks alone are never strong.
+  claim if found_tag == tags.unknown and overlap.shared == 0 { not result.is_strong() }
+
+  lost = candidate.report.description
+  found = candidate.bag.description
+  airline_digits = tags.shared_digits(lost.tag, found.tag, 0, tags.serial_start)
+  serial_digits = tags.shared_digits(lost.tag, found.tag, tags.serial_start, tags.size)
+  Score {
+    color: color_points(looks.compare_colors(lost.color, found.color)),
+    shape: shape_points(looks.compare_shapes(lost.shape, found.shape)),
+    tag: airline_digits + serial_digits * serial_digit_points,
+    contents: overlap.points(),
+    route: if candidate.report.calls_here { 0 } else { misrouted_points },
+  }
+}
+
+// Sharing a heavier word in place of a lighter one never lowers a score.
+pub proof fn heavier_never_scores_less(candidate: Candidate, light: Overlap, heavy: Overlap) {
+  require heavy.shared >= light.shared, heavy.missing <= light.missing
+  claim score(candidate, heavy).total() >= score(candidate, light).total()
+}

@@ -1,0 +1,41 @@
+import ./luggage { Description }
+import ./samples { bag, described, report }
+
+fn score_of(lost: Description, found: Description, overlap: Overlap = Overlap {}) -> Score {
+  score(luggage.candidate(report(1, lost), bag(1, found)), overlap)
+}
+
+test "a similar color or shape earns part of the points" {
+  expect score_of(described(), described()).total() == 30
+  expect score_of(described(), described(color: :navy, shape: :soft_suitcase))
+    == Score { color: 12, shape: 5, tag: 0, contents: 0, route: 0 }
+  expect score_of(described(), described(color: :red, shape: :box)).total() == 0
+}
+
+test "serial digits count for more than the airline's" {
+  receipt = described(tag: "0176123456")
+  expect score_of(receipt, described(tag: "0176??????")).tag == 4
+  expect score_of(receipt, described(tag: "??????3456")).tag == 36
+  expect score_of(receipt, receipt).tag == 58
+  expect score_of(described(), receipt).tag == 0
+}
+
+test "missing words cost a fifth of their weight, down to nothing" {
+  expect score_of(described(), described(), Overlap { shared: 30, missing: 25 }).contents == 25
+  expect score_of(described(), described(), Overlap { shared: 1, missing: 90 }).contents == 0
+}
+
+test "flights that never call here cost points" {
+  elsewhere = report(1, described(), from: "LHR", to: "JFK")
+  expect score(luggage.candidate(elsewhere, bag(1, described())), Overlap {}).route == -8
+}
+
+fn worth(total: Int) -> Score {
+  Score { color: 0, shape: 0, tag: 0, contents: total, route: 0 }
+}
+
+test "50 points are strong, and 10 apart is close" {
+  expect worth(50).is_strong() and not worth(49).is_strong()
+  expect worth(60).is_rivaled_by(worth(50)) and not worth(60).is_rivaled_by(worth(49))
+  expect worth(60).is_rivaled_by(worth(90))
+}
