@@ -1,0 +1,115 @@
+import ./contents { Item }
+import ./looks { Color }
+import ./luggage { Description }
+import ./samples { bag, described, hour, report }
+import ./tags { Tag }
+
+fn bag_ids(matches: [Match]) -> List<Int> { matches.map(each => each.candidate.bag.id) }
+
+test "one unusual item outweighs several ordinary ones, and a wrong shade" {
+  bags: List<Bag> = [
+    bag(1, described(["shirts", "socks", "jeans", "toothbrush"])),
+    bag(2, described(["alto saxophone", "shirts"], color: :navy)),
+  ]
+
+  lost = report(1, described(["Saxophone", "shirt", "socks", "jeans", "toothbrush"]))
+  pool = Pool(bags, [lost], [])
+  matches = pool.bags_for(0, 10)
+  expect bag_ids(matches) == [2, 1]
+  expect matches[0].score.is_strong() and not matches[1].score.is_strong()
+}
+
+test "an item that fills the shelf counts for less than one that doesn't" {
+  var bags = List.filled_by(40, id => bag(id, described(["zamzam"])))
+  bags.push(bag(40, described(["drone"])))
+  pool = Pool(bags, [report(1, described(["zamzam", "drone"]))], [])
+  expect bag_ids(pool.bags_for(0, 3)) == [40, 0, 1]
+}
+
+test "an empty shelf has no matches" {
+  expect Pool([], [report(1, described(["drone"]))], []).bags_for(0, 10).is_empty()
+}
+
+// ## Against a plain model
+// It has few values of each kind, so that ties, conflicts and shared words are common.
+
+type Thing = socks | drone | saxophone | kettle
+type Shade = black | navy | red
+type Digit = unreadable | one | two
+type Hour = Int where -1 <= it <= 8
+type Few = Int where 0 <= it <= 3
+
+data Sketch {
+  things: Set<Thing>,
+  shade: Shade,
+  last_digit: Digit,
+  found_at: Hour,
+  starts_here: Bool,
+}
+
+fn Sketch.description(self) -> Description {
+  tag: Tag = match @last_digit {
+    :unreadable => "??????????"
+    :one => "?????????1"
+    :two => "?????????2"
+  }
+
+  color = Color.from_name(@shade.name) else panic("each shade is a color")
+  described(@things.map(thing => Item.of(thing.name) else panic("not an item")), color, tag: tag)
+}
+
+// The total by README.md's rules, or none if the bag is ruled out.
+fn plain_total(lost: Sketch, found: Sketch, shelf: [Sketch]) -> Int? {
+  if found.found_at < if lost.starts_here { 0 } else { 6 } { return none }
+  has_digits = lost.last_digit != :unreadable and found.last_digit != :unreadable
+  if has_digits and lost.last_digit != found.last_digit { return none }
+
+  var shared = 0, missing = 0
+  for thing in lost.things {
+    holders = shelf.count(other => other.things.has(thing)) + if thing == :socks { 200 } else { 1 }
+    weight = min((4 * (shelf.size + 400) / holders).isqrt() - 1, 30)
+    if found.things.has(thing) { shared += weight } else { missing += weight }
+  }
+
+  is_red = lost.shade == :red or found.shade == :red
+  color = if lost.shade == found.shade { 20 } else if is_red { 0 } else { 12 }
+  color + 10 + (if has_digits { 9 } else { 0 }) + max(shared - missing / 5, 0)
+}
+
+test "both rankings agree with scoring every pair and sorting" (
+  shelf: List<Sketch>,
+  lost: List<Sketch>,
+  rejected: List<(Few, Few)>,
+  most: Few,
+) {
+  pool = Pool(
+    List.filled_by(shelf.size, id => bag(id, shelf[id].description(), hour(shelf[id].found_at))),
+    List.filled_by(lost.size, id => {
+      if lost[id].starts_here { return report(id, lost[id].description(), "DXB", "SYD") }
+      report(id, lost[id].description())
+    }),
+    rejected.map(((report_id, bag_id)) => Rejection { report_id, bag_id }),
+  )
+
+  var pairs = List<(Int, Int, Int)>()  // Each is a report, a bag and their total.
+  for report_id, sketch in lost {
+    for bag_id, found in shelf {
+      if rejected.any(pair => pair.0 == report_id and pair.1 == bag_id) { continue }
+      pairs.push((report_id, bag_id, plain_total(sketch, found, shelf) else continue))
+    }
+  }
+
+  pairs.sort_by(pair => -pair.2)
+  for id in 0..lost.size {
+    expect summary(pool.bags_for(id, most)) == pairs.filter(pair => pair.0 == id).first_items(most)
+  }
+
+  for id in 0..shelf.size {
+    expect summary(pool.reports_for(id, most))
+      == pairs.filter(pair => pair.1 == id).first_items(most)
+  }
+}
+
+fn summary(matches: [Match]) -> List<(Int, Int, Int)> {
+  matches.map(found => (found.candidate.report.id, found.candidate.bag.id, found.score.total()))
+}
