@@ -1,12 +1,14 @@
 // Who is calling, and which rows they may reach. A statement takes each table from one of these
 // functions, so a handler can't reach a table that its caller has no business with.
 
+import error
 import json { Json }
 import keys
 import sql { Row }
 import server/auth
-import server/http { Staff }
+import server/http { SignedIn, Staff }
 import server/tables
+import server/verbs
 
 // ## Callers
 
@@ -37,6 +39,28 @@ pub fn sign_in(request: http.SignInRequest, admin_token: keys.Key) -> auth.SignI
   })
 }
 
+// A caller who has one of A's roles. Anyone else gets 403 before anything is read.
+pub check OneOf<A> { pub readonly id: Int }
+
+pub trait Audience { const roles: List<Role> }
+
+pub OneOf<A: Audience> is verbs.Caller<Text> {
+  checks = Role.all.filter(role => not A.roles.has(role)).map(role => role.name)
+
+  fn admit(take by: SignedIn<Text>, _given: (), edit _tx: verbs.NoDatabase) -> OneOf<A> {
+    if not A.roles.any(role => Int(role) == by.role) { fail error.forbidden() }
+    OneOf<A> { id: by.id.to_int() else panic("sign_in returns an account's number") }
+  }
+}
+
+pub type Handlers {}
+pub Handlers is Audience { roles = [:handler] }
+pub type Handler = OneOf<Handlers>
+
+pub type BagReaders {}
+pub BagReaders is Audience { roles = [:handler, :supervisor] }
+pub type BagReader = OneOf<BagReaders>
+
 // ## Tables
 
 pub type Accounts {}
@@ -49,3 +73,15 @@ Accounts is tables.OfMember {
 pub fn accounts(admin: Staff<Text>) -> sql.Writable<Accounts, sql.Everyone> {
   Accounts.whole().for_staff(admin)
 }
+
+pub type Bags {}
+
+Bags is tables.Shared {
+  name = "bag"
+  fixed = ["logged_by"]
+}
+
+// Every way to the bags needs a handler or a supervisor. That's what keeps them from agents.
+pub fn bags(_: BagReader) -> sql.Rows<Bags> { Bags.rows().read_only() }
+
+pub fn bags_to_describe(_: Handler) -> sql.Writable<Bags, sql.Everyone> { Bags.rows() }

@@ -24,5 +24,21 @@ pub Migrations is db.Schema {
         insert into account (name, role) values ('admin', 'admin')
         """,
     ),
+    db.step(
+      "create_bag",
+      """
+        create table bag (
+          id bigserial primary key,
+          status text not null default 'held' check (status in ('held', 'released', 'disposed')),
+          found_at timestamptz not null,
+          place text not null,
+          color text not null,
+          shape text not null,
+          tag text not null check (length(tag) = 10 and tag !~ '[^0-9?]'),
+          contents text[] not null,
+          logged_by bigint not null references account);
+        create index bag_by_status on bag (status, id)
+        """,
+    ),
   ]
 }

@@ -10,10 +10,12 @@ import server/db { Db, Tx }
 import server/http
 import ./access { Role }
 import ./accounts
+import ./bags
 import ./database
 
 fn add_routes(edit router: http.Router<Text>) {
   accounts.add_routes(edit router)
+  bags.add_routes(edit router)
   router.health("/healthz", () => true)
 }
 
