@@ -61,6 +61,14 @@ pub type BagReaders {}
 pub BagReaders is Audience { roles = [:handler, :supervisor] }
 pub type BagReader = OneOf<BagReaders>
 
+pub type Agents {}
+pub Agents is Audience { roles = [:agent] }
+pub type Agent = OneOf<Agents>
+
+pub type ReportReaders {}
+pub ReportReaders is Audience { roles = [:agent, :supervisor] }
+pub type ReportReader = OneOf<ReportReaders>
+
 // ## Tables
 
 pub type Accounts {}
@@ -85,3 +93,15 @@ Bags is tables.Shared {
 pub fn bags(_: BagReader) -> sql.Rows<Bags> { Bags.rows().read_only() }
 
 pub fn bags_to_describe(_: Handler) -> sql.Writable<Bags, sql.Everyone> { Bags.rows() }
+
+pub type Reports {}
+
+Reports is tables.Shared {
+  name = "report"
+  fixed = ["filed_by"]
+}
+
+// Handlers can't reach the reports, so they can't describe a bag to suit one.
+pub fn reports(_: ReportReader) -> sql.Rows<Reports> { Reports.rows().read_only() }
+
+pub fn reports_to_file(_: Agent) -> sql.Writable<Reports, sql.Everyone> { Reports.rows() }

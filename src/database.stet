@@ -40,5 +40,23 @@ pub Migrations is db.Schema {
         create index bag_by_status on bag (status, id)
         """,
     ),
+    db.step(
+      "create_report",
+      """
+        create table report (
+          id bigserial primary key,
+          status text not null default 'open' check (status in ('open', 'matched', 'withdrawn')),
+          passenger text not null,
+          contact text not null,
+          checked_in_at timestamptz not null,
+          flights jsonb not null,
+          color text not null,
+          shape text not null,
+          tag text not null check (length(tag) = 10 and tag !~ '[^0-9?]'),
+          contents text[] not null,
+          filed_by bigint not null references account);
+        create index report_by_status on report (status, id)
+        """,
+    ),
   ]
 }

@@ -12,10 +12,12 @@ import ./access { Role }
 import ./accounts
 import ./bags
 import ./database
+import ./reports
 
 fn add_routes(edit router: http.Router<Text>) {
   accounts.add_routes(edit router)
   bags.add_routes(edit router)
+  reports.add_routes(edit router)
   router.health("/healthz", () => true)
 }
 

@@ -1,0 +1,103 @@
+// Agents take passengers' reports. Each is about one bag.
+import error
+import json { Json }
+import sql { Row }
+import server/db { Page, Tx }
+import server/http { Created }
+import server/row
+import server/verbs { Verbs }
+import ./access { Agent, ReportReader }
+import ./inputs { Added, Label, Paging }
+import ./journeys { Flights }
+import ./luggage { Description }
+
+pub fn add_routes(edit router: http.Router<Text>) {
+  router.change("POST /reports", add_report)
+  router.read("GET /reports", list_reports)
+  router.read("GET /reports/:id", show_report)
+  router.change("PUT /reports/:id", correct_report)
+}
+
+pub type Status = open | matched | withdrawn
+pub Status is Json
+pub Status is Row
+
+pub data ReportRow {
+  id: Int,
+  status: Status,
+  passenger: Text,
+  contact: Text,
+  checked_in_at: Moment,
+  flights: json.AsText<Flights>,
+  description: Description,
+}
+
+pub ReportRow is Json
+pub ReportRow is Row
+
+pub fn ReportRow.check_is_open(self) {
+  if @status != :open { fail error.conflict("the report is no longer open") }
+}
+
+data ReportInput is Json {
+  passenger: Label,
+  contact: Label,
+  checked_in_at: Moment,
+  flights: Flights,
+  description: Description,
+}
+
+// The flights themselves may still be to come, as when a bag is missed at a transfer.
+fn ReportInput.check_times(self) {
+  inputs.check_has_happened("checked_in_at", @checked_in_at)
+  if @checked_in_at > @flights[0].departs_at {
+    fail error.bad_request("checked_in_at must not be after the first flight departs")
+  }
+
+  // This catches a mistyped year, and one so late that it couldn't be read back once it's saved.
+  if @flights.any(flight => flight.arrives_at > @checked_in_at + 24h * 365) {
+    fail error.bad_request("flights must land within a year of checked_in_at")
+  }
+}
+
+fn add_report(agent: Agent, edit tx: Tx, new: ReportInput) -> Created<Added> {
+  new.check_times()
+  Description { color, shape, tag, contents } = new.description
+  id = row.required(tx.execute_one<Int>("""
+    insert into {access.reports_to_file(agent)}
+      (passenger, contact, checked_in_at, flights, color, shape, tag, contents, filed_by)
+    values ({new.passenger}, {new.contact}, {new.checked_in_at}, {json.AsText(new.flights)},
+      {color}, {shape}, {tag}, {contents}::text[], {agent.id})
+    returning id
+    """))
+
+  Created(Added { id })
+}
+
+data Filter is http.Query { status: Status = :open }
+
+fn list_reports(reader: ReportReader, filter: Filter, paging: Paging) -> Page<ReportRow> {
+  rows = access.reports(reader).where("status = {filter.status}")
+  db.page<ReportRow>(rows, "id", paging.page())
+}
+
+fn show_report(reader: ReportReader, id: Int) -> ReportRow {
+  error.found(db.find<ReportRow>(access.reports(reader), id))
+}
+
+// Passengers remember more, and find their receipts.
+fn correct_report(agent: Agent, edit tx: Tx, id: Int, take new: ReportInput) {
+  reports = access.reports_to_file(agent)
+  report = error.found(tx.find_for_update<ReportRow>(reports, id))
+  report.check_is_open()
+  new.check_times()
+  ReportInput { passenger, contact, checked_in_at, flights, description } = take new
+  tx.save(reports, report, ReportRow {
+    ..report,
+    passenger,
+    contact,
+    checked_in_at,
+    flights: json.AsText(flights),
+    description,
+  })
+}
