@@ -69,6 +69,10 @@ pub type ReportReaders {}
 pub ReportReaders is Audience { roles = [:agent, :supervisor] }
 pub type ReportReader = OneOf<ReportReaders>
 
+pub type Supervisors {}
+pub Supervisors is Audience { roles = [:supervisor] }
+pub type Supervisor = OneOf<Supervisors>
+
 // ## Tables
 
 pub type Accounts {}
@@ -94,6 +98,8 @@ pub fn bags(_: BagReader) -> sql.Rows<Bags> { Bags.rows().read_only() }
 
 pub fn bags_to_describe(_: Handler) -> sql.Writable<Bags, sql.Everyone> { Bags.rows() }
 
+pub fn bags_to_decide(_: Supervisor) -> sql.Writable<Bags, sql.Everyone> { Bags.rows() }
+
 pub type Reports {}
 
 Reports is tables.Shared {
@@ -105,3 +111,5 @@ Reports is tables.Shared {
 pub fn reports(_: ReportReader) -> sql.Rows<Reports> { Reports.rows().read_only() }
 
 pub fn reports_to_file(_: Agent) -> sql.Writable<Reports, sql.Everyone> { Reports.rows() }
+
+pub fn reports_to_decide(_: Supervisor) -> sql.Writable<Reports, sql.Everyone> { Reports.rows() }

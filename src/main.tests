@@ -178,3 +178,86 @@ test "no odd flight time is saved that would stop the reports being read" {
     expect agent.get("/reports").int_at("items.size") == 1
   })
 }
+
+// ## Matches
+
+data Staff { handler: TestClient, agent: TestClient, supervisor: TestClient }
+
+fn hire_staff() -> Staff {
+  Staff {
+    handler: hire("hana", :handler),
+    agent: hire("ali", :agent),
+    supervisor: hire("sam", :supervisor),
+  }
+}
+
+test "a supervisor sees the possible bags, best first, and no others" {
+  with_server(() => {
+    Staff { handler, agent, supervisor } = hire_staff()
+    ordinary = log_bag(handler, described(["shirts", "socks"]))
+    own = log_bag(handler, described(["alto saxophone", "socks"], "navy", "????????56"))
+    _ = log_bag(handler, described(["saxophone"]), "2027-02-28T11:59:59+04:00")  // Before check-in.
+    _ = log_bag(handler, described(["saxophone"]), "2027-02-28T13:00:00Z")  // Still in the air.
+    _ = log_bag(handler, described(["saxophone"], tag: "????????65"))
+    id = file_report(agent, described(["Saxophone", "shirt", "socks"], tag: "0176123456"))
+
+    review = supervisor.get("/reports/{id}/matches")
+    expect review.int_at("bags.size") == 2
+    expect review.int_at("bags.0.id") == own and review.json_at("bags.0.is_strong") == "true"
+    expect review.json_at("bags.0.points")
+      == `{"color":12,"shape":10,"tag":18,"contents":18,"route":0}`
+    expect review.int_at("bags.1.id") == ordinary and review.json_at("bags.1.is_strong") == "false"
+    expect review.json_at("question") == "null" and review.json_at("rival") == "null"
+
+    expect supervisor.get("/bags/{own}/matches").int_at("reports.0.total") == 58
+    for other in 3..=5 {
+      expect supervisor.get("/bags/{other}/matches").int_at("reports.size") == 0
+    }
+
+    for path in ["/reports/99/matches", "/bags/99/matches"] {
+      expect supervisor.get(path).status() == 404
+      expect agent.get(path).status() == 403 and handler.get(path).status() == 403
+    }
+  })
+}
+
+test "two close bags bring a question, and the answer settles it" {
+  with_server(() => {
+    Staff { handler, agent, supervisor } = hire_staff()
+    _ = log_bag(handler, described(["drone", "chess set"]))
+    own = log_bag(handler, described(["drone", "violin"]))
+    id = file_report(agent, described(["drone"]))
+    expect supervisor.get("/reports/{id}/matches").json_at("question.clues")
+      == `[{"bag_id":1,"detail":"chess set"},{"bag_id":2,"detail":"violin"}]`
+
+    _ = agent.put("/reports/{id}", report_body(described(["drone", "violin"])))
+    review = supervisor.get("/reports/{id}/matches")
+    expect review.int_at("bags.0.id") == own and review.json_at("question") == "null"
+  })
+}
+
+test "a supervisor is warned when another report fits the bag about as well, or better" {
+  with_server(() => {
+    Staff { handler, agent, supervisor } = hire_staff()
+    bag = log_bag(handler, described(["drone", "violin", "kettle"]))
+    first = file_report(agent, described(["drone"]))
+    second = file_report(agent, described(["drone"], "navy"))
+    expect supervisor.get("/reports/{first}/matches").int_at("rival.report_id") == second
+    expect supervisor.get("/bags/{bag}/matches").text_at("question.clues.0.detail") == "violin"
+
+    best = file_report(agent, described(["drone", "violin"]))
+    review = supervisor.get("/reports/{second}/matches")
+    expect review.int_at("rival.report_id") == best
+    expect review.text_at("rival.question.clues.0.detail") == "kettle"
+    expect supervisor.get("/reports/{best}/matches").json_at("rival") == "null"
+  })
+}
+
+test "the AIRPORT setting says where the service is" {
+  test_db.run(main, database.Migrations.steps, settings: ["AIRPORT=AUH"], () => {
+    Staff { handler, agent, supervisor } = hire_staff()
+    _ = log_bag(handler, described([]))
+    id = file_report(agent, described([]))
+    expect supervisor.get("/reports/{id}/matches").int_at("bags.0.points.route") == -8
+  })
+}

@@ -82,7 +82,7 @@ fn words(description: luggage.Description) -> Set<Text> {
 // Returns each bag's rarest item that the other lacks, if it has one.
 fn items_in_only_one(a: Bag, b: Bag, ignored: Set<Text>, least: Int, rarity: Rarity) -> List<Clue> {
   [(a, b), (b, a)].filter_map(((bag, other)) => {
-    rarest_item(bag, ignored.union(words(other.description)), least, rarity)
+    rarest_item(bag, words(other.description).union(ignored), least, rarity)
   })
 }
 

@@ -8,8 +8,8 @@ import server/row
 import server/verbs { Verbs }
 import ./access { Agent, ReportReader }
 import ./inputs { Added, Label, Paging }
-import ./journeys { Flights }
-import ./luggage { Description }
+import ./journeys { Airport, Flights }
+import ./luggage { Description, Report }
 
 pub fn add_routes(edit router: http.Router<Text>) {
   router.change("POST /reports", add_report)
@@ -37,6 +37,13 @@ pub ReportRow is Row
 
 pub fn ReportRow.check_is_open(self) {
   if @status != :open { fail error.conflict("the report is no longer open") }
+}
+
+// The airport that this service is at, which main reads from the settings.
+pub data Here { airport: Airport }
+
+pub fn ReportRow.for_matching(self, here: Here) -> Report {
+  Report(@id, @checked_in_at, @flights.value, @description, here.airport)
 }
 
 data ReportInput is Json {

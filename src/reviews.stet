@@ -1,0 +1,88 @@
+// What a supervisor is shown about a report or a bag: its best matches, and what to ask.
+import json { Json }
+import ./luggage { Description }
+import ./matching { Match, Pool }
+import ./questions { Question }
+import ./scoring { Score }
+
+const most_shown = 10
+
+// A bag in a report's list, or a report in a bag's.
+pub data Ranked { id: Int, total: Int, is_strong: Bool, points: Score, description: Description }
+
+fn ranked(id: Int, description: Description, score: Score) -> Ranked {
+  Ranked { id, total: score.total(), is_strong: score.is_strong(), points: score, description }
+}
+
+// Another report that fits the best bag about as well, or better.
+pub data Rival { report_id: Int, total: Int, question: Question }
+
+pub data ReportReview {
+  report_id: Int,
+  description: Description,
+  bags: List<Ranked>,
+  question: Question?,
+  rival: Rival?,
+}
+
+pub ReportReview is Json { writes_null = true }
+
+pub fn of_report(pool: Pool, report_at: Size) -> ReportReview {
+  report = pool.reports[report_at]
+  matches = pool.bags_for(report_at, most_shown)
+  ReportReview {
+    report_id: report.id,
+    description: report.description,
+    bags: matches.map(
+      each => ranked(each.candidate.bag.id, each.candidate.bag.description, each.score)
+    ),
+    question: close_pair(matches).map(((best, next)) => {
+      questions.between_bags(report, best.candidate.bag, next.candidate.bag, pool.rarity)
+    }),
+    rival: rival(pool, matches),
+  }
+}
+
+fn close_pair(matches: [Match]) -> (Match, Match)? {
+  [best, next, ..] = matches else return none
+  if best.score.is_rivaled_by(next.score) { (best, next) } else { none }
+}
+
+// A bag can be by far the best for one report, and still belong to someone else.
+fn rival(pool: Pool, matches: [Match]) -> Rival? {
+  best = try matches.first()
+  (bag, report) = (best.candidate.bag, best.candidate.report)
+  bag_at = pool.bags.find_where(each => each.id == bag.id) else panic("it came from this pool")
+  claims = pool.reports_for(bag_at, 2)
+  other = try claims.first_where(each => each.candidate.report.id != report.id)
+  if not best.score.is_rivaled_by(other.score) { return none }
+  Rival {
+    report_id: other.candidate.report.id,
+    total: other.score.total(),
+    question: questions.between_reports(bag, report, other.candidate.report, pool.rarity),
+  }
+}
+
+pub data BagReview {
+  bag_id: Int,
+  description: Description,
+  reports: List<Ranked>,
+  question: Question?,
+}
+
+pub BagReview is Json { writes_null = true }
+
+pub fn of_bag(pool: Pool, bag_at: Size) -> BagReview {
+  bag = pool.bags[bag_at]
+  matches = pool.reports_for(bag_at, most_shown)
+  BagReview {
+    bag_id: bag.id,
+    description: bag.description,
+    reports: matches.map(each => {
+      ranked(each.candidate.report.id, each.candidate.report.description, each.score)
+    }),
+    question: close_pair(matches).map(((best, next)) => {
+      questions.between_reports(bag, best.candidate.report, next.candidate.report, pool.rarity)
+    }),
+  }
+}
