@@ -113,3 +113,8 @@ pub fn reports(_: ReportReader) -> sql.Rows<Reports> { Reports.rows().read_only(
 pub fn reports_to_file(_: Agent) -> sql.Writable<Reports, sql.Everyone> { Reports.rows() }
 
 pub fn reports_to_decide(_: Supervisor) -> sql.Writable<Reports, sql.Everyone> { Reports.rows() }
+
+pub type Releases {}
+Releases is tables.Shared { name = "release" }
+
+pub fn releases(_: Supervisor) -> sql.Writable<Releases, sql.Everyone> { Releases.rows() }

@@ -8,7 +8,7 @@ import server/row
 import server/verbs { Verbs }
 import ./access { BagReader, Handler }
 import ./inputs { Added, Label, Paging }
-import ./luggage { Description }
+import ./luggage { Bag, Description }
 
 pub fn add_routes(edit router: http.Router<Text>) {
   router.change("POST /bags", add_bag)
@@ -27,6 +27,10 @@ pub BagRow is Row
 
 pub fn BagRow.check_is_held(self) {
   if @status != :held { fail error.conflict("the bag is no longer held") }
+}
+
+pub fn BagRow.for_matching(self) -> Bag {
+  Bag { id: @id, found_at: @found_at, description: @description }
 }
 
 data BagInput is Json { found_at: Moment, place: Label, description: Description }

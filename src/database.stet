@@ -1,5 +1,6 @@
 // The tables. `stet test` checks every statement in the program against them.
 import server/db
+import server/db_rules
 import server/idempotency_sql
 
 pub type Migrations {}
@@ -57,6 +58,32 @@ pub Migrations is db.Schema {
           filed_by bigint not null references account);
         create index report_by_status on report (status, id)
         """,
+    ),
+
+    // The keys let a bag go to only one report, and a report have only one bag.
+    db.step(
+      "create_release",
+      """
+        create table release (
+          bag_id bigint primary key references bag,
+          report_id bigint not null unique references report,
+          released_by bigint not null references account,
+          released_at timestamptz not null default now())
+        """,
+    ),
+    db_rules.on_update("release_is_never_changed", "release", "false"),
+    db_rules.on_delete("release_is_never_deleted", "release", "false"),
+    db_rules.on_update("bag_is_final_once_gone", "bag", "old.status = 'held'"),
+    db_rules.on_update("report_is_final_once_closed", "report", "old.status = 'open'"),
+    db_rules.always(
+      "released_bag_has_release",
+      "bag",
+      "(status = 'released') = exists (select 1 from release where bag_id = bag.id)",
+    ),
+    db_rules.always(
+      "matched_report_has_release",
+      "report",
+      "(status = 'matched') = exists (select 1 from release where report_id = report.id)",
     ),
   ]
 }

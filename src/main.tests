@@ -1,8 +1,10 @@
 // These tests run the real server beside an empty database, on a simulated network and clock.
 import json
 import keys { FakeKeys }
+import sql
+import tasks
 import server/db { Schema }
-import server/scenarios { TestClient, anonymous, as_user }
+import server/scenarios { Reply, TestClient, anonymous, as_user }
 import server/test_db
 
 with scenarios
@@ -259,5 +261,142 @@ test "the AIRPORT setting says where the service is" {
     _ = log_bag(handler, described([]))
     id = file_report(agent, described([]))
     expect supervisor.get("/reports/{id}/matches").int_at("bags.0.points.route") == -8
+  })
+}
+
+// ## Releases
+
+fn release(client: TestClient, bag_id: Int, report_id: Int) -> Reply {
+  client.post("/releases", json.object().put("bag_id", bag_id).put("report_id", report_id).finish())
+}
+
+test "a release closes the bag and the report for good" {
+  with_server(() => {
+    Staff { handler, agent, supervisor } = hire_staff()
+    drone = described(["drone"])
+    (other_bag, bag) = (log_bag(handler, drone), log_bag(handler, drone))
+    (report, other_report) = (file_report(agent, drone), file_report(agent, drone))
+    expect release(agent, bag, report).status() == 403
+      and release(handler, bag, report).status() == 403
+    expect release(supervisor, 99, report).status() == 404
+      and release(supervisor, bag, 99).status() == 404
+    expect release(supervisor, bag, report).status() == 201
+
+    expect supervisor.get("/releases?bag_id={bag}").int_at("items.0.report_id") == report
+    expect supervisor.get("/releases?report_id={report}").int_at("items.0.released_by") == 4
+    expect supervisor.get("/releases?report_id={other_report}").int_at("items.size") == 0
+    expect agent.get("/reports/{report}").text_at("status") == "matched"
+    expect handler.get("/bags/{bag}").text_at("status") == "released"
+
+    review = supervisor.get("/reports/{other_report}/matches")
+    expect review.int_at("bags.size") == 1 and review.int_at("bags.0.id") == other_bag
+    expect review.json_at("rival") == "null"
+    for reply in [
+      release(supervisor, bag, other_report),
+      release(supervisor, other_bag, report),
+      handler.put("/bags/{bag}", bag_body(described([]))),
+      agent.put("/reports/{report}", report_body(described([]))),
+      supervisor.get("/bags/{bag}/matches"),
+      supervisor.get("/reports/{report}/matches"),
+    ] {
+      expect reply.status() == 409
+    }
+  })
+}
+
+test "not even a supervisor can release an impossible bag" {
+  with_server(() => {
+    Staff { handler, agent, supervisor } = hire_staff()
+    same = described(["drone"], tag: "0176123456")
+    report = file_report(agent, same)
+    for (bag, reason) in [
+      (log_bag(handler, same, "2027-02-28T07:59:59Z"), "before the passenger checked in"),
+      (log_bag(handler, same, "2027-02-28T13:59:59Z"), "before it could have flown here"),
+      (log_bag(handler, described(["drone"], tag: "?1??????6?")), "tag digits differ"),
+    ] {
+      reply = release(supervisor, bag, report)
+      expect reply.status() == 409 and reply.contains(reason)
+    }
+
+    // A weak match is the supervisor's call.
+    weak = log_bag(handler, described([], "red"), "2027-02-28T14:00:00Z")
+    expect release(supervisor, weak, report).status() == 201
+  })
+}
+
+test "when supervisors release two bags to two reports every way at once, each goes once" {
+  with_server(() => {
+    Staff { handler, agent, supervisor } = hire_staff()
+    supervisors = [supervisor, hire("sue", :supervisor)]
+    for _ in 0..2 {
+      _ = (log_bag(handler, described([])), file_report(agent, described([])))
+    }
+
+    statuses = tasks.map_index(4, i => release(supervisors[i % 2], 1 + i / 2, 1 + i % 2).status())
+    expect statuses == [201, 409, 409, 201] or statuses == [409, 201, 201, 409]
+  })
+}
+
+test "a release and a correction that rules it out can't both succeed" {
+  with_server(() => {
+    Staff { handler, agent, supervisor } = hire_staff()
+    bag = log_bag(handler, described([], tag: "?????????1"))
+    report = file_report(agent, described([]))
+    corrected = report_body(described([], tag: "?????????2"))
+    first = each(0, 1)
+    statuses = tasks.map_index(2, i => {
+      if i == first { return release(supervisor, bag, report).status() }
+      agent.put("/reports/{report}", corrected).status()
+    })
+
+    expect (statuses[first], statuses[1 - first]) is (201, 409) | (409, 204)
+  })
+}
+
+test "whatever fails during a release, a retry finishes it once" {
+  set_time_limit(5m)
+  with_server(() => {
+    Staff { handler, agent, supervisor } = hire_staff()
+    (bag, report) = (log_bag(handler, described([])), file_report(agent, described([])))
+    retrying = supervisor.with_header("idempotency-key", "k")
+    _ = simulate(() => release(retrying, bag, report))
+    expect release(retrying, bag, report).status() == 201
+    expect supervisor.get("/releases").int_at("items.size") == 1
+    expect agent.get("/reports/{report}").text_at("status") == "matched"
+  })
+}
+
+fn is_refused(statement: Sql) -> Bool {
+  with db.Pool = db.new_pool(), db.Db = test_db.of_scene() {
+    _ = db.execute(db.unchecked(statement)) catch _ { return true }
+  }
+
+  false
+}
+
+test "the database itself refuses to release a bag twice, or to undo a release" {
+  with_server(() => {
+    Staff { handler, agent, supervisor } = hire_staff()
+    for _ in 0..2 {
+      _ = (log_bag(handler, described([])), file_report(agent, described([])))
+    }
+
+    expect release(supervisor, 1, 1).status() == 201
+    expect not is_refused("update bag set place = 'Store' where id = 2")
+
+    expect is_refused("""
+      with closed as (update report set status = 'matched' where id = 2)
+      insert into release (bag_id, report_id, released_by) values (1, 2, 4)
+      """)
+    expect is_refused("""
+      with gone as (update bag set status = 'released' where id = 2)
+      insert into release (bag_id, report_id, released_by) values (2, 1, 4)
+      """)
+    expect is_refused("update release set released_by = 1")
+    expect is_refused("delete from release")
+    expect is_refused("update bag set tag = '1111111111' where id = 1")
+    expect is_refused("update report set tag = '1111111111' where id = 1")
+    expect is_refused("update bag set status = 'released' where id = 2")
+    expect is_refused("update report set status = 'matched' where id = 2")
   })
 }
