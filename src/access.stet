@@ -118,3 +118,8 @@ pub type Releases {}
 Releases is tables.Shared { name = "release" }
 
 pub fn releases(_: Supervisor) -> sql.Writable<Releases, sql.Everyone> { Releases.rows() }
+
+pub type Rejections {}
+Rejections is tables.Shared { name = "rejection" }
+
+pub fn rejections(_: Supervisor) -> sql.Writable<Rejections, sql.Everyone> { Rejections.rows() }

@@ -85,5 +85,16 @@ pub Migrations is db.Schema {
       "report",
       "(status = 'matched') = exists (select 1 from release where report_id = report.id)",
     ),
+    db.step(
+      "create_rejection",
+      """
+        create table rejection (
+          report_id bigint not null references report,
+          bag_id bigint not null references bag,
+          rejected_by bigint not null references account,
+          rejected_at timestamptz not null default now(),
+          primary key (report_id, bag_id))
+        """,
+    ),
   ]
 }

@@ -14,6 +14,7 @@ import ./bags
 import ./database
 import ./journeys { Airport }
 import ./matches
+import ./rejections
 import ./releases
 import ./reports
 
@@ -22,6 +23,7 @@ fn add_routes(edit router: http.Router<Text>) {
   bags.add_routes(edit router)
   reports.add_routes(edit router)
   matches.add_routes(edit router)
+  rejections.add_routes(edit router)
   releases.add_routes(edit router)
   router.health("/healthz", () => true)
 }

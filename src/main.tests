@@ -400,3 +400,42 @@ test "the database itself refuses to release a bag twice, or to undo a release" 
     expect is_refused("update report set status = 'matched' where id = 2")
   })
 }
+
+// ## Rejections
+
+test "a rejected bag isn't offered or released for that report, until that's undone" {
+  with_server(() => {
+    Staff { handler, agent, supervisor } = hire_staff()
+    drone = described(["drone"])
+    bag = log_bag(handler, drone)
+    (other_report, report) = (file_report(agent, drone), file_report(agent, drone))
+    path = "/reports/{report}/rejections/{bag}"
+    for _ in 0..2 { expect supervisor.put(path, "").status() == 204 }
+    expect supervisor.put("/reports/{report}/rejections/99", "").status() == 404
+    expect supervisor.get("/reports/{report}/rejections").int_at("items.0.bag_id") == bag
+    expect supervisor.get("/reports/{other_report}/rejections").int_at("items.size") == 0
+
+    expect supervisor.get("/reports/{report}/matches").int_at("bags.size") == 0
+    expect supervisor.get("/reports/{other_report}/matches").int_at("bags.size") == 1
+    expect release(supervisor, bag, report).status() == 409
+
+    expect supervisor.delete(path).status() == 204 and supervisor.delete(path).status() == 404
+    expect release(supervisor, bag, report).status() == 201
+    expect supervisor.put(path, "").status() == 409
+  })
+}
+
+test "when one supervisor rejects a match as another releases it, only one succeeds" {
+  with_server(() => {
+    Staff { handler, agent, supervisor } = hire_staff()
+    other = hire("sue", :supervisor)
+    (bag, report) = (log_bag(handler, described([])), file_report(agent, described([])))
+    first = each(0, 1)
+    statuses = tasks.map_index(2, i => {
+      if i == first { return release(supervisor, bag, report).status() }
+      other.put("/reports/{report}/rejections/{bag}", "").status()
+    })
+
+    expect (statuses[first], statuses[1 - first]) is (201, 409) | (409, 204)
+  })
+}

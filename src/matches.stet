@@ -10,7 +10,7 @@ import server/verbs { Verbs }
 import ./access { Supervisor }
 import ./bags { BagRow }
 import ./luggage { Bag }
-import ./matching { Pool }
+import ./matching { Pool, Rejection }
 import ./reports { Here, ReportRow }
 import ./reviews { BagReview, ReportReview }
 
@@ -20,7 +20,7 @@ pub fn add_routes(edit router: http.Router<Text>) {
   router.read("GET /bags/:id/matches", review_bag)
 }
 
-data Waiting { bags: List<Bag>, reports: List<ReportRow>, here: Here }
+data Waiting { bags: List<Bag>, reports: List<ReportRow>, rejections: List<Rejection>, here: Here }
 
 // Both lists are oldest first, which is how ties are then ranked.
 fn load_waiting(supervisor: Supervisor, edit tx: Tx) -> Waiting {
@@ -31,12 +31,16 @@ fn load_waiting(supervisor: Supervisor, edit tx: Tx) -> Waiting {
     reports: tx.all<ReportRow>(
       "select * from {access.reports_to_decide(supervisor)} where status = 'open' order by id"
     ),
+    rejections: tx.all<Rejection>("""
+      select * from {access.rejections(supervisor)} where report_id in
+        (select id from {access.reports_to_decide(supervisor)} where status = 'open')
+      """),
     here: settings.Given<Here>.get(),
   }
 }
 
 fn Waiting.pool(self) -> Pool {
-  Pool(@bags, @reports.map(row => row.for_matching(@here)), [])
+  Pool(@bags, @reports.map(row => row.for_matching(@here)), @rejections)
 }
 
 fn review_report(supervisor: Supervisor, request: http.Request, id: Int) -> ReportReview {

@@ -1,4 +1,5 @@
 // Ranks the bags on the shelf against the open reports, in either direction.
+import sql { Row }
 import ./contents { Rarity }
 import ./luggage { Bag, Candidate, Report }
 import ./scoring { Overlap, Score }
@@ -7,6 +8,7 @@ pub data Match { candidate: Candidate, score: Score }
 
 // A supervisor has decided that this bag isn't the one in this report.
 pub data Rejection { report_id: Int, bag_id: Int }
+pub Rejection is Row
 
 // Every held bag and open report, at one moment. Bags and reports are named by their positions.
 pub type Pool {

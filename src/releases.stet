@@ -11,6 +11,7 @@ import ./access { Supervisor }
 import ./bags { BagRow }
 import ./inputs { Paging }
 import ./luggage { Candidate, Obstacle }
+import ./rejections
 import ./reports { Here, ReportRow }
 
 pub fn add_routes(edit router: http.Router<Text>) {
@@ -29,6 +30,9 @@ fn release(supervisor: Supervisor, edit tx: Tx, new: NewRelease) -> Created<Rele
     error.found(tx.find_for_update<ReportRow>(access.reports_to_decide(supervisor), new.report_id))
   bag_row.check_is_held()
   report_row.check_is_open()
+  if rejections.has(supervisor, edit tx, new.report_id, new.bag_id) {
+    fail error.conflict("a supervisor has rejected this bag for this report")
+  }
 
   (report, bag) = (report_row.for_matching(settings.Given<Here>.get()), bag_row.for_matching())
   candidate = luggage.candidate(report, bag) catch reason { fail refusal(reason) }
