@@ -6,7 +6,7 @@ import server/db { Page, Tx }
 import server/http { Created }
 import server/row
 import server/verbs { Verbs }
-import ./access { BagReader, Handler }
+import ./access { BagReader, Handler, Supervisor }
 import ./inputs { Added, Label, Paging }
 import ./luggage { Bag, Description }
 
@@ -15,6 +15,7 @@ pub fn add_routes(edit router: http.Router<Text>) {
   router.read("GET /bags", list_bags)
   router.read("GET /bags/:id", show_bag)
   router.change("PUT /bags/:id", correct_bag)
+  router.change("POST /bags/:id/dispose", dispose_of_bag)
 }
 
 pub type Status = held | released | disposed
@@ -66,4 +67,11 @@ fn correct_bag(handler: Handler, edit tx: Tx, id: Int, take new: BagInput) {
   inputs.check_has_happened("found_at", new.found_at)
   BagInput { found_at, place, description } = take new
   tx.save(bags, bag, BagRow { ..bag, found_at, place, description })
+}
+
+// For a bag that leaves without a report: it was never claimed, or was logged twice.
+fn dispose_of_bag(supervisor: Supervisor, edit tx: Tx, id: Int) {
+  bags = access.bags_to_decide(supervisor)
+  error.found(tx.find_for_update<BagRow>(bags, id)).check_is_held()
+  tx.must_change("update {bags} set status = 'disposed' where id = {id}")
 }

@@ -439,3 +439,28 @@ test "when one supervisor rejects a match as another releases it, only one succe
     expect (statuses[first], statuses[1 - first]) is (201, 409) | (409, 204)
   })
 }
+
+// ## Leaving without a match
+
+test "a bag that's disposed of and a report that's withdrawn are no longer matched" {
+  with_server(() => {
+    Staff { handler, agent, supervisor } = hire_staff()
+    for _ in 0..2 {
+      _ = (log_bag(handler, described([])), file_report(agent, described([])))
+    }
+
+    expect handler.post("/bags/1/dispose", "").status() == 403
+    expect supervisor.post("/bags/1/dispose", "").status() == 204
+    expect agent.post("/reports/1/withdraw", "").status() == 204
+    expect handler.get("/bags?status=disposed").int_at("items.0.id") == 1
+    expect agent.get("/reports?status=withdrawn").int_at("items.0.id") == 1
+
+    expect supervisor.get("/reports/2/matches").int_at("bags.size") == 1
+    expect supervisor.get("/bags/2/matches").int_at("reports.size") == 1
+    expect release(supervisor, 1, 2).status() == 409 and release(supervisor, 2, 1).status() == 409
+
+    expect release(supervisor, 2, 2).status() == 201
+    expect supervisor.post("/bags/2/dispose", "").status() == 409
+    expect agent.post("/reports/2/withdraw", "").status() == 409
+  })
+}

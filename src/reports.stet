@@ -16,6 +16,7 @@ pub fn add_routes(edit router: http.Router<Text>) {
   router.read("GET /reports", list_reports)
   router.read("GET /reports/:id", show_report)
   router.change("PUT /reports/:id", correct_report)
+  router.change("POST /reports/:id/withdraw", withdraw_report)
 }
 
 pub type Status = open | matched | withdrawn
@@ -107,4 +108,11 @@ fn correct_report(agent: Agent, edit tx: Tx, id: Int, take new: ReportInput) {
     flights: json.AsText(flights),
     description,
   })
+}
+
+// For a bag that has turned up somewhere else, or that the airline has paid for.
+fn withdraw_report(agent: Agent, edit tx: Tx, id: Int) {
+  reports = access.reports_to_file(agent)
+  error.found(tx.find_for_update<ReportRow>(reports, id)).check_is_open()
+  tx.must_change("update {reports} set status = 'withdrawn' where id = {id}")
 }
