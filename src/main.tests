@@ -255,6 +255,24 @@ test "a supervisor is warned when another report fits the bag about as well, or 
   })
 }
 
+test "a report joins the queue when its bag is found, and leaves when that's released" {
+  with_server(() => {
+    Staff { handler, agent, supervisor } = hire_staff()
+    for item in ["drone", "socks", "violin"] { _ = file_report(agent, described([item])) }
+    expect supervisor.get("/matches").body == `{"items":[],"next":null}`
+
+    for item in ["violin", "socks", "drone"] { _ = log_bag(handler, described([item])) }
+    first = supervisor.get("/matches?limit=1")
+    expect first.int_at("items.0.report_id") == 1 and first.int_at("items.0.bags.0.id") == 3
+    second = supervisor.get("/matches?after={first.int_at("next")}")
+    expect second.int_at("items.size") == 1 and second.int_at("items.0.report_id") == 3
+    expect supervisor.get("/matches?limit=0").status() == 400
+
+    expect release(supervisor, 3, 1).status() == 201
+    expect supervisor.get("/matches").body == second.body
+  })
+}
+
 test "the AIRPORT setting says where the service is" {
   test_db.run(main, database.Migrations.steps, settings: ["AIRPORT=AUH"], () => {
     Staff { handler, agent, supervisor } = hire_staff()

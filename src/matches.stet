@@ -12,10 +12,11 @@ import ./bags { BagRow }
 import ./luggage { Bag }
 import ./matching { Pool, Rejection }
 import ./reports { Here, ReportRow }
-import ./reviews { BagReview, ReportReview }
+import ./reviews { BagReview, Queue, ReportReview }
 
 // These are reads and not queries, so that they give back their connection before they compute.
 pub fn add_routes(edit router: http.Router<Text>) {
+  router.read("GET /matches", list_strong_matches)
   router.read("GET /reports/:id/matches", review_report)
   router.read("GET /bags/:id/matches", review_bag)
 }
@@ -41,6 +42,16 @@ fn load_waiting(supervisor: Supervisor, edit tx: Tx) -> Waiting {
 
 fn Waiting.pool(self) -> Pool {
   Pool(@bags, @reports.map(row => row.for_matching(@here)), @rejections)
+}
+
+const most_reports_tried = 1_000
+
+type PageSize = Int where 1 <= it <= 100
+data QueuePage is http.Query { after: Int = 0, limit: PageSize = 20 }
+
+fn list_strong_matches(supervisor: Supervisor, request: http.Request, page: QueuePage) -> Queue {
+  waiting = db.snapshot(tx => load_waiting(supervisor, edit tx))
+  request.compute(() => reviews.queue(waiting.pool(), page.after, page.limit, most_reports_tried))
 }
 
 fn review_report(supervisor: Supervisor, request: http.Request, id: Int) -> ReportReview {

@@ -1,6 +1,6 @@
 // What a supervisor is shown about a report or a bag: its best matches, and what to ask.
 import json { Json }
-import ./luggage { Description }
+import ./luggage { Description, Report }
 import ./matching { Match, Pool }
 import ./questions { Question }
 import ./scoring { Score }
@@ -28,8 +28,10 @@ pub data ReportReview {
 pub ReportReview is Json { writes_null = true }
 
 pub fn of_report(pool: Pool, report_at: Size) -> ReportReview {
-  report = pool.reports[report_at]
-  matches = pool.bags_for(report_at, most_shown)
+  review(pool, pool.reports[report_at], pool.bags_for(report_at, most_shown))
+}
+
+fn review(pool: Pool, report: Report, matches: [Match]) -> ReportReview {
   ReportReview {
     report_id: report.id,
     description: report.description,
@@ -85,4 +87,33 @@ pub fn of_bag(pool: Pool, bag_at: Size) -> BagReview {
       questions.between_reports(bag, best.candidate.report, next.candidate.report, pool.rarity)
     }),
   }
+}
+
+// One page of the reports that have a strong match. `next` is the `after` for the following page.
+pub data Queue { items: List<ReportReview>, next: Int? }
+pub Queue is Json { writes_null = true }
+
+// Goes through the reports whose ids are above `after`, until it has found `limit` with a strong
+// match or has tried `most_tried`. Each is tried against the whole shelf, so without that second
+// limit a backlog that matches nothing could outlast any request.
+pub fn queue(pool: Pool, after: Int, limit: Int, most_tried: Int) -> Queue {
+  require limit >= 1, most_tried >= 1
+
+  start = pool.reports.partition_point(report => report.id <= after)
+  var items = List<ReportReview>()
+  for at in start..pool.reports.size {
+    if items.size == limit or at - start == most_tried {
+      return Queue { items, next: pool.reports[at - 1].id }
+    }
+
+    matches = pool.bags_for(at, most_shown)
+    best = matches.first() else continue
+    if not best.score.is_strong() { continue }
+
+    // A close runner-up is shown even if it isn't strong, since the question is about it.
+    shown = matches.filter(each => each.score.is_strong() or best.score.is_rivaled_by(each.score))
+    items.push(review(pool, pool.reports[at], shown))
+  }
+
+  Queue { items, next: none }
 }
