@@ -1,17 +1,24 @@
 // An admin adds accounts, and hands out their tokens.
 import json { Json }
+import sql { Row }
 import server/auth
-import server/db { Tx }
+import server/db { Page, Tx }
 import server/http { Staff }
 import server/row
 import server/verbs { Verbs }
 import ./access { Role }
+import ./inputs { Label, Paging }
 
-pub fn add_routes(edit router: http.Router<Text>) { router.change("POST /accounts", add_account) }
+pub fn add_routes(edit router: http.Router<Text>) {
+  router.change("POST /accounts", add_account)
+  router.read("GET /accounts", list_accounts)
 
-type Name = Text where 1 <= it.char_count() <= 100
+  // A token is never stored, so a retry can't be sent the same one. It gets a new one.
+  router.change("POST /accounts/:id/token", replace_token, key: :ignored)
+  router.change("DELETE /accounts/:id/token", revoke_token)
+}
 
-data NewAccount is Json { name: Name, role: Role }
+data NewAccount is Json { name: Label, role: Role }
 
 fn add_account(admin: Staff<Text>, edit tx: Tx, new: NewAccount) -> http.Response {
   token = auth.new_token()
@@ -21,4 +28,24 @@ fn add_account(admin: Staff<Text>, edit tx: Tx, new: NewAccount) -> http.Respons
     """))
 
   http.json(201, json.object().put("id", id).finish()).with_token("token", token)
+}
+
+data Account is Json, Row { id: Int, name: Text, role: Role, has_token: Bool }
+
+fn list_accounts(admin: Staff<Text>, paging: Paging) -> Page<Account> {
+  accounts: sql.Rows<Account> =
+    "select id, name, role, token_hash is not null as has_token from {access.accounts(admin)}"
+  db.page<Account>(accounts, "id", paging.page())
+}
+
+// The account's last token stops working.
+fn replace_token(admin: Staff<Text>, edit tx: Tx, id: Int) -> http.Response {
+  token = auth.new_token()
+  tx.must_change("update {access.accounts(admin)} set token_hash = {token.hash} where id = {id}")
+  http.json_with_token(201, "token", token)
+}
+
+// The account stays, since bags, reports and releases name it.
+fn revoke_token(admin: Staff<Text>, edit tx: Tx, id: Int) {
+  tx.must_change("update {access.accounts(admin)} set token_hash = null where id = {id}")
 }

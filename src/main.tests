@@ -42,6 +42,21 @@ test "only an admin adds accounts" {
   })
 }
 
+test "a token stops working once it's replaced or revoked" {
+  with_server(() => {
+    agent = hire("ali", :agent)
+    expect agent.post("/accounts/2/token", "").status() == 403
+    renewed = with_token("ali", admin().post("/accounts/2/token", "").text_at("token"))
+    expect agent.get("/reports").status() == 401 and renewed.get("/reports").status() == 200
+
+    expect admin().delete("/accounts/2/token").status() == 204
+    expect renewed.get("/reports").status() == 401
+    expect admin().get("/accounts").json_at("items.1")
+      == `{"id":2,"name":"ali","role":"agent","has_token":false}`
+    expect admin().delete("/accounts/99/token").status() == 404
+  })
+}
+
 // ## Bags
 // The clock starts at 09:00 on 2027-03-01. Times here are on the day before.
 
