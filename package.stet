@@ -7,4 +7,10 @@ limits src/main.stet
 
   // One file says which rows a statement can reach. Plain SQL can reach any (stet doc POSTGRES).
   only src/access may use server/tables
+
+  // The module that serves agents has no way to the bags, nor the handlers' to the reports.
+  only src/bags may use src/access.bags, src/access.bags_to_describe
+  only src/reports may use src/access.reports, src/access.reports_to_file
+  only src/bags, src/matches, src/rejections, src/releases may use src/access.bags_to_decide
+  only src/matches, src/rejections, src/releases may use src/access.reports_to_decide
   nobody may use db.unchecked

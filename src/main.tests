@@ -3,9 +3,12 @@ import json
 import keys { FakeKeys }
 import sql
 import tasks
+import server/access_test { Customer }
 import server/db { Schema }
+import server/request_search
 import server/scenarios { Reply, TestClient, anonymous, as_user }
 import server/test_db
+import server/two_worlds
 
 with scenarios
 
@@ -496,4 +499,96 @@ test "a bag that's disposed of and a report that's withdrawn are no longer match
     expect supervisor.post("/bags/2/dispose", "").status() == 409
     expect agent.post("/reports/2/withdraw", "").status() == 409
   })
+}
+
+// ## Who may do what
+
+// Each route, and the roles that README.md says may call it.
+const routes: List<(Text, Text)> = [
+  ("POST /accounts", "admin"),
+  ("GET /accounts", "admin"),
+  ("POST /accounts/99/token", "admin"),
+  ("DELETE /accounts/99/token", "admin"),
+  ("POST /bags", "handler"),
+  ("PUT /bags/99", "handler"),
+  ("GET /bags", "handler supervisor"),
+  ("GET /bags/99", "handler supervisor"),
+  ("POST /bags/99/dispose", "supervisor"),
+  ("POST /reports", "agent"),
+  ("PUT /reports/99", "agent"),
+  ("POST /reports/99/withdraw", "agent"),
+  ("GET /reports", "agent supervisor"),
+  ("GET /reports/99", "agent supervisor"),
+  ("GET /matches", "supervisor"),
+  ("GET /reports/99/matches", "supervisor"),
+  ("GET /bags/99/matches", "supervisor"),
+  ("GET /reports/99/rejections", "supervisor"),
+  ("PUT /reports/99/rejections/99", "supervisor"),
+  ("DELETE /reports/99/rejections/99", "supervisor"),
+  ("POST /releases", "supervisor"),
+  ("GET /releases", "supervisor"),
+]
+
+test "each route admits its own roles and no others" {
+  with_server(() => {
+    clients = Role.all.map(role => hire(role.name, role))
+    for (route, allowed) in routes {
+      (method, rest) = route.cut(' ')
+      path = rest else panic("a route has a path")
+      expect anonymous().call(method, path, "").status() == 401
+      for at, role in Role.all {
+        is_forbidden = clients[at].call(method, path, "").status() == 403
+        expect (route, role, is_forbidden) == (route, role, not allowed.contains(role.name))
+      }
+    }
+  })
+}
+
+// This finds each route by itself, including any that's added later. In one world the bag matches
+// the agent's guess, and in the other it doesn't.
+test "nothing that an agent is sent depends on what's in a bag" {
+  set_time_limit(5m)
+  two_worlds.run(with_server, worlds => {
+    Staff { handler, agent, supervisor } = hire_staff()
+    _ = worlds.secretly_either(
+      owner: supervisor,
+      outsiders: [agent, anonymous()],
+      () => handler.post("/bags", bag_body(described(["saxophone"]))),
+      () => handler.post("/bags", bag_body(described(["kettle"]))),
+    )
+
+    _ = file_report(agent, described(["saxophone"]))
+    _ = agent.put("/reports/1", report_body(described(["saxophone", "socks"])))
+  })
+}
+
+test "an agent isn't shown a bag's contents even after it's released" {
+  with_server(() => {
+    Staff { handler, agent, supervisor } = hire_staff()
+    bag = log_bag(handler, described(["drone", "saxophone"]))
+    report = file_report(agent, described(["drone"]))
+    expect release(supervisor, bag, report).status() == 201
+    for path in ["/reports/{report}", "/reports?status=matched", "/bags/{bag}", "/releases"] {
+      expect not agent.get(path).contains("saxophone")
+    }
+  })
+}
+
+// Everyone works on the same bags, so there's one customer. This passes through each state, for the
+// search below to start from.
+fn set_up_airport(name: Str) -> Customer {
+  Staff { handler, agent, supervisor } = hire_staff()
+  things = described([name], tag: "0176??????")
+  bags = List.filled_by(3, _ => log_bag(handler, things))
+  reports = List.filled_by(3, _ => file_report(agent, things))
+  _ = handler.put("/bags/{bags[1]}", bag_body(things))
+  _ = agent.put("/reports/{reports[1]}", report_body(things))
+  _ = supervisor.put("/reports/{reports[1]}/rejections/{bags[1]}", "")
+  _ = release(supervisor, bags[0], reports[0])
+  Customer { people: [supervisor, handler, agent, admin()] }
+}
+
+test "no sequence of requests breaks a rule, panics or gets a 500" (seed: request_search.Seed) {
+  set_time_limit(5m)
+  request_search.run(with_server, seed, set_up_airport, requests: 400)
 }
