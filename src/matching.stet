@@ -2,9 +2,9 @@
 import sql { Row }
 import ./contents { Rarity }
 import ./luggage { Bag, Candidate, Report }
-import ./scoring { Overlap, Score }
+import ./scoring { Bar, Overlap, Score }
 
-pub data Match { candidate: Candidate, score: Score }
+pub data Match { candidate: Candidate, score: Score, is_strong: Bool }
 
 // A supervisor has decided that this bag isn't the one in this report.
 pub data Rejection { report_id: Int, bag_id: Int }
@@ -15,6 +15,7 @@ pub type Pool {
   pub readonly bags: List<Bag>,
   pub readonly reports: List<Report>,
   pub readonly rarity: Rarity,
+  bar: Bar,
   bag_words: WordIndex,
   report_words: WordIndex,
   report_weights: List<Size>,  // The weight of all of each report's words.
@@ -36,10 +37,12 @@ pub fn Pool.new(take bags: List<Bag>, take reports: List<Report>, rejections: [R
     report_words.add(words)
   }
 
+  bar = scoring.bar_for(bags.size)
   Pool {
     bags,
     reports,
     rarity,
+    bar,
     bag_words,
     report_words,
     report_weights,
@@ -76,7 +79,8 @@ pub fn Pool.reports_for(self, bag_at: Size, most: Size) -> List<Match> {
 fn Pool.compare(self, report_at: Size, bag_at: Size, shared: Size) -> Match? {
   candidate = luggage.candidate(@reports[report_at], @bags[bag_at]) catch _ { return none }
   overlap = Overlap { shared, missing: @report_weights[report_at] - shared }
-  Match { candidate, score: scoring.score(candidate, overlap) }
+  score = scoring.score(candidate, overlap)
+  Match { candidate, score, is_strong: score.is_strong(@bar) }
 }
 
 // Rejections are looked up last, since few matches get that far.

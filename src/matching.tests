@@ -16,7 +16,7 @@ test "one unusual item outweighs several ordinary ones, and a wrong shade" {
   pool = Pool(bags, [lost], [])
   matches = pool.bags_for(0, 10)
   expect bag_ids(matches) == [2, 1]
-  expect matches[0].score.is_strong() and not matches[1].score.is_strong()
+  expect matches[0].is_strong and not matches[1].is_strong
 }
 
 test "an item that fills the shelf counts for less than one that doesn't" {
@@ -24,6 +24,13 @@ test "an item that fills the shelf counts for less than one that doesn't" {
   bags.push(bag(40, described(["drone"])))
   pool = Pool(bags, [report(1, described(["zamzam", "drone"]))], [])
   expect bag_ids(pool.bags_for(0, 3)) == [40, 0, 1]
+}
+
+test "what's strong on a small shelf isn't on a large one" {
+  (size, is_strong) = each((10, true), (2_000, false))
+  bags =
+    List.filled_by(size, id => bag(id, if id == 0 { described(["drone"]) } else { described() }))
+  expect Pool(bags, [report(1, described(["drone"]))], []).bags_for(0, 1)[0].is_strong == is_strong
 }
 
 test "an empty shelf has no matches" {

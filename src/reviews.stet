@@ -10,8 +10,14 @@ const most_shown = 10
 // A bag in a report's list, or a report in a bag's.
 pub data Ranked { id: Int, total: Int, is_strong: Bool, points: Score, description: Description }
 
-fn ranked(id: Int, description: Description, score: Score) -> Ranked {
-  Ranked { id, total: score.total(), is_strong: score.is_strong(), points: score, description }
+fn ranked(id: Int, description: Description, found: Match) -> Ranked {
+  Ranked {
+    id,
+    total: found.score.total(),
+    is_strong: found.is_strong,
+    points: found.score,
+    description,
+  }
 }
 
 // Another report that fits the best bag about as well, or better.
@@ -35,9 +41,7 @@ fn review(pool: Pool, report: Report, matches: [Match]) -> ReportReview {
   ReportReview {
     report_id: report.id,
     description: report.description,
-    bags: matches.map(
-      each => ranked(each.candidate.bag.id, each.candidate.bag.description, each.score)
-    ),
+    bags: matches.map(each => ranked(each.candidate.bag.id, each.candidate.bag.description, each)),
     question: close_pair(matches).map(((best, next)) => {
       questions.between_bags(report, best.candidate.bag, next.candidate.bag, pool.rarity)
     }),
@@ -81,7 +85,7 @@ pub fn of_bag(pool: Pool, bag_at: Size) -> BagReview {
     bag_id: bag.id,
     description: bag.description,
     reports: matches.map(each => {
-      ranked(each.candidate.report.id, each.candidate.report.description, each.score)
+      ranked(each.candidate.report.id, each.candidate.report.description, each)
     }),
     question: close_pair(matches).map(((best, next)) => {
       questions.between_reports(bag, best.candidate.report, next.candidate.report, pool.rarity)
@@ -108,10 +112,10 @@ pub fn queue(pool: Pool, after: Int, limit: Int, most_tried: Int) -> Queue {
 
     matches = pool.bags_for(at, most_shown)
     best = matches.first() else continue
-    if not best.score.is_strong() { continue }
+    if not best.is_strong { continue }
 
     // A close runner-up is shown even if it isn't strong, since the question is about it.
-    shown = matches.filter(each => each.score.is_strong() or best.score.is_rivaled_by(each.score))
+    shown = matches.filter(each => each.is_strong or best.score.is_rivaled_by(each.score))
     items.push(review(pool, pool.reports[at], shown))
   }
 

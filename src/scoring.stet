@@ -4,7 +4,20 @@ import ./looks { Likeness }
 import ./luggage { Candidate }
 import ./tags
 
-const strong_total = 50
+// The total at which a match is strong.
+pub type Bar = Int where 50 <= it <= 80
+
+// The more bags there are, the better the best wrong one looks by chance. So the bar rises by 3
+// each time that the shelf doubles from 100 bags.
+pub fn bar_for(bags: Size) -> Bar {
+  var bar: Bar = 50, doubled = 200
+  while doubled <= bags and bar <= 77 {
+    bar += 3
+    doubled *= 2
+  }
+
+  bar
+}
 
 // Two totals that differ by no more than this can't be told apart.
 const close_margin = 10
@@ -15,7 +28,7 @@ pub Score is Json
 
 pub fn Score.total(self) -> Int { @color + @shape + @tag + @contents + @route }
 
-pub fn Score.is_strong(self) -> Bool { @total() >= strong_total }
+pub fn Score.is_strong(self, bar: Bar) -> Bool { @total() >= bar }
 
 // Returns whether `other` is too good to pass over in favor of this one.
 pub fn Score.is_rivaled_by(self, other: Score) -> Bool { other.total() >= @total() - close_margin }
@@ -40,6 +53,7 @@ table shape_points(likeness: Likeness) -> Int {
 }
 
 const serial_digit_points = 9
+const whole_tag_points = 30
 const misrouted_points = -8
 
 pub fn score(candidate: Candidate, overlap: Overlap) -> Score {
@@ -47,19 +61,24 @@ pub fn score(candidate: Candidate, overlap: Overlap) -> Score {
   spec found_tag = candidate.bag.description.tag
 
   // A whole tag that agrees is strong, whatever else is wrong.
-  claim if reported_tag == found_tag and not found_tag.has('?') { result.is_strong() }
+  claim if reported_tag == found_tag and not found_tag.has('?') {
+    every bar: Bar { result.is_strong(bar) }
+  }
 
   // The world is full of black suitcases, so looks alone are never strong.
-  claim if found_tag == tags.unknown and overlap.shared == 0 { not result.is_strong() }
+  claim if (found_tag == tags.unknown or reported_tag == tags.unknown) and overlap.shared == 0 {
+    every bar: Bar { not result.is_strong(bar) }
+  }
 
   lost = candidate.report.description
   found = candidate.bag.description
   airline_digits = tags.shared_digits(lost.tag, found.tag, 0, tags.serial_start)
   serial_digits = tags.shared_digits(lost.tag, found.tag, tags.serial_start, tags.size)
+  bonus = if airline_digits + serial_digits == tags.size { whole_tag_points } else { 0 }
   Score {
     color: color_points(looks.compare_colors(lost.color, found.color)),
     shape: shape_points(looks.compare_shapes(lost.shape, found.shape)),
-    tag: airline_digits + serial_digits * serial_digit_points,
+    tag: airline_digits + serial_digits * serial_digit_points + bonus,
     contents: overlap.points(),
     route: if candidate.report.calls_here { 0 } else { misrouted_points },
   }

@@ -16,7 +16,8 @@ test "serial digits count for more than the airline's" {
   receipt = described(tag: "0176123456")
   expect score_of(receipt, described(tag: "0176??????")).tag == 4
   expect score_of(receipt, described(tag: "??????3456")).tag == 36
-  expect score_of(receipt, receipt).tag == 58
+  expect score_of(receipt, receipt).tag == 88
+  expect score_of(receipt, described(tag: "?176123456")).tag == 57
   expect score_of(described(), receipt).tag == 0
 }
 
@@ -34,8 +35,13 @@ fn worth(total: Int) -> Score {
   Score { color: 0, shape: 0, tag: 0, contents: total, route: 0 }
 }
 
-test "50 points are strong, and 10 apart is close" {
-  expect worth(50).is_strong() and not worth(49).is_strong()
+test "a total at the bar is strong, and 10 apart is close" {
+  expect worth(50).is_strong(50) and not worth(49).is_strong(50)
   expect worth(60).is_rivaled_by(worth(50)) and not worth(60).is_rivaled_by(worth(49))
   expect worth(60).is_rivaled_by(worth(90))
+}
+
+test "the bar rises as the shelf fills" {
+  bars = [0, 199, 200, 400, 10_000, 1_000_000].map(bags => Int(bar_for(bags)))
+  expect bars == [50, 50, 53, 56, 68, 80]
 }
