@@ -16,9 +16,12 @@ import ./reviews { BagReview, Queue, ReportReview }
 
 // These are reads and not queries, so that they give back their connection before they compute.
 pub fn add_routes(edit router: http.Router<Text>) {
-  router.read("GET /matches", list_strong_matches)
-  router.read("GET /reports/:id/matches", review_report)
-  router.read("GET /bags/:id/matches", review_bag)
+  // Each reads the whole backlog, which takes more than an ordinary request is allowed.
+  router.with(http.Options { cpu: 2s, memory: 1 << 30, slow: :finish }, group => {
+    group.read("GET /matches", list_strong_matches)
+    group.read("GET /reports/:id/matches", review_report)
+    group.read("GET /bags/:id/matches", review_bag)
+  })
 }
 
 data Waiting { bags: List<Bag>, reports: List<ReportRow>, rejections: List<Rejection>, here: Here }
