@@ -13,4 +13,7 @@ limits src/main.stet
   only src/reports may use src/access.reports, src/access.reports_to_file
   only src/bags, src/matches, src/rejections, src/releases may use src/access.bags_to_decide
   only src/matches, src/rejections, src/releases may use src/access.reports_to_decide
+
+  // A release is only saved from a Candidate, in this module.
+  only src/releases may use src/access.releases
   nobody may use db.unchecked
