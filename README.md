@@ -1,3 +1,95 @@
 # Matching Bags Without Tags
 
-An HTTP service on Postgres that matches untagged luggage to passengers' loss reports.
+An HTTP service on Postgres that matches untagged luggage to passengers' loss reports. Handlers describe the bags that they find, and agents enter reports and flights. Supervisors get the strong matches, with a question to ask when two are close, and release each bag against one report.
+
+## Running it
+
+`stet build` writes the server to tmp/main. It needs Postgres 14 or later, and creates its own tables. Several copies can share a database.
+
+    export ADMIN_TOKEN=$(openssl rand -hex 16)
+    kit/bin/with-database tmp/main &
+
+That uses the Postgres in `DATABASE_URL`, or starts a development one if that isn't set. `AIRPORT` is this airport's code (DXB), and `HOST` and `PORT` are where it listens (127.0.0.1:8080). Behind a proxy, set `HOSTS` to the names that it's called by.
+
+Once it's up, this hires three people, and takes one bag from found to released:
+
+    api() { token=$1 path=$2; shift 2; curl -s "127.0.0.1:8080$path" -H "Authorization: Bearer $token" "$@"; echo; }
+    hire() { api "$ADMIN_TOKEN" /accounts --json "{\"name\": \"$1\", \"role\": \"$2\"}" | cut -d'"' -f6; }
+    handler=$(hire Hana handler) agent=$(hire Ali agent) supervisor=$(hire Sam supervisor)
+
+    api $handler /bags --json '{"found_at": "2026-11-02T19:30:00+04:00", "place": "Belt 4",
+      "description": {"color": "navy", "shape": "hard_suitcase", "tag": "????????56",
+        "contents": ["alto saxophone", "shirts", "chess set"]}}'
+
+    api $agent /reports --json '{"passenger": "Priya Nair", "contact": "priya@example.com",
+      "checked_in_at": "2026-11-02T05:00:00Z",
+      "flights": [{"number": "EK8", "from": "LHR", "to": "DXB",
+        "departs_at": "2026-11-02T08:00:00Z", "arrives_at": "2026-11-02T19:00:00+04:00"}],
+      "description": {"color": "black", "shape": "hard_suitcase", "tag": "0176123456",
+        "contents": ["Saxophone", "shirt"]}}'
+
+    api $supervisor /matches
+    api $supervisor /releases --json '{"bag_id": 1, "report_id": 1}'
+
+## Routes
+
+Each account has one role, and no role includes another.
+
+| Route | Who | What |
+|-|-|-|
+| `POST /accounts`, `GET /accounts` | admin | Add an account and get its token, or list them |
+| `POST`, `DELETE /accounts/:id/token` | admin | Replace or revoke a token |
+| `POST /bags`, `PUT /bags/:id` | handler | Log a bag, or correct it |
+| `GET /bags`, `GET /bags/:id` | handler, supervisor | `?status=` is `held` (the default), `released` or `disposed` |
+| `POST /reports`, `PUT /reports/:id` | agent | File a report about one bag, or correct it |
+| `POST /reports/:id/withdraw` | agent | Close a report without a bag |
+| `GET /reports`, `GET /reports/:id` | agent, supervisor | `?status=` is `open` (the default), `matched` or `withdrawn` |
+| `GET /matches` | supervisor | The open reports that have a strong match, oldest first |
+| `GET /reports/:id/matches`, `GET /bags/:id/matches` | supervisor | The ten best matches, strong or not |
+| `PUT`, `DELETE /reports/:id/rejections/:bag_id` | supervisor | Say that it isn't this bag, or undo that |
+| `GET /reports/:id/rejections` | supervisor | The bags that were rejected for a report |
+| `POST /releases` | supervisor | Confirm a match, or get 409 with the reason that it can't be |
+| `GET /releases` | supervisor | Who released what, and when. It takes `?bag_id=` and `?report_id=` |
+| `POST /bags/:id/dispose` | supervisor | Take a bag off the shelf without a report |
+| `GET /healthz` | anyone | Whether the server is up |
+
+A list takes `?limit=`, up to 100, and `?after=` with the last page's `next`. A page of `/matches` tries at most 1,000 reports, so even if it's empty, go on until `next` is null. A write that's sent again with the same `Idempotency-Key` header isn't done twice, apart from replacing a token.
+
+A description has:
+- `color`: black, gray, silver, white, beige, brown, gold, yellow, orange, red, maroon, pink, purple, navy, blue, teal, green, olive or patterned.
+- `shape`: hard_suitcase, soft_suitcase, duffel, backpack, garment_bag, trunk, box, bundle, long_case or other.
+- `tag`: the ten digits, with `?` for each that can't be read. Leave it out if there are none.
+- `contents`: up to 50 items, each of up to 80 characters of free text.
+
+## How a match is scored
+
+A bag is ruled out if it was found before check-in, if it was found before it could have flown here, or if a digit that's readable on both tags differs. The others get points:
+
+| For | Points |
+|-|-|
+| Color | 20 if it's the same, and 12 if it's similar, like navy and black |
+| Shape | 10 if it's the same, and 5 if it's similar |
+| Tag | 1 for each of the first four digits, 9 for each of the last six, and 30 more for all ten |
+| Contents | Up to 30 for each shared word, by how few held bags have it: about 1 if half do, 5 for a tenth, and 19 for a hundredth. Reported words that the bag lacks take off a fifth of their weight, down to 0 |
+| Route | −8 if the flights never call here |
+
+A match is **strong** at 50 points. That rises by 3 each time the shelf doubles from 100 bags, up to 80, since a fuller shelf has better chance matches.
+
+Two matches within 10 points are **close**, and the reply then has a `question`. Its `ask` gives nothing away, and its `clues` say which answer points to which bag. A report's `rival` warns that another report fits its best bag about as well or better, and has a question for both passengers.
+
+## What's proved, and what's tested
+
+Proved, for every input:
+- A bag that was found before check-in, or whose readable digits differ from the report's, is never a candidate. Matches and releases are made only from candidates.
+- A bag that's found after one of its owner's flights has landed here, with no digit misread, is never ruled out, however its looks and contents are described.
+- A word that fewer bags hold never weighs less, unless it alone is on the built-in list of everyday words. More shared weight never lowers a score.
+- A whole tag that agrees is always strong, and color and shape alone never are.
+
+The database checks, on every write, that a bag has at most one release and a report at most one bag, and that a release is never changed.
+
+Only tested:
+- Loading the right rows, splitting items into words and counting them, ranking (against a plain model), and choosing questions.
+- Who may call each route, and that what an agent is sent doesn't depend on a bag's contents.
+- Releases that race with each other, with corrections and with rejections, or that meet crashes and lost replies.
+
+Each request for matches reads the whole backlog. With 10,000 bags and 5,000 reports, one report's matches take about 0.2 s, and a page of `/matches` up to 1 s. At five times that size they take five times as long. On the made-up bags in test/busy_airport.py, 96 in 100 owners' bags are strong and ranked first, and 3 in 100 reports whose bags aren't there get a wrong strong match. The points haven't been tuned on real bags.
