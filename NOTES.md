@@ -1,11 +1,7 @@
 # Notes
 
 ## Open questions about the spec
-- **Which journeys are impossible?** The spec gives one rule: found before check-in. We add one more: found before any aircraft could have brought the bag here. Flights that never call here only lower the score, since bags are misrouted.
-- **Who asks the distinguishing question?** It gives away what's in a found bag, and so would a score. So only supervisors see matches and questions, and agents don't.
-- **Should airlines be kept apart?** Every agent can read and correct every report, since a transfer passenger often flies with several airlines.
-- **Which languages?** Contents are compared by their words, with no synonyms or translation. So handlers and agents have to agree on a language.
-- **How long is a passenger's data kept?** The spec doesn't say, so nothing is deleted.
+None.
 
 ## Rules that must always hold
 1. A bag that was found before I checked in is never offered or released as mine.
@@ -14,16 +10,22 @@
 4. An agent who takes reports can't learn what's in a found bag.
 5. A bag that could be mine is never ruled out, however badly I describe its looks and contents.
 6. Something unusual in my bag never counts for less than something common.
+7. A bag that was found before any aircraft could have brought it here is never offered or released as mine.
+8. Only supervisors see scores and questions, since either would give away what's in a found bag.
 
 ## Other rules
 - A bag can have flown here once three quarters of the longest flight on the way has passed since check-in. If the journey starts here, or never calls here, only check-in counts. A bag that's found at the very moment is a candidate.
+- Flights that never call here only lower the score, since bags are misrouted.
 - `found_at` and `checked_in_at` can't be before 1970, or more than five minutes ahead. Every time needs its offset from UTC.
 - A report has 1 to 12 flights. Each leaves from where the last landed, and no earlier. The first doesn't leave before check-in, and the last lands within a year of it.
 - Words are compared without case, accents, Arabic vowel marks, English plural endings, filler such as "of", or single ASCII letters and digits. A word counts once in a description.
+- Contents aren't translated, and have no synonyms. So handlers and agents have to agree on a language.
 - Rarity is counted as if there were 400 more bags, half of which hold each everyday word, such as "socks" or "blue". So socks aren't rare on a nearly empty shelf.
 - Of two matches with one total, the bag or report that was entered first comes first.
 - Between two bags, the question is about the first of these that differs: an unusual item that the passenger hasn't named, the tag, the color, the shape, or any item. Between two reports, it's an unusual item that neither has named, or else the tag. Failing all that, it asks for a photo.
 - A supervisor may release a weak match, but not one that's ruled out or rejected. A rejection outlasts corrections to the bag and the report, until it's undone.
 - Releasing, disposing and withdrawing are final, and the bag or report can't be corrected afterward.
+- No bag, report or release is ever deleted, so a passenger's data is kept for good.
+- Agents share all reports. Each can read and correct any of them, whatever the airline.
 - An agent learns that a report was matched, but not to which bag. A handler sees no reports.
 - An admin sees neither bags nor reports, but can issue a token for any role. The first admin's token is the `ADMIN_TOKEN` setting, and is revoked by changing that.
