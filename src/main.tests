@@ -300,6 +300,59 @@ test "the AIRPORT setting says where the service is" {
   })
 }
 
+// ## Counts and shades
+// Every bag and report here is a black hard suitcase without tag digits, so looks give 30 points.
+
+// Logs the bags and files the report on an empty shelf, and returns the supervisor. Ids start at 1.
+fn stock(bags: [List<Str>], lost: [Str]) -> TestClient {
+  Staff { handler, agent, supervisor } = hire_staff()
+  for items in bags { _ = log_bag(handler, described(items)) }
+  _ = file_report(agent, described(lost))
+  supervisor
+}
+
+// Returns each bag's id, its total and whether it's strong, best first.
+fn ranking(reply: Reply, path: Str = "bags") -> List<(Int, Int, Bool)> {
+  List.filled_by(reply.int_at("{path}.size"), at => {
+    is_strong = reply.json_at("{path}.{at}.is_strong") == "true"
+    (reply.int_at("{path}.{at}.id"), reply.int_at("{path}.{at}.total"), is_strong)
+  })
+}
+
+test "a shared count earns nothing" {
+  (found, lost) =
+    each(("12 shirts", "12 mangoes"), ("a few shirts", "a few books"), ("٢ قميص", "٢ حذاء"))
+
+  with_server(() => {
+    review = stock([[found]], [lost]).get("/reports/1/matches")
+    expect ranking(review) == [(1, 30, false)]
+    expect review.text_at("description.contents.0") == lost
+    expect review.text_at("bags.0.description.contents.0") == found
+  })
+}
+
+test "a count that the bag lacks costs nothing" {
+  with_server(() => {
+    supervisor = stock([["drone"]], ["drone", "10 shirts", "several socks"])
+    expect ranking(supervisor.get("/reports/1/matches")) == [(1, 57, true)]
+  })
+}
+
+test "a count doesn't match a model's number, or make it less rare" {
+  with_server(() => {
+    supervisor = stock([["iPhone 14"], ["iPhone 15"], ["14 shirts"]], ["iPhone 14"])
+    expect ranking(supervisor.get("/reports/1/matches"))
+      == [(1, 79, true), (2, 47, false), (3, 30, false)]
+  })
+}
+
+test "a word that only looks like a count or a shade keeps its weight" {
+  (found, lost) = each(("35mm film", "35mm camera"), ("gold", "gold coins"))
+  with_server(() => {
+    expect ranking(stock([[found]], [lost]).get("/reports/1/matches")) == [(1, 51, true)]
+  })
+}
+
 // ## Releases
 
 fn release(client: TestClient, bag_id: Int, report_id: Int) -> Reply {
