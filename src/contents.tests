@@ -1,3 +1,5 @@
+import ./samples { CountWord }
+
 test "two ways of writing one thing have the same words" {
   (a, b) = each(
     ("Saxophone", " SAXOPHONES "),
@@ -24,6 +26,13 @@ test "two ways of writing one thing have the same words" {
 test "different things keep different words" {
   (a, b) = each(("cap", "cape"), ("suit", "suite"), ("iPhone 14", "iPhone 15"), ("茶", "酒"))
   expect words_of(a) != words_of(b)
+}
+
+test "no count word is compared, wherever it stands" {
+  word = each(CountWord.all).name
+  for item in ["{word} drones", "drones, {word}", "a set of {word.upper_ascii()} drones"] {
+    expect words_of(item) == ["drone"]
+  }
 }
 
 test "any text can be split into words, and none is empty" (item: Text) {

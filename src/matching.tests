@@ -1,7 +1,6 @@
-import ./contents { Item }
 import ./looks { Color }
 import ./luggage { Description }
-import ./samples { bag, described, hour, report }
+import ./samples { Count, bag, counted, described, hour, report }
 import ./tags { Tag }
 
 fn bag_ids(matches: [Match]) -> List<Int> { matches.map(each => each.candidate.bag.id) }
@@ -40,14 +39,22 @@ test "an empty shelf has no matches" {
 // ## Against a plain model
 // It has few values of each kind, so that ties, conflicts and shared words are common.
 
-type Thing = socks | drone | saxophone | kettle
+table Thing | text: Str {
+  socks     | "socks"
+  drone     | "drone"
+  saxophone | "saxophone"
+  kettle    | "kettle"
+  phone     | "iphone 14"
+  film      | "35mm film"
+}
+
 type Shade = black | navy | red
 type Digit = unreadable | one | two
 type Hour = Int where -1 <= it <= 8
 type Few = Int where 0 <= it <= 3
 
 data Sketch {
-  things: Set<Thing>,
+  things: Map<Thing, Count?>,
   shade: Shade,
   last_digit: Digit,
   found_at: Hour,
@@ -62,7 +69,12 @@ fn Sketch.description(self) -> Description {
   }
 
   color = Color.from_name(@shade.name) else panic("each shade is a color")
-  described(@things.map(thing => Item.of(thing.name) else panic("not an item")), color, tag: tag)
+  described(@things.map((thing, count) => counted(count, thing.text)), color, tag: tag)
+}
+
+// The model never looks at a count.
+fn Sketch.words(self) -> Set<Text> {
+  Set.of(@things.keys().flat_map(thing => thing.text.words().map(word => "{word}")))
 }
 
 // The total by README.md's rules, or none if the bag is ruled out.
@@ -72,10 +84,10 @@ fn plain_total(lost: Sketch, found: Sketch, shelf: [Sketch]) -> Int? {
   if has_digits and lost.last_digit != found.last_digit { return none }
 
   var shared = 0, missing = 0
-  for thing in lost.things {
-    holders = shelf.count(other => other.things.has(thing)) + if thing == :socks { 200 } else { 1 }
+  for word in lost.words() {
+    holders = shelf.count(other => other.words().has(word)) + if word == "socks" { 200 } else { 1 }
     weight = min((4 * (shelf.size + 400) / holders).isqrt() - 1, 30)
-    if found.things.has(thing) { shared += weight } else { missing += weight }
+    if found.words().has(word) { shared += weight } else { missing += weight }
   }
 
   is_red = lost.shade == :red or found.shade == :red

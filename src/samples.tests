@@ -1,5 +1,5 @@
 // Bags and reports for the tests of matching. Times are in hours.
-import ./contents { Items }
+import ./contents { Item, Items }
 import ./journeys { Airport, Flight }
 import ./looks { Color, Shape }
 import ./luggage { Bag, Description, Report }
@@ -29,4 +29,33 @@ pub fn report(
 ) -> Report {
   flight = Flight { number: "EK2", from, to, departs_at: hour(2), arrives_at: hour(10) }
   Report(id, hour(0), [flight], description, "DXB")
+}
+
+// ## Counts
+
+pub type CountWord =
+  | one | two | three | four | five | six | seven | eight | nine | ten | eleven | twelve
+  | dozen | few | several | many | assorted
+
+pub type Phrasing = before | after | inside
+
+// Each way that README.md gives of saying how many there were.
+pub type Count = western(u32) | arabic(u32) | spelled(CountWord, Phrasing)
+
+pub fn counted(count: Count?, thing: Str) -> Item {
+  text = match count {
+    none => "{thing}"
+    some(:western(n)) => "{n} {thing}"
+    some(:arabic(n)) => "{in_arabic_digits(n)} {thing}"
+    some(:spelled(word, :before)) => "{word.name} {thing}"
+    some(:spelled(word, :after)) => "{thing} ({word.name.upper_ascii()})"
+    some(:spelled(word, :inside)) => "a set of {word.name} {thing}"
+  }
+
+  Item.of(text) else panic("too long for an item")
+}
+
+fn in_arabic_digits(n: u32) -> Text {
+  digits = "٠١٢٣٤٥٦٧٨٩".char_list()
+  "{n}".bytes.map(digit => "{digits[digit - '0']}").join("")
 }
