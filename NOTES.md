@@ -1,7 +1,7 @@
 # Notes
 
 ## Open questions about the spec
-None.
+- **Are "1,000" and "10-12" counts?** A word ends at any punctuation, so only the first group of digits is a count, and "000" or "12" is weighed as a later number. By the same rule, the 12 of "12-string guitar" is a count.
 
 ## Rules that must always hold
 1. A bag that was found before I checked in is never offered or released as mine.
@@ -12,6 +12,7 @@ None.
 6. Something unusual in my bag never counts for less than something common.
 7. A bag that was found before any aircraft could have brought it here is never offered or released as mine.
 8. Only supervisors see scores and questions, since either would give away what's in a found bag.
+9. Changing how many of an item I say there were, with a count as README.md defines it, never changes a score.
 
 ## Other rules
 - A bag can have flown here once three quarters of the longest flight on the way has passed since check-in. If the journey starts here, or never calls here, only check-in counts. A bag that's found at the very moment is a candidate.
@@ -19,6 +20,7 @@ None.
 - `found_at` and `checked_in_at` can't be before 1970, or more than five minutes ahead. Every time needs its offset from UTC.
 - A report has 1 to 12 flights. Each leaves from where the last landed, and no earlier. The first doesn't leave before check-in, and the last lands within a year of it.
 - Words are compared without case, accents, Arabic vowel marks, English plural endings, filler such as "of", or single ASCII letters and digits. A word counts once in a description.
+- "Dozens" is a count, but other plurals of count words aren't, as in "TENS unit". Arabic digits include their Persian and Urdu forms.
 - Contents aren't translated, and have no synonyms. So handlers and agents have to agree on a language.
 - Rarity is counted as if there were 400 more bags, half of which hold each everyday word, such as "socks" or "blue". So socks aren't rare on a nearly empty shelf.
 - Of two matches with one total, the bag or report that was entered first comes first.

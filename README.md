@@ -73,6 +73,10 @@ A bag is ruled out if it was found before check-in, if it was found before it co
 | Contents | Up to 30 for each shared word, by how few held bags have it: about 1 if half do, 5 for a tenth, and 19 for a hundredth. Reported words that the bag lacks take off a fifth of their weight, down to 0 |
 | Route | −8 if the flights never call here |
 
+A **count** earns nothing, costs nothing when the bag lacks it, and doesn't affect rarity or the choice of a question. An item's first word is a count if it's all digits, Western or Arabic. So are these, anywhere in an item: the words one to twelve, dozen, few, several, many and assorted. A number later in an item, as in "iPhone 14", and a word such as "35mm", keep their weight. Items are still shown as typed.
+
+No program can tell what every word is doing, and these rules are all that this one knows. It takes the number in "501 jeans" for a count. It weighs "twenty", the number in "shirts, 12" and counts in Arabic words as it would any other word.
+
 A match is **strong** at 50 points. That rises by 3 each time the shelf doubles from 100 bags, up to 80, since a fuller shelf has better chance matches.
 
 Two matches within 10 points are **close**, and the reply then has a `question`. Its `ask` gives nothing away, and its `clues` say which answer points to which bag. A report's `rival` warns that another report fits its best bag about as well or better, and has a question for both passengers.

@@ -10,22 +10,52 @@ pub type Items = List<Item> where it.size <= 50, "must have at most 50 items"
 
 // ## Words
 
-const filler = Set.of(stems("an and for from in my of on one or pair set some the to two with"))
+const filler = Set.of(stems("an and for from in my of on ones or pair set some the to twos with"))
 
-// Returns the words of an item, without case, accents, plural endings or filler.
-pub fn words_of(item: Str) -> List<Text> { stems(item).filter(word => not filler.has(word)) }
+// Returns the words of an item, without case, accents, plural endings, filler or counts.
+pub fn words_of(item: Str) -> List<Text> {
+  folded = fold(item)
+  var words = List<Text>()
+  for at, word in split(folded) {
+    if is_too_short(word) or is_count(word, is_first: at == 0) { continue }
+    stemmed = stem(word)
+    if not filler.has(stemmed) { words.push(stemmed) }
+  }
+
+  words
+}
 
 pub fn words_of_all(items: [Item]) -> Set<Text> { Set.of(items.flat_map(item => words_of(item))) }
 
-fn stems(text: Str) -> List<Text> {
-  folded = if text.is_ascii() { text.lower_ascii() } else { without_marks(text) }
-  unicode
-    .split_where(folded, c => not (unicode.is_letter(c) or unicode.is_digit(c)))
-    .filter(word => not is_too_short(word))
-    .map(word => stem(word))
+fn stems(text: Str) -> List<Text> { split(fold(text)).map(word => stem(word)) }
+
+fn fold(text: Str) -> Text {
+  if text.is_ascii() { text.lower_ascii() } else { without_marks(text) }
 }
 
-// The s of "men's" or the 2 of "2 shirts" says nothing, but one Chinese character can be a word.
+fn split(text: Str) -> List<Str> {
+  unicode
+    .split_where(text, c => not (unicode.is_letter(c) or unicode.is_digit(c)))
+    .filter(word => not word.is_empty())
+}
+
+// These aren't stemmed, or "TENS unit" and "Dubai Sevens" would each lose a word.
+const count_words = Set.of(split("""
+  one two three four five six seven eight nine ten eleven twelve
+  dozen dozens few several many assorted
+  """))
+
+// A number that comes later is more likely a model or a size, as in "iPhone 14".
+fn is_count(word: Str, is_first: Bool) -> Bool {
+  count_words.has(word) or (is_first and word.chars.all(c => is_western_or_arabic_digit(c)))
+}
+
+// The last range is the Arabic digits as Persian and Urdu keyboards type them.
+fn is_western_or_arabic_digit(c: Char) -> Bool {
+  c is '0'..='9' | '\u{660}'..='\u{669}' | '\u{6f0}'..='\u{6f9}'
+}
+
+// The s of "men's" or the T of "T-shirt" says nothing, but one Chinese character can be a word.
 fn is_too_short(word: Str) -> Bool { word.size < 2 }
 
 const arabic_stretch: Char = '\u{640}'

@@ -15,6 +15,8 @@ test "two ways of writing one thing have the same words" {
     ("glove", "gloves"),
     ("lens", "lenses"),
     ("men's T-shirt", "2 men shirts"),
+    ("egg", "dozens of eggs"),
+    ("blue", "blue ones"),
     ("Café crème", "cafe creme"),
     ("إبريق", "ابريق"),
     ("عُود", "عـــود"),
@@ -33,6 +35,30 @@ test "no count word is compared, wherever it stands" {
   for item in ["{word} drones", "drones, {word}", "a set of {word.upper_ascii()} drones"] {
     expect words_of(item) == ["drone"]
   }
+}
+
+test "only an item's first word can be a count in digits" {
+  (item, words) = each(
+    ("12 drones", "drone"),
+    (" (12) drones", "drone"),
+    ("\u{200f}١٢ عود", "عود"),
+    ("۱۲ عود", "عود"),
+    ("1984", ""),
+    ("iPhone 14", "iphone 14"),
+    ("عود ١٢", "عود ١٢"),
+    ("35mm film", "35mm film"),
+    ("10 501 jeans", "501 jean"),
+    ("2 501 jeans", "501 jean"),
+    ("three 501 jeans", "501 jean"),
+    ("my 501 jeans", "501 jean"),
+    ("1,000 stamps", "000 stamp"),
+  )
+
+  expect words_of(item).join(" ") == words
+}
+
+test "a word isn't a count just because it has the stem of one" {
+  expect words_of(each("TENS unit", "Dubai Sevens", "mani kit")).size == 2
 }
 
 test "any text can be split into words, and none is empty" (item: Text) {

@@ -34,8 +34,23 @@ pub fn report(
 // ## Counts
 
 pub type CountWord =
-  | one | two | three | four | five | six | seven | eight | nine | ten | eleven | twelve
-  | dozen | few | several | many | assorted
+  | one
+  | two
+  | three
+  | four
+  | five
+  | six
+  | seven
+  | eight
+  | nine
+  | ten
+  | eleven
+  | twelve
+  | dozen
+  | few
+  | several
+  | many
+  | assorted
 
 pub type Phrasing = before | after | inside
 
