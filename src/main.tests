@@ -353,6 +353,38 @@ test "a word that only looks like a count or a shade keeps its weight" {
   })
 }
 
+test "the owner's bag beats a stranger's that shares only a count and a shade" {
+  with_server(() => {
+    supervisor = stock(
+      [["saxophone", "shirts"], ["three books", "navy socks"]],
+      ["saxophone", "three navy shirts"],
+    )
+
+    review = supervisor.get("/reports/1/matches")
+    expect ranking(review) == [(1, 58, true), (2, 30, false)]
+    expect review.json_at("question") == "null"
+    queue = supervisor.get("/matches")
+    expect queue.int_at("items.size") == 1 and ranking(queue, "items.0.bags") == [(1, 58, true)]
+  })
+}
+
+test "shared shades don't make a strong match" {
+  with_server(() => {
+    supervisor = stock([["dark purple socks"]], ["dark purple dress"])
+    expect ranking(supervisor.get("/reports/1/matches")) == [(1, 32, false)]
+  })
+}
+
+test "a count and a shade don't make an item worth asking about" {
+  with_server(() => {
+    supervisor = stock([["drone", "three maroon shirts"], ["drone", "kettle"]], ["drone"])
+    review = supervisor.get("/reports/1/matches")
+    expect ranking(review) == [(1, 52, true), (2, 52, true)]
+    expect review.text_at("question.about") == "contents"
+    expect review.json_at("question.clues") == `[{"bag_id":2,"detail":"kettle"}]`
+  })
+}
+
 // ## Releases
 
 fn release(client: TestClient, bag_id: Int, report_id: Int) -> Reply {
