@@ -1,4 +1,4 @@
-import ./samples { CountWord }
+import ./samples { CountWord, shades }
 
 test "two ways of writing one thing have the same words" {
   (a, b) = each(
@@ -90,4 +90,27 @@ test "a word loses weight as more bags turn up with it" {
 
   weights = ["date", "laptop", "drone", "saxophone"].map(word => Int(rarity.weight(word)))
   expect weights == [1, 5, 19, 30]
+}
+
+// Returns the weight of a one-word item on a shelf of `bags`, when `holders` of them have it.
+fn weight_on_shelf(item: Str, holders: Int, bags: Int) -> Int {
+  words = words_of(item)
+  var rarity = Rarity()
+  for n in 0..bags {
+    rarity.count_bag(if n < holders { Set.of(words) } else { Set() })
+  }
+
+  rarity.weight(words[0])
+}
+
+test "a shade weighs what blue does, and gold, silver and olive what a drone does" {
+  (holders, bags) = each((0, 0), (1, 1), (3, 40), (1, 2_000), (900, 2_000))
+  for shade in shades() {
+    expect (shade, weight_on_shelf(shade, holders, bags))
+      == (shade, weight_on_shelf("blue", holders, bags))
+  }
+
+  for thing in ["gold", "silver", "olive"] {
+    expect weight_on_shelf(thing, holders, bags) == weight_on_shelf("drone", holders, bags)
+  }
 }

@@ -1,6 +1,6 @@
 import ./looks { Color }
 import ./luggage { Description }
-import ./samples { Count, bag, counted, described, hour, report }
+import ./samples { Count, bag, counted, described, hour, report, shades }
 import ./tags { Tag }
 
 fn bag_ids(matches: [Match]) -> List<Int> { matches.map(each => each.candidate.bag.id) }
@@ -36,6 +36,21 @@ test "an empty shelf has no matches" {
   expect Pool([], [report(1, described(["drone"]))], []).bags_for(0, 10).is_empty()
 }
 
+test "on a nearly empty shelf, sharing only counts and a shade never beats one unusual item" (
+  counts: (Count, Count),
+  also_lost: Set<Thing>,
+) {
+  for shade in shades() {
+    stranger = described([counted(counts.0, "books"), counted(counts.1, "{shade} towels")])
+    var lost = described(["violin", counted(counts.0, "{shade} shirts"), counted(counts.1, "hats")])
+    for thing in also_lost { lost.contents.push(counted(none, thing.text)) }
+
+    pool = Pool([bag(1, described(["violin"])), bag(2, stranger)], [report(1, lost)], [])
+    matches = pool.bags_for(0, 10)
+    expect (shade, bag_ids(matches), matches[1].is_strong) == (shade, [1, 2], false)
+  }
+}
+
 // ## Against a plain model
 // It has few values of each kind, so that ties, conflicts and shared words are common.
 
@@ -46,6 +61,8 @@ table Thing | text: Str {
   kettle    | "kettle"
   phone     | "iphone 14"
   film      | "35mm film"
+  coat      | "dark teal coat"
+  ring      | "gold ring"
 }
 
 type Shade = black | navy | red
@@ -85,7 +102,8 @@ fn plain_total(lost: Sketch, found: Sketch, shelf: [Sketch]) -> Int? {
 
   var shared = 0, missing = 0
   for word in lost.words() {
-    holders = shelf.count(other => other.words().has(word)) + if word == "socks" { 200 } else { 1 }
+    is_everyday = word is "socks" | "coat" | "dark" | "teal"
+    holders = shelf.count(other => other.words().has(word)) + if is_everyday { 200 } else { 1 }
     weight = min((4 * (shelf.size + 400) / holders).isqrt() - 1, 30)
     if found.words().has(word) { shared += weight } else { missing += weight }
   }

@@ -74,3 +74,12 @@ fn in_arabic_digits(n: u32) -> Text {
   digits = "٠١٢٣٤٥٦٧٨٩".char_list()
   "{n}".bytes.map(digit => "{digits[digit - '0']}").join("")
 }
+
+// ## Shades
+
+// Every color that a bag can have, apart from those that are also things. So a color that's added
+// later has to be put on the everyday list, or be named here.
+pub fn shades() -> List<Text> {
+  colors = Color.all.filter(color => color is not :gold | :silver | :olive)
+  colors.map(color => "{color.name}") + ["dark", "light"]
+}
