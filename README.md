@@ -75,7 +75,9 @@ A bag is ruled out if it was found before check-in, if it was found before it co
 
 A **count** earns nothing, costs nothing when the bag lacks it, and doesn't affect rarity or the choice of a question. An item's first word is a count if it's all digits, Western or Arabic. So are these, anywhere in an item: the words one to twelve, dozen, few, several, many and assorted. A number later in an item, as in "iPhone 14", and a word such as "35mm", keep their weight. Items are still shown as typed.
 
-No program can tell what every word is doing, and these rules are all that this one knows. It takes the number in "501 jeans" for a count. It weighs "twenty", the number in "shirts, 12" and counts in Arabic words as it would any other word.
+These **shades** are everyday words, as blue is, and so get about 1 point on a small shelf: navy, beige, maroon, purple, teal, orange, patterned, dark and light. Gold, silver and olive are also things, and keep their weight.
+
+No program can tell what every word is doing, and these rules are all that this one knows. It takes the number in "501 jeans" for a count, and the last word of "bike light" or "bag of oranges" for a shade. It weighs "twenty", "turquoise", the number in "shirts, 12", and counts and shades in Arabic words, as it would any unusual word.
 
 A match is **strong** at 50 points. That rises by 3 each time the shelf doubles from 100 bags, up to 80, since a fuller shelf has better chance matches.
 

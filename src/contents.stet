@@ -108,12 +108,14 @@ pub type Weight = Int where 0 <= it <= max_weight
 // outweigh them as the shelf fills.
 const assumed_bags = 400
 
+// Gold, silver and olive are left out, since they're also things.
 const everyday = Set.of(stems("""
   abaya bag belt book bra cable charger clothes clothing coat comb cosmetics deodorant dress gift
   hat jacket jeans kandura makeup pajamas pants perfume sandals scarf shampoo shirt shoes shorts
   skirt slippers sneakers socks suit sweater toiletries toothbrush toothpaste top towel trousers
   tshirt underwear
-  black blue brown gray green grey pink red white yellow
+  beige black blue brown dark gray green grey light maroon navy orange patterned pink purple red
+  teal white yellow
   big cotton kids ladies large leather men new old plastic small women
   أحذية بنطال جوارب حذاء عباية عطر قميص ملابس
   """))
