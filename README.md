@@ -89,12 +89,14 @@ Proved, for every input:
 - A bag that was found before check-in, or whose readable digits differ from the report's, is never a candidate. Matches and releases are made only from candidates.
 - A bag that's found after one of its owner's flights has landed here, with no digit misread, is never ruled out, however its looks and contents are described.
 - A word that fewer bags hold never weighs less, unless it alone is on the built-in list of everyday words. More shared weight never lowers a score.
+- On a shelf of under 100 bags, a word on that list weighs at most 2, and less than any word that isn't on it. That the shades are on the list is only tested.
 - A whole tag that agrees is always strong, and color and shape alone never are.
 
 The database checks, on every write, that a bag has at most one release and a report at most one bag, and that a release is never changed.
 
 Only tested:
 - Loading the right rows, splitting items into words and counting them, ranking (against a plain model), and choosing questions.
+- That changing a count never changes a score or a question, and that on a nearly empty shelf, counts and a shade never beat an unusual item.
 - Who may call each route, and that what an agent is sent doesn't depend on a bag's contents.
 - Releases that race with each other, with corrections and with rejections, or that meet crashes and lost replies.
 

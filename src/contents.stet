@@ -153,3 +153,15 @@ pub proof fn rare_outweighs_common(many: Size, bags: Size) {
   claim weigh(1, bags, false) >= 25
   claim if many * 2 >= bags { weigh(many, bags, true) <= 1 }
 }
+
+// On a shelf of under 100, an everyday word such as a shade is worth next to nothing, and less than
+// any other word, however many of the bags hold either.
+pub proof fn everyday_is_lightest_on_small_shelf(
+  everyday_holders: Size,
+  holders: Size,
+  bags: Size,
+) {
+  require bags < 100, holders <= bags
+  claim weigh(everyday_holders, bags, true) <= 2
+  claim weigh(everyday_holders, bags, true) < weigh(holders, bags, false)
+}
