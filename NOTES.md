@@ -24,7 +24,7 @@
 - "Dozens" is a count, but other plurals of count words aren't, as in "TENS unit". Arabic digits include their Persian and Urdu forms.
 - Contents aren't translated, and have no synonyms. So handlers and agents have to agree on a language.
 - Rarity is counted as if there were 400 more bags, half of which hold each everyday word, such as "socks" or "blue". So socks aren't rare on a nearly empty shelf.
-- Of two matches with one total, the bag or report that was entered first comes first.
+- Of two matches with one total, the one whose shared words weigh more comes first. If that ties too, it's the bag or report that was entered first.
 - Between two bags, the question is about the first of these that differs: an unusual item that the passenger hasn't named, the tag, the color, the shape, or any item. Between two reports, it's an unusual item that neither has named, or else the tag. Failing all that, it asks for a photo.
 - A supervisor may release a weak match, but not one that's ruled out or rejected. A rejection outlasts corrections to the bag and the report, until it's undone.
 - Releasing, disposing and withdrawing are final, and the bag or report can't be corrected afterward.

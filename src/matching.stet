@@ -4,7 +4,11 @@ import ./contents { Rarity }
 import ./luggage { Bag, Candidate, Report }
 import ./scoring { Bar, Overlap, Score }
 
-pub data Match { candidate: Candidate, score: Score, is_strong: Bool }
+pub data Match { candidate: Candidate, overlap: Overlap, score: Score, is_strong: Bool }
+
+// Contents points stop at 0, so a shared violin can be worth no more than a shared shade. Shared
+// weight settles such a tie, or older bags with nothing to say for them would come first.
+fn Match.rank(self) -> (Int, Size) { (@score.total(), @overlap.shared) }
 
 // A supervisor has decided that this bag isn't the one in this report.
 pub data Rejection { report_id: Int, bag_id: Int }
@@ -80,12 +84,12 @@ fn Pool.compare(self, report_at: Size, bag_at: Size, shared: Size) -> Match? {
   candidate = luggage.candidate(@reports[report_at], @bags[bag_at]) catch _ { return none }
   overlap = Overlap { shared, missing: @report_weights[report_at] - shared }
   score = scoring.score(candidate, overlap)
-  Match { candidate, score, is_strong: score.is_strong(@bar) }
+  Match { candidate, overlap, score, is_strong: score.is_strong(@bar) }
 }
 
 // Rejections are looked up last, since few matches get that far.
 fn Pool.keep_if_among_best(self, edit best: List<Match>, take found: Match, most: Size) {
-  place = best.partition_point(other => other.score.total() >= found.score.total())
+  place = best.partition_point(other => other.rank() >= found.rank())
   pair = Rejection { report_id: found.candidate.report.id, bag_id: found.candidate.bag.id }
   if place >= most or @rejections.has(pair) { return }
   best.insert(place, found)

@@ -40,15 +40,29 @@ test "on a nearly empty shelf, sharing only counts and a shade never beats one u
   counts: (Count, Count),
   also_lost: Set<Thing>,
 ) {
+  // Each unusual word that the owner's bag lacks costs 6 of the violin's 27 points.
+  lacked = also_lost.keys().sum(thing => thing.text.words().filter(w => not is_everyday(w)).size)
   for shade in shades() {
-    stranger = described([counted(counts.0, "books"), counted(counts.1, "{shade} towels")])
+    own = bag(1, described(["violin"]))
+    stranger = bag(2, described([counted(counts.0, "books"), counted(counts.1, "{shade} towels")]))
     var lost = described(["violin", counted(counts.0, "{shade} shirts"), counted(counts.1, "hats")])
     for thing in also_lost { lost.contents.push(counted(none, thing.text)) }
 
-    pool = Pool([bag(1, described(["violin"])), bag(2, stranger)], [report(1, lost)], [])
-    matches = pool.bags_for(0, 10)
-    expect (shade, bag_ids(matches), matches[1].is_strong) == (shade, [1, 2], false)
+    for (first, second) in [(own, stranger), (stranger, own)] {
+      matches = Pool([first, second], [report(1, lost)], []).bags_for(0, 10)
+      expect (shade, bag_ids(matches), matches[1].is_strong) == (shade, [1, 2], false)
+      expect (matches[0].score.total() > matches[1].score.total()) == (lacked < 5)
+    }
   }
+}
+
+test "older bags that share only a shade don't crowd out one whose unusual item is canceled out" {
+  var bags = List.filled_by(10, id => bag(id, described(["navy towels"])))
+  bags.push(bag(10, described(["violin"])))
+  lost = described(["violin", "navy shirts", "drone", "kettle", "oud", "chess", "tripod"])
+  matches = Pool(bags, [report(1, lost)], []).bags_for(0, 10)
+  expect matches.all(each => each.score.total() == 30)
+  expect bag_ids(matches) == [10, 0, 1, 2, 3, 4, 5, 6, 7, 8]
 }
 
 // ## Against a plain model
@@ -64,6 +78,8 @@ table Thing | text: Str {
   coat      | "dark teal coat"
   ring      | "gold ring"
 }
+
+fn is_everyday(word: Str) -> Bool { word is "socks" | "coat" | "dark" | "teal" }
 
 type Shade = black | navy | red
 type Digit = unreadable | one | two
@@ -94,23 +110,23 @@ fn Sketch.words(self) -> Set<Text> {
   Set.of(@things.keys().flat_map(thing => thing.text.words().map(word => "{word}")))
 }
 
-// The total by README.md's rules, or none if the bag is ruled out.
-fn plain_total(lost: Sketch, found: Sketch, shelf: [Sketch]) -> Int? {
+// The total by README.md's rules and the shared weight, or none if the bag is ruled out.
+fn plain_rank(lost: Sketch, found: Sketch, shelf: [Sketch]) -> (Int, Int)? {
   if found.found_at < if lost.starts_here { 0 } else { 6 } { return none }
   has_digits = lost.last_digit != :unreadable and found.last_digit != :unreadable
   if has_digits and lost.last_digit != found.last_digit { return none }
 
   var shared = 0, missing = 0
   for word in lost.words() {
-    is_everyday = word is "socks" | "coat" | "dark" | "teal"
-    holders = shelf.count(other => other.words().has(word)) + if is_everyday { 200 } else { 1 }
+    holders = shelf.count(other => other.words().has(word))
+      + if is_everyday(word) { 200 } else { 1 }
     weight = min((4 * (shelf.size + 400) / holders).isqrt() - 1, 30)
     if found.words().has(word) { shared += weight } else { missing += weight }
   }
 
   is_red = lost.shade == :red or found.shade == :red
   color = if lost.shade == found.shade { 20 } else if is_red { 0 } else { 12 }
-  color + 10 + (if has_digits { 9 } else { 0 }) + max(shared - missing / 5, 0)
+  (color + 10 + (if has_digits { 9 } else { 0 }) + max(shared - missing / 5, 0), shared)
 }
 
 test "both rankings agree with scoring every pair and sorting" (
@@ -128,15 +144,15 @@ test "both rankings agree with scoring every pair and sorting" (
     rejected.map(((report_id, bag_id)) => Rejection { report_id, bag_id }),
   )
 
-  var pairs = List<(Int, Int, Int)>()  // Each is a report, a bag and their total.
+  var pairs = List<(Int, Int, (Int, Int))>()  // Each is a report, a bag and their rank.
   for report_id, sketch in lost {
     for bag_id, found in shelf {
       if rejected.any(pair => pair.0 == report_id and pair.1 == bag_id) { continue }
-      pairs.push((report_id, bag_id, plain_total(sketch, found, shelf) else continue))
+      pairs.push((report_id, bag_id, plain_rank(sketch, found, shelf) else continue))
     }
   }
 
-  pairs.sort_by(pair => -pair.2)
+  pairs.sort_by(pair => (-pair.2.0, -pair.2.1))
   for id in 0..lost.size {
     expect summary(pool.bags_for(id, most)) == pairs.filter(pair => pair.0 == id).first_items(most)
   }
@@ -147,6 +163,9 @@ test "both rankings agree with scoring every pair and sorting" (
   }
 }
 
-fn summary(matches: [Match]) -> List<(Int, Int, Int)> {
-  matches.map(found => (found.candidate.report.id, found.candidate.bag.id, found.score.total()))
+fn summary(matches: [Match]) -> List<(Int, Int, (Int, Int))> {
+  matches.map(found => {
+    rank = (found.score.total(), Int(found.overlap.shared))
+    (found.candidate.report.id, found.candidate.bag.id, rank)
+  })
 }
