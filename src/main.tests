@@ -629,21 +629,96 @@ test "each route admits its own roles and no others" {
   })
 }
 
-// This finds each route by itself, including any that's added later. In one world the bag matches
-// the agent's guess, and in the other it doesn't.
+// ## What each role can learn
+// These find each route by themselves, including any that's added later. Each plays a scene in two
+// worlds, and fails if an outsider is sent anything different.
+
+fn saxophone_bag() -> Text { described(["saxophone"], tag: "0176123456") }
+
+// It differs from that one in every way, and its tag rules it out.
+fn unrelated_bag() -> Text {
+  items = List.filled_by(50, n => "kettle {n}")
+  described(items.map(item => item[..]), "red", "9?????????").replace("hard_suitcase", "box")
+}
+
+// The agent guesses, and then guesses again.
+fn guess_saxophone(agent: TestClient) {
+  id = file_report(agent, saxophone_bag())
+  _ = agent.put("/reports/{id}", report_body(described(["saxophone", "socks"])))
+}
+
+// In one world the bag matches the agent's guess, and in the other it doesn't.
 test "nothing that an agent is sent depends on what's in a bag" {
   set_time_limit(5m)
+  (guessed, other) = each(
+    (bag_body(described(["saxophone"])), bag_body(described(["kettle"]))),
+    (bag_body(saxophone_bag()), bag_body(unrelated_bag(), "2027-02-28T07:00:00Z")),
+  )
+
   two_worlds.run(with_server, worlds => {
     Staff { handler, agent, supervisor } = hire_staff()
     _ = worlds.secretly_either(
       owner: supervisor,
       outsiders: [agent, anonymous()],
-      () => handler.post("/bags", bag_body(described(["saxophone"]))),
-      () => handler.post("/bags", bag_body(described(["kettle"]))),
+      () => handler.post("/bags", guessed),
+      () => handler.post("/bags", other),
     )
 
-    _ = file_report(agent, described(["saxophone"]))
-    _ = agent.put("/reports/1", report_body(described(["saxophone", "socks"])))
+    guess_saxophone(agent)
+  })
+}
+
+test "an agent can't tell that a bag which fits a report was found, or was rejected" {
+  set_time_limit(5m)
+  two_worlds.run(with_server, worlds => {
+    Staff { handler, agent, supervisor } = hire_staff()
+    report = file_report(agent, saxophone_bag())
+    _ = worlds.secretly(owner: supervisor, outsiders: [agent], () => {
+      _ = supervisor.put("/reports/{report}/rejections/{log_bag(handler, saxophone_bag())}", "")
+      handler.post("/bags", bag_body(saxophone_bag()))
+    })
+
+    guess_saxophone(agent)
+  })
+}
+
+test "an agent can't tell which bag a report was matched to" {
+  set_time_limit(5m)
+  two_worlds.run(with_server, worlds => {
+    Staff { handler, agent, supervisor } = hire_staff()
+    (strong, weak) = (log_bag(handler, saxophone_bag()), log_bag(handler, described([], "red")))
+    report = file_report(agent, saxophone_bag())
+    _ = worlds.secretly_either(
+      owner: supervisor,
+      outsiders: [agent],
+      () => release(supervisor, strong, report),
+      () => release(supervisor, weak, report),
+    )
+
+    expect agent.get("/reports/{report}").text_at("status") == "matched"
+    guess_saxophone(agent)
+    for bag in [strong, weak] {
+      _ = agent.put("/reports/{report}/rejections/{bag}", "")
+      _ = agent.post("/bags/{bag}/dispose", "")
+    }
+  })
+}
+
+// A handler knows the bags, so here it's the report that changes every score and question.
+test "nothing that a handler or an admin is sent depends on how well a bag fits a report" {
+  set_time_limit(5m)
+  two_worlds.run(with_server, worlds => {
+    Staff { handler, agent, supervisor } = hire_staff()
+    bag = log_bag(handler, saxophone_bag())
+    _ = worlds.secretly_either(
+      owner: supervisor,
+      outsiders: [handler, admin()],
+      () => agent.post("/reports", report_body(saxophone_bag())),
+      () => agent.post("/reports", report_body(unrelated_bag())),
+    )
+
+    _ = log_bag(handler, saxophone_bag())
+    _ = handler.put("/bags/{bag}", bag_body(described(["saxophone", "chess set"])))
   })
 }
 
@@ -658,6 +733,8 @@ test "an agent isn't shown a bag's contents even after it's released" {
     }
   })
 }
+
+// ## Any requests
 
 // Everyone works on the same bags, so there's one customer. This passes through each state, for the
 // search below to start from.
