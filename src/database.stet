@@ -96,5 +96,58 @@ pub Migrations is db.Schema {
           primary key (report_id, bag_id))
         """,
     ),
+
+    // A bag and a report are final once they have a release, so these only need checking when it's
+    // added. They share no code with src/luggage.stet, which decides the same things first.
+    // Older builds keep them too, so going back to one is safe.
+    db_rules.on_insert(
+      "release_is_by_supervisor",
+      "release",
+      "exists (select 1 from account where id = new.released_by and role = 'supervisor')",
+    ).ignorable(),
+    db_rules.on_insert(
+      "release_is_found_after_check_in",
+      "release",
+      """
+        (select found_at from bag where id = new.bag_id)
+          >= (select checked_in_at from report where id = new.report_id)
+        """,
+    ).ignorable(),
+    db_rules.on_insert(
+      "release_has_agreeing_tags",
+      "release",
+      """
+        not exists (
+          select 1 from bag, report, generate_series(1, 10) as place (n)
+          where bag.id = new.bag_id and report.id = new.report_id
+            and substr(bag.tag, place.n, 1) not in ('?', substr(report.tag, place.n, 1))
+            and substr(report.tag, place.n, 1) <> '?')
+        """,
+    ).ignorable(),
+
+    // The AIRPORT setting when the bag was released. A build from before this step leaves it null.
+    db.step("add_release_airport", "alter table release add column airport text").ignorable(),
+
+    // No flight up to the first that lands here is too long for the bag to have made it. As in
+    // `earliest_arrival`, a quarter of a flight is rounded down to a microsecond.
+    db_rules.on_insert(
+      "release_had_time_to_fly_here",
+      "release",
+      """
+        not exists (
+          select 1 from bag, report,
+            jsonb_array_elements(report.flights) with ordinality as leg (flight, n)
+          where bag.id = new.bag_id and report.id = new.report_id
+            and report.flights -> 0 ->> 'from' <> new.airport
+            and leg.n <= (
+              select min(landing.n)
+              from jsonb_array_elements(report.flights) with ordinality as landing (flight, n)
+              where landing.flight ->> 'to' = new.airport)
+            and 1000000 * extract(epoch from bag.found_at - report.checked_in_at)
+              < 3 * floor(250000 * extract(epoch from
+                (leg.flight ->> 'arrives_at')::timestamptz
+                  - (leg.flight ->> 'departs_at')::timestamptz)))
+        """,
+    ).ignorable(),
   ]
 }

@@ -522,6 +522,92 @@ test "the database itself refuses to release a bag twice, or to undo a release" 
   })
 }
 
+// What a route that checked nothing would send. Account 4 is the supervisor.
+fn forced_release(bag: Int, report: Int, by: Int = 4) -> Sql {
+  """
+    with gone as (update bag set status = 'released' where id = {bag}),
+      closed as (update report set status = 'matched' where id = {report})
+    insert into release (bag_id, report_id, released_by, airport)
+    values ({bag}, {report}, {by}, 'DXB')
+    """
+}
+
+test "the database itself refuses a release by anyone but a supervisor" {
+  with_server(() => {
+    Staff { handler, agent, supervisor: _ } = hire_staff()
+    (bag, report) = (log_bag(handler, described([])), file_report(agent, described([])))
+    for account in 1..=3 { expect is_refused(forced_release(bag, report, by: account)) }
+    expect not is_refused(forced_release(bag, report))
+  })
+}
+
+test "the database itself refuses a release if any one tag digit differs" {
+  with_server(() => {
+    Staff { handler, agent, supervisor: _ } = hire_staff()
+    report = file_report(agent, described([], tag: "0176123456"))
+    for at in 0..10 {
+      torn = log_bag(handler, described([], tag: "?".repeat(at) + "9" + "?".repeat(9 - at)))
+      expect is_refused(forced_release(torn, report))
+    }
+
+    bag = log_bag(handler, described([], tag: "0176?2????"))
+    expect not is_refused(forced_release(bag, file_report(agent, described([], tag: "??7612345?"))))
+  })
+}
+
+// Each leg is from, to, and the times on 2027-02-28 at which it leaves and lands.
+fn journey_body(legs: [(Str, Str, Str, Str)]) -> Text {
+  flights = legs.map(((from, to, departs, arrives)) => {
+    json.object()
+      .put("number", "EK2")
+      .put("from", from)
+      .put("to", to)
+      .put("departs_at", "2027-02-28T{departs}Z")
+      .put("arrives_at", "2027-02-28T{arrives}Z")
+      .finish()
+  })
+
+  `{"passenger":"Priya Nair","contact":"+971 50 555 0100","checked_in_at":"2027-02-28T01:00:00Z",`
+    + `"flights":[`
+    + flights.join(",")
+    + `],"description":`
+    + described([])
+    + "}"
+}
+
+test "the server and the database agree, to the microsecond, on when a bag could be here" {
+  long = ("LHR", "DOH", "02:00:00", "10:00:00")
+  hop = ("DOH", "DXB", "11:00:00", "12:00:00")
+  with_server(() => {
+    Staff { handler, agent, supervisor } = hire_staff()
+    for (body, too_soon, earliest) in [
+      (journey_body([long]), "00:59:59.999999", "01:00:00"),  // It never calls here.
+      (journey_body([long, hop]), "06:59:59.999999", "07:00:00"),
+      (journey_body([hop, ("DXB", "SYD", "13:00:00", "23:00:00")]), "01:44:59.999999", "01:45:00"),
+      (journey_body([hop, ("DXB", "DXB", "13:00:00", "23:00:00")]), "01:44:59.999999", "01:45:00"),
+      (journey_body([("DXB", "DOH", "02:00:00", "03:00:00"), hop]), "00:59:59.999999", "01:00:00"),
+      (
+        journey_body([("LHR", "DXB", "02:00:00", "10:00:00.000007")]),
+        "07:00:00.000002",
+        "07:00:00.000003",
+      ),
+    ] {
+      report = agent.post("/reports", body).int_at("id")
+      early = log_bag(handler, described([]), "2027-02-28T{too_soon}Z")
+      expect supervisor.get("/bags/{early}/matches").int_at("reports.size") == 0
+      expect release(supervisor, early, report).status() == 409
+      expect is_refused(forced_release(early, report))
+
+      bag = log_bag(handler, described([]), "2027-02-28T{earliest}Z")
+      expect supervisor.get("/bags/{bag}/matches").int_at("reports.0.id") == report
+      expect release(supervisor, bag, report).status() == 201
+    }
+
+    // The database can only check a flight's time if it's told which airport this is.
+    expect test_db.rows("select distinct airport from release") == [[some("DXB")]]
+  })
+}
+
 // ## Rejections
 
 test "a rejected bag isn't offered or released for that report, until that's undone" {

@@ -34,9 +34,10 @@ fn release(supervisor: Supervisor, edit tx: Tx, new: NewRelease) -> Created<Rele
     fail error.conflict("a supervisor has rejected this bag for this report")
   }
 
-  (report, bag) = (report_row.for_matching(settings.Given<Here>.get()), bag_row.for_matching())
+  here = settings.Given<Here>.get()
+  (report, bag) = (report_row.for_matching(here), bag_row.for_matching())
   candidate = luggage.candidate(report, bag) catch reason { fail refusal(reason) }
-  Created(save_release(supervisor, edit tx, candidate))
+  Created(save_release(supervisor, edit tx, candidate, here))
 }
 
 fn refusal(reason: Obstacle) -> error.Error {
@@ -47,7 +48,7 @@ fn refusal(reason: Obstacle) -> error.Error {
   }
 }
 
-fn save_release(supervisor: Supervisor, edit tx: Tx, candidate: Candidate) -> Release {
+fn save_release(supervisor: Supervisor, edit tx: Tx, candidate: Candidate, here: Here) -> Release {
   (bag_id, report_id) = (candidate.bag.id, candidate.report.id)
   tx.must_change(
     "update {access.bags_to_decide(supervisor)} set status = 'released' where id = {bag_id}"
@@ -56,8 +57,8 @@ fn save_release(supervisor: Supervisor, edit tx: Tx, candidate: Candidate) -> Re
     "update {access.reports_to_decide(supervisor)} set status = 'matched' where id = {report_id}"
   )
   row.required(tx.execute_one<Release>("""
-    insert into {access.releases(supervisor)} (bag_id, report_id, released_by)
-    values ({bag_id}, {report_id}, {supervisor.id}) returning *
+    insert into {access.releases(supervisor)} (bag_id, report_id, released_by, airport)
+    values ({bag_id}, {report_id}, {supervisor.id}, {here.airport}) returning *
     """))
 }
 
