@@ -34,6 +34,21 @@ pub fn calls_at(flights: [Flight], airport: Str) -> Bool {
   flights.any(flight => flight.from == airport or flight.to == airport)
 }
 
+// NOTES.md's rule: three quarters of each flight, up to the first that lands here, has passed since
+// check-in. It asks nothing of a journey that starts here or never lands here.
+pub spec fn had_time_to_fly(
+  checked_in_at: Moment,
+  flights: Flights,
+  here: Str,
+  found_at: Moment,
+) -> Bool {
+  if flights[0].from == here { return true }
+  landing = flights.find_where(flight => flight.to == here) else return true
+  every leg in 0..=landing {
+    found_at >= checked_in_at + (flights[leg].arrives_at - flights[leg].departs_at) / 4 * 3
+  }
+}
+
 // Returns the earliest that a bag could be found `here`.
 //
 // A bag doesn't always travel with its owner. It may go on an earlier flight, a faster one or a
@@ -42,6 +57,11 @@ pub fn calls_at(flights: [Flight], airport: Str) -> Bool {
 pub fn earliest_arrival(checked_in_at: Moment, flights: Flights, here: Str) -> Moment {
   claim result >= checked_in_at
   claim if flights[0].from == here or not calls_at(flights, here) { result == checked_in_at }
+
+  claim every found_at: Moment {
+    (found_at >= result)
+      == (found_at >= checked_in_at and had_time_to_fly(checked_in_at, flights, here, found_at))
+  }
 
   // A bag that came on its owner's own flight is never too early.
   claim if checked_in_at <= flights[0].departs_at {
@@ -53,7 +73,15 @@ pub fn earliest_arrival(checked_in_at: Moment, flights: Flights, here: Str) -> M
   if flights[0].from == here { return checked_in_at }
 
   var longest = 0s
-  for flight in flights {
+  for at, flight in flights {
+    // `longest` is the longest flight so far, and none of those lands here.
+    invariant every leg in 0..at {
+      flights[leg].to != here and flights[leg].arrives_at - flights[leg].departs_at <= longest
+    }
+
+    invariant longest == 0s
+      or any leg in 0..at { flights[leg].arrives_at - flights[leg].departs_at == longest }
+
     longest = max(longest, flight.arrives_at - flight.departs_at)
     if flight.to == here { return checked_in_at + longest / 4 * 3 }
   }

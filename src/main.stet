@@ -17,6 +17,33 @@ import ./matches
 import ./rejections
 import ./releases
 import ./reports
+import ./rules
+
+// A release is only saved for a held bag and an open report that the same transaction has locked,
+// and only if those rows allow it and nobody has rejected the pair.
+claim before releases.save_release(_, _, candidate, here) inside db.change {
+  any Tx.find_for_update<bags.BagRow> returned some(bag) {
+    any Tx.find_for_update<reports.ReportRow> returned some(report) {
+      (bag.id, bag.status) == (candidate.bag.id, :held)
+        and (report.id, report.status) == (candidate.report.id, :open)
+        and rules.could_be(bag, report, here)
+        and rejections.has(report_id: report.id, bag_id: bag.id) returned false
+    }
+  }
+}
+
+// Nor is a bag refused as impossible unless those rows rule it out.
+claim before releases.refusal(_) inside db.change {
+  any Tx.find_for_update<bags.BagRow> returned some(bag) {
+    any Tx.find_for_update<reports.ReportRow> returned some(report) {
+      any reports.ReportRow.for_matching(_, here) returned _ {
+        not rules.could_be(bag, report, here)
+      }
+    }
+  }
+}
+
+claim never uses access.releases except [releases.save_release, releases.list_releases]
 
 fn add_routes(edit router: http.Router<Text>) {
   accounts.add_routes(edit router)

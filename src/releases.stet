@@ -30,7 +30,7 @@ fn release(supervisor: Supervisor, edit tx: Tx, new: NewRelease) -> Created<Rele
     error.found(tx.find_for_update<ReportRow>(access.reports_to_decide(supervisor), new.report_id))
   bag_row.check_is_held()
   report_row.check_is_open()
-  if rejections.has(supervisor, edit tx, new.report_id, new.bag_id) {
+  if rejections.has(supervisor, edit tx, report_row.id, bag_row.id) {
     fail error.conflict("a supervisor has rejected this bag for this report")
   }
 
