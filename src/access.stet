@@ -48,9 +48,13 @@ pub OneOf<A: Audience> is verbs.Caller<Text> {
   checks = Role.all.filter(role => not A.roles.has(role)).map(role => role.name)
 
   fn admit(take by: SignedIn<Text>, _given: (), edit _tx: verbs.NoDatabase) -> OneOf<A> {
-    if not A.roles.any(role => Int(role) == by.role) { fail error.forbidden() }
+    check_role(by, A.roles)
     OneOf<A> { id: by.id.to_int() else panic("sign_in returns an account's number") }
   }
+}
+
+fn check_role(caller: SignedIn<Text>, allowed: [Role]) {
+  if not allowed.any(role => Int(role) == caller.role) { fail error.forbidden() }
 }
 
 pub type Handlers {}
@@ -93,12 +97,15 @@ Bags is tables.Shared {
   fixed = ["logged_by"]
 }
 
+// main.stet's claims say whose requests may reach this, and `all_reports`.
+fn all_bags() -> sql.Writable<Bags, sql.Everyone> { Bags.rows() }
+
 // Every way to the bags needs a handler or a supervisor. That's what keeps them from agents.
-pub fn bags(_: BagReader) -> sql.Rows<Bags> { Bags.rows().read_only() }
+pub fn bags(_: BagReader) -> sql.Rows<Bags> { all_bags().read_only() }
 
-pub fn bags_to_describe(_: Handler) -> sql.Writable<Bags, sql.Everyone> { Bags.rows() }
+pub fn bags_to_describe(_: Handler) -> sql.Writable<Bags, sql.Everyone> { all_bags() }
 
-pub fn bags_to_decide(_: Supervisor) -> sql.Writable<Bags, sql.Everyone> { Bags.rows() }
+pub fn bags_to_decide(_: Supervisor) -> sql.Writable<Bags, sql.Everyone> { all_bags() }
 
 pub type Reports {}
 
@@ -107,12 +114,14 @@ Reports is tables.Shared {
   fixed = ["filed_by"]
 }
 
+fn all_reports() -> sql.Writable<Reports, sql.Everyone> { Reports.rows() }
+
 // Handlers can't reach the reports, so they can't describe a bag to suit one.
-pub fn reports(_: ReportReader) -> sql.Rows<Reports> { Reports.rows().read_only() }
+pub fn reports(_: ReportReader) -> sql.Rows<Reports> { all_reports().read_only() }
 
-pub fn reports_to_file(_: Agent) -> sql.Writable<Reports, sql.Everyone> { Reports.rows() }
+pub fn reports_to_file(_: Agent) -> sql.Writable<Reports, sql.Everyone> { all_reports() }
 
-pub fn reports_to_decide(_: Supervisor) -> sql.Writable<Reports, sql.Everyone> { Reports.rows() }
+pub fn reports_to_decide(_: Supervisor) -> sql.Writable<Reports, sql.Everyone> { all_reports() }
 
 pub type Releases {}
 Releases is tables.Shared { name = "release" }

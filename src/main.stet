@@ -8,16 +8,56 @@ import system
 import server/config
 import server/db { Db, Tx }
 import server/http
+import server/tables
 import ./access { Role }
 import ./accounts
 import ./bags
 import ./database
 import ./journeys { Airport }
 import ./matches
+import ./questions
 import ./rejections
 import ./releases
 import ./reports
 import ./rules
+import ./scoring
+
+// ## Who sees what (rules 3, 4 and 8)
+// Each of these covers every route, including any that's added later.
+
+// The role that sign-in found for this request.
+spec fn caller_is(role: Role) -> Bool {
+  any access.check_role(caller, _) returned _ { caller.role == Int(role) }
+}
+
+// No statement in an agent's request can name the bags, nor one in a handler's the reports.
+claim before access.all_bags() inside http.run_route {
+  caller_is(:handler) or caller_is(:supervisor)
+}
+
+claim before access.all_reports() inside http.run_route {
+  caller_is(:agent) or caller_is(:supervisor)
+}
+
+// Only a supervisor's request reads or writes releases and rejections.
+claim before access.releases(_) inside http.run_route { caller_is(:supervisor) }
+claim before access.rejections(_) inside http.run_route { caller_is(:supervisor) }
+
+// There's no other way to those tables.
+claim never uses tables.Shared.whole
+
+claim never uses tables.Shared.rows except [
+  access.all_bags,
+  access.all_reports,
+  access.releases,
+  access.rejections,
+]
+
+// Scores and questions aren't saved, and are only worked out in a supervisor's request.
+claim before scoring.score(_, _) inside http.run_route { caller_is(:supervisor) }
+claim before questions.question(_, _) inside http.run_route { caller_is(:supervisor) }
+
+// ## What's released (rules 1, 2, 5 and 7)
 
 // A release is only saved for a held bag and an open report that the same transaction has locked,
 // and only if those rows allow it and nobody has rejected the pair.
@@ -44,6 +84,8 @@ claim before releases.refusal(_) inside db.change {
 }
 
 claim never uses access.releases except [releases.save_release, releases.list_releases]
+
+// ## The server
 
 fn add_routes(edit router: http.Router<Text>) {
   accounts.add_routes(edit router)
