@@ -121,17 +121,64 @@ const everyday = Set.of(stems("""
   """))
 
 // How many of the bags on the shelf hold each word.
-pub type Rarity { bags: Size = 0, holders: Map<Text, Size> = Map() }
+pub type Rarity {
+  bags: Size = 0,
+  holders: Map<Text, Size> = Map(),
+  pub readonly shelf: ProofOnly<List<Set<Text>>> = proof_only([]),  // The words of each bag.
+}
+  claim @bags == @shelf.size
+  claim every word: Text { (@holders.get(word) else 0) == bags_with(@shelf, word) }
 
-pub fn Rarity.new() -> Rarity { Rarity {} }
+pub spec fn bags_with(shelf: [Set<Text>], word: Str) -> Int {
+  shelf.count(words => words.has(word))
+}
+
+pub spec fn is_everyday_word(word: Str) -> Bool { everyday.has(word) }
+
+pub fn Rarity.new() -> Rarity {
+  claim result.shelf.size == 0
+
+  Rarity {}
+}
 
 pub fn Rarity.count_bag(edit self, words: Set<Text>) {
+  claim identical(@shelf, old @shelf + [words])
+
   @bags += 1
-  for word in words { @holders.get_or_insert(word, 0) += 1 }
+  for word in words {
+    invariant every other: Text {
+      (@holders.get(other) else 0)
+        == bags_with(@shelf, other) + if words.has(other) and not _rest.has(other) { 1 } else { 0 }
+    }
+
+    @holders.get_or_insert(word, 0) += 1
+  }
+
+  @shelf = proof_only(@shelf + [words])
 }
 
 pub fn Rarity.weight(self, word: Str) -> Weight {
   weigh(@holders.get(word) else 0, @bags, everyday.has(word))
+}
+
+// Rule 6, of the bags that were counted: a word that fewer of them hold never weighs less, unless
+// it alone is on the everyday list.
+pub proof fn unusual_word_never_weighs_less(rarity: Rarity, unusual: Text, common: Text) {
+  require bags_with(rarity.shelf, unusual) <= bags_with(rarity.shelf, common)
+  require is_everyday_word(common) or not is_everyday_word(unusual)
+  claim rarity.weight(unusual) >= rarity.weight(common)
+}
+
+// On a shelf of under 100, a word that's on the everyday list weighs less than any that isn't.
+pub proof fn everyday_word_is_lightest(rarity: Rarity, usual: Text, other: Text) {
+  require rarity.shelf.size < 100, is_everyday_word(usual), not is_everyday_word(other)
+  claim rarity.weight(usual) <= 2 and rarity.weight(usual) < rarity.weight(other)
+}
+
+// A word that only one bag holds weighs nearly the most, on a shelf of any size.
+pub proof fn unique_word_is_heavy(rarity: Rarity, word: Text) {
+  require bags_with(rarity.shelf, word) == 1, not is_everyday_word(word)
+  claim rarity.weight(word) >= 27
 }
 
 // A word that's in half of all bags weighs 1, one in a tenth 5, and one in a hundredth 19.
