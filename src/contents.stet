@@ -1,6 +1,8 @@
 // What's in a bag, and how much it says that two descriptions have a word in common.
 //
 // Items are free text, and are compared by their words, so "Saxophone" matches "alto saxophones".
+part sharing_proof
+
 import unicode
 
 pub type Item = Text
@@ -159,6 +161,19 @@ pub fn Rarity.count_bag(edit self, words: Set<Text>) {
 
 pub fn Rarity.weight(self, word: Str) -> Weight {
   weigh(@holders.get(word) else 0, @bags, everyday.has(word))
+}
+
+// The weight of the words that are in both sets.
+pub spec fn Rarity.shared_weight(self, a: Set<Text>, b: Set<Text>) -> Int {
+  @weight_among(a.keys(), b.keys())
+}
+
+pub spec fn Rarity.weight_among(self, words: [Text], among: [Text]) -> Int {
+  words.sum(word => if among.has(word) { Int(@weight(word)) } else { 0 })
+}
+
+pub spec fn Rarity.total_weight(self, words: Set<Text>) -> Int {
+  words.keys().sum(word => Int(@weight(word)))
 }
 
 // Rule 6, of the bags that were counted: a word that fewer of them hold never weighs less, unless

@@ -3,6 +3,7 @@ import sql { Row }
 import ./contents { Rarity }
 import ./luggage { Bag, Candidate, Report }
 import ./scoring { Bar, Overlap, Score }
+import ./word_index { WordIndex }
 
 pub data Match { candidate: Candidate, overlap: Overlap, score: Score, is_strong: Bool }
 
@@ -27,14 +28,14 @@ pub type Pool {
 }
 
 pub fn Pool.new(take bags: List<Bag>, take reports: List<Report>, rejections: [Rejection]) -> Pool {
-  var rarity = Rarity(), bag_words = WordIndex {}
+  var rarity = Rarity(), bag_words = WordIndex()
   for bag in bags {
     words = contents.words_of_all(bag.description.contents)
     rarity.count_bag(words)
     bag_words.add(words)
   }
 
-  var report_words = WordIndex {}, report_weights = List<Size>()
+  var report_words = WordIndex(), report_weights = List<Size>()
   for report in reports {
     words = contents.words_of_all(report.description.contents)
     report_weights.push(words.keys().sum(word => Int(rarity.weight(word))))
@@ -56,7 +57,8 @@ pub fn Pool.new(take bags: List<Bag>, take reports: List<Report>, rejections: [R
 
 // Returns the best `most` bags for a report, best first. Ties keep the pool's order.
 pub fn Pool.bags_for(self, report_at: Size, most: Size) -> List<Match> {
-  shared = @bag_words.shared_weights(@reports[report_at].description, @rarity)
+  words = contents.words_of_all(@reports[report_at].description.contents)
+  shared = @bag_words.shared_weights(words, @rarity)
   var best = List<Match>()
   for bag_at in 0..@bags.size {
     if @compare(report_at, bag_at, shared[bag_at]) is some(found) {
@@ -69,7 +71,8 @@ pub fn Pool.bags_for(self, report_at: Size, most: Size) -> List<Match> {
 
 // Returns the best `most` reports for a bag, with the same scores that `bags_for` gives.
 pub fn Pool.reports_for(self, bag_at: Size, most: Size) -> List<Match> {
-  shared = @report_words.shared_weights(@bags[bag_at].description, @rarity)
+  words = contents.words_of_all(@bags[bag_at].description.contents)
+  shared = @report_words.shared_weights(words, @rarity)
   var best = List<Match>()
   for report_at in 0..@reports.size {
     if @compare(report_at, bag_at, shared[report_at]) is some(found) {
@@ -94,23 +97,4 @@ fn Pool.keep_if_among_best(self, edit best: List<Match>, take found: Match, most
   if place >= most or @rejections.has(pair) { return }
   best.insert(place, found)
   best.truncate(most)
-}
-
-// The positions of the descriptions that have each word.
-type WordIndex { size: Size = 0, positions: Map<Text, List<Size>> = Map() }
-
-fn WordIndex.add(edit self, words: Set<Text>) {
-  for word in words { @positions.get_or_insert(word, []).push(@size) }
-  @size += 1
-}
-
-// Returns, for each position, the weight of the words that it shares with `description`.
-fn WordIndex.shared_weights(self, description: luggage.Description, rarity: Rarity) -> List<Size> {
-  var shared = List<Size>.filled(@size, 0)
-  for word in contents.words_of_all(description.contents) {
-    weight = rarity.weight(word)
-    for at in @positions.get(word) else continue { shared[at] += weight }
-  }
-
-  shared
 }
