@@ -1,7 +1,7 @@
 // How much speaks for a candidate, in points.
 import json { Json }
 import ./looks { Likeness }
-import ./luggage { Candidate }
+import ./luggage { Bag, Candidate, Report }
 import ./tags
 
 // The total at which a match is strong.
@@ -56,7 +56,28 @@ const serial_digit_points = 9
 const whole_tag_points = 30
 const misrouted_points = -8
 
+// README.md's points for all but the contents.
+pub spec fn outside_points(report: Report, bag: Bag) -> Int {
+  opaque
+
+  (lost, found) = (report.description, bag.description)
+  airline = tags.same_digits(lost.tag, found.tag, 0, 4)
+  serial = tags.same_digits(lost.tag, found.tag, 4, 10)
+  color_points(looks.compare_colors(lost.color, found.color))
+    + shape_points(looks.compare_shapes(lost.shape, found.shape))
+    + airline
+    + 9 * serial
+    + (if airline + serial == 10 { 30 } else { 0 })
+    - (if report.calls_here { 0 } else { 8 })
+}
+
+pub spec fn contents_points(shared: Int, missing: Int) -> Int { max(shared - missing / 5, 0) }
+
 pub fn score(candidate: Candidate, overlap: Overlap) -> Score {
+  claim result.total()
+    == outside_points(candidate.report, candidate.bag)
+      + contents_points(overlap.shared, overlap.missing)
+
   spec reported_tag = candidate.report.description.tag
   spec found_tag = candidate.bag.description.tag
 

@@ -39,10 +39,17 @@ pub fn agree(a: Tag, b: Tag) -> Bool {
   true
 }
 
+pub spec fn same_digits(a: Tag, b: Tag, from: Int, to: Int) -> Int {
+  require 0 <= from <= to <= size
+
+  range_list(from, to).count(at => '0' <= a[at] <= '9' and a[at] == b[at])
+}
+
 // Counts the positions in `from..to` at which both tags show the same digit.
 pub fn shared_digits(a: Tag, b: Tag, from: Int, to: Int) -> Int {
   require 0 <= from <= to <= size
   claim 0 <= result <= to - from
+  claim result == same_digits(a, b, from, to)
   claim if a == b and not a.has('?') { result == to - from }
   claim if a == unknown or b == unknown { result == 0 }
 
