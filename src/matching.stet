@@ -68,11 +68,67 @@ pub spec fn Pool.scores(self, found: Match) -> Bool {
     and found.candidate.report == @reports[found.report_at]
     and found.candidate.bag == @bags[found.bag_at]
     and found.overlap.shared == @shared(found.report_at, found.bag_at)
-    and found.score.total() == @total(found.report_at, found.bag_at)
+    and found.score.exact_total() == @total(found.report_at, found.bag_at)
+}
+
+pub spec fn Pool.has_rejection(self, pair: Rejection) -> Bool { @rejections.has(pair) }
+
+// The bag could be the report's, and no supervisor has said that it isn't.
+pub spec fn Pool.allows(self, report_at: Int, bag_at: Int) -> Bool {
+  require 0 <= report_at < @reports.size, 0 <= bag_at < @bags.size
+
+  luggage.is_possible(@reports[report_at], @bags[bag_at]) and not @has_rejection(Rejection {
+    report_id: @reports[report_at].id,
+    bag_id: @bags[bag_at].id,
+  })
+}
+
+// What decides a pair's place in a list.
+pub spec data Standing { total: Int, shared: Int, report_at: Int, bag_at: Int }
+
+pub spec fn Pool.standing(self, report_at: Int, bag_at: Int) -> Standing {
+  require 0 <= report_at < @reports.size, 0 <= bag_at < @bags.size
+
+  Standing {
+    total: @total(report_at, bag_at),
+    shared: @shared(report_at, bag_at),
+    report_at,
+    bag_at,
+  }
+}
+
+pub spec fn Match.standing(self) -> Standing {
+  Standing {
+    total: @score.exact_total(),
+    shared: @overlap.shared,
+    report_at: @report_at,
+    bag_at: @bag_at,
+  }
+}
+
+// NOTES.md's order: by total, then by shared weight, and then the older first. In one list, only
+// one of the two positions varies.
+pub spec fn is_ahead(a: Standing, b: Standing) -> Bool {
+  if a.total != b.total { return a.total > b.total }
+  if a.shared != b.shared { return a.shared > b.shared }
+  a.report_at + a.bag_at < b.report_at + b.bag_at
+}
+
+pub spec fn is_in_order(best: [Match]) -> Bool {
+  every later in 0..best.size {
+    every earlier in 0..later { is_ahead(best[earlier].standing(), best[later].standing()) }
+  }
+}
+
+// The pair is in the list, unless that's full of pairs that are ahead of it.
+pub spec fn accounts_for(best: [Match], most: Int, pair: Standing) -> Bool {
+  (any found in best { found.standing() == pair })
+    or (best.size == most and every found in best { is_ahead(found.standing(), pair) })
 }
 
 pub fn Pool.new(take bags: List<Bag>, take reports: List<Report>, rejections: [Rejection]) -> Pool {
   claim result.bags == old bags and result.reports == old reports
+  claim every pair: Rejection { result.has_rejection(pair) == rejections.has(pair) }
 
   var rarity = Rarity(), bag_words = WordIndex()
   for bag in bags {
@@ -103,12 +159,31 @@ pub fn Pool.new(take bags: List<Bag>, take reports: List<Report>, rejections: [R
 
 // Returns the best `most` bags for a report, best first. Ties keep the pool's order.
 pub fn Pool.bags_for(self, report_at: Size, most: Size) -> List<Match> {
-  claim every found in result { found.report_at == report_at and @scores(found) }
+  claim result.size <= most and is_in_order(result)
+  claim every found in result {
+    found.report_at == report_at and @scores(found) and @allows(report_at, found.bag_at)
+  }
+
+  claim every bag_at in 0..@bags.size {
+    if @allows(report_at, bag_at) { accounts_for(result, most, @standing(report_at, bag_at)) }
+  }
 
   words = contents.words_of_all(@reports[report_at].description.contents)
   shared = @bag_words.shared_weights(words, @rarity)
   var best = List<Match>()
   for bag_at in 0..@bags.size {
+    invariant best.size <= most and is_in_order(best)
+    invariant every found in best {
+      found.report_at == report_at
+        and found.bag_at < bag_at
+        and @scores(found)
+        and @allows(report_at, found.bag_at)
+    }
+
+    invariant every done in 0..bag_at {
+      if @allows(report_at, done) { accounts_for(best, most, @standing(report_at, done)) }
+    }
+
     if @compare(report_at, bag_at, shared[bag_at]) is some(found) {
       @keep_if_among_best(edit best, found, most)
     }
@@ -119,12 +194,31 @@ pub fn Pool.bags_for(self, report_at: Size, most: Size) -> List<Match> {
 
 // Returns the best `most` reports for a bag, with the same scores that `bags_for` gives.
 pub fn Pool.reports_for(self, bag_at: Size, most: Size) -> List<Match> {
-  claim every found in result { found.bag_at == bag_at and @scores(found) }
+  claim result.size <= most and is_in_order(result)
+  claim every found in result {
+    found.bag_at == bag_at and @scores(found) and @allows(found.report_at, bag_at)
+  }
+
+  claim every report_at in 0..@reports.size {
+    if @allows(report_at, bag_at) { accounts_for(result, most, @standing(report_at, bag_at)) }
+  }
 
   words = contents.words_of_all(@bags[bag_at].description.contents)
   shared = @report_words.shared_weights(words, @rarity)
   var best = List<Match>()
   for report_at in 0..@reports.size {
+    invariant best.size <= most and is_in_order(best)
+    invariant every found in best {
+      found.bag_at == bag_at
+        and found.report_at < report_at
+        and @scores(found)
+        and @allows(found.report_at, bag_at)
+    }
+
+    invariant every done in 0..report_at {
+      if @allows(done, bag_at) { accounts_for(best, most, @standing(done, bag_at)) }
+    }
+
     proof contents.sharing_is_mutual(@rarity, words, @report_words.added[report_at])
     if @compare(report_at, bag_at, shared[report_at]) is some(found) {
       @keep_if_among_best(edit best, found, most)
@@ -151,9 +245,41 @@ fn Pool.compare(self, report_at: Size, bag_at: Size, shared: Size) -> Match? {
 
 // Rejections are looked up last, since few matches get that far.
 fn Pool.keep_if_among_best(self, edit best: List<Match>, take found: Match, most: Size) {
+  proved require best.size <= most and is_in_order(best)
+  proved require every each in best {
+    each.report_at + each.bag_at < found.report_at + found.bag_at
+  }
+
+  spec is_rejected = @rejections.has(Rejection {
+    report_id: (old found).candidate.report.id,
+    bag_id: (old found).candidate.bag.id,
+  })
+
+  claim best.size <= most and is_in_order(best)
+  claim every each in best {
+    (old best).has(each) or (each == old found and not is_rejected)
+  }
+
+  claim is_rejected or accounts_for(best, most, (old found).standing())
+  claim every pair: Standing {
+    if accounts_for(old best, most, pair) { accounts_for(best, most, pair) }
+  }
+
   place = best.partition_point(other => other.rank() >= found.rank())
   pair = Rejection { report_id: found.candidate.report.id, bag_id: found.candidate.bag.id }
   if place >= most or @rejections.has(pair) { return }
+  spec standing = found.standing()
+  prove place == 0 or is_ahead(best[place - 1].standing(), standing)
+  prove place == best.size or is_ahead(standing, best[place].standing())
+  prove every at in 0..place { is_ahead(best[at].standing(), standing) }
+  prove every at in place..best.size { is_ahead(standing, best[at].standing()) }
   best.insert(place, found)
+  prove is_in_order(best)
+  spec longer = best
+  prove every at in 0..old best.size {
+    longer[if at < place { at } else { at + 1 }] == (old best)[at]
+  }
+
   best.truncate(most)
+  prove every at in 0..best.size { best[at] == longer[at] }
 }

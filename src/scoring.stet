@@ -28,6 +28,9 @@ pub Score is Json
 
 pub fn Score.total(self) -> Int { @color + @shape + @tag + @contents + @route }
 
+// The same for claims, where it can't overflow.
+pub spec fn Score.exact_total(self) -> Int { @color + @shape + @tag + @contents + @route }
+
 pub fn Score.is_strong(self, bar: Bar) -> Bool { @total() >= bar }
 
 // Returns whether `other` is too good to pass over in favor of this one.
@@ -74,7 +77,7 @@ pub spec fn outside_points(report: Report, bag: Bag) -> Int {
 pub spec fn contents_points(shared: Int, missing: Int) -> Int { max(shared - missing / 5, 0) }
 
 pub fn score(candidate: Candidate, overlap: Overlap) -> Score {
-  claim result.total()
+  claim result.exact_total()
     == outside_points(candidate.report, candidate.bag)
       + contents_points(overlap.shared, overlap.missing)
 
