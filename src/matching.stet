@@ -27,12 +27,14 @@ pub type Pool {
   pub readonly bags: List<Bag>,
   pub readonly reports: List<Report>,
   pub readonly rarity: Rarity,
-  bar: Bar,
+  pub readonly bar: Bar,
   bag_words: WordIndex,
   report_words: WordIndex,
   report_weights: List<Size>,  // The weight of all of each report's words.
   rejections: Set<Rejection>,
 }
+  claim @bar == scoring.bar_for(@bags.size)
+
   // Rarity is counted from each bag once, and the indexes have the words of the right descriptions.
   claim @rarity.shelf.size == @bags.size and identical(@bag_words.added, @rarity.shelf)
   claim @report_words.added.size == @reports.size and @report_weights.size == @reports.size
@@ -69,6 +71,7 @@ pub spec fn Pool.scores(self, found: Match) -> Bool {
     and found.candidate.bag == @bags[found.bag_at]
     and found.overlap.shared == @shared(found.report_at, found.bag_at)
     and found.score.exact_total() == @total(found.report_at, found.bag_at)
+    and found.is_strong == (found.score.exact_total() >= @bar)
 }
 
 pub spec fn Pool.has_rejection(self, pair: Rejection) -> Bool { @rejections.has(pair) }

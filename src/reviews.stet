@@ -33,11 +33,43 @@ pub data ReportReview {
 
 pub ReportReview is Json { writes_null = true }
 
+// Each bag shown could be the report's, and is shown with its own description and total.
+pub spec fn offers_only_possible(pool: Pool, report_at: Int, shown: [Ranked]) -> Bool {
+  0 <= report_at < pool.reports.size and every each in shown {
+    any bag_at, bag in pool.bags {
+      (each.id, each.description) == (bag.id, bag.description)
+        and pool.allows(report_at, bag_at)
+        and each.total == pool.total(report_at, bag_at)
+    }
+  }
+}
+
+// Rule 5: this id is shown, unless ten others are that score at least as much.
+pub spec fn is_shown_or_outscored(shown: [Ranked], id: Int, total: Int) -> Bool {
+  (any each in shown { each.id == id })
+    or (shown.size == 10 and every each in shown { each.total >= total })
+}
+
 pub fn of_report(pool: Pool, report_at: Size) -> ReportReview {
+  claim result.report_id == pool.reports[report_at].id
+  claim offers_only_possible(pool, report_at, result.bags)
+  claim every bag_at, bag in pool.bags {
+    if pool.allows(report_at, bag_at) {
+      is_shown_or_outscored(result.bags, bag.id, pool.total(report_at, bag_at))
+    }
+  }
+
   review(pool, pool.reports[report_at], pool.bags_for(report_at, most_shown))
 }
 
 fn review(pool: Pool, report: Report, matches: [Match]) -> ReportReview {
+  claim result.report_id == report.id and result.bags.size == matches.size
+  claim every at, shown in result.bags {
+    shown.id == matches[at].candidate.bag.id
+      and shown.description == matches[at].candidate.bag.description
+      and shown.total == matches[at].score.exact_total()
+  }
+
   ReportReview {
     report_id: report.id,
     description: report.description,
@@ -79,6 +111,21 @@ pub data BagReview {
 pub BagReview is Json { writes_null = true }
 
 pub fn of_bag(pool: Pool, bag_at: Size) -> BagReview {
+  claim result.bag_id == pool.bags[bag_at].id
+  claim every each in result.reports {
+    any report_at, report in pool.reports {
+      (each.id, each.description) == (report.id, report.description)
+        and pool.allows(report_at, bag_at)
+        and each.total == pool.total(report_at, bag_at)
+    }
+  }
+
+  claim every report_at, report in pool.reports {
+    if pool.allows(report_at, bag_at) {
+      is_shown_or_outscored(result.reports, report.id, pool.total(report_at, bag_at))
+    }
+  }
+
   bag = pool.bags[bag_at]
   matches = pool.reports_for(bag_at, most_shown)
   BagReview {
@@ -97,26 +144,68 @@ pub fn of_bag(pool: Pool, bag_at: Size) -> BagReview {
 pub data Queue { items: List<ReportReview>, next: Int? }
 pub Queue is Json { writes_null = true }
 
+pub spec fn is_sound(pool: Pool, item: ReportReview) -> Bool {
+  any report_at, report in pool.reports {
+    item.report_id == report.id and offers_only_possible(pool, report_at, item.bags)
+  }
+}
+
+pub spec fn has_strong_match(pool: Pool, report_at: Int) -> Bool {
+  0 <= report_at < pool.reports.size and any bag_at in 0..pool.bags.size {
+    pool.allows(report_at, bag_at) and pool.total(report_at, bag_at) >= pool.bar
+  }
+}
+
+pub spec fn is_in_id_order(reports: [Report]) -> Bool {
+  every later in 0..reports.size {
+    every earlier in 0..later { reports[earlier].id < reports[later].id }
+  }
+}
+
 // Goes through the reports whose ids are above `after`, until it has found `limit` with a strong
 // match or has tried `most_tried`. Each is tried against the whole shelf, so without that second
 // limit a backlog that matches nothing could outlast any request.
 pub fn queue(pool: Pool, after: Int, limit: Int, most_tried: Int) -> Queue {
   require limit >= 1, most_tried >= 1
+  claim every item in result.items { is_sound(pool, item) }
+
+  // A page skips no report that has a strong match.
+  claim if is_in_id_order(pool.reports) {
+    every at, report in pool.reports {
+      if after < report.id <= (result.next else report.id) and has_strong_match(pool, at) {
+        any item in result.items { item.report_id == report.id }
+      }
+    }
+  }
 
   start = pool.reports.partition_point(report => report.id <= after)
   var items = List<ReportReview>()
   for at in start..pool.reports.size {
+    invariant every item in items { is_sound(pool, item) }
+    invariant every done in start..at {
+      if has_strong_match(pool, done) {
+        any item in items { item.report_id == pool.reports[done].id }
+      }
+    }
+
     if items.size == limit or at - start == most_tried {
       return Queue { items, next: pool.reports[at - 1].id }
     }
 
     matches = pool.bags_for(at, most_shown)
+    prove if has_strong_match(pool, at) { matches.size > 0 and matches[0].is_strong }
     best = matches.first() else continue
     if not best.is_strong { continue }
 
     // A close runner-up is shown even if it isn't strong, since the question is about it.
     shown = matches.filter(each => each.is_strong or best.score.is_rivaled_by(each.score))
-    items.push(review(pool, pool.reports[at], shown))
+    prove every each in shown {
+      each.report_at == at and pool.scores(each) and pool.allows(at, each.bag_at)
+    }
+
+    item = review(pool, pool.reports[at], shown)
+    prove offers_only_possible(pool, at, item.bags)
+    items.push(item)
   }
 
   Queue { items, next: none }
