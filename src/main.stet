@@ -66,7 +66,7 @@ claim before releases.save_release(_, _, candidate, here) inside db.change {
     any Tx.find_for_update<reports.ReportRow> returned some(report) {
       (bag.id, bag.status) == (candidate.bag.id, :held)
         and (report.id, report.status) == (candidate.report.id, :open)
-        and rules.could_be(bag, report, here)
+        and rules.could_be(bag.found_at, bag.description.tag, report, here)
         and rejections.has(report_id: report.id, bag_id: bag.id) returned false
     }
   }
@@ -77,7 +77,7 @@ claim before releases.refusal(_) inside db.change {
   any Tx.find_for_update<bags.BagRow> returned some(bag) {
     any Tx.find_for_update<reports.ReportRow> returned some(report) {
       any reports.ReportRow.for_matching(_, here) returned _ {
-        not rules.could_be(bag, report, here)
+        not rules.could_be(bag.found_at, bag.description.tag, report, here)
       }
     }
   }

@@ -1,13 +1,11 @@
 // NOTES.md's rules 1, 2 and 7, in terms of the rows as they're saved. Only claims use this.
-import ./bags { BagRow }
 import ./journeys
 import ./reports { Here, ReportRow }
-import ./tags
+import ./tags { Tag }
 
-pub spec fn could_be(bag: BagRow, report: ReportRow, here: Here) -> Bool {
-  bag.found_at >= report.checked_in_at
-    and tags.digits_agree(report.description.tag, bag.description.tag)
-    and journeys.had_time_to_fly(
-      report.checked_in_at, report.flights.value, here.airport, bag.found_at,
-    )
+// Whether a bag that was found at this time, with this tag, could be the one in the report.
+pub spec fn could_be(found_at: Moment, tag: Tag, report: ReportRow, here: Here) -> Bool {
+  found_at >= report.checked_in_at
+    and tags.digits_agree(report.description.tag, tag)
+    and journeys.had_time_to_fly(report.checked_in_at, report.flights.value, here.airport, found_at)
 }
