@@ -1,4 +1,6 @@
 // Ranks the bags on the shelf against the open reports, in either direction.
+part fairness
+
 import sql { Row }
 import ./contents { Rarity }
 import ./luggage { Bag, Candidate, Report }

@@ -1,0 +1,95 @@
+// Rules 6 and 10, of whole pools. Nothing calls these. `Pool.total` and `Pool.standing` are what
+// the rankings are proved to go by.
+part of matching
+
+spec fn Pool.both_have(self, report_at: Int, bag_at: Int, word: Text) -> Bool {
+  require 0 <= report_at < @reports.size, 0 <= bag_at < @bags.size
+
+  @report_words.added[report_at].has(word) and @rarity.shelf[bag_at].has(word)
+}
+
+spec fn Pool.looks_as_good(self, report_at: Int, bag_at: Int, other_at: Int) -> Bool {
+  require 0 <= report_at < @reports.size, 0 <= bag_at < @bags.size, 0 <= other_at < @bags.size
+
+  scoring.outside_points(@reports[report_at], @bags[bag_at])
+    >= scoring.outside_points(@reports[report_at], @bags[other_at])
+}
+
+// Rule 6: a bag that shares an unusual word where another shares a common one never scores less.
+pub proof fn unusual_never_counts_for_less(
+  pool: Pool,
+  report_at: Size,
+  own_at: Size,
+  other_at: Size,
+  unusual: Text,
+  common: Text,
+) {
+  require report_at < pool.reports.size, own_at < pool.bags.size, other_at < pool.bags.size
+  require pool.looks_as_good(report_at, own_at, other_at)
+  require pool.both_have(report_at, own_at, unusual),
+    not pool.both_have(report_at, other_at, unusual)
+  require every word: Text {
+    if pool.both_have(report_at, other_at, word) {
+      word == common or pool.both_have(report_at, own_at, word)
+    }
+  }
+
+  require contents.bags_with(pool.rarity.shelf, unusual)
+    <= contents.bags_with(pool.rarity.shelf, common)
+  require contents.is_everyday_word(common) or not contents.is_everyday_word(unusual)
+  claim pool.total(report_at, own_at) >= pool.total(report_at, other_at)
+
+  contents.unusual_word_never_weighs_less(pool.rarity, unusual, common)
+  contents.swap_shared(
+    pool.rarity,
+    pool.report_words.added[report_at],
+    pool.rarity.shelf[own_at],
+    pool.rarity.shelf[other_at],
+    unusual,
+    common,
+  )
+  prove pool.shared(report_at, own_at) >= pool.shared(report_at, other_at)
+  more_shared_earns_no_less(
+    pool.shared(report_at, other_at),
+    pool.shared(report_at, own_at),
+    pool.rarity.total_weight(pool.report_words.added[report_at]),
+  )
+}
+
+// Rule 10: on a shelf of under 100, a bag that shares a word that isn't everyday is listed ahead of
+// one that shares only a shade, or any one everyday word. That's so whichever was logged first, and
+// whatever else the report has. Counts aren't words.
+pub proof fn shade_never_beats_unusual(
+  pool: Pool,
+  report_at: Size,
+  own_at: Size,
+  other_at: Size,
+  unusual: Text,
+  shade: Text,
+) {
+  require report_at < pool.reports.size, own_at < pool.bags.size, other_at < pool.bags.size
+  require pool.bags.size < 100, pool.looks_as_good(report_at, own_at, other_at)
+  require pool.both_have(report_at, own_at, unusual), not contents.is_everyday_word(unusual)
+  require contents.is_everyday_word(shade)
+  require every word: Text {
+    if pool.both_have(report_at, other_at, word) { word == shade }
+  }
+
+  claim pool.total(report_at, own_at) >= pool.total(report_at, other_at)
+  claim is_ahead(pool.standing(report_at, own_at), pool.standing(report_at, other_at))
+
+  contents.everyday_word_is_lightest(pool.rarity, shade, unusual)
+  contents.swap_shared(
+    pool.rarity,
+    pool.report_words.added[report_at],
+    pool.rarity.shelf[own_at],
+    pool.rarity.shelf[other_at],
+    unusual,
+    shade,
+  )
+}
+
+proof fn more_shared_earns_no_less(less: Int, more: Int, whole: Int) {
+  require less <= more
+  claim scoring.contents_points(less, whole - less) <= scoring.contents_points(more, whole - more)
+}
