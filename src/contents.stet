@@ -1,7 +1,7 @@
 // What's in a bag, and how much it says that two descriptions have a word in common.
 //
 // Items are free text, and are compared by their words, so "Saxophone" matches "alto saxophones".
-part sharing_proof
+part counts_proof, sharing_proof
 
 import unicode
 
@@ -15,16 +15,25 @@ pub type Items = List<Item> where it.size <= 50, "must have at most 50 items"
 const filler = Set.of(stems("an and for from in my of on ones or pair set some the to twos with"))
 
 // Returns the words of an item, without case, accents, plural endings, filler or counts.
-pub fn words_of(item: Str) -> List<Text> {
-  folded = fold(item)
+pub fn words_of(item: Str) -> List<Text> { compared_words(split(fold(item))) }
+
+fn compared_words(typed: [Str]) -> List<Text> {
+  claim result == compared_among(typed, typed.size)
+
   var words = List<Text>()
-  for at, word in split(folded) {
-    if is_too_short(word) or is_count(word, is_first: at == 0) { continue }
-    stemmed = stem(word)
-    if not filler.has(stemmed) { words.push(stemmed) }
+  for at, word in typed {
+    invariant words == compared_among(typed, at)
+
+    if compared_form(word, is_first: at == 0) is some(form) { words.push(form) }
   }
 
   words
+}
+
+fn compared_form(word: Str, is_first: Bool) -> Text? {
+  if is_too_short(word) or is_count(word, is_first) { return none }
+  stemmed = stem(word)
+  if filler.has(stemmed) { none } else { stemmed }
 }
 
 pub fn words_of_all(items: [Item]) -> Set<Text> { Set.of(items.flat_map(item => words_of(item))) }

@@ -1,4 +1,4 @@
-import ./samples { CountWord, shades }
+import ./samples { Count, CountWord, counted, shades }
 
 test "two ways of writing one thing have the same words" {
   (a, b) = each(
@@ -63,6 +63,18 @@ test "a word isn't a count just because it has the stem of one" {
 
 test "any text can be split into words, and none is empty" (item: Text) {
   expect words_of(item).all(word => not word.is_empty())
+}
+
+type Thing = Text where it.char_count() <= 50
+
+// This is the part of rule 9 that isn't proved: a count is split off whole, whatever is beside it.
+test "any two counts before any text leave the same words" (thing: Thing, a: Count, b: Count) {
+  leading = [a, b].map(count => match count {
+    :spelled(word, _) => counted(Count.spelled(word, :before), thing)
+    else => counted(count, thing)
+  })
+
+  expect words_of(leading[0]) == words_of(leading[1])
 }
 
 test "a word counts once, however often it's listed" {

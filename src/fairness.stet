@@ -1,4 +1,4 @@
-// Rules 6 and 10, of whole pools. Nothing calls these. `Pool.total` and `Pool.standing` are what
+// Rules 6, 9 and 10, of whole pools. Nothing calls these. `Pool.total` and `Pool.standing` are what
 // the rankings are proved to go by.
 part of matching
 
@@ -92,4 +92,32 @@ pub proof fn shade_never_beats_unusual(
 proof fn more_shared_earns_no_less(less: Int, more: Int, whole: Int) {
   require less <= more
   claim scoring.contents_points(less, whole - less) <= scoring.contents_points(more, whole - more)
+}
+
+// Rule 9: a total depends on contents only by their words, which `counts_change_no_words` is about.
+pub proof fn same_words_same_total(a: Pool, b: Pool, report_at: Size, bag_at: Size) {
+  require report_at < a.reports.size, report_at < b.reports.size, bag_at < a.bags.size
+  require a.reports[report_at].calls_here == b.reports[report_at].calls_here
+  require reads_the_same(a.reports[report_at].description, b.reports[report_at].description)
+  require a.bags.size == b.bags.size
+  require every at in 0..a.bags.size {
+    reads_the_same(a.bags[at].description, b.bags[at].description)
+  }
+
+  claim a.total(report_at, bag_at) == b.total(report_at, bag_at)
+
+  prove every at in 0..a.bags.size { identical(a.rarity.shelf[at], b.rarity.shelf[at]) }
+  prove identical(a.rarity.shelf, b.rarity.shelf)
+
+  contents.same_shelf_same_weights(
+    a.rarity,
+    b.rarity,
+    a.report_words.added[report_at],
+    a.rarity.shelf[bag_at],
+  )
+}
+
+spec fn reads_the_same(a: luggage.Description, b: luggage.Description) -> Bool {
+  (a.color, a.shape, a.tag) == (b.color, b.shape, b.tag)
+    and identical(contents.words_of_all(a.contents), contents.words_of_all(b.contents))
 }
