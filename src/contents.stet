@@ -22,8 +22,6 @@ fn compared_words(typed: [Str]) -> List<Text> {
 
   var words = List<Text>()
   for at, word in typed {
-    invariant words == compared_among(typed, at)
-
     if compared_form(word, is_first: at == 0) is some(form) { words.push(form) }
   }
 

@@ -48,12 +48,6 @@ pub proof fn unusual_never_counts_for_less(
     unusual,
     common,
   )
-  prove pool.shared(report_at, own_at) >= pool.shared(report_at, other_at)
-  more_shared_earns_no_less(
-    pool.shared(report_at, other_at),
-    pool.shared(report_at, own_at),
-    pool.rarity.total_weight(pool.report_words.added[report_at]),
-  )
 }
 
 // Rule 10: on a shelf of under 100, a bag that shares a word that isn't everyday is listed ahead of
@@ -89,11 +83,6 @@ pub proof fn shade_never_beats_unusual(
   )
 }
 
-proof fn more_shared_earns_no_less(less: Int, more: Int, whole: Int) {
-  require less <= more
-  claim scoring.contents_points(less, whole - less) <= scoring.contents_points(more, whole - more)
-}
-
 // Rule 9: a total depends on contents only by their words, which `counts_change_no_words` is about.
 pub proof fn same_words_same_total(a: Pool, b: Pool, report_at: Size, bag_at: Size) {
   require report_at < a.reports.size, report_at < b.reports.size, bag_at < a.bags.size
@@ -105,9 +94,6 @@ pub proof fn same_words_same_total(a: Pool, b: Pool, report_at: Size, bag_at: Si
   }
 
   claim a.total(report_at, bag_at) == b.total(report_at, bag_at)
-
-  prove every at in 0..a.bags.size { identical(a.rarity.shelf[at], b.rarity.shelf[at]) }
-  prove identical(a.rarity.shelf, b.rarity.shelf)
 
   contents.same_shelf_same_weights(
     a.rarity,

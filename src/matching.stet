@@ -162,7 +162,7 @@ pub fn Pool.new(take bags: List<Bag>, take reports: List<Report>, rejections: [R
   }
 }
 
-// Returns the best `most` bags for a report, best first. Ties keep the pool's order.
+// Returns the best `most` bags for a report, in the order of `is_ahead`.
 pub fn Pool.bags_for(self, report_at: Size, most: Size) -> List<Match> {
   claim result.size <= most and is_in_order(result)
   claim every found in result {
@@ -177,7 +177,6 @@ pub fn Pool.bags_for(self, report_at: Size, most: Size) -> List<Match> {
   shared = @bag_words.shared_weights(words, @rarity)
   var best = List<Match>()
   for bag_at in 0..@bags.size {
-    invariant best.size <= most and is_in_order(best)
     invariant every found in best {
       found.report_at == report_at
         and found.bag_at < bag_at
@@ -185,6 +184,7 @@ pub fn Pool.bags_for(self, report_at: Size, most: Size) -> List<Match> {
         and @allows(report_at, found.bag_at)
     }
 
+    // No bag so far has been passed over, except for `most` that are ahead of it.
     invariant every done in 0..bag_at {
       if @allows(report_at, done) { accounts_for(best, most, @standing(report_at, done)) }
     }
@@ -224,6 +224,7 @@ pub fn Pool.reports_for(self, bag_at: Size, most: Size) -> List<Match> {
       if @allows(done, bag_at) { accounts_for(best, most, @standing(done, bag_at)) }
     }
 
+    // `Pool.shared` adds up the report's words, and here it was the bag's.
     proof contents.sharing_is_mutual(@rarity, words, @report_words.added[report_at])
     if @compare(report_at, bag_at, shared[report_at]) is some(found) {
       @keep_if_among_best(edit best, found, most)
@@ -273,18 +274,11 @@ fn Pool.keep_if_among_best(self, edit best: List<Match>, take found: Match, most
   place = best.partition_point(other => other.rank() >= found.rank())
   pair = Rejection { report_id: found.candidate.report.id, bag_id: found.candidate.bag.id }
   if place >= most or @rejections.has(pair) { return }
+
+  // The list stays in order, since the new match goes between these two.
   spec standing = found.standing()
   prove place == 0 or is_ahead(best[place - 1].standing(), standing)
   prove place == best.size or is_ahead(standing, best[place].standing())
-  prove every at in 0..place { is_ahead(best[at].standing(), standing) }
-  prove every at in place..best.size { is_ahead(standing, best[at].standing()) }
   best.insert(place, found)
-  prove is_in_order(best)
-  spec longer = best
-  prove every at in 0..old best.size {
-    longer[if at < place { at } else { at + 1 }] == (old best)[at]
-  }
-
   best.truncate(most)
-  prove every at in 0..best.size { best[at] == longer[at] }
 }

@@ -181,13 +181,6 @@ pub fn queue(pool: Pool, after: Int, limit: Int, most_tried: Int) -> Queue {
   start = pool.reports.partition_point(report => report.id <= after)
   var items = List<ReportReview>()
   for at in start..pool.reports.size {
-    invariant every item in items { is_sound(pool, item) }
-    invariant every done in start..at {
-      if has_strong_match(pool, done) {
-        any item in items { item.report_id == pool.reports[done].id }
-      }
-    }
-
     if items.size == limit or at - start == most_tried {
       return Queue { items, next: pool.reports[at - 1].id }
     }

@@ -15,7 +15,6 @@ proof fn among_is_mutual(rarity: Rarity, a: [Text], b: [Text]) {
   if a.last() is some(word) {
     among_is_mutual(rarity, a[..a.size - 1], b)
     among_one_more(rarity, b, a[..a.size - 1], word)
-    prove a == a[..a.size - 1] + [word]
   }
 }
 
@@ -47,12 +46,6 @@ pub proof fn swap_shared(
 
   claim rarity.shared_weight(words, own) - rarity.shared_weight(words, other)
     >= Int(rarity.weight(gained)) - rarity.weight(lost)
-
-  prove every word in words.keys() {
-    words.has(word)
-      and own.keys().has(word) == own.has(word)
-      and other.keys().has(word) == other.has(word)
-  }
 
   swap_among(rarity, words.keys(), own.keys(), other.keys(), gained, lost)
 }

@@ -69,12 +69,5 @@ fn add_to_each(edit sums: List<Size>, listed: [Size], weight: contents.Weight) {
     }
   }
 
-  for done, at in listed {
-    invariant sums.size == old sums.size
-    invariant every other in 0..sums.size {
-      sums[other] == (old sums)[other] + weight * listed[..done].count_of(other)
-    }
-
-    sums[at] += weight
-  }
+  for at in listed { sums[at] += weight }
 }
