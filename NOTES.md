@@ -2,6 +2,8 @@
 
 ## Open questions about the spec
 - **Are "1,000" and "10-12" counts?** A word ends at any punctuation, so only the first group of digits is a count, and "000" or "12" is weighed as a later number. By the same rule, the 12 of "12-string guitar" is a count.
+- **Should one shared unusual item always earn points?** Contents points stop at 0, so if the bag lacks about five of the report's other unusual words, it ties with a bag that shares only a shade. Rule 10 holds because shared weight settles the tie, but the two totals are the same.
+- **Is rule 6 about words or items?** It's kept for words. An item of two fairly common words, such as a "hair dryer" that one bag in a hundred holds, can earn 38, where the rarest single word earns 30.
 
 ## Rules that must always hold
 1. A bag that was found before I checked in is never offered or released as mine.

@@ -85,19 +85,30 @@ Two matches within 10 points are **close**, and the reply then has a `question`.
 
 ## What's proved, and what's tested
 
-Proved, for every input:
-- A bag that was found before check-in, or whose readable digits differ from the report's, is never a candidate. Matches and releases are made only from candidates.
-- A bag that's found after one of its owner's flights has landed here, with no digit misread, is never ruled out, however its looks and contents are described.
-- A word that fewer bags hold never weighs less, unless it alone is on the built-in list of everyday words. More shared weight never lowers a score.
-- On a shelf of under 100 bags, a word on that list weighs at most 2, and less than any word that isn't on it. That the shades are on the list is only tested.
+The numbers are those of the rules in NOTES.md. A proof can't see what a SQL statement does, so each starts from the rows that were loaded. It covers the calls that return, and doesn't rule out a panic.
+
+**Proved, for every route:**
+- (1, 2, 7) A release is only saved for a held bag and an open report that its transaction has locked, and only if the bag was found after check-in, had time to fly here, and has no readable digit that differs. Only a bag that fails one of those is refused as impossible.
+- (3, 4, 8) Only a handler's or a supervisor's request can query the bags, and only an agent's or a supervisor's the reports. Only a supervisor's can reach releases or rejections, or work out a score or a question. This trusts sign-in to find the caller's role. It doesn't stop a supervisor's route from copying a bag's contents into a report.
+
+**Proved, for every shelf:**
+- (1, 2, 7) The lists of matches, and the queue, offer only pairs that pass those three checks and haven't been rejected.
+- (5) A report's or a bag's list has every such pair, unless it has ten that score at least as much. If the reports are loaded in order, a page of the queue skips none that has a strong match. Looks and contents never rule a pair out, and a bag that's found after its owner's flight has landed here, with no digit misread, passes all three checks.
+- Each total in those lists follows the table above, given each word's weight and the points for color and shape. Rarity counts each held bag once for each of its words.
+- (6) A word that fewer bags hold never weighs less, unless it alone is on the built-in list of everyday words. With that exception, a bag that shares it in place of a commoner word never scores less, if the rest of its points are as good.
+- (9) Once items are split into words, changing a count changes no word that's compared, and the same words give the same totals.
+- (10) On a shelf of under 100 bags, an everyday word weighs at most 2. A bag that shares only one such word ranks below one that shares any word that isn't everyday, if that one's color, shape and tag earn as much. Their totals can tie.
 - A whole tag that agrees is always strong, and color and shape alone never are.
 
-The database checks, on every write, that a bag has at most one release and a report at most one bag, and that a release is never changed.
+**Checked by the database,** on every write:
+- (3) A bag has at most one release and a report at most one bag. A release is by a supervisor, and is never changed or deleted. Nor is its bag or report.
+- (1, 2, 7) A new release's bag was found after check-in, had time to fly here, and has no readable digit that differs. The flight's time is only checked if the release names the airport, which this build's do and older builds' don't.
 
-Only tested:
-- Loading the right rows, splitting items into words and counting them, ranking (against a plain model), and choosing questions.
-- That changing a count never changes a score or a question, and that on a nearly empty shelf, counts and a shade never beat an unusual item.
-- Who may call each route, and that what an agent is sent doesn't depend on a bag's contents.
+**Only tested:**
+- Saving and loading the right rows (against a plain model), sign-in, and that the routes send the lists that were proved, and accept a valid release.
+- Splitting items into words, that the shades are on the everyday list, the weights' exact values, which colors and shapes are alike and their points, and whether flights call here.
+- Choosing questions and rivals, and that a count never changes a question.
+- Who may call each route. That nothing an agent is sent depends on the bags, apart from a report being matched, and that nothing a handler or an admin is sent depends on how well a report fits. How long a reply takes isn't compared.
 - Releases that race with each other, with corrections and with rejections, or that meet crashes and lost replies.
 
 Each request for matches reads the whole backlog. With 10,000 bags and 5,000 reports, one report's matches take about 0.2 s, and a page of `/matches` up to 1 s. At five times that size they take five times as long. On the made-up bags in test/busy_airport.py, 96 in 100 owners' bags are strong and ranked first, and 3 in 100 reports whose bags aren't there get a wrong strong match. The points haven't been tuned on real bags.
