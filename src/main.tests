@@ -60,6 +60,18 @@ test "a token stops working once it's replaced or revoked" {
   })
 }
 
+test "the first admin's token can't be revoked or replaced by a route, since it's a setting" {
+  with_server(() => {
+    for client in [admin(), hire("bo", :admin)] {
+      for reply in [client.delete("/accounts/1/token"), client.post("/accounts/1/token", "")] {
+        expect reply.status() == 409 and reply.contains("ADMIN_TOKEN")
+      }
+    }
+
+    expect admin().get("/accounts").json_at("items.0.has_token") == "true"
+  })
+}
+
 // ## Bags
 // The clock starts at 09:00 on 2027-03-01. Times here are on the day before.
 
