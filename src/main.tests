@@ -72,6 +72,45 @@ test "the first admin's token can't be revoked or replaced by a route, since it'
   })
 }
 
+// Account 1 is the first admin's, and the rest are one of each role.
+type AccountId = Int where 1 <= it <= 5
+type TokenStep = replace(AccountId) | revoke(AccountId)
+type TokenSteps = List<TokenStep> where it.size <= 4
+
+test "a token works just until a reply says that it was replaced or revoked" (steps: TokenSteps) {
+  with_server(() => {
+    var issued: List<(Int, Text)> = [(1, admin_token)]
+    for role in Role.all {
+      added = admin().post("/accounts", json.object().put("name", "ann").put("role", role).finish())
+      issued.push((added.int_at("id"), added.text_at("token")))
+    }
+
+    var current = Map.of_pairs(issued)
+    operator = hire("bo", :admin)
+    for step in steps {
+      match step {
+        :replace(id) => {
+          reply = operator.post("/accounts/{id}/token", "")
+          if reply.status() == 201 {
+            issued.push((id, reply.text_at("token")))
+            current[id] = reply.text_at("token")
+          }
+        }
+        :revoke(id) => if operator.delete("/accounts/{id}/token").status() == 204 {
+          _ = current.swap_remove(id)
+        }
+      }
+    }
+
+    listed = operator.get("/accounts")
+    for (id, token) in issued {
+      works = with_token("ann", token).get("/accounts").status() != 401
+      expect (id, works) == (id, current.get(id) == token)
+      expect listed.json_at("items.{id - 1}.has_token") == "{current.has(id)}"
+    }
+  })
+}
+
 // ## Bags
 // The clock starts at 09:00 on 2027-03-01. Times here are on the day before.
 
