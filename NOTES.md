@@ -33,4 +33,4 @@
 - No bag, report or release is ever deleted, so a passenger's data is kept for good.
 - Agents share all reports. Each can read and correct any of them, whatever the airline.
 - An agent learns that a report was matched, but not to which bag. A handler sees no reports.
-- An admin sees neither bags nor reports, but can issue a token for any role. The first admin's token is the `ADMIN_TOKEN` setting, and is revoked by changing that.
+- An admin sees neither bags nor reports, but can issue a token for any role. The first admin's only token is the `ADMIN_TOKEN` setting, and is revoked by changing that. Tokens that an admin issued outlast the admin's own.

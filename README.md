@@ -38,7 +38,7 @@ Each account has one role, and no role includes another.
 | Route | Who | What |
 |-|-|-|
 | `POST /accounts`, `GET /accounts` | admin | Add an account and get its token, or list them |
-| `POST`, `DELETE /accounts/:id/token` | admin | Replace or revoke a token |
+| `POST`, `DELETE /accounts/:id/token` | admin | Replace or revoke a token. The first admin's gets 409, so change `ADMIN_TOKEN` instead |
 | `POST /bags`, `PUT /bags/:id` | handler | Log a bag, or correct it |
 | `GET /bags`, `GET /bags/:id` | handler, supervisor | `?status=` is `held` (the default), `released` or `disposed` |
 | `POST /reports`, `PUT /reports/:id` | agent | File a report about one bag, or correct it |

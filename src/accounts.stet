@@ -1,4 +1,5 @@
 // An admin adds accounts, and hands out their tokens.
+import error
 import json { Json }
 import sql { Row }
 import server/auth
@@ -33,13 +34,23 @@ fn add_account(admin: Staff<Text>, edit tx: Tx, new: NewAccount) -> http.Respons
 data Account is Json, Row { id: Int, name: Text, role: Role, has_token: Bool }
 
 fn list_accounts(admin: Staff<Text>, paging: Paging) -> Page<Account> {
-  accounts: sql.Rows<Account> =
-    "select id, name, role, token_hash is not null as has_token from {access.accounts(admin)}"
+  accounts: sql.Rows<Account> = """
+    select id, name, role, (token_hash is not null or id = {access.first_admin_id}) as has_token
+    from {access.accounts(admin)}
+    """
+
   db.page<Account>(accounts, "id", paging.page())
+}
+
+fn check_token_is_stored(id: Int) {
+  if id == access.first_admin_id {
+    fail error.conflict("this account's token is the ADMIN_TOKEN setting, so change that instead")
+  }
 }
 
 // The account's last token stops working.
 fn replace_token(admin: Staff<Text>, edit tx: Tx, id: Int) -> http.Response {
+  check_token_is_stored(id)
   token = auth.new_token()
   tx.must_change("update {access.accounts(admin)} set token_hash = {token.hash} where id = {id}")
   http.json_with_token(201, "token", token)
@@ -47,5 +58,6 @@ fn replace_token(admin: Staff<Text>, edit tx: Tx, id: Int) -> http.Response {
 
 // The account stays, since bags, reports and releases name it.
 fn revoke_token(admin: Staff<Text>, edit tx: Tx, id: Int) {
+  check_token_is_stored(id)
   tx.must_change("update {access.accounts(admin)} set token_hash = null where id = {id}")
 }

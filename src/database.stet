@@ -149,5 +149,15 @@ pub Migrations is db.Schema {
                   - (leg.flight ->> 'departs_at')::timestamptz)))
         """,
     ).ignorable(),
+
+    // The first admin's only token is the ADMIN_TOKEN setting. A stored one would outlast it.
+    db.step(
+      "first_admin_has_no_stored_token",
+      """
+        update account set token_hash = null where id = 1;
+        alter table account
+          add constraint first_admin_has_no_stored_token check (id <> 1 or token_hash is null)
+        """,
+    ).ignorable(),
   ]
 }

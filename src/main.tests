@@ -72,6 +72,15 @@ test "the first admin's token can't be revoked or replaced by a route, since it'
   })
 }
 
+test "a token that an older build stored for the first admin is removed, and can't come back" {
+  older = database.Migrations.steps[..18]  // Those before "first_admin_has_no_stored_token".
+  stored: Sql = "update account set token_hash = sha256('leaked') where id = 1"
+  test_db.run(main, older, inserts: [stored], () => {
+    expect test_db.rows("select count(token_hash) from account") == [[some("0")]]
+    expect is_refused(stored)
+  })
+}
+
 // Account 1 is the first admin's, and the rest are one of each role.
 type AccountId = Int where 1 <= it <= 5
 type TokenStep = replace(AccountId) | revoke(AccountId)
