@@ -445,6 +445,29 @@ test "a count and a shade don't make an item worth asking about" {
   })
 }
 
+// ## Words
+
+test "different things in Hindi, Malayalam, Thai or Japanese have nothing in common" {
+  (found, lost) = each(
+    ("किताब", "ताला"),  // A book and a lock.
+    ("फूल", "फल"),       // Flowers and fruit.
+    ("സാരി", "കസേര"),   // A sari and a chair.
+    ("ข้าว", "ขาว"),     // Rice and white.
+    ("かぎ", "かき"),   // A key and a persimmon.
+  )
+
+  with_server(() => {
+    expect ranking(stock([[found]], [lost]).get("/reports/1/matches")) == [(1, 30, false)]
+  })
+}
+
+test "one shared word earns one word's points, whatever is in it or beside it" {
+  (found, lost) = each(("किताब", "किताब"), ("Lego™", "Lego"), ("saxo\u{ad}phone", "saxophone"))
+  with_server(() => {
+    expect ranking(stock([[found]], [lost]).get("/reports/1/matches")) == [(1, 57, true)]
+  })
+}
+
 // ## Releases
 
 fn release(client: TestClient, bag_id: Int, report_id: Int) -> Reply {
