@@ -30,6 +30,46 @@ test "different things keep different words" {
   expect words_of(a) != words_of(b)
 }
 
+fn chars_in(property: Str) -> List<Char> {
+  ranges = unicode.property_ranges(property) else panic("there's no such property")
+  var chars = List<Char>()
+  for range in ranges.chunks(2) {
+    for code in range[0]..=range[1] { chars.push(Char.of(u32(code)) else panic("a surrogate")) }
+  }
+
+  chars
+}
+
+test "no mark ends a word" {
+  for mark in chars_in(each("Nonspacing_Mark", "Spacing_Mark")) {
+    expect (mark, words_of("कल{mark}कल").size) == (mark, 1)
+  }
+}
+
+test "a mark that's part of a word's spelling tells it from another word" {
+  script = each("Devanagari", "Bengali", "Tamil", "Telugu", "Malayalam", "Sinhala", "Thai")
+  letter = chars_in(script).filter(c => unicode.is_letter(c))[10]
+  for mark in chars_in(script)
+      .filter(c => unicode.category(c) is :nonspacing_mark | :spacing_mark) {
+    // People often leave out Hindi's dot below a letter.
+    is_same = words_of("{letter}{mark}") == words_of("{letter}")
+    expect (mark, is_same) == (mark, mark == '\u{93c}')
+  }
+}
+
+test "every symbol and punctuation mark ends a word, and adds nothing to it" {
+  for sign in chars_in(each("Symbol", "Punctuation")) {
+    expect (sign, words_of("lego{sign}drone").join(" ")) == (sign, "lego drone")
+  }
+}
+
+test "a character that can't be seen changes no word, unless it's a space" {
+  for hidden in chars_in("Default_Ignorable_Code_Point") {
+    words = if hidden == '\u{200b}' { "saxo phone" } else { "saxophone" }
+    expect (hidden, words_of("saxo{hidden}phone").join(" ")) == (hidden, words)
+  }
+}
+
 test "no count word is compared, wherever it stands" {
   word = each(CountWord.all).name
   for item in ["{word} drones", "drones, {word}", "a set of {word.upper_ascii()} drones"] {
