@@ -39,13 +39,25 @@ pub fn words_of_all(items: [Item]) -> Set<Text> { Set.of(items.flat_map(item => 
 fn stems(text: Str) -> List<Text> { split(fold(text)).map(word => stem(word)) }
 
 fn fold(text: Str) -> Text {
-  if text.is_ascii() { text.lower_ascii() } else { without_marks(text) }
+  if text.is_ascii() { return text.lower_ascii() }
+
+  var plain = ""
+  for c in unicode.fold_full(unicode.nfkd(without_symbols(text))).chars {
+    if not is_optional(c) { plain.push_char(c) }
+  }
+
+  plain
 }
 
 fn split(text: Str) -> List<Str> {
-  unicode
-    .split_where(text, c => not (unicode.is_letter(c) or unicode.is_digit(c)))
-    .filter(word => not word.is_empty())
+  unicode.split_where(text, c => not is_in_word(c)).filter(word => not word.is_empty())
+}
+
+// Indian scripts and Thai write their vowels as marks.
+fn is_in_word(c: Char) -> Bool {
+  unicode.is_letter(c)
+    or unicode.is_digit(c)
+    or unicode.category(c) is :nonspacing_mark | :spacing_mark
 }
 
 // These aren't stemmed, or "TENS unit" and "Dubai Sevens" would each lose a word.
@@ -67,16 +79,32 @@ fn is_western_or_arabic_digit(c: Char) -> Bool {
 // The s of "men's" or the T of "T-shirt" says nothing, but one Chinese character can be a word.
 fn is_too_short(word: Str) -> Bool { word.size < 2 }
 
-const arabic_stretch: Char = '\u{640}'
+const zero_width_space: Char = '\u{200b}'
 
-// Accents and Arabic vowel marks are typed by some people and not by others.
-fn without_marks(text: Str) -> Text {
-  var plain = ""
-  for c in unicode.fold_full(unicode.nfkd(text)).chars {
-    if unicode.category(c) != :nonspacing_mark and c != arabic_stretch { plain.push_char(c) }
+// Symbols and punctuation become spaces before NFKD can spell them out, as it does the ™ of
+// "Lego™".
+fn without_symbols(text: Str) -> Text {
+  var spaced = ""
+  for c in text.chars {
+    is_gap = c == zero_width_space or unicode.is_punctuation_or_symbol(c)
+    spaced.push_char(if is_gap { ' ' } else { c })
   }
 
-  plain
+  spaced
+}
+
+// Whether some people type this in a word and others don't.
+fn is_optional(c: Char) -> Bool {
+  match c {
+    '\u{640}' | '\u{93c}' => true     // The Arabic stretch, and Hindi's dot below a letter.
+    '\u{3099}' | '\u{309a}' => false  // These look like accents, but make other Japanese letters.
+    else => unicode.is_default_ignorable(c) or is_accent_or_optional_vowel(c)
+  }
+}
+
+// A mark's script is `inherited` if several scripts use it, as they do accents.
+fn is_accent_or_optional_vowel(c: Char) -> Bool {
+  unicode.category(c) == :nonspacing_mark and unicode.script(c) is :inherited | :arabic | :hebrew
 }
 
 // The first ending that fits is replaced. The result needn't be English, as long as a singular and

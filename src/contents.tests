@@ -20,6 +20,9 @@ test "two ways of writing one thing have the same words" {
     ("Café crème", "cafe creme"),
     ("إبريق", "ابريق"),
     ("عُود", "عـــود"),
+    ("שׁוֹפָר", "שופר"),
+    ("साड़ी", "साडी"),
+    ("バッグ", "ﾊﾞｯｸﾞ"),
   )
 
   expect words_of(a) == words_of(b) and not words_of(a).is_empty()
