@@ -468,6 +468,17 @@ test "one shared word earns one word's points, whatever is in it or beside it" {
   })
 }
 
+test "a shared \"and\" earns nothing in Arabic, and a toe isn't taken for \"to\"" {
+  (found, lost, total) = each(
+    ("قميص و حذاء", "عطر و جوارب", 30),  // A shirt and shoes, against perfume and socks.
+    ("toe ring", "toe ring", 84),
+  )
+
+  with_server(() => {
+    expect stock([[found]], [lost]).get("/reports/1/matches").int_at("bags.0.total") == total
+  })
+}
+
 // ## Releases
 
 fn release(client: TestClient, bag_id: Int, report_id: Int) -> Reply {
