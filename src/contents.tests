@@ -73,6 +73,30 @@ test "a character that can't be seen changes no word, unless it's a space" {
   }
 }
 
+const english_filler: Str =
+  "an and for from in my of on ones or pair pairs set sets some the to twos with"
+
+test "filler between any two things adds no word, in English or in Arabic" (a: Thing, b: Thing) {
+  for word in "{english_filler} و أو او من في على إلى الى مع بعض زوج طقم".words() {
+    expect (word, words_of("{a} drone {word} {b}")) == (word, words_of("{a} drone {b}"))
+  }
+}
+
+// Every word of up to three letters.
+fn short_words() -> List<Text> {
+  letters = "abcdefghijklmnopqrstuvwxyz".char_list().map(c => "{c}")
+  longer = letters.flat_map(a => letters.flat_map(b => (letters + [""]).map(c => a + b + c)))
+  letters + longer
+}
+
+test "no word is left out, unless it's one letter, a count or filler" {
+  for word in short_words() {
+    is_left_out =
+      word.size == 1 or CountWord.from_name(word) is not none or english_filler.words().has(word)
+    expect (word, words_of(word).is_empty()) == (word, is_left_out)
+  }
+}
+
 test "no count word is compared, wherever it stands" {
   word = each(CountWord.all).name
   for item in ["{word} drones", "drones, {word}", "a set of {word.upper_ascii()} drones"] {
