@@ -12,7 +12,11 @@ pub type Items = List<Item> where it.size <= 50, "must have at most 50 items"
 
 // ## Words
 
-const filler = Set.of(stems("an and for from in my of on ones or pair set some the to twos with"))
+// These are written as `fold` leaves them. They aren't stemmed, or "toe" would be taken for "to".
+const filler = Set.of(split("""
+  an and for from in my of on ones or pair pairs set sets some the to twos with
+  الى او بعض زوج طقم على في مع من و
+  """))
 
 // Returns the words of an item, without case, accents, plural endings, filler or counts.
 pub fn words_of(item: Str) -> List<Text> { compared_words(split(fold(item))) }
@@ -29,9 +33,8 @@ fn compared_words(typed: [Str]) -> List<Text> {
 }
 
 fn compared_form(word: Str, is_first: Bool) -> Text? {
-  if is_too_short(word) or is_count(word, is_first) { return none }
-  stemmed = stem(word)
-  if filler.has(stemmed) { none } else { stemmed }
+  if is_too_short(word) or is_count(word, is_first) or filler.has(word) { return none }
+  stem(word)
 }
 
 pub fn words_of_all(items: [Item]) -> Set<Text> { Set.of(items.flat_map(item => words_of(item))) }
