@@ -14,6 +14,15 @@ test "two ways of writing one thing have the same words" {
     ("knife", "knives"),
     ("glove", "gloves"),
     ("lens", "lenses"),
+    ("thermos", "thermoses"),
+    ("canvas", "canvases"),
+    ("bus", "buses"),
+    ("ice axe", "ice axes"),
+    ("tea leaf", "tea leaves"),
+    ("shelf", "shelves"),
+    ("preserve", "preserves"),
+    ("brioche", "brioches"),
+    ("fez", "fezzes"),
     ("men's T-shirt", "2 men shirts"),
     ("egg", "dozens of eggs"),
     ("blue", "blue ones"),
