@@ -38,7 +38,15 @@ test "two ways of writing one thing have the same words" {
 }
 
 test "different things keep different words" {
-  (a, b) = each(("cap", "cape"), ("suit", "suite"), ("iPhone 14", "iPhone 15"), ("茶", "酒"))
+  (a, b) = each(
+    ("cap", "cape"),
+    ("suit", "suite"),
+    ("hose", "hoe"),
+    ("cave", "cafe"),
+    ("iPhone 14", "iPhone 15"),
+    ("茶", "酒"),
+  )
+
   expect words_of(a) != words_of(b)
 }
 
@@ -103,6 +111,29 @@ test "no word is left out, unless it's one letter, a count or filler" {
     is_left_out =
       word.size == 1 or CountWord.from_name(word) is not none or english_filler.words().has(word)
     expect (word, words_of(word).is_empty()) == (word, is_left_out)
+  }
+}
+
+// The plurals that English's spelling rules allow for a noun. One that ends in a single s looks
+// like a plural itself, so no rule covers it.
+fn plurals(noun: Str) -> List<Text> {
+  if ["ss", "x", "zz", "sh", "ch"].any(end => noun.ends_with(end)) { return ["{noun}es"] }
+  if noun.ends_with("s") { return [] }
+  if noun.ends_with("z") { return ["{noun}es", "{noun}zes"] }
+  if noun.ends_with("o") { return ["{noun}s", "{noun}es"] }
+  if noun.strip_suffix("y") is some(start) { return ["{noun}s", "{start}ies"] }
+  if ["lf", "rf", "af", "ief", "oof", "nife", "wife"].any(end => noun.ends_with(end)) {
+    return ["{noun}s", "{noun.trim_suffix("e").trim_suffix("f")}ves"]
+  }
+
+  ["{noun}s"]
+}
+
+test "a noun meets its regular plurals, however it ends" {
+  for ending in short_words() + ["nife", "wife"] {
+    for plural in plurals("bl{ending}") {
+      expect (plural, words_of(plural)) == (plural, words_of("bl{ending}"))
+    }
   }
 }
 
