@@ -23,7 +23,8 @@
 - `found_at` and `checked_in_at` can't be before 1970, or more than five minutes ahead. Every time needs its offset from UTC.
 - A report has 1 to 12 flights. Each leaves from where the last landed, and no earlier. The first doesn't leave before check-in, and the last lands within a year of it.
 - A word ends at a space, a punctuation mark or a symbol such as ™. It counts once in a description.
-- Words are compared without case, accents, Arabic and Hebrew vowel marks, Hindi's dot below a letter, invisible characters, English plural endings, English and Arabic filler such as "of" and "and", or single ASCII letters and digits. Other marks, such as the vowels of Indian scripts and Thai, are part of the spelling.
+- Words are compared without case, accents, Arabic and Hebrew vowel marks, Hindi's dot below a letter, invisible characters, regular English plural endings, English and Arabic filler such as "of" and "and", or single ASCII letters and digits. Other marks, such as the vowels of Indian scripts and Thai, are part of the spelling.
+- Irregular plurals such as "mice" aren't known. Of nouns that end in one s, only a few such as "lens" and "thermos" meet their plurals.
 - "Dozens" is a count, but other plurals of count words aren't, as in "TENS unit". Arabic digits include their Persian and Urdu forms.
 - Contents aren't translated, and have no synonyms. So handlers and agents have to agree on a language.
 - Rarity is counted as if there were 400 more bags, half of which hold each everyday word, such as "socks" or "blue". So socks aren't rare on a nearly empty shelf.

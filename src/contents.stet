@@ -110,32 +110,42 @@ fn is_accent_or_optional_vowel(c: Char) -> Bool {
   unicode.category(c) == :nonspacing_mark and unicode.script(c) is :inherited | :arabic | :hebrew
 }
 
-// The first ending that fits is replaced. The result needn't be English, as long as a singular and
-// its plural meet: "battery" and "batteries" are both "batteri".
+// No rule can tell these from plurals, or "buses" from "fuses".
+const singulars_in_s = split("abacus atlas bus cactus canvas gas iris lens octopus thermos")
+
+// Once a final s is off, the first ending that fits is replaced. The result needn't be English, as
+// long as a singular and its plural meet: "battery" and "batteries" are both "batteri".
 const endings: List<(Text, Text)> = [
-  ("sses", "ss"),
-  ("ss", "ss"),
-  ("ches", "ch"),
-  ("shes", "sh"),
-  ("xes", "x"),
-  ("ies", "i"),
+  ("sse", "ss"),
+  ("che", "ch"),
+  ("she", "sh"),
+  ("xe", "x"),
+  ("zze", "z"),
+  ("zz", "z"),
+  ("ze", "z"),
   ("ie", "i"),
-  ("ys", "i"),
   ("y", "i"),
-  ("oes", "o"),
   ("oe", "o"),
-  ("rves", "rf"),
-  ("nives", "nife"),
-  ("lenses", "len"),
-  ("s", ""),
-]
+  ("lve", "lf"),
+  ("rve", "rf"),
+  ("ave", "af"),
+  ("ieve", "ief"),
+  ("oove", "oof"),
+  ("nive", "nife"),
+  ("wive", "wife"),
+] + singulars_in_s.map(noun => (noun + "e", "{without_final_s(noun)}"))
 
 fn stem(word: Str) -> Text {
+  base = without_final_s(word)
   for (ending, replacement) in endings {
-    if word.strip_suffix(ending) is some(start) { return start + replacement }
+    if base.strip_suffix(ending) is some(start) { return start + replacement }
   }
 
-  word
+  base
+}
+
+fn without_final_s(word: Str) -> Str {
+  if word.ends_with("ss") { word } else { word.trim_suffix("s") }
 }
 
 // ## Rarity
