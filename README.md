@@ -89,7 +89,7 @@ The numbers are those of the rules in NOTES.md. A proof can't see what a SQL sta
 
 **Proved, for every route:**
 - (1, 2, 7) A release is only saved for a held bag and an open report that its transaction has locked, and only if the bag was found after check-in, had time to fly here, and has no readable digit that differs. Only a bag that fails one of those is refused as impossible.
-- (3, 4, 8) Only a handler's or a supervisor's request can query the bags, and only an agent's or a supervisor's the reports. Only a supervisor's can reach releases or rejections, or work out a score or a question. This trusts sign-in to find the caller's role. It doesn't stop a supervisor's route from copying a bag's contents into a report.
+- (3, 4, 8) Only a handler's or a supervisor's request can query the bags, and only an agent's or a supervisor's the reports. Only a supervisor's can reach releases or rejections, or work out a score or a question. Only an agent's can write to a report, other than to mark it as matched, so no route can copy a bag's contents into one. This trusts sign-in to find the caller's role.
 
 **Proved, for every shelf:**
 - (1, 2, 7) The lists of matches, and the queue, offer only pairs that pass those three checks and haven't been rejected.

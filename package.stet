@@ -15,5 +15,5 @@ limits src/main.stet
   only src/matches, src/rejections, src/releases may use src/access.reports_to_decide
 
   // A release is only saved from a Candidate, in this module.
-  only src/releases may use src/access.releases
+  only src/releases may use src/access.releases, src/access.mark_matched
   nobody may use db.unchecked

@@ -6,6 +6,7 @@ import json { Json }
 import keys
 import sql { Row }
 import server/auth
+import server/db { Tx }
 import server/http { SignedIn, Staff }
 import server/tables
 import server/verbs
@@ -121,7 +122,17 @@ pub fn reports(_: ReportReader) -> sql.Rows<Reports> { all_reports().read_only()
 
 pub fn reports_to_file(_: Agent) -> sql.Writable<Reports, sql.Everyone> { all_reports() }
 
-pub fn reports_to_decide(_: Supervisor) -> sql.Writable<Reports, sql.Everyone> { all_reports() }
+// Agents read the reports, so a supervisor mustn't write what they know of a bag into one. They can
+// only read a report, lock it, and mark it as matched.
+pub fn reports_to_decide(_: Supervisor) -> sql.Rows<Reports> { all_reports().read_only() }
+
+pub fn lock_report<R: Row + Owned>(_: Supervisor, edit tx: Tx, id: Int) -> R? {
+  tx.find_for_update<R>(all_reports(), id)
+}
+
+pub fn mark_matched(_: Supervisor, edit tx: Tx, id: Int) {
+  tx.must_change("update {all_reports()} set status = 'matched' where id = {id}")
+}
 
 pub type Releases {}
 Releases is tables.Shared { name = "release" }

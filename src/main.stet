@@ -39,6 +39,18 @@ claim before access.all_reports() inside http.run_route {
   caller_is(:agent) or caller_is(:supervisor)
 }
 
+// Only an agent's request can write to a report, other than to mark it as matched. So a request
+// that can read a bag can't copy it to where agents would see it.
+claim before access.reports_to_file(_) inside http.run_route { caller_is(:agent) }
+
+claim never uses access.all_reports except [
+  access.reports,
+  access.reports_to_file,
+  access.reports_to_decide,
+  access.lock_report,
+  access.mark_matched,
+]
+
 // Only a supervisor's request reads or writes releases and rejections.
 claim before access.releases(_) inside http.run_route { caller_is(:supervisor) }
 claim before access.rejections(_) inside http.run_route { caller_is(:supervisor) }

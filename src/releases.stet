@@ -26,8 +26,7 @@ data Release is Json, Row { bag_id: Int, report_id: Int, released_by: Int, relea
 // score isn't: a passenger at the desk can prove more than a report does.
 fn release(supervisor: Supervisor, edit tx: Tx, new: NewRelease) -> Created<Release> {
   bag_row = error.found(tx.find_for_update<BagRow>(access.bags_to_decide(supervisor), new.bag_id))
-  report_row =
-    error.found(tx.find_for_update<ReportRow>(access.reports_to_decide(supervisor), new.report_id))
+  report_row = error.found(access.lock_report<ReportRow>(supervisor, edit tx, new.report_id))
   bag_row.check_is_held()
   report_row.check_is_open()
   if rejections.has(supervisor, edit tx, report_row.id, bag_row.id) {
@@ -53,9 +52,7 @@ fn save_release(supervisor: Supervisor, edit tx: Tx, candidate: Candidate, here:
   tx.must_change(
     "update {access.bags_to_decide(supervisor)} set status = 'released' where id = {bag_id}"
   )
-  tx.must_change(
-    "update {access.reports_to_decide(supervisor)} set status = 'matched' where id = {report_id}"
-  )
+  access.mark_matched(supervisor, edit tx, report_id)
   row.required(tx.execute_one<Release>("""
     insert into {access.releases(supervisor)} (bag_id, report_id, released_by, airport)
     values ({bag_id}, {report_id}, {supervisor.id}, {here.airport}) returning *
