@@ -1,9 +1,14 @@
 # Notes
 
 ## Open questions about the spec
-- **Are "1,000" and "10-12" counts?** A word ends at any punctuation, so only the first group of digits is a count, and "000" or "12" is weighed as a later number. By the same rule, the 12 of "12-string guitar" is a count.
-- **Should one shared unusual item always earn points?** Contents points stop at 0, so if the bag lacks about five of the report's other unusual words, it ties with a bag that shares only a shade. Rule 10 holds because shared weight settles the tie, but the two totals are the same.
-- **Is rule 6 about words or items?** It's kept for words. An item of two fairly common words, such as a "hair dryer" that one bag in a hundred holds, can earn 38, where the rarest single word earns 30.
+- **Should a detailed report cost the owner their match?** A bag that's logged with "saxophone" gets no contents points from a report of "Yamaha YAS-280 alto saxophone in its case", since the other words cancel it. It stays out of the queue, and if it's navy where the report says black, ten black bags of socks push it off the list. Missing words could instead take off at most half of what's shared.
+- **Is rule 6 about words or items?** It's kept for words. On a shelf of four, three bags with a "hair dryer" each get 63, and the only one with a saxophone gets 50. An item could instead earn just its rarest word.
+- **Should a whole tag always come first?** It's always strong, but words have no limit. A bag with all ten digits and no contents listed gets 118. A stranger's with a "Samsung phone", a "hair dryer" and a "laptop", as in the report, gets 165 on a small shelf, and no question is asked.
+- **How soon could a bag have flown here?** Rules 5 and 7 go by the passenger's longest flight, since the service doesn't know where airports are. So a bag that's found here a minute after check-in at London for New York is offered. So is one that's found 5 h 20 after check-in at New York, by way of London. And one that was sent straight here from Muscat, while its owner came by Istanbul, is ruled out if it's found within about four hours, even with a whole tag. A table of the least flying time from each airport would settle all three.
+- **Is the 5 of "PlayStation 5" a model or a count?** A single Western digit is never compared, so it ties with "PlayStation 4", and the question asks for a photo. If it were, "shirts, 2" would be a strong match for "socks, 2".
+- **Which other words say nothing?** On a small shelf, one shared word that isn't a known count, filler or everyday word makes like-looking bags a strong match. That includes "2x", "x2", "pcs", "his", the "000" of "1,000", the 12 of "10-12", and everyday words and filler in languages such as Hindi. The lists could be longer.
+- **Should other ways of writing Arabic meet?** An attached "the" or "and" makes another word, so "العود" doesn't match "عود". Nor does "١٤" match "14".
+- **Should an account have a quota?** None has. One agent's 1,500 reports of the costliest text make each request for matches take over 5 s, and only an agent can withdraw them.
 
 ## Rules that must always hold
 1. A bag that was found before I checked in is never offered or released as mine.
@@ -25,7 +30,7 @@
 - A word ends at a space, a punctuation mark or a symbol such as ™. It counts once in a description.
 - Words are compared without case, accents, Arabic and Hebrew vowel marks, Hindi's dot below a letter, invisible characters, regular English plural endings, English and Arabic filler such as "of" and "and", or single ASCII letters and digits. Other marks, such as the vowels of Indian scripts and Thai, are part of the spelling.
 - Irregular plurals such as "mice" aren't known. Of nouns that end in one s, only a few such as "lens" and "thermos" meet their plurals.
-- "Dozens" is a count, but other plurals of count words aren't, as in "TENS unit". Arabic digits include their Persian and Urdu forms.
+- Only the first group of digits is a count, as in "1,000" or "12-string guitar". "Dozens" is a count, but other plurals of count words aren't, as in "TENS unit". Arabic digits include their Persian and Urdu forms.
 - Contents aren't translated, and have no synonyms. So handlers and agents have to agree on a language.
 - Rarity is counted as if there were 400 more bags, half of which hold each everyday word, such as "socks" or "blue". So socks aren't rare on a nearly empty shelf.
 - Of two matches with one total, the one whose shared words weigh more comes first. If that ties too, it's the bag or report that was entered first.

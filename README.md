@@ -53,7 +53,7 @@ Each account has one role, and no role includes another.
 | `POST /bags/:id/dispose` | supervisor | Take a bag off the shelf without a report |
 | `GET /healthz` | anyone | Whether the server is up |
 
-A list takes `?limit=`, up to 100, and `?after=` with the last page's `next`. A page of `/matches` tries at most 1,000 reports, so even if it's empty, go on until `next` is null. A write that's sent again with the same `Idempotency-Key` header isn't done twice, apart from replacing a token.
+A list takes `?limit=`, up to 100, and `?after=` with the last page's `next`. A page of `/matches` tries at most 1,000 reports, so even if it's empty, go on until `next` is null. A write that's sent again within a day with the same `Idempotency-Key` header isn't done twice, apart from replacing a token. A repeat of `POST /accounts` gets 409, since its token isn't kept.
 
 A description has:
 - `color`: black, gray, silver, white, beige, brown, gold, yellow, orange, red, maroon, pink, purple, navy, blue, teal, green, olive or patterned.
@@ -73,7 +73,7 @@ A bag is ruled out if it was found before check-in, if it was found before it co
 | Contents | Up to 30 for each shared word, by how few held bags have it: about 1 if half do, 5 for a tenth, and 19 for a hundredth. Reported words that the bag lacks take off a fifth of their weight, down to 0 |
 | Route | −8 if the flights never call here |
 
-A **count** earns nothing, costs nothing when the bag lacks it, and doesn't affect rarity or the choice of a question. An item's first word is a count if it's all digits, Western or Arabic. So are these, anywhere in an item: the words one to twelve, dozen, few, several, many and assorted. A number later in an item, as in "iPhone 14", and a word such as "35mm", keep their weight. Items are still shown as typed.
+A **count** earns nothing, costs nothing when the bag lacks it, and doesn't affect rarity or the choice of a question. An item's first word is a count if it's all digits, Western or Arabic. So are these, anywhere in an item: the words one to twelve, dozen, few, several, many and assorted. A number later in an item, as in "iPhone 14", and a word such as "35mm", keep their weight. A single Western digit has none, wherever it is. Items are still shown as typed.
 
 These **shades** are everyday words, as blue is, and so get about 1 point on a small shelf: navy, beige, maroon, purple, teal, orange, patterned, dark and light. Gold, silver and olive are also things, and keep their weight.
 
@@ -87,28 +87,31 @@ Two matches within 10 points are **close**, and the reply then has a `question`.
 
 The numbers are those of the rules in NOTES.md. A proof can't see what a SQL statement does, so each starts from the rows that were loaded. It covers the calls that return, and doesn't rule out a panic.
 
+A bag "had time to fly here" if three quarters of the passenger's longest flight on the way had passed since check-in. That's only an estimate of rules 5 and 7, and it asks nothing if the flights never call here.
+
 **Proved, for every route:**
 - (1, 2, 7) A release is only saved for a held bag and an open report that its transaction has locked, and only if the bag was found after check-in, had time to fly here, and has no readable digit that differs. Only a bag that fails one of those is refused as impossible.
 - (3, 4, 8) Only a handler's or a supervisor's request can query the bags, and only an agent's or a supervisor's the reports. Only a supervisor's can reach releases or rejections, or work out a score or a question. Only an agent's can write to a report, other than to mark it as matched, so no route can copy a bag's contents into one. This trusts sign-in to find the caller's role.
 
 **Proved, for every shelf:**
 - (1, 2, 7) The lists of matches, and the queue, offer only pairs that pass those three checks and haven't been rejected.
-- (5) A report's or a bag's list has every such pair, unless it has ten that score at least as much. If the reports are loaded in order, a page of the queue skips none that has a strong match. Looks and contents never rule a pair out, and a bag that's found after its owner's flight has landed here, with no digit misread, passes all three checks.
+- (5) A report's or a bag's list has every such pair, unless it has ten that score at least as much. If the reports are loaded in order, a page of the queue skips no report that has a strong match. Looks and contents never rule a pair out, and a bag that's found after its owner's flight has landed here, with no digit misread, passes all three checks.
 - Each total in those lists follows the table above, given each word's weight and the points for color and shape. Rarity counts each held bag once for each of its words.
-- (6) A word that fewer bags hold never weighs less, unless it alone is on the built-in list of everyday words. With that exception, a bag that shares it in place of a commoner word never scores less, if the rest of its points are as good.
+- (6) A word that fewer bags hold never weighs less, unless it alone is on the built-in list of everyday words. With that exception, a bag that shares it in place of a commoner word never scores less, if the rest of its points are as good. This is about single words: a common item of two words can earn more than a rare item of one.
 - (9) Once items are split into words, changing a count changes no word that's compared, and the same words give the same totals.
 - (10) On a shelf of under 100 bags, an everyday word weighs at most 2. A bag that shares only one such word ranks below one that shares any word that isn't everyday, if that one's color, shape and tag earn as much. Their totals can tie.
-- A whole tag that agrees is always strong, and color and shape alone never are.
+- A whole tag that agrees is always strong, though it may not come first. Color and shape alone are never strong.
 
 **Checked by the database,** on every write:
 - (3) A bag has at most one release and a report at most one bag. A release is by a supervisor, and is never changed or deleted. Nor is its bag or report.
 - (1, 2, 7) A new release's bag was found after check-in, had time to fly here, and has no readable digit that differs. The flight's time is only checked if the release names the airport, which this build's do and older builds' don't.
 
 **Only tested:**
-- Saving and loading the right rows (against a plain model), sign-in, and that the routes send the lists that were proved, and accept a valid release.
-- Splitting items into words, that the shades are on the everyday list, the weights' exact values, which colors and shapes are alike and their points, and whether flights call here.
+- Saving and loading the right rows (against a plain model), sign-in, and that the routes accept a valid release.
+- That the routes send the lists that were proved, in the proved order and with the right matches marked strong. That the queue has only reports with a strong match, and that its pages come to an end.
+- Splitting items into words, that the shades are on the everyday list, the weights' exact values, where a match becomes strong between 50 and 80, which colors and shapes are alike and their points, and whether flights call here.
 - Choosing questions and rivals, and that a count never changes a question.
-- Who may call each route. That nothing an agent is sent depends on the bags, apart from a report being matched, and that nothing a handler or an admin is sent depends on how well a report fits. How long a reply takes isn't compared.
+- Who may call each route, and that a token stops working once it's replaced or revoked. That nothing an agent is sent depends on the bags, apart from a report being matched, and that nothing a handler or an admin is sent depends on how well a report fits. How long a reply takes isn't compared.
 - Releases that race with each other, with corrections and with rejections, or that meet crashes and lost replies.
 
 Each request for matches reads the whole backlog. With 10,000 bags and 5,000 reports, one report's matches take about 0.2 s, and a page of `/matches` up to 1 s. At five times that size they take five times as long. On the made-up bags in test/busy_airport.py, 96 in 100 owners' bags are strong and ranked first, and 3 in 100 reports whose bags aren't there get a wrong strong match. The points haven't been tuned on real bags.
