@@ -479,6 +479,41 @@ test "a shared \"and\" earns nothing in Arabic, and a toe isn't taken for \"to\"
   })
 }
 
+// ## Items
+
+const detailed_saxophone: Str = "Yamaha YAS-280 alto saxophone in its case"
+
+test "a detailed report is a strong match for a bag that's logged in one word" {
+  with_server(() => {
+    supervisor = stock([["saxophone"]], [detailed_saxophone])
+    expect ranking(supervisor.get("/reports/1/matches")) == [(1, 57, true)]
+    expect ranking(supervisor.get("/matches"), "items.0.bags") == [(1, 57, true)]
+  })
+}
+
+test "ten bags of socks don't push a detailed report's bag off the list" {
+  with_server(() => {
+    Staff { handler, agent, supervisor } = hire_staff()
+    for _ in 0..10 { _ = log_bag(handler, described(["socks"])) }
+    own = log_bag(handler, described(["saxophone"], "navy"))
+    id = file_report(agent, described([detailed_saxophone]))
+    expect ranking(supervisor.get("/reports/{id}/matches"))[0] == (own, 49, false)
+  })
+}
+
+test "a missing item costs a fifth of its heaviest word, up to half of what's earned" {
+  (others, total) = each(
+    ("drone,kettle,tripod,telescope,harmonica", 44),
+    ("drone", 51),
+    ("Sony digital camera", 51),
+  )
+
+  with_server(() => {
+    supervisor = stock([["violin"]], "violin,{others}".split(',').list())
+    expect supervisor.get("/reports/1/matches").int_at("bags.0.total") == total
+  })
+}
+
 // ## Releases
 
 fn release(client: TestClient, bag_id: Int, report_id: Int) -> Reply {
