@@ -1,5 +1,5 @@
-// Rules 6, 9 and 10, of whole pools. Nothing calls these. `Pool.total` and `Pool.standing` are what
-// the rankings are proved to go by.
+// Rules 6 and 9 to 11, of whole pools. Nothing calls these. `Pool.total` and `Pool.standing` are
+// what the rankings are proved to go by.
 part of matching
 
 spec fn Pool.both_have(self, report_at: Int, bag_at: Int, word: Text) -> Bool {
@@ -81,6 +81,17 @@ pub proof fn shade_never_beats_unusual(
     unusual,
     shade,
   )
+}
+
+// Rule 11: a bag that shares a word with a report earns at least half of its weight, and never
+// nothing, whatever else either of them lists.
+pub proof fn shared_word_always_earns(pool: Pool, report_at: Size, bag_at: Size, word: Text) {
+  require report_at < pool.reports.size, bag_at < pool.bags.size
+  require pool.both_have(report_at, bag_at, word)
+
+  spec points = pool.total(report_at, bag_at)
+    - scoring.outside_points(pool.reports[report_at], pool.bags[bag_at])
+  claim points > 0 and points * 2 >= pool.rarity.weight(word)
 }
 
 // Rule 9: a total depends on contents only by their words, which `counts_change_no_words` is about.

@@ -1,3 +1,4 @@
+import ./contents { Item, Items }
 import ./looks { Color }
 import ./luggage { Description }
 import ./samples { Count, bag, counted, described, hour, report, shades }
@@ -63,6 +64,37 @@ test "older bags that share only a shade don't crowd out one whose unusual item 
   matches = Pool(bags, [report(1, lost)], []).bags_for(0, 10)
   expect matches.all(each => each.score.total() == 30)
   expect bag_ids(matches) == [10, 0, 1, 2, 3, 4, 5, 6, 7, 8]
+}
+
+// ## Items
+
+type Words = Int where 1 <= it <= 8
+type Holders = Int where 1 <= it <= 40
+type OtherItems = List<Words> where it.size <= 48
+
+// An item of so many words, which no item of another name has.
+fn phrase(name: Str, words: Words) -> Item {
+  Item.of(List.filled_by(words, n => "{name}x{n}").join(" ")) else panic("too long for an item")
+}
+
+fn other_items(sizes: OtherItems) -> List<Item> {
+  List.filled_by(sizes.size, at => phrase("other{at}", sizes[at]))
+}
+
+fn listing(items: [Item]) -> Description {
+  described(Items.of(copy items) else panic("too many items"))
+}
+
+test "a shared item keeps half its points, however it's described and whatever else is listed" (
+  holders: Holders,
+  told: Words,
+  others: OtherItems,
+) {
+  bags = List.filled_by(holders, id => bag(id, listing([phrase("own", 1)])))
+  lost = [[phrase("own", 1)], [phrase("own", told)], other_items(others) + [phrase("own", told)]]
+  pool = Pool(bags, List.filled_by(3, id => report(id, listing(lost[id]))), [])
+  points = List.filled_by(3, at => pool.bags_for(at, 1)[0].score.contents)
+  expect points[0] > 0 and points[1] == points[0] and points[2] * 2 >= points[0]
 }
 
 // ## Against a plain model
