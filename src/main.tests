@@ -514,6 +514,18 @@ test "a missing item costs a fifth of its heaviest word, up to half of what's ea
   })
 }
 
+test "the one saxophone comes before three hair dryers" {
+  with_server(() => {
+    supervisor = stock(
+      [["hair dryer"], ["hair dryer"], ["hair dryer"], ["saxophone"]],
+      ["hair dryer", "saxophone"],
+    )
+
+    expect ranking(supervisor.get("/reports/1/matches"))
+      == [(4, 54, true), (1, 44, false), (2, 44, false), (3, 44, false)]
+  })
+}
+
 // ## Releases
 
 fn release(client: TestClient, bag_id: Int, report_id: Int) -> Reply {
