@@ -97,6 +97,28 @@ test "a shared item keeps half its points, however it's described and whatever e
   expect points[0] > 0 and points[1] == points[0] and points[2] * 2 >= points[0]
 }
 
+test "an unusual item comes before a common one, however many words either takes" (
+  words: (Words, Words),
+  holders: (Holders, Holders),
+  others: OtherItems,
+  is_listed_first: Bool,
+) {
+  (unusual, common) = (phrase("unusual", words.0), phrase("common", words.1))
+  (few, many) = (holders.0, holders.0 + holders.1)
+  bags = List.filled_by(many + few, id => {
+    bag(id, listing([if id < many { common } else { unusual }]))
+  })
+
+  both = if is_listed_first { [unusual, common] } else { [common, unusual] }
+  pool = Pool(bags, [report(1, listing(other_items(others) + both))], [])
+  matches = pool.bags_for(0, bags.size)
+  (own, strangers) = (matches.filter(m => m.bag_at >= many), matches.filter(m => m.bag_at < many))
+  expect own[0].score.total() >= strangers[0].score.total()
+
+  // Weights and fifths are whole numbers, so a smaller difference can come to a tie.
+  if many >= 3 * few { expect matches[0].bag_at == many }
+}
+
 // ## Against a plain model
 // It has few values of each kind, so that ties, conflicts and shared words are common.
 
