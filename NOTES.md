@@ -1,8 +1,7 @@
 # Notes
 
 ## Open questions about the spec
-- **Should a detailed report cost the owner their match?** A bag that's logged with "saxophone" gets no contents points from a report of "Yamaha YAS-280 alto saxophone in its case", since the other words cancel it. It stays out of the queue, and if it's navy where the report says black, ten black bags of socks push it off the list. Missing words could instead take off at most half of what's shared.
-- **Is rule 6 about words or items?** It's kept for words. On a shelf of four, three bags with a "hair dryer" each get 63, and the only one with a saxophone gets 50. An item could instead earn just its rarest word.
+- **Should a missing item cost for a word that no bag has?** It does, since it weighs what its heaviest word does. That can put a commoner item's bag first, against the sense of rule 6. Three bags hold a "drone" and four a "hair dryer", and a report lists "drone" and "Dyson hair dryer". The drone earns 19 and the dryer 17, but the missing "Dyson" costs 6 and the missing drone 3, so the dryers' bags lead by 44 to 43. The lead is never over 6. If every missing item cost the same, there'd be none.
 - **Should a whole tag always come first?** It's always strong, but words have no limit. A bag with all ten digits and no contents listed gets 118. A stranger's with a "Samsung phone", a "hair dryer" and a "laptop", as in the report, gets 165 on a small shelf, and no question is asked.
 - **How soon could a bag have flown here?** Rules 5 and 7 go by the passenger's longest flight, since the service doesn't know where airports are. So a bag that's found here a minute after check-in at London for New York is offered. So is one that's found 5 h 20 after check-in at New York, by way of London. And one that was sent straight here from Muscat, while its owner came by Istanbul, is ruled out if it's found within about four hours, even with a whole tag. A table of the least flying time from each airport would settle all three.
 - **Is the 5 of "PlayStation 5" a model or a count?** A single Western digit is never compared, so it ties with "PlayStation 4", and the question asks for a photo. If it were, "shirts, 2" would be a strong match for "socks, 2".
@@ -16,7 +15,7 @@
 3. A bag is released against only one report, and only by a supervisor.
 4. An agent who takes reports can't learn what's in a found bag.
 5. A bag that could be mine is never ruled out, however badly I describe its looks and contents.
-6. Something unusual in my bag never counts for less than something common.
+6. An unusual item of mine that's in a bag never counts for less than a common one, however many words either takes.
 7. A bag that was found before any aircraft could have brought it here is never offered or released as mine.
 8. Only supervisors see scores and questions, since either would give away what's in a found bag.
 9. Changing how many of an item I say there were, with a count as README.md defines it, never changes a score.

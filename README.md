@@ -59,7 +59,7 @@ A description has:
 - `color`: black, gray, silver, white, beige, brown, gold, yellow, orange, red, maroon, pink, purple, navy, blue, teal, green, olive or patterned.
 - `shape`: hard_suitcase, soft_suitcase, duffel, backpack, garment_bag, trunk, box, bundle, long_case or other.
 - `tag`: the ten digits, with `?` for each that can't be read. Leave it out if there are none.
-- `contents`: up to 50 items, each of up to 80 characters of free text.
+- `contents`: up to 50 items, each of up to 80 characters of free text. **Enter one thing in each item,** since no program can tell where one thing ends. A report of "violin and drone" earns for only one of them.
 
 ## How a match is scored
 
@@ -70,8 +70,12 @@ A bag is ruled out if it was found before check-in, if it was found before it co
 | Color | 20 if it's the same, and 12 if it's similar, like navy and black |
 | Shape | 10 if it's the same, and 5 if it's similar |
 | Tag | 1 for each of the first four digits, 9 for each of the last six, and 30 more for all ten |
-| Contents | Up to 30 for each shared word, by how few held bags have it: about 1 if half do, 5 for a tenth, and 19 for a hundredth. Reported words that the bag lacks take off a fifth of their weight, down to 0 |
+| Contents | Up to 30 for each of the report's items that the bag has, less a fifth of the weight of those that it lacks. At most half of what's earned is taken off |
 | Route | −8 if the flights never call here |
+
+A word **weighs** up to 30, by how few held bags have it: about 1 if half do, 5 for a tenth, and 19 for a hundredth. It belongs to the first of the report's items that has it. If the bag has any of an item's words, anywhere in its contents, the item earns the heaviest of those, and costs nothing. Otherwise it's missing, and weighs what its heaviest word does. An item that's left with no words earns and costs nothing. The fifth and the half are rounded down.
+
+No program can tell how rare a phrase is, so **an item is only as unusual as its rarest shared word.** A reported "Samsung phone" earns as much for a "Samsung television" as for a "phone", if those two words are as rare.
 
 A **count** earns nothing, costs nothing when the bag lacks it, and doesn't affect rarity or the choice of a question. An item's first word is a count if it's all digits, Western or Arabic. So are these, anywhere in an item: the words one to twelve, dozen, few, several, many and assorted. A number later in an item, as in "iPhone 14", and a word such as "35mm", keep their weight. A single Western digit has none, wherever it is. Items are still shown as typed.
 

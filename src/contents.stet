@@ -39,6 +39,34 @@ fn compared_form(word: Str, is_first: Bool) -> Text? {
 
 pub fn words_of_all(items: [Item]) -> Set<Text> { Set.of(items.flat_map(item => words_of(item))) }
 
+// Returns each item's own words. A word belongs to the first item that has it.
+pub fn words_by_item(items: [Item]) -> List<Set<Text>> {
+  first_mentions(items.map(item => words_of(item)))
+}
+
+fn first_mentions(items: [List<Text>]) -> List<Set<Text>> {
+  claim result.size == items.size
+  claim every at, own in result {
+    every word: Text {
+      own.has(word) == (items[at].has(word) and not is_mentioned_before(items, at, word))
+    }
+  }
+
+  var seen = Set<Text>(), by_item = List<Set<Text>>()
+  for words in items {
+    by_item.push(Set.of(words).difference(seen))
+    seen.extend(words)
+  }
+
+  by_item
+}
+
+spec fn is_mentioned_before(items: [List<Text>], at: Int, word: Text) -> Bool {
+  require 0 <= at <= items.size
+
+  any earlier in 0..at { items[earlier].has(word) }
+}
+
 fn stems(text: Str) -> List<Text> { split(fold(text)).map(word => stem(word)) }
 
 fn fold(text: Str) -> Text {
@@ -208,7 +236,18 @@ pub fn Rarity.count_bag(edit self, words: Set<Text>) {
 }
 
 pub fn Rarity.weight(self, word: Str) -> Weight {
+  claim result >= 1
+
   weigh(@holders.get(word) else 0, @bags, everyday.has(word))
+}
+
+// An item weighs what its heaviest word does, or 0 if it has none.
+pub fn Rarity.item_weight(self, words: Set<Text>) -> Weight {
+  claim result == @heaviest_shared(words, words)
+
+  var heaviest: Weight = 0
+  for word in words { heaviest = max(heaviest, @weight(word)) }
+  heaviest
 }
 
 // The weight of the words that are in both sets.
@@ -220,15 +259,46 @@ pub spec fn Rarity.weight_among(self, words: [Text], among: [Text]) -> Int {
   words.sum(word => if among.has(word) { Int(@weight(word)) } else { 0 })
 }
 
-pub spec fn Rarity.total_weight(self, words: Set<Text>) -> Int {
-  words.keys().sum(word => Int(@weight(word)))
+// The weight of the heaviest word that's in both sets, or 0 if there's none.
+pub spec fn Rarity.heaviest_shared(self, a: Set<Text>, b: Set<Text>) -> Int {
+  @heaviest_among(a.keys(), b.keys())
 }
 
-// Rule 6, of the bags that were counted: a word that fewer of them hold never weighs less, unless
-// it alone is on the everyday list.
+pub spec fn Rarity.heaviest_among(self, words: [Text], among: [Text]) -> Int {
+  claim 0 <= result <= max_weight
+  claim every word in words {
+    if among.has(word) { result >= @weight(word) }
+  }
+
+  claim result == 0 or any word in words { among.has(word) and result == @weight(word) }
+
+  last = words.last() else return 0
+  before = @heaviest_among(words[..words.size - 1], among)
+  if among.has(last) { max(before, Int(@weight(last))) } else { before }
+}
+
+// README.md's sums over a report's items, each of which is given as its own words.
+pub spec fn Rarity.shared(self, items: [Set<Text>], bag: Set<Text>) -> Int {
+  items.sum(item => @shared_weight(item, bag))
+}
+
+pub spec fn Rarity.earned(self, items: [Set<Text>], bag: Set<Text>) -> Int {
+  items.sum(item => @heaviest_shared(item, bag))
+}
+
+pub spec fn Rarity.missing(self, items: [Set<Text>], bag: Set<Text>) -> Int {
+  items.sum(item => if item.has_any(bag) { 0 } else { @heaviest_shared(item, item) })
+}
+
+// No more of the counted bags hold this word than the other, and it isn't the only everyday one.
+pub spec fn Rarity.is_as_unusual(self, word: Text, other: Text) -> Bool {
+  bags_with(@shelf, word) <= bags_with(@shelf, other)
+    and (is_everyday_word(other) or not is_everyday_word(word))
+}
+
+// Rule 6, of single words.
 pub proof fn unusual_word_never_weighs_less(rarity: Rarity, unusual: Text, common: Text) {
-  require bags_with(rarity.shelf, unusual) <= bags_with(rarity.shelf, common)
-  require is_everyday_word(common) or not is_everyday_word(unusual)
+  require rarity.is_as_unusual(unusual, common)
   claim rarity.weight(unusual) >= rarity.weight(common)
 }
 

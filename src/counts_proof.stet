@@ -46,15 +46,15 @@ proof fn count_is_dropped(word: Str, at: Int) {
   claim if is_readme_count(word, at) { compared_form(word, at == 0) is none }
 }
 
-pub proof fn same_shelf_same_weights(a: Rarity, b: Rarity, words: Set<Text>, other: Set<Text>) {
+pub proof fn same_shelf_same_weights(a: Rarity, b: Rarity, items: [Set<Text>], bag: Set<Text>) {
   require identical(a.shelf, b.shelf)
-  claim a.shared_weight(words, other) == b.shared_weight(words, other)
-  claim a.total_weight(words) == b.total_weight(words)
-
-  prove every word in words.keys() { a.weight(word) == b.weight(word) }
+  claim a.shared(items, bag) == b.shared(items, bag)
+  claim a.earned(items, bag) == b.earned(items, bag)
+  claim a.missing(items, bag) == b.missing(items, bag)
 }
 
 pub proof fn same_items_same_words(a: Items, b: Items) {
   require a.size == b.size, every at in 0..a.size { words_of(a[at]) == words_of(b[at]) }
   claim identical(words_of_all(a), words_of_all(b))
+  claim identical(words_by_item(a), words_by_item(b))
 }

@@ -5,7 +5,7 @@ part of matching
 spec fn Pool.both_have(self, report_at: Int, bag_at: Int, word: Text) -> Bool {
   require 0 <= report_at < @reports.size, 0 <= bag_at < @bags.size
 
-  @report_words.added[report_at].has(word) and @rarity.shelf[bag_at].has(word)
+  @rarity.shelf[bag_at].has(word) and any item in @reported[report_at] { item.has(word) }
 }
 
 spec fn Pool.looks_as_good(self, report_at: Int, bag_at: Int, other_at: Int) -> Bool {
@@ -15,39 +15,46 @@ spec fn Pool.looks_as_good(self, report_at: Int, bag_at: Int, other_at: Int) -> 
     >= scoring.outside_points(@reports[report_at], @bags[other_at])
 }
 
-// Rule 6: a bag that shares an unusual word where another shares a common one never scores less.
+// Rule 6: one bag has a word of an unusual item, and another has words of a common item instead,
+// none of them rarer. The unusual item earns at least as much, however many words either has.
 pub proof fn unusual_never_counts_for_less(
   pool: Pool,
   report_at: Size,
   own_at: Size,
   other_at: Size,
-  unusual: Text,
-  common: Text,
+  unusual_at: Size,
+  common_at: Size,
+  word: Text,
 ) {
   require report_at < pool.reports.size, own_at < pool.bags.size, other_at < pool.bags.size
   require pool.looks_as_good(report_at, own_at, other_at)
-  require pool.both_have(report_at, own_at, unusual),
-    not pool.both_have(report_at, other_at, unusual)
-  require every word: Text {
-    if pool.both_have(report_at, other_at, word) {
-      word == common or pool.both_have(report_at, own_at, word)
+
+  spec items = pool.reported[report_at]
+  spec own = pool.rarity.shelf[own_at]
+  spec other = pool.rarity.shelf[other_at]
+
+  require unusual_at < items.size, common_at < items.size
+  require items[unusual_at].has(word), own.has(word), not items[unusual_at].has_any(other)
+  require every each in items[common_at] {
+    if other.has(each) { pool.rarity.is_as_unusual(word, each) }
+  }
+
+  require every at, item in items {
+    at == common_at or every each in item {
+      if other.has(each) { own.has(each) }
     }
   }
 
-  require contents.bags_with(pool.rarity.shelf, unusual)
-    <= contents.bags_with(pool.rarity.shelf, common)
-  require contents.is_everyday_word(common) or not contents.is_everyday_word(unusual)
-  claim pool.total(report_at, own_at) >= pool.total(report_at, other_at)
+  claim pool.rarity.heaviest_shared(items[unusual_at], own)
+    >= pool.rarity.heaviest_shared(items[common_at], other)
 
-  contents.unusual_word_never_weighs_less(pool.rarity, unusual, common)
-  contents.swap_shared(
-    pool.rarity,
-    pool.report_words.added[report_at],
-    pool.rarity.shelf[own_at],
-    pool.rarity.shelf[other_at],
-    unusual,
-    common,
-  )
+  // Its bag scores at least as much too, unless the common item has a rarer word that the other bag
+  // lacks. A missing item weighs what its heaviest word does, and so can cost up to 6 points.
+  claim if every each in items[common_at] { pool.rarity.is_as_unusual(word, each) } {
+    pool.total(report_at, own_at) >= pool.total(report_at, other_at)
+  }
+
+  claim pool.total(report_at, own_at) >= pool.total(report_at, other_at) - 6
 }
 
 // Rule 10: on a shelf of under 100, a bag that shares a word that isn't everyday is listed ahead of
@@ -73,14 +80,6 @@ pub proof fn shade_never_beats_unusual(
   claim is_ahead(pool.standing(report_at, own_at), pool.standing(report_at, other_at))
 
   contents.everyday_word_is_lightest(pool.rarity, shade, unusual)
-  contents.swap_shared(
-    pool.rarity,
-    pool.report_words.added[report_at],
-    pool.rarity.shelf[own_at],
-    pool.rarity.shelf[other_at],
-    unusual,
-    shade,
-  )
 }
 
 // Rule 11: a bag that shares a word with a report earns at least half of its weight, and never
@@ -109,7 +108,7 @@ pub proof fn same_words_same_total(a: Pool, b: Pool, report_at: Size, bag_at: Si
   contents.same_shelf_same_weights(
     a.rarity,
     b.rarity,
-    a.report_words.added[report_at],
+    a.reported[report_at],
     a.rarity.shelf[bag_at],
   )
 }
@@ -117,4 +116,5 @@ pub proof fn same_words_same_total(a: Pool, b: Pool, report_at: Size, bag_at: Si
 spec fn reads_the_same(a: luggage.Description, b: luggage.Description) -> Bool {
   (a.color, a.shape, a.tag) == (b.color, b.shape, b.tag)
     and identical(contents.words_of_all(a.contents), contents.words_of_all(b.contents))
+    and identical(contents.words_by_item(a.contents), contents.words_by_item(b.contents))
 }

@@ -402,14 +402,14 @@ test "a count doesn't match a model's number, or make it less rare" {
   with_server(() => {
     supervisor = stock([["iPhone 14"], ["iPhone 15"], ["14 shirts"]], ["iPhone 14"])
     expect ranking(supervisor.get("/reports/1/matches"))
-      == [(1, 79, true), (2, 47, false), (3, 30, false)]
+      == [(1, 57, true), (2, 52, true), (3, 30, false)]
   })
 }
 
 test "a word that only looks like a count or a shade keeps its weight" {
   (found, lost) = each(("35mm film", "35mm camera"), ("gold", "gold coins"))
   with_server(() => {
-    expect ranking(stock([[found]], [lost]).get("/reports/1/matches")) == [(1, 51, true)]
+    expect ranking(stock([[found]], [lost]).get("/reports/1/matches")) == [(1, 57, true)]
   })
 }
 
@@ -421,7 +421,7 @@ test "the owner's bag beats a stranger's that shares only a count and a shade" {
     )
 
     review = supervisor.get("/reports/1/matches")
-    expect ranking(review) == [(1, 58, true), (2, 30, false)]
+    expect ranking(review) == [(1, 58, true), (2, 31, false)]
     expect review.json_at("question") == "null"
     queue = supervisor.get("/matches")
     expect queue.int_at("items.size") == 1 and ranking(queue, "items.0.bags") == [(1, 58, true)]
@@ -431,7 +431,7 @@ test "the owner's bag beats a stranger's that shares only a count and a shade" {
 test "shared shades don't make a strong match" {
   with_server(() => {
     supervisor = stock([["dark purple socks"]], ["dark purple dress"])
-    expect ranking(supervisor.get("/reports/1/matches")) == [(1, 32, false)]
+    expect ranking(supervisor.get("/reports/1/matches")) == [(1, 31, false)]
   })
 }
 
@@ -471,7 +471,8 @@ test "one shared word earns one word's points, whatever is in it or beside it" {
 test "a shared \"and\" earns nothing in Arabic, and a toe isn't taken for \"to\"" {
   (found, lost, total) = each(
     ("قميص و حذاء", "عطر و جوارب", 30),  // A shirt and shoes, against perfume and socks.
-    ("toe ring", "toe ring", 84),
+    ("toe ring", "toe ring", 57),
+    ("toe ring", "toe", 57),
   )
 
   with_server(() => {
@@ -511,6 +512,25 @@ test "a missing item costs a fifth of its heaviest word, up to half of what's ea
   with_server(() => {
     supervisor = stock([["violin"]], "violin,{others}".split(',').list())
     expect supervisor.get("/reports/1/matches").int_at("bags.0.total") == total
+  })
+}
+
+test "a word belongs to the first item that has it, and an item with no words is ignored" {
+  (first, second, total) =
+    each(("Samsung phone", "Samsung tablet", 51), ("television", "televisions", 57))
+
+  with_server(() => {
+    supervisor = stock([["Samsung television"]], [first, second])
+    expect ranking(supervisor.get("/reports/1/matches")) == [(1, total, true)]
+  })
+}
+
+test "an item earns its heaviest shared word, and its other words only settle a tie" {
+  with_server(() => {
+    supervisor = stock([["Samsung charger"], ["phone"], ["Samsung phone"]], ["Samsung phone"])
+    review = supervisor.get("/reports/1/matches")
+    expect ranking(review) == [(3, 52, true), (1, 52, true), (2, 52, true)]
+    expect review.json_at("question") != "null"
   })
 }
 

@@ -2,10 +2,10 @@
 part fairness
 
 import sql { Row }
-import ./contents { Rarity }
+import ./contents { Rarity, Weight }
 import ./luggage { Bag, Candidate, Report }
 import ./scoring { Bar, Overlap, Score }
-import ./word_index { WordIndex }
+import ./word_index { Share, WordIndex }
 
 pub data Match {
   report_at: Size,
@@ -16,13 +16,16 @@ pub data Match {
   is_strong: Bool,
 }
 
-// Contents points stop at 0, so a shared violin can be worth no more than a shared shade. Shared
-// weight settles such a tie, or older bags with nothing to say for them would come first.
+// An item earns only for its heaviest word, so a "Samsung phone" is worth no more than a "Samsung
+// charger". The weight of all the shared words settles such a tie.
 fn Match.rank(self) -> (Int, Size) { (@score.total(), @overlap.shared) }
 
 // A supervisor has decided that this bag isn't the one in this report.
 pub data Rejection { report_id: Int, bag_id: Int }
 pub Rejection is Row
+
+// One of a report's items, by its position in `Pool.item_words`.
+data ReportedItem { at: Size, weight: Weight }
 
 // Every held bag and open report, at one moment. Bags and reports are named by their positions.
 pub type Pool {
@@ -31,38 +34,51 @@ pub type Pool {
   pub readonly rarity: Rarity,
   pub readonly bar: Bar,
   bag_words: WordIndex,
-  report_words: WordIndex,
-  report_weights: List<Size>,  // The weight of all of each report's words.
+  item_words: WordIndex,  // The items of all the reports.
+  report_items: List<List<ReportedItem>>,
+  reported: ProofOnly<List<List<Set<Text>>>>,  // The words of each report, by item.
   rejections: Set<Rejection>,
 }
   claim @bar == scoring.bar_for(@bags.size)
 
   // Rarity is counted from each bag once, and the indexes have the words of the right descriptions.
   claim @rarity.shelf.size == @bags.size and identical(@bag_words.added, @rarity.shelf)
-  claim @report_words.added.size == @reports.size and @report_weights.size == @reports.size
+  claim @reported.size == @reports.size and @report_items.size == @reports.size
   claim every at, bag in @bags {
     identical(@rarity.shelf[at], contents.words_of_all(bag.description.contents))
   }
   claim every at, report in @reports {
-    identical(@report_words.added[at], contents.words_of_all(report.description.contents))
-      and @report_weights[at] == @rarity.total_weight(@report_words.added[at])
+    identical(@reported[at], contents.words_by_item(report.description.contents))
+      and are_indexed(@report_items[at], @reported[at], @item_words.added, @rarity)
   }
+
+spec fn are_indexed(
+  items: [ReportedItem],
+  words: [Set<Text>],
+  index: [Set<Text>],
+  rarity: Rarity,
+) -> Bool {
+  items.size == words.size and every n, item in items {
+    item.at < index.size
+      and identical(index[item.at], words[n])
+      and item.weight == rarity.heaviest_shared(words[n], words[n])
+  }
+}
 
 // The weight of the words that a report and a bag share.
 pub spec fn Pool.shared(self, report_at: Int, bag_at: Int) -> Int {
   require 0 <= report_at < @reports.size, 0 <= bag_at < @bags.size
 
-  @rarity.shared_weight(@report_words.added[report_at], @rarity.shelf[bag_at])
+  @rarity.shared(@reported[report_at], @rarity.shelf[bag_at])
 }
 
 // A pair's total, by README.md's table.
 pub spec fn Pool.total(self, report_at: Int, bag_at: Int) -> Int {
   require 0 <= report_at < @reports.size, 0 <= bag_at < @bags.size
 
-  shared = @shared(report_at, bag_at)
-  missing = @rarity.total_weight(@report_words.added[report_at]) - shared
+  (items, bag) = (@reported[report_at], @rarity.shelf[bag_at])
   scoring.outside_points(@reports[report_at], @bags[bag_at])
-    + scoring.contents_points(shared, missing)
+    + scoring.contents_points(@rarity.earned(items, bag), @rarity.missing(items, bag))
 }
 
 // The match is of a pair in this pool, and has that pair's score.
@@ -142,11 +158,12 @@ pub fn Pool.new(take bags: List<Bag>, take reports: List<Report>, rejections: [R
     bag_words.add(words)
   }
 
-  var report_words = WordIndex(), report_weights = List<Size>()
+  var item_words = WordIndex(), report_items = List<List<ReportedItem>>()
+  var reported: ProofOnly<List<List<Set<Text>>>> = proof_only([])
   for report in reports {
-    words = contents.words_of_all(report.description.contents)
-    report_weights.push(words.keys().sum(word => Int(rarity.weight(word))))
-    report_words.add(words)
+    items = contents.words_by_item(report.description.contents)
+    report_items.push(index_items(edit item_words, items, rarity))
+    reported = proof_only(reported + [items])
   }
 
   bar = scoring.bar_for(bags.size)
@@ -156,10 +173,24 @@ pub fn Pool.new(take bags: List<Bag>, take reports: List<Report>, rejections: [R
     rarity,
     bar,
     bag_words,
-    report_words,
-    report_weights,
+    item_words,
+    report_items,
+    reported,
     rejections: Set.of(rejections),
   }
+}
+
+fn index_items(edit index: WordIndex, items: [Set<Text>], rarity: Rarity) -> List<ReportedItem> {
+  claim identical(index.added, old index.added + items)
+  claim are_indexed(result, items, index.added, rarity)
+
+  var indexed = List<ReportedItem>()
+  for words in items {
+    indexed.push(ReportedItem { at: index.size, weight: rarity.item_weight(words) })
+    index.add(words)
+  }
+
+  indexed
 }
 
 // Returns the best `most` bags for a report, in the order of `is_ahead`.
@@ -173,8 +204,8 @@ pub fn Pool.bags_for(self, report_at: Size, most: Size) -> List<Match> {
     if @allows(report_at, bag_at) { accounts_for(result, most, @standing(report_at, bag_at)) }
   }
 
-  words = contents.words_of_all(@reports[report_at].description.contents)
-  shared = @bag_words.shared_weights(words, @rarity)
+  items = contents.words_by_item(@reports[report_at].description.contents)
+  overlaps = @bag_words.overlaps(items, @rarity)
   var best = List<Match>()
   for bag_at in 0..@bags.size {
     invariant every found in best {
@@ -189,7 +220,7 @@ pub fn Pool.bags_for(self, report_at: Size, most: Size) -> List<Match> {
       if @allows(report_at, done) { accounts_for(best, most, @standing(report_at, done)) }
     }
 
-    if @compare(report_at, bag_at, shared[bag_at]) is some(found) {
+    if @compare(report_at, bag_at, overlaps[bag_at]) is some(found) {
       @keep_if_among_best(edit best, found, most)
     }
   }
@@ -209,7 +240,7 @@ pub fn Pool.reports_for(self, bag_at: Size, most: Size) -> List<Match> {
   }
 
   words = contents.words_of_all(@bags[bag_at].description.contents)
-  shared = @report_words.shared_weights(words, @rarity)
+  shares = @item_words.shares(words, @rarity)
   var best = List<Match>()
   for report_at in 0..@reports.size {
     invariant best.size <= most and is_in_order(best)
@@ -224,9 +255,7 @@ pub fn Pool.reports_for(self, bag_at: Size, most: Size) -> List<Match> {
       if @allows(done, bag_at) { accounts_for(best, most, @standing(done, bag_at)) }
     }
 
-    // `Pool.shared` adds up the report's words, and here it was the bag's.
-    proof contents.sharing_is_mutual(@rarity, words, @report_words.added[report_at])
-    if @compare(report_at, bag_at, shared[report_at]) is some(found) {
+    if @compare(report_at, bag_at, add_up(@report_items[report_at], shares)) is some(found) {
       @keep_if_among_best(edit best, found, most)
     }
   }
@@ -234,17 +263,29 @@ pub fn Pool.reports_for(self, bag_at: Size, most: Size) -> List<Match> {
   best
 }
 
-fn Pool.compare(self, report_at: Size, bag_at: Size, shared: Size) -> Match? {
+// Returns a report's overlap with a bag, given what each reported item shares with that bag.
+fn add_up(items: [ReportedItem], shares: [Share]) -> Overlap {
+  var overlap = Overlap {}
+  for item in items {
+    share = shares[item.at]
+    overlap.earned += share.heaviest
+    overlap.shared += share.all
+    if share.heaviest == 0 { overlap.missing += item.weight }
+  }
+
+  overlap
+}
+
+fn Pool.compare(self, report_at: Size, bag_at: Size, overlap: Overlap) -> Match? {
   proved require report_at < @reports.size
     and bag_at < @bags.size
-    and shared == @shared(report_at, bag_at)
+    and overlap.is_between(@reported[report_at], @rarity.shelf[bag_at], @rarity)
   claim (result is not none) == luggage.is_possible(@reports[report_at], @bags[bag_at])
   claim if result is some(found) {
     found.report_at == report_at and found.bag_at == bag_at and @scores(found)
   }
 
   candidate = luggage.candidate(@reports[report_at], @bags[bag_at]) catch _ { return none }
-  overlap = Overlap { shared, missing: @report_weights[report_at] - shared }
   score = scoring.score(candidate, overlap)
   Match { report_at, bag_at, candidate, overlap, score, is_strong: score.is_strong(@bar) }
 }

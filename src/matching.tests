@@ -41,8 +41,6 @@ test "on a nearly empty shelf, sharing only counts and a shade never beats one u
   counts: (Count, Count),
   also_lost: Set<Thing>,
 ) {
-  // Each unusual word that the owner's bag lacks costs 6 of the violin's 27 points.
-  lacked = also_lost.keys().sum(thing => thing.text.words().filter(w => not is_everyday(w)).size)
   for shade in shades() {
     own = bag(1, described(["violin"]))
     stranger = bag(2, described([counted(counts.0, "books"), counted(counts.1, "{shade} towels")]))
@@ -52,17 +50,17 @@ test "on a nearly empty shelf, sharing only counts and a shade never beats one u
     for (first, second) in [(own, stranger), (stranger, own)] {
       matches = Pool([first, second], [report(1, lost)], []).bags_for(0, 10)
       expect (shade, bag_ids(matches), matches[1].is_strong) == (shade, [1, 2], false)
-      expect (matches[0].score.total() > matches[1].score.total()) == (lacked < 5)
+      expect matches[0].score.total() >= 44 and matches[1].score.total() == 31
     }
   }
 }
 
-test "older bags that share only a shade don't crowd out one whose unusual item is canceled out" {
+test "older bags that share only a shade don't crowd out one whose owner lists much else" {
   var bags = List.filled_by(10, id => bag(id, described(["navy towels"])))
   bags.push(bag(10, described(["violin"])))
   lost = described(["violin", "navy shirts", "drone", "kettle", "oud", "chess", "tripod"])
   matches = Pool(bags, [report(1, lost)], []).bags_for(0, 10)
-  expect matches.all(each => each.score.total() == 30)
+  expect matches.map(each => each.score.total()) == [44] + List.filled(9, 31)
   expect bag_ids(matches) == [10, 0, 1, 2, 3, 4, 5, 6, 7, 8]
 }
 
@@ -130,10 +128,12 @@ table Thing | text: Str {
   phone     | "iphone 14"
   film      | "35mm film"
   coat      | "dark teal coat"
+  scarf     | "dark gold scarf"
+  camera    | "35mm drone"
   ring      | "gold ring"
 }
 
-fn is_everyday(word: Str) -> Bool { word is "socks" | "coat" | "dark" | "teal" }
+fn is_everyday(word: Str) -> Bool { word is "socks" | "coat" | "scarf" | "dark" | "teal" }
 
 type Shade = black | navy | red
 type Digit = unreadable | one | two
@@ -164,23 +164,32 @@ fn Sketch.words(self) -> Set<Text> {
   Set.of(@things.keys().flat_map(thing => thing.text.words().map(word => "{word}")))
 }
 
+fn plain_weight(word: Str, shelf: [Sketch]) -> Int {
+  holders = shelf.count(other => other.words().has(word)) + if is_everyday(word) { 200 } else { 1 }
+  min((4 * (shelf.size + 400) / holders).isqrt() - 1, 30)
+}
+
 // The total by README.md's rules and the shared weight, or none if the bag is ruled out.
 fn plain_rank(lost: Sketch, found: Sketch, shelf: [Sketch]) -> (Int, Int)? {
   if found.found_at < if lost.starts_here { 0 } else { 6 } { return none }
   has_digits = lost.last_digit != :unreadable and found.last_digit != :unreadable
   if has_digits and lost.last_digit != found.last_digit { return none }
 
-  var shared = 0, missing = 0
-  for word in lost.words() {
-    holders = shelf.count(other => other.words().has(word))
-      + if is_everyday(word) { 200 } else { 1 }
-    weight = min((4 * (shelf.size + 400) / holders).isqrt() - 1, 30)
-    if found.words().has(word) { shared += weight } else { missing += weight }
+  var earned = 0, missing = 0, shared = 0, taken = List<Text>()
+  for thing in lost.things.keys() {
+    own = thing.text.words().map(word => "{word}").filter(word => not taken.has(word))
+    taken.extend(own)
+    weights = own.filter(word => found.words().has(word)).map(word => plain_weight(word, shelf))
+    shared += weights.sum()
+    earned += weights.max() else 0
+    if weights.is_empty() {
+      missing += own.map(word => plain_weight(word, shelf)).max() else 0
+    }
   }
 
   is_red = lost.shade == :red or found.shade == :red
   color = if lost.shade == found.shade { 20 } else if is_red { 0 } else { 12 }
-  (color + 10 + (if has_digits { 9 } else { 0 }) + max(shared - missing / 5, 0), shared)
+  (color + 10 + (if has_digits { 9 } else { 0 }) + earned - min(missing / 5, earned / 2), shared)
 }
 
 test "both rankings agree with scoring every pair and sorting" (

@@ -1,5 +1,6 @@
 // How much speaks for a candidate, in points.
 import json { Json }
+import ./contents { Rarity }
 import ./looks { Likeness }
 import ./luggage { Bag, Candidate, Report }
 import ./tags
@@ -36,12 +37,23 @@ pub fn Score.is_strong(self, bar: Bar) -> Bool { @total() >= bar }
 // Returns whether `other` is too good to pass over in favor of this one.
 pub fn Score.is_rivaled_by(self, other: Score) -> Bool { other.total() >= @total() - close_margin }
 
-// The summed weights of the words in a report that a bag has, and of those that it lacks.
-pub data Overlap { shared: Size = 0, missing: Size = 0 }
+// How a bag's words compare with a report's items, in summed weights.
+pub data Overlap {
+  earned: Size = 0,   // The heaviest word that the bag has of each item.
+  missing: Size = 0,  // The items that it has no word of.
+  shared: Size = 0,   // Every word that it has. This only settles ties.
+}
 
-// A missing word costs only a fifth of its weight, since handlers don't list everything and people
-// have different words for things. What the passenger left out costs nothing.
-fn Overlap.points(self) -> Int { max(@shared - @missing / 5, 0) }
+pub spec fn Overlap.is_between(self, items: [Set<Text>], bag: Set<Text>, rarity: Rarity) -> Bool {
+  @earned == rarity.earned(items, bag)
+    and @missing == rarity.missing(items, bag)
+    and @shared == rarity.shared(items, bag)
+}
+
+// A missing item costs only a fifth of its weight, since handlers don't list everything and people
+// have different words for things. However many there are, half of what's earned is left. What the
+// passenger left out costs nothing.
+fn Overlap.points(self) -> Int { @earned - min(@missing / 5, @earned / 2) }
 
 table color_points(likeness: Likeness) -> Int {
   :same      => 20
@@ -74,12 +86,14 @@ pub spec fn outside_points(report: Report, bag: Bag) -> Int {
     - (if report.calls_here { 0 } else { 8 })
 }
 
-pub spec fn contents_points(shared: Int, missing: Int) -> Int { max(shared - missing / 5, 0) }
+pub spec fn contents_points(earned: Int, missing: Int) -> Int {
+  if missing / 5 > earned / 2 { earned - earned / 2 } else { earned - missing / 5 }
+}
 
 pub fn score(candidate: Candidate, overlap: Overlap) -> Score {
   claim result.exact_total()
     == outside_points(candidate.report, candidate.bag)
-      + contents_points(overlap.shared, overlap.missing)
+      + contents_points(overlap.earned, overlap.missing)
 
   spec reported_tag = candidate.report.description.tag
   spec found_tag = candidate.bag.description.tag
@@ -90,7 +104,7 @@ pub fn score(candidate: Candidate, overlap: Overlap) -> Score {
   }
 
   // The world is full of black suitcases, so looks alone are never strong.
-  claim if (found_tag == tags.unknown or reported_tag == tags.unknown) and overlap.shared == 0 {
+  claim if (found_tag == tags.unknown or reported_tag == tags.unknown) and overlap.earned == 0 {
     every bar: Bar { not result.is_strong(bar) }
   }
 
@@ -108,8 +122,8 @@ pub fn score(candidate: Candidate, overlap: Overlap) -> Score {
   }
 }
 
-// Sharing a heavier word in place of a lighter one never lowers a score.
+// Sharing a heavier item in place of a lighter one never lowers a score.
 pub proof fn heavier_never_scores_less(candidate: Candidate, light: Overlap, heavy: Overlap) {
-  require heavy.shared >= light.shared, heavy.missing <= light.missing
+  require heavy.earned >= light.earned, heavy.missing <= light.missing
   claim score(candidate, heavy).total() >= score(candidate, light).total()
 }

@@ -21,9 +21,10 @@ test "serial digits count for more than the airline's" {
   expect score_of(described(), receipt).tag == 0
 }
 
-test "missing words cost a fifth of their weight, down to nothing" {
-  expect score_of(described(), described(), Overlap { shared: 30, missing: 25 }).contents == 25
-  expect score_of(described(), described(), Overlap { shared: 1, missing: 90 }).contents == 0
+test "missing items cost a fifth of their weight, up to half of what's earned" {
+  (earned, missing, points) =
+    each((30, 25, 25), (30, 29, 25), (27, 150, 14), (1, 90, 1), (0, 90, 0))
+  expect score_of(described(), described(), Overlap { earned, missing }).contents == points
 }
 
 test "flights that never call here cost points" {

@@ -28,46 +28,3 @@ proof fn among_one_more(rarity: Rarity, words: [Text], among: [Text], added: Tex
     among_one_more(rarity, words[..words.size - 1], among, added)
   }
 }
-
-// If `own` shares every word that `other` does but `lost`, and also shares `gained`, it's ahead by
-// at least the difference between those two.
-pub proof fn swap_shared(
-  rarity: Rarity,
-  words: Set<Text>,
-  own: Set<Text>,
-  other: Set<Text>,
-  gained: Text,
-  lost: Text,
-) {
-  require words.has(gained), own.has(gained), not other.has(gained)
-  require every word in words {
-    if other.has(word) { word == lost or own.has(word) }
-  }
-
-  claim rarity.shared_weight(words, own) - rarity.shared_weight(words, other)
-    >= Int(rarity.weight(gained)) - rarity.weight(lost)
-
-  swap_among(rarity, words.keys(), own.keys(), other.keys(), gained, lost)
-}
-
-proof fn swap_among(
-  rarity: Rarity,
-  words: [Text],
-  own: [Text],
-  other: [Text],
-  gained: Text,
-  lost: Text,
-) {
-  require words.all_distinct(word => word), own.has(gained), not other.has(gained)
-  require every word in words {
-    if other.has(word) { word == lost or own.has(word) }
-  }
-
-  claim rarity.weight_among(words, own) - rarity.weight_among(words, other)
-    >= (if words.has(gained) { Int(rarity.weight(gained)) } else { 0 })
-      - if words.has(lost) { Int(rarity.weight(lost)) } else { 0 }
-
-  if words.size > 0 {
-    swap_among(rarity, words[..words.size - 1], own, other, gained, lost)
-  }
-}

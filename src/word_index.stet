@@ -1,9 +1,11 @@
-// Finds what many descriptions share with one, without going through each of them.
-import ./contents { Rarity }
+// Finds what many bags share with one report, or many reported items with one bag, without going
+// through each of them.
+import ./contents { Rarity, Weight }
+import ./scoring { Overlap }
 
-// The positions of the descriptions that have each word.
+// The positions of the bags, or of the items, that have each word.
 pub type WordIndex {
-  size: Size = 0,
+  pub readonly size: Size = 0,
   positions: Map<Text, List<Size>> = Map(),
   pub readonly added: ProofOnly<List<Set<Text>>> = proof_only([]),  // The words at each position.
 }
@@ -40,34 +42,101 @@ pub fn WordIndex.add(edit self, words: Set<Text>) {
   @added = proof_only(@added + [words])
 }
 
-// Returns, for each position, the weight of the words that it shares with `words`.
-pub fn WordIndex.shared_weights(self, words: Set<Text>, rarity: Rarity) -> List<Size> {
-  claim result.size == @added.size
-  claim every at in 0..result.size { result[at] == rarity.shared_weight(words, @added[at]) }
+// ## From a bag to the items
 
-  var shared = List<Size>.filled(@size, 0)
-  for done in 0..words.size {
-    invariant shared.size == @size
-    invariant every at in 0..@size {
-      shared[at] == rarity.weight_among(words.keys()[..done], @added[at].keys())
-    }
+// The weight of all the words that an item shares with a bag, and that of the heaviest.
+pub data Share { all: Size = 0, heaviest: Weight = 0 }
 
-    word = words.key_at(done)
-    if @positions.get(word) is some(listed) {
-      add_to_each(edit shared, listed, rarity.weight(word))
-    }
-  }
-
-  shared
+pub spec fn Share.is_between(self, a: [Text], b: [Text], rarity: Rarity) -> Bool {
+  @all == rarity.weight_among(a, b) and @heaviest == rarity.heaviest_among(a, b)
 }
 
-fn add_to_each(edit sums: List<Size>, listed: [Size], weight: contents.Weight) {
-  claim sums.size == old sums.size
-  claim every at in 0..sums.size {
-    if listed.count_of(at) <= 1 {
-      sums[at] == (old sums)[at] + if listed.count_of(at) == 1 { Int(weight) } else { 0 }
+// Returns what the item at each position shares with a bag.
+pub fn WordIndex.shares(self, bag: Set<Text>, rarity: Rarity) -> List<Share> {
+  claim result.size == @added.size
+  claim every at, share in result { share.is_between(bag.keys(), @added[at].keys(), rarity) }
+
+  var shares = List.filled(@size, Share {})
+  for done in 0..bag.size {
+    invariant shares.size == @size
+    invariant every at in 0..@size {
+      shares[at].is_between(bag.keys()[..done], @added[at].keys(), rarity)
+    }
+
+    word = bag.key_at(done)
+    if @positions.get(word) is some(listed) {
+      add_to_shares(edit shares, listed, rarity.weight(word))
     }
   }
 
-  for at in listed { sums[at] += weight }
+  shares
+}
+
+fn add_to_shares(edit shares: List<Share>, listed: [Size], weight: Weight) {
+  claim shares.size == old shares.size
+  claim every at, before in old shares {
+    (if listed.count_of(at) == 0 { shares[at] == before })
+      and if listed.count_of(at) == 1 {
+        shares[at].all == before.all + weight
+          and shares[at].heaviest == max(before.heaviest, weight)
+      }
+  }
+
+  for at in listed {
+    edit share = shares[at]
+    share.all += weight
+    share.heaviest = max(share.heaviest, weight)
+  }
+}
+
+// ## From a report to the bags
+
+// A bag's overlap so far. It remembers the last item that it had a word of, and what that earned,
+// so that each item only has to visit the bags that have its words.
+data Tally { overlap: Overlap, item_at: Int = -1, item_earned: Weight = 0 }
+
+// Returns how the bag at each position compares with a report's items.
+pub fn WordIndex.overlaps(self, items: [Set<Text>], rarity: Rarity) -> List<Overlap> {
+  claim result.size == @added.size
+  claim every at, overlap in result { overlap.is_between(items, @added[at], rarity) }
+
+  // Every item is missing, until one of its words is found.
+  missing = items.sum(item => Int(rarity.item_weight(item)))
+  var tallies = List.filled(@size, Tally { overlap: Overlap { missing } })
+  for item_at, item in items { @tally_item(edit tallies, item_at, item, rarity) }
+  tallies.map(tally => tally.overlap)
+}
+
+fn WordIndex.tally_item(
+  self,
+  edit tallies: List<Tally>,
+  item_at: Size,
+  item: Set<Text>,
+  rarity: Rarity,
+) {
+  item_weight = rarity.item_weight(item)
+  for done in 0..item.size {
+    word = item.key_at(done)
+    if @positions.get(word) is some(listed) {
+      add_to_tallies(edit tallies, listed, item_at, item_weight, rarity.weight(word))
+    }
+  }
+}
+
+fn add_to_tallies(
+  edit tallies: List<Tally>,
+  listed: [Size],
+  item_at: Size,
+  item_weight: Weight,
+  weight: Weight,
+) {
+  for at in listed {
+    edit tally = tallies[at]
+    before: Weight = if tally.item_at == item_at { tally.item_earned } else { 0 }
+    tally.item_at = item_at
+    tally.item_earned = max(before, weight)
+    tally.overlap.earned += tally.item_earned - before
+    tally.overlap.missing -= if before == 0 { item_weight } else { 0 }
+    tally.overlap.shared += weight
+  }
 }
