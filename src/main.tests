@@ -546,6 +546,57 @@ test "the one saxophone comes before three hair dryers" {
   })
 }
 
+// ## Whole tags
+
+const four_items: List<Str> = ["Samsung phone", "hair dryer", "laptop", "drone"]
+const whole_tag: Str = "0176123456"
+
+test "a bag with the whole tag comes before a stranger's that scores more, with no question" {
+  with_server(() => {
+    Staff { handler, agent, supervisor } = hire_staff()
+    stranger = log_bag(handler, described(four_items))
+    own = log_bag(handler, described([], tag: whole_tag))
+    id = file_report(agent, described(four_items, tag: whole_tag))
+
+    (review, queue) = (supervisor.get("/reports/{id}/matches"), supervisor.get("/matches"))
+    expect ranking(review) == [(own, 118, true), (stranger, 138, true)]
+    expect review.json_at("question") == "null" and queue.json_at("items.0") == review.body
+  })
+}
+
+test "a report with the whole tag comes first, and is the other's rival but never the reverse" {
+  with_server(() => {
+    Staff { handler, agent, supervisor } = hire_staff()
+    bag = log_bag(handler, described(four_items, tag: whole_tag))
+    stranger = file_report(agent, described(four_items))
+    owner = file_report(agent, described([], tag: whole_tag))
+
+    review = supervisor.get("/bags/{bag}/matches")
+    expect ranking(review, "reports") == [(owner, 118, true), (stranger, 138, true)]
+    expect review.json_at("question") == "null"
+
+    warned = supervisor.get("/reports/{stranger}/matches")
+    expect warned.int_at("rival.report_id") == owner and warned.int_at("rival.total") == 118
+    expect supervisor.get("/reports/{owner}/matches").json_at("rival") == "null"
+  })
+}
+
+test "two bags with the whole tag come before one with nine digits, and can be close" {
+  with_server(() => {
+    Staff { handler, agent, supervisor } = hire_staff()
+    _ = log_bag(handler, described(four_items, tag: "017612345?"))
+    _ = log_bag(handler, described([], tag: whole_tag))
+    _ = log_bag(handler, described([], "navy", whole_tag))
+    id = file_report(agent, described(four_items, tag: whole_tag))
+
+    review = supervisor.get("/reports/{id}/matches")
+    expect ranking(review) == [(2, 118, true), (3, 110, true), (1, 187, true)]
+    expect review.text_at("question.about") == "color"
+    expect review.json_at("question.clues")
+      == `[{"bag_id":2,"detail":"black"},{"bag_id":3,"detail":"navy"}]`
+  })
+}
+
 // ## Releases
 
 fn release(client: TestClient, bag_id: Int, report_id: Int) -> Reply {
