@@ -21,6 +21,7 @@
 9. Changing how many of an item I say there were, with a count as README.md defines it, never changes a score.
 10. On a nearly empty shelf, sharing only counts and one of README.md's shades never beats sharing one unusual item.
 11. A bag that shares an unusual item with my report always earns points for it, however much else I list.
+12. A bag whose whole tag agrees with mine is never listed behind one with fewer readable digits.
 
 ## Other rules
 - A bag can have flown here once three quarters of the longest flight on the way has passed since check-in. If the journey starts here, or never calls here, only check-in counts. A bag that's found at the very moment is a candidate.

@@ -4,6 +4,7 @@ import ./luggage { Description, Report }
 import ./matching { Match, Pool }
 import ./questions { Question }
 import ./scoring { Score }
+import ./tags { Tag }
 
 const most_shown = 10
 
@@ -50,9 +51,20 @@ pub spec fn is_shown_or_outscored(shown: [Ranked], id: Int, total: Int) -> Bool 
     or (shown.size == 10 and every each in shown { each.total >= total })
 }
 
+// Rule 12: nothing that has the whole of this tag is listed behind something that hasn't.
+pub spec fn has_whole_tags_first(shown: [Ranked], tag: Tag) -> Bool {
+  every later in 0..shown.size {
+    every earlier in 0..later {
+      tags.is_whole_match(tag, shown[earlier].description.tag)
+        or not tags.is_whole_match(tag, shown[later].description.tag)
+    }
+  }
+}
+
 pub fn of_report(pool: Pool, report_at: Size) -> ReportReview {
   claim result.report_id == pool.reports[report_at].id
   claim offers_only_possible(pool, report_at, result.bags)
+  claim has_whole_tags_first(result.bags, pool.reports[report_at].description.tag)
   claim every bag_at, bag in pool.bags {
     if pool.allows(report_at, bag_at) {
       is_shown_or_outscored(result.bags, bag.id, pool.total(report_at, bag_at))
@@ -112,6 +124,7 @@ pub BagReview is Json { writes_null = true }
 
 pub fn of_bag(pool: Pool, bag_at: Size) -> BagReview {
   claim result.bag_id == pool.bags[bag_at].id
+  claim has_whole_tags_first(result.reports, pool.bags[bag_at].description.tag)
   claim every each in result.reports {
     any report_at, report in pool.reports {
       (each.id, each.description) == (report.id, report.description)
@@ -146,7 +159,9 @@ pub Queue is Json { writes_null = true }
 
 pub spec fn is_sound(pool: Pool, item: ReportReview) -> Bool {
   any report_at, report in pool.reports {
-    item.report_id == report.id and offers_only_possible(pool, report_at, item.bags)
+    item.report_id == report.id
+      and offers_only_possible(pool, report_at, item.bags)
+      and has_whole_tags_first(item.bags, report.description.tag)
   }
 }
 

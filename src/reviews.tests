@@ -1,3 +1,4 @@
+import ./looks { Color }
 import ./samples { Count, bag, counted, described, report }
 
 type Small = Int where 1 <= it <= 4
@@ -86,5 +87,61 @@ test "changing how many there were never changes a score or a question" (
     (a, b) = (of_bag(first, at), of_bag(second, at))
     expect scores(a.reports) == scores(b.reports)
     expect gist(a.question) == gist(b.question)
+  }
+}
+
+// ## Whole tags
+
+table Legible   | tag: Tag {
+  nothing       | "??????????"
+  serial        | "????123456"
+  all_but_first | "?176123456"
+  all_but_last  | "017612345?"
+  whole         | "0176123456"
+}
+
+data Piece { things: Set<Thing>, color: Color, legible: Legible }
+type Pieces = List<Piece> where it.size <= 14
+
+fn Piece.description(self) -> Description {
+  described(@things.map(thing => counted(none, thing.name)), @color, tag: @legible.tag)
+}
+
+fn is_whole(a: Description, b: Description) -> Bool { a.tag == b.tag and not a.tag.has('?') }
+
+// Checks one list, given how many of all the candidates have the whole tag.
+fn check_order(own: Description, shown: [Ranked], question: Question?, wholes: Int) {
+  has_tag = shown.map(each => is_whole(own, each.description))
+  expect has_tag == List.filled_by(shown.size, at => at < wholes)
+  expect (question is not none)
+    == (shown.size >= 2 and has_tag[0] == has_tag[1] and shown[0].total - shown[1].total <= 10)
+}
+
+test "whatever else they share, whole tags come first, and are only close to each other" (
+  shelf: Pieces,
+  lost: Pieces,
+) {
+  bags = List.filled_by(shelf.size, id => bag(id, shelf[id].description()))
+  reports = List.filled_by(lost.size, id => report(id, lost[id].description()))
+  pool = Pool(bags, reports, [])
+  for found in bags {
+    review = of_bag(pool, found.id)
+    wholes = reports.count(each => is_whole(each.description, found.description))
+    check_order(found.description, review.reports, review.question, wholes)
+  }
+
+  queued = queue(pool, -1, 20, 20).items
+  for item in reports.map(each => of_report(pool, each.id)) + queued {
+    wholes = bags.count(each => is_whole(each.description, item.description))
+    check_order(item.description, item.bags, item.question, wholes)
+    expect wholes == 0 or queued.any(each => each.report_id == item.report_id)
+
+    best = item.bags.first() else continue
+    claims = of_bag(pool, best.id).reports
+    other = claims.first_where(each => each.id != item.report_id) else continue
+    (has_tag, other_has_tag) =
+      (is_whole(item.description, best.description), is_whole(other.description, best.description))
+    is_rival = if has_tag == other_has_tag { other.total >= best.total - 10 } else { other_has_tag }
+    expect item.rival?.report_id == if is_rival { some(other.id) } else { none }
   }
 }

@@ -28,6 +28,11 @@ pub spec fn digits_agree(a: Tag, b: Tag) -> Bool {
   }
 }
 
+// All ten digits are readable on both, and are the same.
+pub spec fn is_whole_match(a: Tag, b: Tag) -> Bool {
+  every at in 0..10 { '0' <= a[at] <= '9' and a[at] == b[at] }
+}
+
 // Returns whether these could be two readings of one tag.
 pub fn agree(a: Tag, b: Tag) -> Bool {
   claim result == digits_agree(a, b)
