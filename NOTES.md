@@ -2,7 +2,7 @@
 
 ## Open questions about the spec
 - **Should a missing item cost for a word that no bag has?** It does, since it weighs what its heaviest word does. That can put a commoner item's bag first, against the sense of rule 6. Three bags hold a "drone" and four a "hair dryer", and a report lists "drone" and "Dyson hair dryer". The drone earns 19 and the dryer 17, but the missing "Dyson" costs 6 and the missing drone 3, so the dryers' bags lead by 44 to 43. The lead is never over 6. If every missing item cost the same, there'd be none.
-- **Should a whole tag always come first?** It's always strong, but words have no limit. A bag with all ten digits and no contents listed gets 118. A stranger's with a "Samsung phone", a "hair dryer" and a "laptop", as in the report, gets 165 on a small shelf, and no question is asked.
+- **Should a rival that alone has the whole tag come with a question?** The two reports are never close, so the bag's list has none. But the `rival` still has its own, as any rival that's far ahead does, since the supervisor may want to ask both passengers.
 - **How soon could a bag have flown here?** Rules 5 and 7 go by the passenger's longest flight, since the service doesn't know where airports are. So a bag that's found here a minute after check-in at London for New York is offered. So is one that's found 5 h 20 after check-in at New York, by way of London. And one that was sent straight here from Muscat, while its owner came by Istanbul, is ruled out if it's found within about four hours, even with a whole tag. A table of the least flying time from each airport would settle all three.
 - **Is the 5 of "PlayStation 5" a model or a count?** A single Western digit is never compared, so it ties with "PlayStation 4", and the question asks for a photo. If it were, "shirts, 2" would be a strong match for "socks, 2".
 - **Which other words say nothing?** On a small shelf, one shared word that isn't a known count, filler or everyday word makes like-looking bags a strong match. That includes "2x", "x2", "pcs", "his", the "000" of "1,000", the 12 of "10-12", and everyday words and filler in languages such as Hindi. The lists could be longer.
@@ -34,7 +34,8 @@
 - Only the first group of digits is a count, as in "1,000" or "12-string guitar". "Dozens" is a count, but other plurals of count words aren't, as in "TENS unit". Arabic digits include their Persian and Urdu forms.
 - Contents aren't translated, and have no synonyms. So handlers and agents have to agree on a language.
 - Rarity is counted as if there were 400 more bags, half of which hold each everyday word, such as "socks" or "blue". So socks aren't rare on a nearly empty shelf.
-- Of two matches with one total, the one whose shared words weigh more comes first. If that ties too, it's the bag or report that was entered first.
+- Of two matches with one total, if both or neither have the whole tag, the one whose shared words weigh more comes first. If that ties too, it's the bag or report that was entered first.
+- A whole tag moves a bag to the top of its report's entry in the queue. The reports there are still oldest first.
 - Between two bags, the question is about the first of these that differs: an unusual item that the passenger hasn't named, the tag, the color, the shape, or any item. Between two reports, it's an unusual item that neither has named, or else the tag. Failing all that, it asks for a photo.
 - A supervisor may release a weak match, but not one that's ruled out or rejected. A rejection outlasts corrections to the bag and the report, until it's undone.
 - Releasing, disposing and withdrawing are final, and the bag or report can't be corrected afterward.

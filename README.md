@@ -87,6 +87,8 @@ A match is **strong** at 50 points. That rises by 3 each time the shelf doubles 
 
 Two matches within 10 points are **close**, and the reply then has a `question`. Its `ask` gives nothing away, and its `clues` say which answer points to which bag. A report's `rival` warns that another report fits its best bag about as well or better, and has a question for both passengers.
 
+A match whose ten digits all agree has the **whole tag**. It comes before every match without that, whatever their totals, and the two are never close. If only one of two reports has a bag's whole tag, it's the other's rival for that bag, and never the reverse.
+
 ## What's proved, and what's tested
 
 The numbers are those of the rules in NOTES.md. A proof can't see what a SQL statement does, so each starts from the rows that were loaded. It covers the calls that return, and doesn't rule out a panic.

@@ -5,6 +5,7 @@ import sql { Row }
 import ./contents { Rarity, Weight }
 import ./luggage { Bag, Candidate, Report }
 import ./scoring { Bar, Overlap, Score }
+import ./tags
 import ./word_index { Share, WordIndex }
 
 pub data Match {
@@ -16,9 +17,11 @@ pub data Match {
   is_strong: Bool,
 }
 
-// An item earns only for its heaviest word, so a "Samsung phone" is worth no more than a "Samsung
-// charger". The weight of all the shared words settles such a tie.
-fn Match.rank(self) -> (Int, Size) { (@score.total(), @overlap.shared) }
+// Contents points have no limit, so no number of points could keep a whole tag first. And an item
+// earns only for its heaviest word, so the weight of all the shared words settles a tie.
+fn Match.rank(self) -> (Bool, Int, Size) {
+  (@score.has_whole_tag(), @score.total(), @overlap.shared)
+}
 
 // A supervisor has decided that this bag isn't the one in this report.
 pub data Rejection { report_id: Int, bag_id: Int }
@@ -81,6 +84,12 @@ pub spec fn Pool.total(self, report_at: Int, bag_at: Int) -> Int {
     + scoring.contents_points(@rarity.earned(items, bag), @rarity.missing(items, bag))
 }
 
+pub spec fn Pool.has_whole_tag(self, report_at: Int, bag_at: Int) -> Bool {
+  require 0 <= report_at < @reports.size, 0 <= bag_at < @bags.size
+
+  tags.is_whole_match(@reports[report_at].description.tag, @bags[bag_at].description.tag)
+}
+
 // The match is of a pair in this pool, and has that pair's score.
 pub spec fn Pool.scores(self, found: Match) -> Bool {
   found.report_at < @reports.size
@@ -89,7 +98,9 @@ pub spec fn Pool.scores(self, found: Match) -> Bool {
     and found.candidate.bag == @bags[found.bag_at]
     and found.overlap.shared == @shared(found.report_at, found.bag_at)
     and found.score.exact_total() == @total(found.report_at, found.bag_at)
+    and found.score.has_whole_tag() == @has_whole_tag(found.report_at, found.bag_at)
     and found.is_strong == (found.score.exact_total() >= @bar)
+    and (found.is_strong or not found.score.has_whole_tag())
 }
 
 pub spec fn Pool.has_rejection(self, pair: Rejection) -> Bool { @rejections.has(pair) }
@@ -105,12 +116,13 @@ pub spec fn Pool.allows(self, report_at: Int, bag_at: Int) -> Bool {
 }
 
 // What decides a pair's place in a list.
-pub spec data Standing { total: Int, shared: Int, report_at: Int, bag_at: Int }
+pub spec data Standing { has_whole_tag: Bool, total: Int, shared: Int, report_at: Int, bag_at: Int }
 
 pub spec fn Pool.standing(self, report_at: Int, bag_at: Int) -> Standing {
   require 0 <= report_at < @reports.size, 0 <= bag_at < @bags.size
 
   Standing {
+    has_whole_tag: @has_whole_tag(report_at, bag_at),
     total: @total(report_at, bag_at),
     shared: @shared(report_at, bag_at),
     report_at,
@@ -120,6 +132,7 @@ pub spec fn Pool.standing(self, report_at: Int, bag_at: Int) -> Standing {
 
 pub spec fn Match.standing(self) -> Standing {
   Standing {
+    has_whole_tag: @score.has_whole_tag(),
     total: @score.exact_total(),
     shared: @overlap.shared,
     report_at: @report_at,
@@ -127,9 +140,10 @@ pub spec fn Match.standing(self) -> Standing {
   }
 }
 
-// NOTES.md's order: by total, then by shared weight, and then the older first. In one list, only
-// one of the two positions varies.
+// Whole tags come first. Then it's by total, by shared weight, and the older first. In one list,
+// only one of the two positions varies.
 pub spec fn is_ahead(a: Standing, b: Standing) -> Bool {
+  if a.has_whole_tag != b.has_whole_tag { return a.has_whole_tag }
   if a.total != b.total { return a.total > b.total }
   if a.shared != b.shared { return a.shared > b.shared }
   a.report_at + a.bag_at < b.report_at + b.bag_at

@@ -136,27 +136,29 @@ table Thing | text: Str {
 fn is_everyday(word: Str) -> Bool { word is "socks" | "coat" | "scarf" | "dark" | "teal" }
 
 type Shade = black | navy | red
-type Digit = unreadable | one | two
+
+table Reading | tag: Tag {
+  unreadable  | "??????????"
+  one         | "?????????1"
+  two         | "?????????2"
+  nine_digits | "?176123451"
+  whole       | "0176123451"
+}
+
 type Hour = Int where -1 <= it <= 8
 type Few = Int where 0 <= it <= 3
 
 data Sketch {
   things: Map<Thing, Count?>,
   shade: Shade,
-  last_digit: Digit,
+  reading: Reading,
   found_at: Hour,
   starts_here: Bool,
 }
 
 fn Sketch.description(self) -> Description {
-  tag: Tag = match @last_digit {
-    :unreadable => "??????????"
-    :one => "?????????1"
-    :two => "?????????2"
-  }
-
   color = Color.from_name(@shade.name) else panic("each shade is a color")
-  described(@things.map((thing, count) => counted(count, thing.text)), color, tag: tag)
+  described(@things.map((thing, count) => counted(count, thing.text)), color, tag: @reading.tag)
 }
 
 // The model never looks at a count.
@@ -169,11 +171,22 @@ fn plain_weight(word: Str, shelf: [Sketch]) -> Int {
   min((4 * (shelf.size + 400) / holders).isqrt() - 1, 30)
 }
 
-// The total by README.md's rules and the shared weight, or none if the bag is ruled out.
-fn plain_rank(lost: Sketch, found: Sketch, shelf: [Sketch]) -> (Int, Int)? {
+// Whether it has the whole tag, the total by README.md's rules, and the shared weight.
+type Rank = (Bool, Int, Int)
+
+// Returns none if the bag is ruled out.
+fn plain_rank(lost: Sketch, found: Sketch, shelf: [Sketch]) -> Rank? {
   if found.found_at < if lost.starts_here { 0 } else { 6 } { return none }
-  has_digits = lost.last_digit != :unreadable and found.last_digit != :unreadable
-  if has_digits and lost.last_digit != found.last_digit { return none }
+  var digits = 0, tag_points = 0
+  for at in 0..10 {
+    (told, seen) = (lost.reading.tag[at], found.reading.tag[at])
+    if told == '?' or seen == '?' { continue }
+    if told != seen { return none }
+    digits += 1
+    tag_points += if at < 4 { 1 } else { 9 }
+  }
+
+  if digits == 10 { tag_points += 30 }
 
   var earned = 0, missing = 0, shared = 0, taken = List<Text>()
   for thing in lost.things.keys() {
@@ -189,7 +202,7 @@ fn plain_rank(lost: Sketch, found: Sketch, shelf: [Sketch]) -> (Int, Int)? {
 
   is_red = lost.shade == :red or found.shade == :red
   color = if lost.shade == found.shade { 20 } else if is_red { 0 } else { 12 }
-  (color + 10 + (if has_digits { 9 } else { 0 }) + earned - min(missing / 5, earned / 2), shared)
+  (digits == 10, color + 10 + tag_points + earned - min(missing / 5, earned / 2), shared)
 }
 
 test "both rankings agree with scoring every pair and sorting" (
@@ -207,7 +220,7 @@ test "both rankings agree with scoring every pair and sorting" (
     rejected.map(((report_id, bag_id)) => Rejection { report_id, bag_id }),
   )
 
-  var pairs = List<(Int, Int, (Int, Int))>()  // Each is a report, a bag and their rank.
+  var pairs = List<(Int, Int, Rank)>()  // Each is a report, a bag and their rank.
   for report_id, sketch in lost {
     for bag_id, found in shelf {
       if rejected.any(pair => pair.0 == report_id and pair.1 == bag_id) { continue }
@@ -215,7 +228,7 @@ test "both rankings agree with scoring every pair and sorting" (
     }
   }
 
-  pairs.sort_by(pair => (-pair.2.0, -pair.2.1))
+  pairs.sort_by(pair => (not pair.2.0, -pair.2.1, -pair.2.2))
   for id in 0..lost.size {
     expect summary(pool.bags_for(id, most)) == pairs.filter(pair => pair.0 == id).first_items(most)
   }
@@ -226,9 +239,9 @@ test "both rankings agree with scoring every pair and sorting" (
   }
 }
 
-fn summary(matches: [Match]) -> List<(Int, Int, (Int, Int))> {
+fn summary(matches: [Match]) -> List<(Int, Int, Rank)> {
   matches.map(found => {
-    rank = (found.score.total(), Int(found.overlap.shared))
+    rank = (found.score.has_whole_tag(), found.score.total(), Int(found.overlap.shared))
     (found.candidate.report.id, found.candidate.bag.id, rank)
   })
 }

@@ -1,7 +1,7 @@
 // What a supervisor is shown about a report or a bag: its best matches, and what to ask.
 import json { Json }
 import ./luggage { Description, Report }
-import ./matching { Match, Pool }
+import ./matching { Match, Pool, Standing }
 import ./questions { Question }
 import ./scoring { Score }
 import ./tags { Tag }
@@ -45,10 +45,17 @@ pub spec fn offers_only_possible(pool: Pool, report_at: Int, shown: [Ranked]) ->
   }
 }
 
-// Rule 5: this id is shown, unless ten others are that score at least as much.
-pub spec fn is_shown_or_outscored(shown: [Ranked], id: Int, total: Int) -> Bool {
+// Rule 5: this id is shown, unless ten others are that rank at least as high. One that has the
+// whole of this tag outranks one that hasn't, and otherwise it's by their totals.
+pub spec fn is_shown_or_outranked(shown: [Ranked], tag: Tag, id: Int, pair: Standing) -> Bool {
   (any each in shown { each.id == id })
-    or (shown.size == 10 and every each in shown { each.total >= total })
+    or (shown.size == 10 and every each in shown {
+      if tags.is_whole_match(tag, each.description.tag) == pair.has_whole_tag {
+        each.total >= pair.total
+      } else {
+        not pair.has_whole_tag
+      }
+    })
 }
 
 // Rule 12: nothing that has the whole of this tag is listed behind something that hasn't.
@@ -64,10 +71,12 @@ pub spec fn has_whole_tags_first(shown: [Ranked], tag: Tag) -> Bool {
 pub fn of_report(pool: Pool, report_at: Size) -> ReportReview {
   claim result.report_id == pool.reports[report_at].id
   claim offers_only_possible(pool, report_at, result.bags)
-  claim has_whole_tags_first(result.bags, pool.reports[report_at].description.tag)
+
+  spec tag = pool.reports[report_at].description.tag
+  claim has_whole_tags_first(result.bags, tag)
   claim every bag_at, bag in pool.bags {
     if pool.allows(report_at, bag_at) {
-      is_shown_or_outscored(result.bags, bag.id, pool.total(report_at, bag_at))
+      is_shown_or_outranked(result.bags, tag, bag.id, pool.standing(report_at, bag_at))
     }
   }
 
@@ -124,7 +133,9 @@ pub BagReview is Json { writes_null = true }
 
 pub fn of_bag(pool: Pool, bag_at: Size) -> BagReview {
   claim result.bag_id == pool.bags[bag_at].id
-  claim has_whole_tags_first(result.reports, pool.bags[bag_at].description.tag)
+
+  spec tag = pool.bags[bag_at].description.tag
+  claim has_whole_tags_first(result.reports, tag)
   claim every each in result.reports {
     any report_at, report in pool.reports {
       (each.id, each.description) == (report.id, report.description)
@@ -135,7 +146,7 @@ pub fn of_bag(pool: Pool, bag_at: Size) -> BagReview {
 
   claim every report_at, report in pool.reports {
     if pool.allows(report_at, bag_at) {
-      is_shown_or_outscored(result.reports, report.id, pool.total(report_at, bag_at))
+      is_shown_or_outranked(result.reports, tag, report.id, pool.standing(report_at, bag_at))
     }
   }
 

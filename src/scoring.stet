@@ -34,8 +34,17 @@ pub spec fn Score.exact_total(self) -> Int { @color + @shape + @tag + @contents 
 
 pub fn Score.is_strong(self, bar: Bar) -> Bool { @total() >= bar }
 
+// Only ten digits that agree earn this much.
+pub fn Score.has_whole_tag(self) -> Bool {
+  @tag
+    == tags.serial_start + (tags.size - tags.serial_start) * serial_digit_points + whole_tag_points
+}
+
 // Returns whether `other` is too good to pass over in favor of this one.
-pub fn Score.is_rivaled_by(self, other: Score) -> Bool { other.total() >= @total() - close_margin }
+pub fn Score.is_rivaled_by(self, other: Score) -> Bool {
+  if @has_whole_tag() != other.has_whole_tag() { return other.has_whole_tag() }
+  other.total() >= @total() - close_margin
+}
 
 // How a bag's words compare with a report's items, in summed weights.
 pub data Overlap {
@@ -98,8 +107,10 @@ pub fn score(candidate: Candidate, overlap: Overlap) -> Score {
   spec reported_tag = candidate.report.description.tag
   spec found_tag = candidate.bag.description.tag
 
+  claim result.has_whole_tag() == tags.is_whole_match(reported_tag, found_tag)
+
   // A whole tag that agrees is strong, whatever else is wrong.
-  claim if reported_tag == found_tag and not found_tag.has('?') {
+  claim if tags.is_whole_match(reported_tag, found_tag) {
     every bar: Bar { result.is_strong(bar) }
   }
 

@@ -42,6 +42,13 @@ test "a total at the bar is strong, and 10 apart is close" {
   expect worth(60).is_rivaled_by(worth(90))
 }
 
+test "a whole tag rivals any total without one, and is rivaled only by another" {
+  whole = Score { ..worth(0), tag: 88 }
+  other = worth(each(0, 78, 88, 98, 500))
+  expect other.is_rivaled_by(whole) and not whole.is_rivaled_by(other)
+  expect whole.is_rivaled_by(whole) and not Score { ..whole, color: 12 }.is_rivaled_by(whole)
+}
+
 test "the bar rises as the shelf fills" {
   bars = [0, 199, 200, 400, 10_000, 1_000_000].map(bags => Int(bar_for(bags)))
   expect bars == [50, 50, 53, 56, 68, 80]

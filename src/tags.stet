@@ -55,7 +55,7 @@ pub fn shared_digits(a: Tag, b: Tag, from: Int, to: Int) -> Int {
   require 0 <= from <= to <= size
   claim 0 <= result <= to - from
   claim result == same_digits(a, b, from, to)
-  claim if a == b and not a.has('?') { result == to - from }
+  claim (result == to - from) == every at in from..to { '0' <= a[at] <= '9' and a[at] == b[at] }
   claim if a == unknown or b == unknown { result == 0 }
 
   var count = 0
