@@ -41,6 +41,8 @@ pub fn words_of_all(items: [Item]) -> Set<Text> { Set.of(items.flat_map(item => 
 
 // Returns each item's own words. A word belongs to the first item that has it.
 pub fn words_by_item(items: [Item]) -> List<Set<Text>> {
+  claim have_no_word_twice(result)
+
   first_mentions(items.map(item => words_of(item)))
 }
 
@@ -53,7 +55,15 @@ fn first_mentions(items: [List<Text>]) -> List<Set<Text>> {
   }
 
   var seen = Set<Text>(), by_item = List<Set<Text>>()
-  for words in items {
+  for done, words in items {
+    invariant by_item.size == done
+    invariant every word: Text { seen.has(word) == is_mentioned_before(items, done, word) }
+    invariant every at, own in by_item {
+      every word: Text {
+        own.has(word) == (items[at].has(word) and not is_mentioned_before(items, at, word))
+      }
+    }
+
     by_item.push(Set.of(words).difference(seen))
     seen.extend(words)
   }

@@ -51,6 +51,20 @@ pub proof fn same_shelf_same_weights(a: Rarity, b: Rarity, items: [Set<Text>], b
   claim a.shared(items, bag) == b.shared(items, bag)
   claim a.earned(items, bag) == b.earned(items, bag)
   claim a.missing(items, bag) == b.missing(items, bag)
+
+  if items.last() is some(item) {
+    same_shelf_same_weights(a, b, items[..items.size - 1], bag)
+    same_weights_among(a, b, item.keys(), bag.keys())
+    same_weights_among(a, b, item.keys(), item.keys())
+  }
+}
+
+proof fn same_weights_among(a: Rarity, b: Rarity, words: [Text], among: [Text]) {
+  require identical(a.shelf, b.shelf)
+  claim a.weight_among(words, among) == b.weight_among(words, among)
+  claim a.heaviest_among(words, among) == b.heaviest_among(words, among)
+
+  prove every word in words { a.weight(word) == b.weight(word) }
 }
 
 pub proof fn same_items_same_words(a: Items, b: Items) {

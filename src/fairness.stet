@@ -33,7 +33,7 @@ pub proof fn unusual_never_counts_for_less(
   spec own = pool.rarity.shelf[own_at]
   spec other = pool.rarity.shelf[other_at]
 
-  require unusual_at < items.size, common_at < items.size
+  require unusual_at < items.size, common_at < items.size, unusual_at != common_at
   require items[unusual_at].has(word), own.has(word), not items[unusual_at].has_any(other)
   require every each in items[common_at] {
     if other.has(each) { pool.rarity.is_as_unusual(word, each) }
@@ -55,6 +55,20 @@ pub proof fn unusual_never_counts_for_less(
   }
 
   claim pool.total(report_at, own_at) >= pool.total(report_at, other_at) - 6
+
+  prove every each in items[common_at] {
+    if pool.rarity.is_as_unusual(word, each) {
+      pool.rarity.weight(word) >= pool.rarity.weight(each)
+    }
+  } by {
+    if pool.rarity.is_as_unusual(word, each) {
+      contents.unusual_word_never_weighs_less(pool.rarity, word, each)
+    }
+  }
+
+  contents.swap_items(pool.rarity, items, own, other, unusual_at, common_at)
+  contents.earned_is_shared(pool.rarity, items, own)
+  contents.earned_is_shared(pool.rarity, items, other)
 }
 
 // Rule 10: on a shelf of under 100, a bag that shares a word that isn't everyday is listed ahead of
@@ -80,6 +94,11 @@ pub proof fn shade_never_beats_unusual(
   claim is_ahead(pool.standing(report_at, own_at), pool.standing(report_at, other_at))
 
   contents.everyday_word_is_lightest(pool.rarity, shade, unusual)
+  spec items = pool.reported[report_at]
+  contents.one_word_earns(pool.rarity, items, pool.rarity.shelf[own_at], unusual)
+  contents.only_word_is_all(pool.rarity, items, pool.rarity.shelf[other_at], shade)
+  contents.earned_is_shared(pool.rarity, items, pool.rarity.shelf[other_at])
+  scoring.whole_tag_outweighs_looks(pool.reports[report_at], pool.bags[other_at], pool.bags[own_at])
 }
 
 // Rule 11: a bag that shares a word with a report earns at least half of its weight, and never
@@ -91,6 +110,8 @@ pub proof fn shared_word_always_earns(pool: Pool, report_at: Size, bag_at: Size,
   spec points = pool.total(report_at, bag_at)
     - scoring.outside_points(pool.reports[report_at], pool.bags[bag_at])
   claim points > 0 and points * 2 >= pool.rarity.weight(word)
+
+  contents.one_word_earns(pool.rarity, pool.reported[report_at], pool.rarity.shelf[bag_at], word)
 }
 
 // Rule 9: a total depends on contents only by their words, which `counts_change_no_words` is about.

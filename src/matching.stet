@@ -269,7 +269,7 @@ pub fn Pool.reports_for(self, bag_at: Size, most: Size) -> List<Match> {
       if @allows(done, bag_at) { accounts_for(best, most, @standing(done, bag_at)) }
     }
 
-    if @compare(report_at, bag_at, add_up(@report_items[report_at], shares)) is some(found) {
+    if @compare(report_at, bag_at, @add_up(report_at, shares, words)) is some(found) {
       @keep_if_among_best(edit best, found, most)
     }
   }
@@ -278,9 +278,20 @@ pub fn Pool.reports_for(self, bag_at: Size, most: Size) -> List<Match> {
 }
 
 // Returns a report's overlap with a bag, given what each reported item shares with that bag.
-fn add_up(items: [ReportedItem], shares: [Share]) -> Overlap {
+fn Pool.add_up(self, report_at: Size, shares: [Share], bag: Set<Text>) -> Overlap {
+  proved require report_at < @reports.size and shares.size == @item_words.added.size
+  proved require every at, share in shares {
+    share.is_between(bag.keys(), @item_words.added[at].keys(), @rarity)
+  }
+
+  claim result.is_between(@reported[report_at], bag, @rarity)
+
   var overlap = Overlap {}
-  for item in items {
+  for done, item in @report_items[report_at] {
+    invariant overlap.is_between(@reported[report_at][..done], bag, @rarity)
+
+    // `is_between` goes through the item's words, and here it was the bag's.
+    proof contents.sharing_is_mutual(@rarity, bag, @reported[report_at][done])
     share = shares[item.at]
     overlap.earned += share.heaviest
     overlap.shared += share.all

@@ -84,7 +84,10 @@ pub fn of_report(pool: Pool, report_at: Size) -> ReportReview {
 }
 
 fn review(pool: Pool, report: Report, matches: [Match]) -> ReportReview {
+  proved require matching.is_in_order(matches)
+  proved require every each in matches { pool.scores(each) and each.candidate.report == report }
   claim result.report_id == report.id and result.bags.size == matches.size
+  claim has_whole_tags_first(result.bags, report.description.tag)
   claim every at, shown in result.bags {
     shown.id == matches[at].candidate.bag.id
       and shown.description == matches[at].candidate.bag.description
@@ -222,6 +225,7 @@ pub fn queue(pool: Pool, after: Int, limit: Int, most_tried: Int) -> Queue {
       each.report_at == at and pool.scores(each) and pool.allows(at, each.bag_at)
     }
 
+    prove matching.is_in_order(shown)
     item = review(pool, pool.reports[at], shown)
     prove offers_only_possible(pool, at, item.bags)
     items.push(item)

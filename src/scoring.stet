@@ -138,3 +138,19 @@ pub proof fn heavier_never_scores_less(candidate: Candidate, light: Overlap, hea
   require heavy.earned >= light.earned, heavy.missing <= light.missing
   claim score(candidate, heavy).total() >= score(candidate, light).total()
 }
+
+// No color, shape and part of a tag earn as much as a whole tag does.
+pub proof fn whole_tag_outweighs_looks(report: Report, a: Bag, b: Bag) {
+  spec tag = report.description.tag
+  claim if tags.is_whole_match(tag, a.description.tag)
+      and not tags.is_whole_match(tag, b.description.tag) {
+    outside_points(report, a) > outside_points(report, b)
+  }
+
+  prove tags.shared_digits(tag, a.description.tag, 0, 4)
+      + tags.shared_digits(tag, a.description.tag, 4, 10)
+    >= 0
+  prove tags.shared_digits(tag, b.description.tag, 0, 4)
+      + tags.shared_digits(tag, b.description.tag, 4, 10)
+    >= 0
+}

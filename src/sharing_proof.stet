@@ -4,6 +4,7 @@ part of contents
 // It doesn't matter from which side they're added up.
 pub proof fn sharing_is_mutual(rarity: Rarity, a: Set<Text>, b: Set<Text>) {
   claim rarity.shared_weight(a, b) == rarity.shared_weight(b, a)
+  claim rarity.heaviest_shared(a, b) == rarity.heaviest_shared(b, a)
 
   among_is_mutual(rarity, a.keys(), b.keys())
 }
@@ -26,5 +27,102 @@ proof fn among_one_more(rarity: Rarity, words: [Text], among: [Text], added: Tex
 
   if words.size > 0 {
     among_one_more(rarity, words[..words.size - 1], among, added)
+  }
+}
+
+// A shared word earns at least its own weight.
+pub proof fn one_word_earns(rarity: Rarity, items: [Set<Text>], bag: Set<Text>, word: Text) {
+  require bag.has(word), any item in items { item.has(word) }
+  claim rarity.shared(items, bag) >= rarity.earned(items, bag) >= rarity.weight(word)
+
+  earned_is_shared(rarity, items, bag)
+}
+
+pub proof fn earned_is_shared(rarity: Rarity, items: [Set<Text>], bag: Set<Text>) {
+  claim 0 <= rarity.earned(items, bag) <= rarity.shared(items, bag)
+  claim rarity.missing(items, bag) >= 0
+
+  if items.last() is some(item) {
+    earned_is_shared(rarity, items[..items.size - 1], bag)
+    heaviest_is_among(rarity, item.keys(), bag.keys())
+  }
+}
+
+proof fn heaviest_is_among(rarity: Rarity, words: [Text], among: [Text]) {
+  claim rarity.heaviest_among(words, among) <= rarity.weight_among(words, among)
+
+  if words.size > 0 { heaviest_is_among(rarity, words[..words.size - 1], among) }
+}
+
+pub spec fn have_no_word_twice(items: [Set<Text>]) -> Bool {
+  every later in 0..items.size {
+    every earlier in 0..later {
+      every word in items[later] { not items[earlier].has(word) }
+    }
+  }
+}
+
+// A bag that has only one of a report's words shares no more than its weight.
+pub proof fn only_word_is_all(rarity: Rarity, items: [Set<Text>], bag: Set<Text>, only: Text) {
+  require have_no_word_twice(items)
+  require every item in items {
+    every word in item {
+      if bag.has(word) { word == only }
+    }
+  }
+
+  claim rarity.shared(items, bag)
+    <= if any item in items { item.has(only) } { Int(rarity.weight(only)) } else { 0 }
+
+  if items.last() is some(item) {
+    only_word_is_all(rarity, items[..items.size - 1], bag, only)
+    only_word_among(rarity, item.keys(), bag.keys(), only)
+  }
+}
+
+proof fn only_word_among(rarity: Rarity, words: [Text], among: [Text], only: Text) {
+  require words.all_distinct(word => word)
+  require every word in words {
+    if among.has(word) { word == only }
+  }
+
+  claim rarity.weight_among(words, among)
+    <= if words.has(only) { Int(rarity.weight(only)) } else { 0 }
+
+  if words.size > 0 {
+    only_word_among(rarity, words[..words.size - 1], among, only)
+  }
+}
+
+// If `own` has every word that `other` does but for those of the item at `lost`, and also has a
+// word of the item at `gained`, then it's ahead by at least the difference between those two items.
+pub proof fn swap_items(
+  rarity: Rarity,
+  items: [Set<Text>],
+  own: Set<Text>,
+  other: Set<Text>,
+  gained: Size,
+  lost: Size,
+) {
+  require gained != lost
+  require if gained < items.size {
+    items[gained].has_any(own) and not items[gained].has_any(other)
+  }
+
+  require every at, item in items {
+    at == lost or every word in item {
+      if other.has(word) { own.has(word) }
+    }
+  }
+
+  claim rarity.earned(items, own) - rarity.earned(items, other)
+    >= (if gained < items.size { rarity.heaviest_shared(items[gained], own) } else { 0 })
+      - if lost < items.size { rarity.heaviest_shared(items[lost], other) } else { 0 }
+  claim rarity.missing(items, other) - rarity.missing(items, own)
+    >= (if gained < items.size { rarity.heaviest_shared(items[gained], items[gained]) } else { 0 })
+      - if lost < items.size { rarity.heaviest_shared(items[lost], items[lost]) } else { 0 }
+
+  if items.size > 0 {
+    swap_items(rarity, items[..items.size - 1], own, other, gained, lost)
   }
 }

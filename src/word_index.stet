@@ -95,6 +95,17 @@ fn add_to_shares(edit shares: List<Share>, listed: [Size], weight: Weight) {
 // so that each item only has to visit the bags that have its words.
 data Tally { overlap: Overlap, item_at: Int = -1, item_earned: Weight = 0 }
 
+fn Tally.earned_by(self, item_at: Size) -> Weight {
+  if @item_at == item_at { @item_earned } else { 0 }
+}
+
+// The tally has gained from one item, by these weights of the words that were found.
+spec fn Tally.has_gained(self, before: Tally, item_weight: Int, all: Int, heaviest: Int) -> Bool {
+  @overlap.earned == before.overlap.earned + heaviest
+    and @overlap.shared == before.overlap.shared + all
+    and @overlap.missing == before.overlap.missing - if heaviest > 0 { item_weight } else { 0 }
+}
+
 // Returns how the bag at each position compares with a report's items.
 pub fn WordIndex.overlaps(self, items: [Set<Text>], rarity: Rarity) -> List<Overlap> {
   claim result.size == @added.size
@@ -103,7 +114,21 @@ pub fn WordIndex.overlaps(self, items: [Set<Text>], rarity: Rarity) -> List<Over
   // Every item is missing, until one of its words is found.
   missing = items.sum(item => Int(rarity.item_weight(item)))
   var tallies = List.filled(@size, Tally { overlap: Overlap { missing } })
-  for item_at, item in items { @tally_item(edit tallies, item_at, item, rarity) }
+  for item_at, item in items {
+    invariant tallies.size == @size
+    invariant every at, tally in tallies {
+      tally.item_at < item_at
+        and tally.overlap.earned == rarity.earned(items[..item_at], @added[at])
+        and tally.overlap.shared == rarity.shared(items[..item_at], @added[at])
+        and tally.overlap.missing
+          == rarity.missing(items[..item_at], @added[at])
+            + missing
+            - items[..item_at].sum(each => Int(rarity.item_weight(each)))
+    }
+
+    @tally_item(edit tallies, item_at, item, rarity)
+  }
+
   tallies.map(tally => tally.overlap)
 }
 
@@ -114,9 +139,35 @@ fn WordIndex.tally_item(
   item: Set<Text>,
   rarity: Rarity,
 ) {
+  proved require tallies.size == @size and every tally in tallies { tally.item_at < item_at }
+  claim tallies.size == @size
+  claim every at, tally in tallies {
+    tally.item_at <= item_at
+      and tally.has_gained(
+        (old tallies)[at],
+        rarity.heaviest_shared(item, item),
+        rarity.shared_weight(item, @added[at]),
+        rarity.heaviest_shared(item, @added[at]),
+      )
+  }
+
   item_weight = rarity.item_weight(item)
   for done in 0..item.size {
+    invariant tallies.size == @size
+    invariant every at, tally in tallies {
+      tally.item_at <= item_at
+        and tally.earned_by(item_at)
+          == rarity.heaviest_among(item.keys()[..done], @added[at].keys())
+        and tally.has_gained(
+          (old tallies)[at],
+          item_weight,
+          rarity.weight_among(item.keys()[..done], @added[at].keys()),
+          tally.earned_by(item_at),
+        )
+    }
+
     word = item.key_at(done)
+    proof every_step(rarity, item.keys(), done, @added)
     if @positions.get(word) is some(listed) {
       add_to_tallies(edit tallies, listed, item_at, item_weight, rarity.weight(word))
     }
@@ -130,13 +181,40 @@ fn add_to_tallies(
   item_weight: Weight,
   weight: Weight,
 ) {
+  claim tallies.size == old tallies.size
+  claim every at, was in old tallies {
+    (if listed.count_of(at) == 0 { tallies[at] == was })
+      and if listed.count_of(at) == 1 {
+        tallies[at].item_at == item_at
+          and tallies[at].item_earned == max(was.earned_by(item_at), weight)
+          and tallies[at].overlap.earned
+            == was.overlap.earned + tallies[at].item_earned - was.earned_by(item_at)
+          and tallies[at].overlap.shared == was.overlap.shared + weight
+          and tallies[at].overlap.missing
+            == was.overlap.missing - if was.earned_by(item_at) == 0 { item_weight } else { 0 }
+      }
+  }
+
   for at in listed {
     edit tally = tallies[at]
-    before: Weight = if tally.item_at == item_at { tally.item_earned } else { 0 }
+    before = tally.earned_by(item_at)
     tally.item_at = item_at
     tally.item_earned = max(before, weight)
     tally.overlap.earned += tally.item_earned - before
     tally.overlap.missing -= if before == 0 { item_weight } else { 0 }
     tally.overlap.shared += weight
+  }
+}
+
+proof fn every_step(rarity: Rarity, words: [Text], done: Size, added: [Set<Text>]) {
+  require done < words.size
+  claim every among in added {
+    rarity.heaviest_among(words[..done + 1], among.keys()) == max(
+      rarity.heaviest_among(words[..done], among.keys()),
+      if among.has(words[done]) { Int(rarity.weight(words[done])) } else { 0 },
+    )
+      and rarity.weight_among(words[..done + 1], among.keys())
+        == rarity.weight_among(words[..done], among.keys())
+          + if among.has(words[done]) { Int(rarity.weight(words[done])) } else { 0 }
   }
 }
