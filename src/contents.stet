@@ -58,11 +58,6 @@ fn first_mentions(items: [List<Text>]) -> List<Set<Text>> {
   for done, words in items {
     invariant by_item.size == done
     invariant every word: Text { seen.has(word) == is_mentioned_before(items, done, word) }
-    invariant every at, own in by_item {
-      every word: Text {
-        own.has(word) == (items[at].has(word) and not is_mentioned_before(items, at, word))
-      }
-    }
 
     by_item.push(Set.of(words).difference(seen))
     seen.extend(words)

@@ -63,8 +63,6 @@ proof fn same_weights_among(a: Rarity, b: Rarity, words: [Text], among: [Text]) 
   require identical(a.shelf, b.shelf)
   claim a.weight_among(words, among) == b.weight_among(words, among)
   claim a.heaviest_among(words, among) == b.heaviest_among(words, among)
-
-  prove every word in words { a.weight(word) == b.weight(word) }
 }
 
 pub proof fn same_items_same_words(a: Items, b: Items) {

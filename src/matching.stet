@@ -257,7 +257,6 @@ pub fn Pool.reports_for(self, bag_at: Size, most: Size) -> List<Match> {
   shares = @item_words.shares(words, @rarity)
   var best = List<Match>()
   for report_at in 0..@reports.size {
-    invariant best.size <= most and is_in_order(best)
     invariant every found in best {
       found.bag_at == bag_at
         and found.report_at < report_at

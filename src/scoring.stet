@@ -106,7 +106,6 @@ pub fn score(candidate: Candidate, overlap: Overlap) -> Score {
 
   spec reported_tag = candidate.report.description.tag
   spec found_tag = candidate.bag.description.tag
-
   claim result.has_whole_tag() == tags.is_whole_match(reported_tag, found_tag)
 
   // A whole tag that agrees is strong, whatever else is wrong.
@@ -147,10 +146,7 @@ pub proof fn whole_tag_outweighs_looks(report: Report, a: Bag, b: Bag) {
     outside_points(report, a) > outside_points(report, b)
   }
 
-  prove tags.shared_digits(tag, a.description.tag, 0, 4)
-      + tags.shared_digits(tag, a.description.tag, 4, 10)
-    >= 0
-  prove tags.shared_digits(tag, b.description.tag, 0, 4)
-      + tags.shared_digits(tag, b.description.tag, 4, 10)
-    >= 0
+  spec airline = tags.shared_digits(tag, b.description.tag, 0, 4)
+  spec serial = tags.shared_digits(tag, b.description.tag, 4, 10)
+  prove tags.is_whole_match(tag, b.description.tag) or airline + serial < 10
 }

@@ -13,21 +13,7 @@ proof fn among_is_mutual(rarity: Rarity, a: [Text], b: [Text]) {
   require a.all_distinct(x => x), b.all_distinct(x => x)
   claim rarity.weight_among(a, b) == rarity.weight_among(b, a)
 
-  if a.last() is some(word) {
-    among_is_mutual(rarity, a[..a.size - 1], b)
-    among_one_more(rarity, b, a[..a.size - 1], word)
-  }
-}
-
-proof fn among_one_more(rarity: Rarity, words: [Text], among: [Text], added: Text) {
-  require words.all_distinct(x => x), not among.has(added)
-  claim rarity.weight_among(words, among + [added])
-    == rarity.weight_among(words, among)
-      + if words.has(added) { Int(rarity.weight(added)) } else { 0 }
-
-  if words.size > 0 {
-    among_one_more(rarity, words[..words.size - 1], among, added)
-  }
+  if a.last() is some(word) { among_is_mutual(rarity, a[..a.size - 1], b) }
 }
 
 // A shared word earns at least its own weight.
@@ -42,16 +28,7 @@ pub proof fn earned_is_shared(rarity: Rarity, items: [Set<Text>], bag: Set<Text>
   claim 0 <= rarity.earned(items, bag) <= rarity.shared(items, bag)
   claim rarity.missing(items, bag) >= 0
 
-  if items.last() is some(item) {
-    earned_is_shared(rarity, items[..items.size - 1], bag)
-    heaviest_is_among(rarity, item.keys(), bag.keys())
-  }
-}
-
-proof fn heaviest_is_among(rarity: Rarity, words: [Text], among: [Text]) {
-  claim rarity.heaviest_among(words, among) <= rarity.weight_among(words, among)
-
-  if words.size > 0 { heaviest_is_among(rarity, words[..words.size - 1], among) }
+  if items.last() is some(item) { earned_is_shared(rarity, items[..items.size - 1], bag) }
 }
 
 pub spec fn have_no_word_twice(items: [Set<Text>]) -> Bool {

@@ -167,11 +167,30 @@ fn WordIndex.tally_item(
     }
 
     word = item.key_at(done)
-    proof every_step(rarity, item.keys(), done, @added)
+    spec before = tallies
     if @positions.get(word) is some(listed) {
       add_to_tallies(edit tallies, listed, item_at, item_weight, rarity.weight(word))
     }
+
+    // Just the bags that have the word have changed.
+    prove every at, tally in tallies {
+      if @added[at].keys().has(item.keys()[done]) {
+        tally.has_found(before[at], item_at, item_weight, rarity.weight(word))
+      } else {
+        tally == before[at]
+      }
+    }
   }
+}
+
+// The tally has gained one more of an item's words.
+spec fn Tally.has_found(self, was: Tally, item_at: Size, item_weight: Int, weight: Int) -> Bool {
+  before = was.earned_by(item_at)
+  @item_at == item_at
+    and @item_earned == max(before, weight)
+    and @overlap.earned == was.overlap.earned + @item_earned - before
+    and @overlap.shared == was.overlap.shared + weight
+    and @overlap.missing == was.overlap.missing - if before == 0 { item_weight } else { 0 }
 }
 
 fn add_to_tallies(
@@ -184,15 +203,7 @@ fn add_to_tallies(
   claim tallies.size == old tallies.size
   claim every at, was in old tallies {
     (if listed.count_of(at) == 0 { tallies[at] == was })
-      and if listed.count_of(at) == 1 {
-        tallies[at].item_at == item_at
-          and tallies[at].item_earned == max(was.earned_by(item_at), weight)
-          and tallies[at].overlap.earned
-            == was.overlap.earned + tallies[at].item_earned - was.earned_by(item_at)
-          and tallies[at].overlap.shared == was.overlap.shared + weight
-          and tallies[at].overlap.missing
-            == was.overlap.missing - if was.earned_by(item_at) == 0 { item_weight } else { 0 }
-      }
+      and if listed.count_of(at) == 1 { tallies[at].has_found(was, item_at, item_weight, weight) }
   }
 
   for at in listed {
@@ -203,18 +214,5 @@ fn add_to_tallies(
     tally.overlap.earned += tally.item_earned - before
     tally.overlap.missing -= if before == 0 { item_weight } else { 0 }
     tally.overlap.shared += weight
-  }
-}
-
-proof fn every_step(rarity: Rarity, words: [Text], done: Size, added: [Set<Text>]) {
-  require done < words.size
-  claim every among in added {
-    rarity.heaviest_among(words[..done + 1], among.keys()) == max(
-      rarity.heaviest_among(words[..done], among.keys()),
-      if among.has(words[done]) { Int(rarity.weight(words[done])) } else { 0 },
-    )
-      and rarity.weight_among(words[..done + 1], among.keys())
-        == rarity.weight_among(words[..done], among.keys())
-          + if among.has(words[done]) { Int(rarity.weight(words[done])) } else { 0 }
   }
 }
