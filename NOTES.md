@@ -1,7 +1,7 @@
 # Notes
 
 ## Open questions about the spec
-- **Should a missing item cost for a word that no bag has?** It does, since it weighs what its heaviest word does. That can put a commoner item's bag first, against the sense of rule 6. Three bags hold a "drone" and four a "hair dryer", and a report lists "drone" and "Dyson hair dryer". The drone earns 19 and the dryer 17, but the missing "Dyson" costs 6 and the missing drone 3, so the dryers' bags lead by 44 to 43. The lead is never over 6. If every missing item cost the same, there'd be none.
+- **Should a missing item cost for a word that no bag has?** It does, since it weighs what its heaviest word does. That can put a commoner item's bag first, against the sense of rule 6. Three bags hold a "drone" and four a "hair dryer", and a report lists "drone" and "Dyson hair dryer". The drone earns 19 and the dryer 17, but the missing "Dyson" costs 6 and the missing drone 3, so the dryers' bags lead by 44 to 43. One such item gives a lead of at most 6. If every missing item cost the same, there'd be none.
 - **Should a rival that alone has the whole tag come with a question?** The two reports are never close, so the bag's list has none. But the `rival` still has its own, as any rival that's far ahead does, since the supervisor may want to ask both passengers.
 - **How soon could a bag have flown here?** Rules 5 and 7 go by the passenger's longest flight, since the service doesn't know where airports are. So a bag that's found here a minute after check-in at London for New York is offered. So is one that's found 5 h 20 after check-in at New York, by way of London. And one that was sent straight here from Muscat, while its owner came by Istanbul, is ruled out if it's found within about four hours, even with a whole tag. A table of the least flying time from each airport would settle all three.
 - **Is the 5 of "PlayStation 5" a model or a count?** A single Western digit is never compared, so it ties with "PlayStation 4", and the question asks for a photo. If it were, "shirts, 2" would be a strong match for "socks, 2".

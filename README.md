@@ -101,12 +101,14 @@ A bag "had time to fly here" if three quarters of the passenger's longest flight
 
 **Proved, for every shelf:**
 - (1, 2, 7) The lists of matches, and the queue, offer only pairs that pass those three checks and haven't been rejected.
-- (5) A report's or a bag's list has every such pair, unless it has ten that score at least as much. If the reports are loaded in order, a page of the queue skips no report that has a strong match. Looks and contents never rule a pair out, and a bag that's found after its owner's flight has landed here, with no digit misread, passes all three checks.
-- Each total in those lists follows the table above, given each word's weight and the points for color and shape. Rarity counts each held bag once for each of its words.
-- (6) A word that fewer bags hold never weighs less, unless it alone is on the built-in list of everyday words. With that exception, a bag that shares it in place of a commoner word never scores less, if the rest of its points are as good. This is about single words: a common item of two words can earn more than a rare item of one.
+- (12) In each of those lists, whole tags come before all other matches.
+- (5) A report's or a bag's list has every such pair, unless it has ten that rank at least as high, by whole tag and then by total. If the reports are loaded in order, a page of the queue skips no report that has a strong match. Looks and contents never rule a pair out, and a bag that's found after its owner's flight has landed here, with no digit misread, passes all three checks.
+- Each total in those lists follows the table above, given each word's weight and the points for color and shape. Each word belongs to the first item that has it, and rarity counts each held bag once for each of its words.
+- (6) A word that fewer bags hold never weighs less, unless it alone is on the built-in list of everyday words. With that exception, an item whose rarest shared word is as rare as another's never earns less, however many words either has. A bag that has the rarer item in place of the commoner never scores less, if the rest of it fits as well, unless the commoner item has a still rarer word that wasn't shared. Then it can be up to 6 points behind (see NOTES.md).
+- (11) A bag that shares a word with a report gets at least half of that word's weight for contents, and never 0.
 - (9) Once items are split into words, changing a count changes no word that's compared, and the same words give the same totals.
 - (10) On a shelf of under 100 bags, an everyday word weighs at most 2. A bag that shares only one such word ranks below one that shares any word that isn't everyday, if that one's color, shape and tag earn as much. Their totals can tie.
-- A whole tag that agrees is always strong, though it may not come first. Color and shape alone are never strong.
+- A whole tag that agrees is always strong. Color and shape alone are never strong.
 
 **Checked by the database,** on every write:
 - (3) A bag has at most one release and a report at most one bag. A release is by a supervisor, and is never changed or deleted. Nor is its bag or report.
@@ -114,9 +116,9 @@ A bag "had time to fly here" if three quarters of the passenger's longest flight
 
 **Only tested:**
 - Saving and loading the right rows (against a plain model), sign-in, and that the routes accept a valid release.
-- That the routes send the lists that were proved, in the proved order and with the right matches marked strong. That the queue has only reports with a strong match, and that its pages come to an end.
+- That the routes send the lists that were proved. That a reply keeps the proved order, beyond having whole tags first, and marks the right matches strong. That the queue has only reports with a strong match, and that its pages come to an end.
 - Splitting items into words, that the shades are on the everyday list, the weights' exact values, where a match becomes strong between 50 and 80, which colors and shapes are alike and their points, and whether flights call here.
-- Choosing questions and rivals, and that a count never changes a question.
+- Choosing questions and rivals, including that a whole tag is never close to a match without one, and that a count never changes a question.
 - Who may call each route, and that a token stops working once it's replaced or revoked. That nothing an agent is sent depends on the bags, apart from a report being matched, and that nothing a handler or an admin is sent depends on how well a report fits. How long a reply takes isn't compared.
 - Releases that race with each other, with corrections and with rejections, or that meet crashes and lost replies.
 

@@ -546,6 +546,15 @@ test "the one saxophone comes before three hair dryers" {
   })
 }
 
+// NOTES.md has an open question about this.
+test "a missing item weighs what its heaviest word does, even if no bag has that word" {
+  with_server(() => {
+    bags = List<List<Str>>.filled(3, ["drone"]) + List<List<Str>>.filled(4, ["hair dryer"])
+    ranked = ranking(stock(bags, ["drone", "Dyson hair dryer"]).get("/reports/1/matches"))
+    expect (ranked[0], ranked[4]) == ((4, 44, false), (1, 43, false))
+  })
+}
+
 // ## Whole tags
 
 const four_items: List<Str> = ["Samsung phone", "hair dryer", "laptop", "drone"]
