@@ -89,11 +89,19 @@ Two matches within 10 points are **close**, and the reply then has a `question`.
 
 A match whose ten digits all agree has the **whole tag**. It comes before every match without that, whatever their totals, and the two are never close. If only one of two reports has a bag's whole tag, it's the other's rival for that bag, and never the reverse.
 
+## Limits
+
+- **The time to fly here is an estimate.** It goes by the passenger's longest flight, since the service doesn't know where airports are. So a bag that's found here a minute after check-in at London for New York is offered. So is one that's found 5 h 20 after check-in at New York, by way of London. And one that was sent straight here from Muscat, while its owner came by Istanbul, is ruled out if it's found within about four hours, even with a whole tag.
+- **A single Western digit isn't compared.** "PlayStation 5" ties with "PlayStation 4", and the question asks for a photo.
+- **The built-in lists of counts, filler and everyday words are short.** On a small shelf, one shared word that isn't on them makes like-looking bags a strong match. That includes "2x", "x2", "pcs", "his", the "000" of "1,000", the 12 of "10-12", and everyday words and filler in languages such as Hindi.
+- **Arabic with an attached "the" or "and", or with other digits, is a different word.** "العود" doesn't match "عود", nor does "١٤" match "14".
+- **Accounts have no quota.** One agent's 1,500 reports of the costliest text make each request for matches take over 5 s, and only an agent can withdraw them.
+
 ## What's proved, and what's tested
 
 The numbers are those of the rules in NOTES.md. A proof can't see what a SQL statement does, so each starts from the rows that were loaded. It covers the calls that return, and doesn't rule out a panic.
 
-A bag "had time to fly here" if three quarters of the passenger's longest flight on the way had passed since check-in. That's only an estimate of rules 5 and 7, and it asks nothing if the flights never call here.
+A bag "had time to fly here" if three quarters of the passenger's longest flight on the way had passed since check-in. Rules 5 and 7 go by that estimate, which asks nothing if the flights never call here.
 
 **Proved, for every route:**
 - (1, 2, 7) A release is only saved for a held bag and an open report that its transaction has locked, and only if the bag was found after check-in, had time to fly here, and has no readable digit that differs. Only a bag that fails one of those is refused as impossible.
