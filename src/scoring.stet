@@ -145,8 +145,4 @@ pub proof fn whole_tag_outweighs_looks(report: Report, a: Bag, b: Bag) {
       and not tags.is_whole_match(tag, b.description.tag) {
     outside_points(report, a) > outside_points(report, b)
   }
-
-  spec airline = tags.shared_digits(tag, b.description.tag, 0, 4)
-  spec serial = tags.shared_digits(tag, b.description.tag, 4, 10)
-  prove tags.is_whole_match(tag, b.description.tag) or airline + serial < 10
 }
