@@ -2,6 +2,7 @@
 
 ## Open questions about the spec
 - **Should a missing item cost for a word that no bag has?** It does, since it weighs what its heaviest word does. That can put a commoner item's bag first, against the sense of rule 6. Three bags hold a "drone" and four a "hair dryer", and a report lists "drone" and "Dyson hair dryer". The drone earns 19 and the dryer 17, but the missing "Dyson" costs 6 and the missing drone 3, so the dryers' bags lead by 44 to 43. One such item gives a lead of at most 6. If every missing item cost the same, there'd be none.
+- **Should a long report need more points to be strong?** It doesn't. One word earns an item, and half of what's earned is always kept, so chance words add up. With 10,000 made-up bags, and 50 items in every bag and report, 40 of them of three random words, each of 100 reports whose bags weren't there had a wrong strong match. With 7 items of one word, 3 in 100 do. The bar could rise with the number of items.
 - **Should a rival that alone has the whole tag come with a question?** The two reports are never close, so the bag's list has none. But the `rival` still has its own, as any rival that's far ahead does, since the supervisor may want to ask both passengers.
 
 ## Rules that must always hold
