@@ -1,23 +1,26 @@
 # Notes
 
 ## Open questions about the spec
-- **Should a missing item cost for a word that no bag has?** It does, since it weighs what its heaviest word does. That can put a commoner item's bag first, against the sense of rule 6. Three bags hold a "drone" and four a "hair dryer", and a report lists "drone" and "Dyson hair dryer". The drone earns 19 and the dryer 17, but the missing "Dyson" costs 6 and the missing drone 3, so the dryers' bags lead by 44 to 43. One such item gives a lead of at most 6. If every missing item cost the same, there'd be none.
-- **Should a long report need more points to be strong?** It doesn't. One word earns an item, and half of what's earned is always kept, so chance words add up. With 10,000 made-up bags, and 50 items in every bag and report, 40 of them of three random words, each of 100 reports whose bags weren't there had a wrong strong match. With 7 items of one word, 3 in 100 do. The bar could rise with the number of items.
-- **Should a rival that alone has the whole tag come with a question?** The two reports are never close, so the bag's list has none. But the `rival` still has its own, as any rival that's far ahead does, since the supervisor may want to ask both passengers.
+- **Is a word unmatched if a bag has it only as part of a longer term?** It isn't. With a "hair dryer" entry, a report's "hair clips" still earn points from a bag's "hair dryer", since that keeps its words. So "hair" has a match, and isn't listed. "A word doesn't count where it's a term or part of one" is only applied to the reports.
 
 ## Rules that must always hold
+They hold for any glossary, of the words that it leaves.
+
 1. A bag that was found before I checked in is never offered or released as mine.
 2. A bag whose readable tag digits differ from mine, at any position, is never offered or released as mine.
 3. A bag is released against only one report, and only by a supervisor.
 4. An agent who takes reports can't learn what's in a found bag.
 5. A bag that could be mine, going by the estimated time to fly here, is never ruled out, however badly I describe its looks and contents.
-6. An unusual item of mine that's in a bag never counts for less than a common one, however many words either takes.
+6. An unusual item of mine that's in a bag never earns less than a common one, however many words either takes.
 7. A bag that was found before it could have flown here, going by the estimated time, is never offered or released as mine.
 8. Only supervisors see scores and questions, since either would give away what's in a found bag.
 9. Changing how many of an item I say there were, with a count as README.md defines it, never changes a score.
 10. On a nearly empty shelf, sharing only counts and one of README.md's shades never beats sharing one unusual item.
 11. A bag that shares an unusual item with my report always earns points for it, however much else I list.
 12. A bag whose whole tag agrees with mine is never listed behind one with fewer readable digits.
+13. If a handler and I name an item by two terms of one glossary entry that isn't ignored, the bag earns points for it.
+14. A bag that has points for my contents still has some after an entry is added, unless that entry is ignored.
+15. Nothing that an agent, a handler or an admin is sent depends on the glossary.
 
 ## Other rules
 - The time to fly here is an estimate. A bag can have flown here once three quarters of the longest flight on the way has passed since check-in. If the journey starts here, or never calls here, only check-in counts. A bag that's found at the very moment is a candidate.
@@ -29,9 +32,17 @@
 - Irregular plurals such as "mice" aren't known. Of nouns that end in one s, only a few such as "lens" and "thermos" meet their plurals.
 - Only the first group of digits is a count, as in "1,000" or "12-string guitar". "Dozens" is a count, but other plurals of count words aren't, as in "TENS unit". Arabic digits include their Persian and Urdu forms.
 - A single Western digit isn't compared, even where it names a model.
-- Only the words on the built-in lists are counts, filler or everyday words, apart from an item's first number. Any other word is weighed as an unusual one.
+- Only the words on the built-in lists are counts or filler, apart from an item's first number. Any other word is weighed as an unusual one, unless it's on the built-in everyday list or the glossary says otherwise.
 - Arabic with an attached "the" or "and", or with other digits, is a different word.
-- Contents aren't translated, and have no synonyms. So handlers and agents have to agree on a language.
+- Contents are only translated, and only have synonyms, where the glossary has an entry.
+- A glossary's terms are sought among an item's words before any entry applies. So counts and filler don't break up a longer term, but an ignored word does, unless it's one of that term's own words.
+- A word of a longer term is still dropped if it's ignored, and still replaced if it's a term by itself.
+- A word that's in an item only as part of a longer term is never the reason for a clue, and nor is the entry's word that replaces it. A longer term's own entry can be, even inside a still longer term.
+- Supervisors share one glossary. An entry keeps its place in the list when it's replaced, and no record is kept of who changed it, or of what it was.
+- An unmatched word counts once for each report. Its spelling, its item and its place in a tie come from where it isn't a term or part of one.
+- A missing item weighs what its heaviest word does, even if no bag has that word. Rule 6 is about what an item earns, and not about its bag's place.
+- A long report needs no more points to be strong.
+- A rival that alone has the whole tag still comes with its question.
 - Rarity is counted as if there were 400 more bags, half of which hold each everyday word, such as "socks" or "blue". So socks aren't rare on a nearly empty shelf.
 - Of two matches with one total, if both or neither have the whole tag, the one whose shared words weigh more comes first. If that ties too, it's the bag or report that was entered first.
 - A whole tag moves a bag to the top of its report's entry in the queue. The reports there are still oldest first.

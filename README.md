@@ -95,6 +95,9 @@ A match whose ten digits all agree has the **whole tag**. It comes before every 
 - **A single Western digit isn't compared.** "PlayStation 5" ties with "PlayStation 4", and the question asks for a photo.
 - **The built-in lists of counts, filler and everyday words are short.** On a small shelf, one shared word that isn't on them makes like-looking bags a strong match. That includes "2x", "x2", "pcs", "his", the "000" of "1,000", the 12 of "10-12", and everyday words and filler in languages such as Hindi.
 - **Arabic with an attached "the" or "and", or with other digits, is a different word.** "العود" doesn't match "عود", nor does "١٤" match "14".
+- **A missing item costs even for a word that no bag has,** which can put a commoner item's bag first. Three bags hold a "drone" and four a "hair dryer", and a report lists "drone" and "Dyson hair dryer". The drone earns 19 and the dryer 17, but the missing "Dyson" costs 6 and the missing drone 3, so the dryers' bags lead by 44 to 43. One such item gives a lead of at most 6.
+- **A long report needs no more points to be strong,** so chance words add up. With 10,000 made-up bags, and 50 items in every bag and report, 40 of them of three random words, each of 100 reports whose bags weren't there had a wrong strong match. With 7 items of one word, 3 in 100 do.
+- **A `rival` that alone has the whole tag still has a question,** as any rival that's far ahead does. That doesn't mean that the two are close, and the bag's own list has none.
 - **Accounts have no quota.** One agent's 1,500 reports of the costliest text make each request for matches take over 5 s, and only an agent can withdraw them.
 
 ## What's proved, and what's tested
@@ -112,7 +115,7 @@ A bag "had time to fly here" if three quarters of the passenger's longest flight
 - (12) In each of those lists, whole tags come before all other matches.
 - (5) A report's or a bag's list has every such pair, unless it has ten that rank at least as high, by whole tag and then by total. If the reports are loaded in order, a page of the queue skips no report that has a strong match. Looks and contents never rule a pair out, and a bag that's found after its owner's flight has landed here, with no digit misread, passes all three checks.
 - Each total in those lists follows the table above, given each word's weight and the points for color and shape. Each word belongs to the first item that has it, and rarity counts each held bag once for each of its words.
-- (6) A word that fewer bags hold never weighs less, unless it alone is on the built-in list of everyday words. With that exception, an item whose rarest shared word is as rare as another's never earns less, however many words either has. A bag that has the rarer item in place of the commoner never scores less, if the rest of it fits as well, unless the commoner item has a still rarer word that wasn't shared. Then it can be up to 6 points behind (see NOTES.md).
+- (6) A word that fewer bags hold never weighs less, unless it alone is on the built-in list of everyday words. With that exception, an item whose rarest shared word is as rare as another's never earns less, however many words either has. A bag that has the rarer item in place of the commoner never scores less, if the rest of it fits as well, unless the commoner item has a still rarer word that wasn't shared. Then it can be up to 6 points behind (see Limits).
 - (11) A bag that shares a word with a report gets at least half of that word's weight for contents, and never 0.
 - (9) Once items are split into words, changing a count changes no word that's compared, and the same words give the same totals.
 - (10) On a shelf of under 100 bags, an everyday word weighs at most 2. A bag that shares only one such word ranks below one that shares any word that isn't everyday, if that one's color, shape and tag earn as much. Their totals can tie.

@@ -546,7 +546,7 @@ test "the one saxophone comes before three hair dryers" {
   })
 }
 
-// NOTES.md has an open question about this.
+// This is one of README.md's limits.
 test "a missing item weighs what its heaviest word does, even if no bag has that word" {
   with_server(() => {
     bags = List<List<Str>>.filled(3, ["drone"]) + List<List<Str>>.filled(4, ["hair dryer"])
