@@ -16,4 +16,8 @@ limits src/main.stet
 
   // A release is only saved from a Candidate, in this module.
   only src/releases may use src/access.releases, src/access.mark_matched
+
+  // An entry is only saved along with its terms' readings, in this module.
+  only src/entries may use src/access.reserved_terms
+  only src/entries, src/matches may use src/access.entries
   nobody may use db.unchecked

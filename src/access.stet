@@ -143,3 +143,15 @@ pub type Rejections {}
 Rejections is tables.Shared { name = "rejection" }
 
 pub fn rejections(_: Supervisor) -> sql.Writable<Rejections, sql.Everyone> { Rejections.rows() }
+
+pub type Entries {}
+Entries is tables.Shared { name = "glossary_entry" }
+
+pub fn entries(_: Supervisor) -> sql.Writable<Entries, sql.Everyone> { Entries.rows() }
+
+pub type ReservedTerms {}
+ReservedTerms is tables.Shared { name = "reserved_term" }
+
+pub fn reserved_terms(_: Supervisor) -> sql.Writable<ReservedTerms, sql.Everyone> {
+  ReservedTerms.rows()
+}

@@ -159,5 +159,28 @@ pub Migrations is db.Schema {
           add constraint first_admin_has_no_stored_token check (id <> 1 or token_hash is null)
         """,
     ).ignorable(),
+
+    // A reading is a term's words, and its key keeps two entries from having the same one. Only
+    // writes use it, so a build that reads words differently has to fill `reserved_term` again.
+    // An older build matches as if the glossary were empty.
+    db.step(
+      "create_glossary",
+      """
+        create table glossary_entry (
+          id bigserial primary key,
+          kind text not null check (kind in ('same', 'everyday', 'ignored')),
+          terms text[] not null);
+        create table reserved_term (
+          reading text primary key,
+          entry_id bigint not null references glossary_entry on delete cascade);
+        create index reserved_term_by_entry on reserved_term (entry_id)
+        """,
+    ).ignorable(),
+    db_rules.on_insert(
+      "glossary_has_room",
+      "glossary_entry",
+      "(select count(*) from glossary_entry) <= 2000",
+      message: "the glossary already has 2,000 entries",
+    ).ignorable(),
   ]
 }

@@ -13,6 +13,7 @@ import ./access { Role }
 import ./accounts
 import ./bags
 import ./database
+import ./entries
 import ./journeys { Airport }
 import ./matches
 import ./questions
@@ -22,7 +23,7 @@ import ./reports
 import ./rules
 import ./scoring
 
-// ## Who sees what (rules 3, 4 and 8)
+// ## Who sees what (rules 3, 4, 8 and 15)
 // Each of these covers every route, including any that's added later.
 
 // The role that sign-in found for this request.
@@ -55,6 +56,10 @@ claim never uses access.all_reports except [
 claim before access.releases(_) inside http.run_route { caller_is(:supervisor) }
 claim before access.rejections(_) inside http.run_route { caller_is(:supervisor) }
 
+// The same goes for the glossary.
+claim before access.entries(_) inside http.run_route { caller_is(:supervisor) }
+claim before access.reserved_terms(_) inside http.run_route { caller_is(:supervisor) }
+
 // There's no other way to those tables.
 claim never uses tables.Shared.whole
 
@@ -63,6 +68,8 @@ claim never uses tables.Shared.rows except [
   access.all_reports,
   access.releases,
   access.rejections,
+  access.entries,
+  access.reserved_terms,
 ]
 
 // Scores and questions aren't saved, and are only worked out in a supervisor's request.
@@ -106,6 +113,7 @@ fn add_routes(edit router: http.Router<Text>) {
   matches.add_routes(edit router)
   rejections.add_routes(edit router)
   releases.add_routes(edit router)
+  entries.add_routes(edit router)
   router.health("/healthz", () => true)
 }
 

@@ -606,6 +606,132 @@ test "two bags with the whole tag come before one with nine digits, and can be c
   })
 }
 
+// ## The glossary's entries
+
+fn entry(kind: Str, terms: [Str]) -> Text {
+  json.object().put("kind", kind).put("terms", terms).finish()
+}
+
+fn laptop_entry() -> Text { entry("same", ["laptop", "MacBook", "حاسوب"]) }
+
+fn dryer_entry() -> Text { entry("same", ["hair dryer", "blowdryer"]) }
+
+fn add_entry(supervisor: TestClient, body: Str) -> Int {
+  reply = supervisor.post("/glossary", body)
+  expect reply.status() == 201
+  reply.int_at("id")
+}
+
+test "a supervisor adds, replaces and removes entries, which are listed as typed, oldest first" {
+  with_server(() => {
+    supervisor = hire("sam", :supervisor)
+    for body in [laptop_entry(), dryer_entry(), entry("ignored", ["pcs"])] {
+      _ = add_entry(supervisor, body)
+    }
+
+    expect supervisor.put("/glossary/1", entry("everyday", [" Dates ", "date"])).status() == 204
+    expect supervisor.delete("/glossary/2").status() == 204
+
+    first = supervisor.get("/glossary?limit=1")
+    expect first.json_at("items") == `[{"id":1,"kind":"everyday","terms":[" Dates ","date"]}]`
+    expect supervisor.get("/glossary?after={first.text_at("next")}").body
+      == `{"items":[{"id":3,"kind":"ignored","terms":["pcs"]}]}`
+
+    expect supervisor.delete("/glossary/2").status() == 404
+    for terms in [["oud"], ["pcs"]] {
+      expect supervisor.put("/glossary/2", entry("same", terms)).status() == 404
+    }
+  })
+}
+
+test "an entry that makes no sense is refused, whether it's new or a replacement" {
+  with_server(() => {
+    supervisor = hire("sam", :supervisor)
+    id = add_entry(supervisor, entry("same", List.filled(20, "é".repeat(80)[..])))
+    _ = add_entry(supervisor, entry("everyday", ["a pair of red Yamaha alto saxophones"]))
+    _ = add_entry(supervisor, entry("ignored", ["a few pcs"]))
+    for body in [
+      entry("same", []),
+      entry("same", ["three"]),
+      entry("same", ["501"]),
+      entry("same", ["red Yamaha alto saxophone case"]),
+      entry("ignored", ["hair clip"]),
+      entry("ignored", ["oud", "hair clip"]),
+      entry("same", ["oud", ""]),
+      entry("same", ["o\u{0}ud"]),
+      entry("same", ["x".repeat(81)]),
+      entry("same", List.filled(21, "oud")),
+      entry("similar", ["oud"]),
+      `{"terms":["oud"]}`,
+    ] {
+      expect (body, supervisor.post("/glossary", body).status()) == (body, 400)
+      expect (body, supervisor.put("/glossary/{id}", body).status()) == (body, 400)
+    }
+  })
+}
+
+test "a term can't read the same as another entry's, until that entry gives it up" {
+  with_server(() => {
+    supervisor = hire("sam", :supervisor)
+    (laptop, dryer) = (add_entry(supervisor, laptop_entry()), add_entry(supervisor, dryer_entry()))
+    other = add_entry(supervisor, entry("same", ["dryer", "dryers"]))
+    before = supervisor.get("/glossary").body
+    for body in [
+      entry("same", ["LAPTOPS"]),
+      entry("same", ["hair-dryers"]),
+      entry("ignored", ["oud", "2 laptops"]),
+    ] {
+      expect supervisor.post("/glossary", body).status() == 409
+      expect supervisor.put("/glossary/{other}", body).status() == 409
+    }
+
+    // A refusal changes nothing, and an entry doesn't clash with what it replaces.
+    expect supervisor.get("/glossary").body == before
+    expect supervisor.post("/glossary", entry("same", ["dryer"])).status() == 409
+    expect supervisor.put("/glossary/{laptop}", entry("same", ["MacBook"])).status() == 204
+    expect supervisor.delete("/glossary/{dryer}").status() == 204
+    _ = add_entry(supervisor, entry("same", ["LAPTOPS", "hair-dryers", "oud"]))
+  })
+}
+
+test "of eight entries that are sent at once with one term, only one is saved" {
+  replacing = each(0, 4)
+  with_server(() => {
+    supervisors = [hire("sam", :supervisor), hire("sue", :supervisor)]
+    ids = List.filled_by(replacing, n => add_entry(supervisors[0], entry("same", ["lute{n}"])))
+    statuses = tasks.map_index(8, n => {
+      (supervisor, body) = (supervisors[n % 2], entry("same", ["lute{n}", "oud"]))
+      if n < replacing { return supervisor.put("/glossary/{ids[n]}", body).status() }
+      supervisor.post("/glossary", body).status()
+    })
+
+    winner = statuses.find_where(status => status != 409) else panic("all were refused")
+    expect statuses[winner] == if winner < replacing { 204 } else { 201 }
+    expect statuses.count(status => status == 409) == 7
+    expect test_db.rows("select terms[1] from glossary_entry where 'oud' = any(terms)")
+      == [[some("lute{winner}")]]
+  })
+}
+
+test "the glossary takes a 2,000th entry and no more, even when requests race" {
+  nearly_full: Sql = """
+    insert into glossary_entry (kind, terms)
+    select 'same', array['thing' || n] from generate_series(1, 1999) as n
+    """
+
+  test_db.run(main, database.Migrations.steps, inserts: [nearly_full], () => {
+    supervisor = hire("sam", :supervisor)
+    statuses =
+      tasks.map_index(4, n => supervisor.post("/glossary", entry("same", ["lute{n}"])).status())
+    expect statuses.sorted() == [201, 409, 409, 409]
+
+    expect supervisor.put("/glossary/1", laptop_entry()).status() == 204
+    expect supervisor.delete("/glossary/2").status() == 204
+    _ = add_entry(supervisor, dryer_entry())
+    expect supervisor.post("/glossary", entry("same", ["oud"])).status() == 409
+  })
+}
+
 // ## Releases
 
 fn release(client: TestClient, bag_id: Int, report_id: Int) -> Reply {
@@ -1051,6 +1177,10 @@ const routes: List<(Text, Text)> = [
   ("DELETE /reports/99/rejections/99", "supervisor"),
   ("POST /releases", "supervisor"),
   ("GET /releases", "supervisor"),
+  ("POST /glossary", "supervisor"),
+  ("GET /glossary", "supervisor"),
+  ("PUT /glossary/99", "supervisor"),
+  ("DELETE /glossary/99", "supervisor"),
 ]
 
 test "each route admits its own roles and no others" {
@@ -1186,6 +1316,7 @@ fn set_up_airport(name: Str) -> Customer {
   _ = agent.put("/reports/{reports[1]}", report_body(things))
   _ = supervisor.put("/reports/{reports[1]}/rejections/{bags[1]}", "")
   _ = release(supervisor, bags[0], reports[0])
+  _ = supervisor.put("/glossary/{add_entry(supervisor, laptop_entry())}", dryer_entry())
   Customer { people: [supervisor, handler, agent, admin()] }
 }
 
