@@ -203,6 +203,8 @@ const everyday = Set.of(stems("""
   أحذية بنطال جوارب حذاء عباية عطر قميص ملابس
   """))
 
+pub fn is_built_in_everyday(word: Str) -> Bool { everyday.has(word) }
+
 // How many of the bags on the shelf hold each word.
 pub type Rarity {
   bags: Size = 0,

@@ -21,3 +21,55 @@ pub type Terms = List<Term> where 1 <= it.size <= 20, "must have 1 to 20 terms"
 pub data Entry { id: Int, kind: Kind, terms: List<Text> }
 pub Entry is Json
 pub Entry is Row
+
+// The entry's own word, or none if it's ignored. No item can spell it, since a # ends a word.
+fn Entry.word(self) -> Text? {
+  if @kind == :ignored { none } else { "#{@id}" }
+}
+
+fn Entry.is_everyday(self) -> Bool {
+  @kind == :everyday
+    or @terms.any(term => contents.words_of(term).all(word => contents.is_built_in_everyday(word)))
+}
+
+pub type Glossary {
+  terms: Map<List<Text>, Text?> = Map(),     // The words of each term, and the word of its entry.
+  pub readonly everyday: Set<Text> = Set(),  // The entries' words that are everyday.
+}
+
+pub fn Glossary.new(entries: [Entry] = []) -> Glossary {
+  var glossary = Glossary {}
+  for entry in entries { glossary.add(entry) }
+  glossary
+}
+
+fn Glossary.add(edit self, entry: Entry) {
+  for term in entry.terms { @terms[contents.words_of(term)] = entry.word() }
+  if entry.word() is some(word) and entry.is_everyday() { @everyday.add(word) }
+}
+
+// Returns the words that an item is compared by.
+pub fn Glossary.words_of(self, item: Str) -> List<Text> { @apply(contents.words_of(item)) }
+
+// Each term is sought in the words as they were read, so no entry can hide another's term.
+fn Glossary.apply(self, words: [Text]) -> List<Text> {
+  var left = List<Text>()
+  for at in 0..words.size {
+    if @word_for(words, at) is some(word) { left.push(word) }
+    @add_longer_terms(words, at, edit left)
+  }
+
+  left
+}
+
+// Returns the word at this position, or the one that replaces it, or none if it's ignored.
+fn Glossary.word_for(self, words: [Text], at: Size) -> Text? {
+  @terms.get(words[at..at + 1]) else some(words[at])
+}
+
+// Adds the entry's word for each term of several words that starts at this position.
+fn Glossary.add_longer_terms(self, words: [Text], at: Size, edit found: List<Text>) {
+  for end in at + 2..=min(at + longest_term, words.size) {
+    if @terms.get(words[at..end]) is some(some(word)) { found.push(word) }
+  }
+}

@@ -1,5 +1,6 @@
 // Bags and reports for the tests of matching. Times are in hours.
 import ./contents { Item, Items }
+import ./glossary { Entry, Kind }
 import ./journeys { Airport, Flight }
 import ./looks { Color, Shape }
 import ./luggage { Bag, Description, Report }
@@ -82,4 +83,45 @@ fn in_arabic_digits(n: u32) -> Text {
 pub fn shades() -> List<Text> {
   colors = Color.all.filter(color => color is not :gold | :silver | :olive)
   colors.map(color => "{color.name}") + ["dark", "light"]
+}
+
+// ## Glossaries
+
+pub fn entry(id: Int, kind: Kind, take terms: List<Text>) -> Entry { Entry { id, kind, terms } }
+
+// There are few words, so that terms overlap and turn up in items. Each is its own stem.
+pub type Word = hair | dryer | oud | dark | blue
+pub type Phrase = List<Word> where 1 <= it.size <= 4
+pub type Wording = List<Word> where 1 <= it.size <= 6
+
+pub fn spelled(words: [Word]) -> Item {
+  Item.of(words.map(word => word.name).join(" ")) else panic("too long for an item")
+}
+
+pub type Phrases = List<Phrase> where 1 <= it.size <= 3
+pub data Draft { kind: Kind, terms: Phrases }
+
+// Returns entries that the server would take: an ignored term is cut to one word, and a term that
+// an earlier entry has is left out. An entry's id is its draft's position.
+pub fn entries_of(drafts: [Draft]) -> List<Entry> {
+  var entries = List<Entry>()
+  for id, draft in drafts {
+    terms = draft.terms
+      .map(term => "{spelled(if draft.kind == :ignored { term[..1] } else { term[..] })}")
+      .filter(term => not entries.any(earlier => earlier.terms.has(term)))
+    if not terms.is_empty() { entries.push(entry(id, draft.kind, terms)) }
+  }
+
+  entries
+}
+
+// A plain model of the words that entries leave, for an item whose words are their own stems and
+// have one space between them.
+pub fn plain_words(item: Str, entries: [Entry]) -> Set<Text> {
+  own = item.words().filter(word => not entries.any(each => each.terms.has(word)))
+  found = entries.filter(each => {
+    each.kind != :ignored and each.terms.any(term => " {item} ".contains(" {term} "))
+  })
+
+  Set.of(own.map(word => "{word}") + found.map(each => "#{each.id}"))
 }
