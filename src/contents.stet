@@ -37,16 +37,8 @@ fn compared_form(word: Str, is_first: Bool) -> Text? {
   stem(word)
 }
 
-pub fn words_of_all(items: [Item]) -> Set<Text> { Set.of(items.flat_map(item => words_of(item))) }
-
 // Returns each item's own words. A word belongs to the first item that has it.
-pub fn words_by_item(items: [Item]) -> List<Set<Text>> {
-  claim have_no_word_twice(result)
-
-  first_mentions(items.map(item => words_of(item)))
-}
-
-fn first_mentions(items: [List<Text>]) -> List<Set<Text>> {
+pub fn first_mentions(items: [List<Text>]) -> List<Set<Text>> {
   claim result.size == items.size
   claim every at, own in result {
     every word: Text {
@@ -209,6 +201,7 @@ pub fn is_built_in_everyday(word: Str) -> Bool { everyday.has(word) }
 pub type Rarity {
   bags: Size = 0,
   holders: Map<Text, Size> = Map(),
+  pub readonly also_everyday: Set<Text>,  // The glossary's everyday words.
   pub readonly shelf: ProofOnly<List<Set<Text>>> = proof_only([]),  // The words of each bag.
 }
   claim @bags == @shelf.size
@@ -218,16 +211,18 @@ pub spec fn bags_with(shelf: [Set<Text>], word: Str) -> Int {
   shelf.count(words => words.has(word))
 }
 
-pub spec fn is_everyday_word(word: Str) -> Bool { everyday.has(word) }
+pub spec fn Rarity.is_everyday_word(self, word: Str) -> Bool {
+  everyday.has(word) or @also_everyday.has(word)
+}
 
-pub fn Rarity.new() -> Rarity {
-  claim result.shelf.size == 0
+pub fn Rarity.new(take also_everyday: Set<Text> = Set()) -> Rarity {
+  claim result.shelf.size == 0 and identical(result.also_everyday, old also_everyday)
 
-  Rarity {}
+  Rarity { also_everyday }
 }
 
 pub fn Rarity.count_bag(edit self, words: Set<Text>) {
-  claim identical(@shelf, old @shelf + [words])
+  claim identical(@shelf, old @shelf + [words]) and identical(@also_everyday, old @also_everyday)
 
   @bags += 1
   for word in words {
@@ -245,7 +240,7 @@ pub fn Rarity.count_bag(edit self, words: Set<Text>) {
 pub fn Rarity.weight(self, word: Str) -> Weight {
   claim result >= 1
 
-  weigh(@holders.get(word) else 0, @bags, everyday.has(word))
+  weigh(@holders.get(word) else 0, @bags, everyday.has(word) or @also_everyday.has(word))
 }
 
 // An item weighs what its heaviest word does, or 0 if it has none.
@@ -300,7 +295,7 @@ pub spec fn Rarity.missing(self, items: [Set<Text>], bag: Set<Text>) -> Int {
 // No more of the counted bags hold this word than the other, and it isn't the only everyday one.
 pub spec fn Rarity.is_as_unusual(self, word: Text, other: Text) -> Bool {
   bags_with(@shelf, word) <= bags_with(@shelf, other)
-    and (is_everyday_word(other) or not is_everyday_word(word))
+    and (@is_everyday_word(other) or not @is_everyday_word(word))
 }
 
 // Rule 6, of single words.
@@ -309,15 +304,17 @@ pub proof fn unusual_word_never_weighs_less(rarity: Rarity, unusual: Text, commo
   claim rarity.weight(unusual) >= rarity.weight(common)
 }
 
-// On a shelf of under 100, a word that's on the everyday list weighs less than any that isn't.
+// On a shelf of under 100, an everyday word weighs less than any other.
 pub proof fn everyday_word_is_lightest(rarity: Rarity, usual: Text, other: Text) {
-  require rarity.shelf.size < 100, is_everyday_word(usual), not is_everyday_word(other)
+  require rarity.shelf.size < 100,
+    rarity.is_everyday_word(usual),
+    not rarity.is_everyday_word(other)
   claim rarity.weight(usual) <= 2 and rarity.weight(usual) < rarity.weight(other)
 }
 
 // A word that only one bag holds weighs nearly the most, on a shelf of any size.
 pub proof fn unique_word_is_heavy(rarity: Rarity, word: Text) {
-  require bags_with(rarity.shelf, word) == 1, not is_everyday_word(word)
+  require bags_with(rarity.shelf, word) == 1, not rarity.is_everyday_word(word)
   claim rarity.weight(word) >= 27
 }
 

@@ -1,3 +1,4 @@
+import ./glossary { Glossary }
 import ./samples { Count, CountWord, counted, shades }
 
 test "two ways of writing one thing have the same words" {
@@ -185,14 +186,14 @@ test "any two counts before any text leave the same words" (thing: Thing, a: Cou
 }
 
 test "a word counts once, however often it's listed" {
-  expect words_of_all(["drone", "drones", "drone battery"]).size == 2
+  expect Glossary().words_of_all(["drone", "drones", "drone battery"]).size == 2
 }
 
 test "an item can't be blank" { expect Item.of(each("", " ", "\u{a0}")) is none }
 
 test "on a shelf of one bag, socks are still ordinary" {
   var rarity = Rarity()
-  rarity.count_bag(words_of_all(["socks", "saxophone"]))
+  rarity.count_bag(Glossary().words_of_all(["socks", "saxophone"]))
   expect rarity.weight("sock") == 1 and rarity.weight("saxophone") == 27
 }
 
@@ -204,7 +205,7 @@ test "a word loses weight as more bags turn up with it" {
     if n % 10 == 0 { items.push("laptop") }
     if n % 100 == 0 { items.push("drone") }
     if n == 0 { items.push("saxophone") }
-    rarity.count_bag(words_of_all(items))
+    rarity.count_bag(Glossary().words_of_all(items))
   }
 
   weights = ["date", "laptop", "drone", "saxophone"].map(word => Int(rarity.weight(word)))

@@ -47,7 +47,7 @@ proof fn count_is_dropped(word: Str, at: Int) {
 }
 
 pub proof fn same_shelf_same_weights(a: Rarity, b: Rarity, items: [Set<Text>], bag: Set<Text>) {
-  require identical(a.shelf, b.shelf)
+  require identical(a.shelf, b.shelf), identical(a.also_everyday, b.also_everyday)
   claim a.shared(items, bag) == b.shared(items, bag)
   claim a.earned(items, bag) == b.earned(items, bag)
   claim a.missing(items, bag) == b.missing(items, bag)
@@ -60,13 +60,7 @@ pub proof fn same_shelf_same_weights(a: Rarity, b: Rarity, items: [Set<Text>], b
 }
 
 proof fn same_weights_among(a: Rarity, b: Rarity, words: [Text], among: [Text]) {
-  require identical(a.shelf, b.shelf)
+  require identical(a.shelf, b.shelf), identical(a.also_everyday, b.also_everyday)
   claim a.weight_among(words, among) == b.weight_among(words, among)
   claim a.heaviest_among(words, among) == b.heaviest_among(words, among)
-}
-
-pub proof fn same_items_same_words(a: Items, b: Items) {
-  require a.size == b.size, every at in 0..a.size { words_of(a[at]) == words_of(b[at]) }
-  claim identical(words_of_all(a), words_of_all(b))
-  claim identical(words_by_item(a), words_by_item(b))
 }

@@ -84,8 +84,8 @@ pub proof fn shade_never_beats_unusual(
 ) {
   require report_at < pool.reports.size, own_at < pool.bags.size, other_at < pool.bags.size
   require pool.bags.size < 100, pool.looks_as_good(report_at, own_at, other_at)
-  require pool.both_have(report_at, own_at, unusual), not contents.is_everyday_word(unusual)
-  require contents.is_everyday_word(shade)
+  require pool.both_have(report_at, own_at, unusual), not pool.rarity.is_everyday_word(unusual)
+  require pool.rarity.is_everyday_word(shade)
   require every word: Text {
     if pool.both_have(report_at, other_at, word) { word == shade }
   }
@@ -118,10 +118,15 @@ pub proof fn shared_word_always_earns(pool: Pool, report_at: Size, bag_at: Size,
 pub proof fn same_words_same_total(a: Pool, b: Pool, report_at: Size, bag_at: Size) {
   require report_at < a.reports.size, report_at < b.reports.size, bag_at < a.bags.size
   require a.reports[report_at].calls_here == b.reports[report_at].calls_here
-  require reads_the_same(a.reports[report_at].description, b.reports[report_at].description)
+  require identical(a.glossary, b.glossary)
+  require reads_the_same(
+    a.glossary,
+    a.reports[report_at].description,
+    b.reports[report_at].description,
+  )
   require a.bags.size == b.bags.size
   require every at in 0..a.bags.size {
-    reads_the_same(a.bags[at].description, b.bags[at].description)
+    reads_the_same(a.glossary, a.bags[at].description, b.bags[at].description)
   }
 
   claim a.total(report_at, bag_at) == b.total(report_at, bag_at)
@@ -134,8 +139,8 @@ pub proof fn same_words_same_total(a: Pool, b: Pool, report_at: Size, bag_at: Si
   )
 }
 
-spec fn reads_the_same(a: luggage.Description, b: luggage.Description) -> Bool {
+spec fn reads_the_same(glossary: Glossary, a: luggage.Description, b: luggage.Description) -> Bool {
   (a.color, a.shape, a.tag) == (b.color, b.shape, b.tag)
-    and identical(contents.words_of_all(a.contents), contents.words_of_all(b.contents))
-    and identical(contents.words_by_item(a.contents), contents.words_by_item(b.contents))
+    and identical(glossary.words_of_all(a.contents), glossary.words_of_all(b.contents))
+    and identical(glossary.words_by_item(a.contents), glossary.words_by_item(b.contents))
 }

@@ -2,7 +2,7 @@
 // nothing.
 import json { Json }
 import sql { Row }
-import ./contents
+import ./contents { Item, Items }
 
 pub type Kind = same | everyday | ignored
 pub Kind is Json
@@ -51,6 +51,17 @@ fn Glossary.add(edit self, entry: Entry) {
 // Returns the words that an item is compared by.
 pub fn Glossary.words_of(self, item: Str) -> List<Text> { @apply(contents.words_of(item)) }
 
+pub fn Glossary.words_of_all(self, items: [Item]) -> Set<Text> {
+  Set.of(items.flat_map(item => @words_of(item)))
+}
+
+// Returns each item's own words. A word belongs to the first item that has it.
+pub fn Glossary.words_by_item(self, items: [Item]) -> List<Set<Text>> {
+  claim contents.have_no_word_twice(result)
+
+  contents.first_mentions(items.map(item => @words_of(item)))
+}
+
 // Each term is sought in the words as they were read, so no entry can hide another's term.
 fn Glossary.apply(self, words: [Text]) -> List<Text> {
   var left = List<Text>()
@@ -72,4 +83,12 @@ fn Glossary.add_longer_terms(self, words: [Text], at: Size, edit found: List<Tex
   for end in at + 2..=min(at + longest_term, words.size) {
     if @terms.get(words[at..end]) is some(some(word)) { found.push(word) }
   }
+}
+
+// Rule 9: items that read the same, as those do that differ only in counts, leave the same words.
+pub proof fn same_items_same_words(glossary: Glossary, a: Items, b: Items) {
+  require a.size == b.size
+  require every at in 0..a.size { contents.words_of(a[at]) == contents.words_of(b[at]) }
+  claim identical(glossary.words_of_all(a), glossary.words_of_all(b))
+  claim identical(glossary.words_by_item(a), glossary.words_by_item(b))
 }

@@ -364,12 +364,7 @@ test "the AIRPORT setting says where the service is" {
 // Every bag and report here is a black hard suitcase without tag digits, so looks give 30 points.
 
 // Logs the bags and files the report on an empty shelf, and returns the supervisor. Ids start at 1.
-fn stock(bags: [List<Str>], lost: [Str]) -> TestClient {
-  Staff { handler, agent, supervisor } = hire_staff()
-  for items in bags { _ = log_bag(handler, described(items)) }
-  _ = file_report(agent, described(lost))
-  supervisor
-}
+fn stock(bags: [List<Str>], lost: [Str]) -> TestClient { stock_all(bags, [copy lost]) }
 
 // Returns each bag's id, its total and whether it's strong, best first.
 fn ranking(reply: Reply, path: Str = "bags") -> List<(Int, Int, Bool)> {
@@ -729,6 +724,106 @@ test "the glossary takes a 2,000th entry and no more, even when requests race" {
     expect supervisor.delete("/glossary/2").status() == 204
     _ = add_entry(supervisor, dryer_entry())
     expect supervisor.post("/glossary", entry("same", ["oud"])).status() == 409
+  })
+}
+
+// ## Matching by the glossary
+// As before, looks give 30 points. Bags and reports are entered before the entries.
+
+// Like `stock`, for any number of reports.
+fn stock_all(bags: [List<Str>], reports: [List<Str>]) -> TestClient {
+  Staff { handler, agent, supervisor } = hire_staff()
+  for items in bags { _ = log_bag(handler, described(items)) }
+  for items in reports { _ = file_report(agent, described(items)) }
+  supervisor
+}
+
+// Returns the totals in the first report's list of bags, or the first bag's of reports, by id.
+fn totals(supervisor: TestClient, of: Str) -> List<Int> {
+  reply = supervisor.get(if of == "bags" { "/reports/1/matches" } else { "/bags/1/matches" })
+  ranking(reply, of).sorted().map(each => each.1)
+}
+
+test "an entry applies to older bags and reports, until it's replaced or deleted" {
+  with_server(() => {
+    supervisor = stock_all([["laptop"]], [["MacBooks"], ["حاسوب"]])
+    expect totals(supervisor, "reports") == [30, 30]
+    expect supervisor.get("/matches").int_at("items.size") == 0
+
+    id = add_entry(supervisor, laptop_entry())
+    expect totals(supervisor, "reports") == [57, 57]
+    queue = supervisor.get("/matches")
+    expect queue.int_at("items.size") == 2
+    for at, typed in ["MacBooks", "حاسوب"] {
+      expect ranking(queue, "items.{at}.bags") == [(1, 57, true)]
+      expect queue.text_at("items.{at}.description.contents.0") == typed
+      expect queue.text_at("items.{at}.bags.0.description.contents.0") == "laptop"
+    }
+
+    expect supervisor.put("/glossary/{id}", entry("same", ["laptop", "MacBook"])).status() == 204
+    expect totals(supervisor, "reports") == [57, 30]
+
+    expect supervisor.delete("/glossary/{id}").status() == 204
+    expect totals(supervisor, "reports") == [30, 30]
+    expect supervisor.delete("/glossary/{id}").status() == 404
+  })
+}
+
+test "an entry's word counts once in a bag, and belongs to a report's first item with it" {
+  with_server(() => {
+    supervisor = stock(
+      [["laptop", "MacBook"], ["laptop"], ["حاسوب"], ["kettle"]],
+      ["MacBook", "laptop", "kettle"],
+    )
+
+    expect totals(supervisor, "bags") == [74, 42, 30, 48]
+    _ = add_entry(supervisor, laptop_entry())
+    expect totals(supervisor, "bags") == [44, 44, 44, 54]
+  })
+}
+
+test "a longer term's words have to stand together and in order, within one item" {
+  with_server(() => {
+    supervisor = stock_all(
+      [["blowdryer"]],
+      [["Dyson hair dryer"], ["hair and two dryers"], ["dryer hair"], ["hair", "dryer"]],
+    )
+
+    _ = add_entry(supervisor, dryer_entry())
+    expect totals(supervisor, "reports") == [57, 57, 30, 30]
+  })
+}
+
+test "an item keeps the words of a longer term" {
+  with_server(() => {
+    supervisor = stock([["hair dryer"]], ["dryer"])
+    expect totals(supervisor, "bags") == [57]
+    _ = add_entry(supervisor, dryer_entry())
+    expect totals(supervisor, "bags") == [57]
+  })
+}
+
+test "an entry is everyday by its kind, or by a term that has only everyday words" {
+  (kind, found, other) = each(
+    ("same", "trainers", "sneakers"),
+    ("everyday", "dates", "تمر"),
+    ("same", "كحلي", "dark blue"),
+  )
+
+  with_server(() => {
+    supervisor = stock_all([[found]], [[found], [other]])
+    expect totals(supervisor, "reports") == [57, 30]
+    _ = add_entry(supervisor, entry(kind, [found, other]))
+    expect totals(supervisor, "reports") == [31, 31]
+  })
+}
+
+test "an ignored word earns nothing, and costs nothing" {
+  with_server(() => {
+    supervisor = stock([["6 pcs socks"], ["violin"]], ["3 pcs shirts", "violin"])
+    expect totals(supervisor, "bags") == [52, 52]
+    _ = add_entry(supervisor, entry("ignored", ["pcs", "2x"]))
+    expect totals(supervisor, "bags") == [30, 57]
   })
 }
 
@@ -1288,6 +1383,23 @@ test "nothing that a handler or an admin is sent depends on how well a bag fits 
 
     _ = log_bag(handler, saxophone_bag())
     _ = handler.put("/bags/{bag}", bag_body(described(["saxophone", "chess set"])))
+  })
+}
+
+// In one world the entry makes the bag a strong match for the report.
+test "nothing that an agent, a handler or an admin is sent depends on the glossary" {
+  set_time_limit(5m)
+  two_worlds.run(with_server, worlds => {
+    Staff { handler, agent, supervisor } = hire_staff()
+    bag = log_bag(handler, described(["laptop"]))
+    report = file_report(agent, described(["MacBook"]))
+    _ = worlds.secretly(owner: supervisor, outsiders: [agent, handler, admin()], () => {
+      _ = add_entry(supervisor, entry("ignored", ["pcs"]))
+      supervisor.post("/glossary", laptop_entry())
+    })
+
+    _ = handler.put("/bags/{bag}", bag_body(described(["حاسوب", "pcs"])))
+    _ = agent.put("/reports/{report}", report_body(described(["MacBook", "pcs"])))
   })
 }
 

@@ -9,6 +9,7 @@ import server/http
 import server/verbs { Verbs }
 import ./access { Supervisor }
 import ./bags { BagRow }
+import ./glossary { Entry, Glossary }
 import ./luggage { Bag }
 import ./matching { Pool, Rejection }
 import ./reports { Here, ReportRow }
@@ -25,9 +26,15 @@ pub fn add_routes(edit router: http.Router<Text>) {
   })
 }
 
-data Waiting { bags: List<Bag>, reports: List<ReportRow>, rejections: List<Rejection>, here: Here }
+data Waiting {
+  bags: List<Bag>,
+  reports: List<ReportRow>,
+  rejections: List<Rejection>,
+  entries: List<Entry>,
+  here: Here,
+}
 
-// Both lists are oldest first, which is how ties are then ranked.
+// Bags and reports are oldest first, which is how ties are then ranked.
 fn load_waiting(supervisor: Supervisor, edit tx: Tx) -> Waiting {
   Waiting {
     bags: tx.all<Bag>(
@@ -40,6 +47,7 @@ fn load_waiting(supervisor: Supervisor, edit tx: Tx) -> Waiting {
       select * from {access.rejections(supervisor)} where report_id in
         (select id from {access.reports_to_decide(supervisor)} where status = 'open')
       """),
+    entries: tx.all<Entry>("select * from {access.entries(supervisor)} order by id"),
     here: settings.Given<Here>.get(),
   }
 }
@@ -92,6 +100,7 @@ spec fn Waiting.offers_only_allowed(self, review: ReportReview) -> Bool {
 
 fn Waiting.pool(self) -> Pool {
   claim result.bags == @bags and result.reports.size == @reports.size
+  claim identical(result.glossary, Glossary(@entries))
   claim every at, report in @reports {
     (result.reports[at].id, result.reports[at].description) == (report.id, report.description)
   }
@@ -100,7 +109,7 @@ fn Waiting.pool(self) -> Pool {
     every bag_at, bag in @bags { result.allows(report_at, bag_at) == @allows(report, bag) }
   }
 
-  Pool(@bags, @reports.map(row => row.for_matching(@here)), @rejections)
+  Pool(@bags, @reports.map(row => row.for_matching(@here)), @rejections, Glossary(@entries))
 }
 
 fn Waiting.queue(self, page: QueuePage) -> Queue {

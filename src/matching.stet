@@ -3,6 +3,7 @@ part fairness
 
 import sql { Row }
 import ./contents { Rarity, Weight }
+import ./glossary { Glossary }
 import ./luggage { Bag, Candidate, Report }
 import ./scoring { Bar, Overlap, Score }
 import ./tags
@@ -34,6 +35,7 @@ data ReportedItem { at: Size, weight: Weight }
 pub type Pool {
   pub readonly bags: List<Bag>,
   pub readonly reports: List<Report>,
+  pub readonly glossary: Glossary,
   pub readonly rarity: Rarity,
   pub readonly bar: Bar,
   bag_words: WordIndex,
@@ -43,15 +45,16 @@ pub type Pool {
   rejections: Set<Rejection>,
 }
   claim @bar == scoring.bar_for(@bags.size)
+  claim identical(@rarity.also_everyday, @glossary.everyday)
 
   // Rarity is counted from each bag once, and the indexes have the words of the right descriptions.
   claim @rarity.shelf.size == @bags.size and identical(@bag_words.added, @rarity.shelf)
   claim @reported.size == @reports.size and @report_items.size == @reports.size
   claim every at, bag in @bags {
-    identical(@rarity.shelf[at], contents.words_of_all(bag.description.contents))
+    identical(@rarity.shelf[at], @glossary.words_of_all(bag.description.contents))
   }
   claim every at, report in @reports {
-    identical(@reported[at], contents.words_by_item(report.description.contents))
+    identical(@reported[at], @glossary.words_by_item(report.description.contents))
       and are_indexed(@report_items[at], @reported[at], @item_words.added, @rarity)
   }
 
@@ -161,13 +164,19 @@ pub spec fn accounts_for(best: [Match], most: Int, pair: Standing) -> Bool {
     or (best.size == most and every found in best { is_ahead(found.standing(), pair) })
 }
 
-pub fn Pool.new(take bags: List<Bag>, take reports: List<Report>, rejections: [Rejection]) -> Pool {
+pub fn Pool.new(
+  take bags: List<Bag>,
+  take reports: List<Report>,
+  rejections: [Rejection],
+  take glossary: Glossary = Glossary(),
+) -> Pool {
   claim result.bags == old bags and result.reports == old reports
+  claim identical(result.glossary, old glossary)
   claim every pair: Rejection { result.has_rejection(pair) == rejections.has(pair) }
 
-  var rarity = Rarity(), bag_words = WordIndex()
+  var rarity = Rarity(glossary.everyday), bag_words = WordIndex()
   for bag in bags {
-    words = contents.words_of_all(bag.description.contents)
+    words = glossary.words_of_all(bag.description.contents)
     rarity.count_bag(words)
     bag_words.add(words)
   }
@@ -175,7 +184,7 @@ pub fn Pool.new(take bags: List<Bag>, take reports: List<Report>, rejections: [R
   var item_words = WordIndex(), report_items = List<List<ReportedItem>>()
   var reported: ProofOnly<List<List<Set<Text>>>> = proof_only([])
   for report in reports {
-    items = contents.words_by_item(report.description.contents)
+    items = glossary.words_by_item(report.description.contents)
     report_items.push(index_items(edit item_words, items, rarity))
     reported = proof_only(reported + [items])
   }
@@ -184,6 +193,7 @@ pub fn Pool.new(take bags: List<Bag>, take reports: List<Report>, rejections: [R
   Pool {
     bags,
     reports,
+    glossary,
     rarity,
     bar,
     bag_words,
@@ -218,7 +228,7 @@ pub fn Pool.bags_for(self, report_at: Size, most: Size) -> List<Match> {
     if @allows(report_at, bag_at) { accounts_for(result, most, @standing(report_at, bag_at)) }
   }
 
-  items = contents.words_by_item(@reports[report_at].description.contents)
+  items = @glossary.words_by_item(@reports[report_at].description.contents)
   overlaps = @bag_words.overlaps(items, @rarity)
   var best = List<Match>()
   for bag_at in 0..@bags.size {
@@ -253,7 +263,7 @@ pub fn Pool.reports_for(self, bag_at: Size, most: Size) -> List<Match> {
     if @allows(report_at, bag_at) { accounts_for(result, most, @standing(report_at, bag_at)) }
   }
 
-  words = contents.words_of_all(@bags[bag_at].description.contents)
+  words = @glossary.words_of_all(@bags[bag_at].description.contents)
   shares = @item_words.shares(words, @rarity)
   var best = List<Match>()
   for report_at in 0..@reports.size {

@@ -4,6 +4,7 @@
 // details are beside it, for the supervisor to compare with the answer.
 import json { Json }
 import ./contents { Rarity }
+import ./glossary { Glossary }
 import ./luggage { Bag, Report }
 import ./tags
 
@@ -30,9 +31,15 @@ fn question(about: Topic, take clues: List<Clue>) -> Question {
 const telling_weight = 5
 
 // Returns what to ask a passenger whose report fits two bags.
-pub fn between_bags(report: Report, a: Bag, b: Bag, rarity: Rarity) -> Question {
-  mentioned = words(report.description)
-  unmentioned = items_in_only_one(a, b, mentioned, telling_weight, rarity)
+pub fn between_bags(
+  report: Report,
+  a: Bag,
+  b: Bag,
+  glossary: Glossary,
+  rarity: Rarity,
+) -> Question {
+  mentioned = glossary.words_of_all(report.description.contents)
+  unmentioned = items_in_only_one(a, b, mentioned, telling_weight, glossary, rarity)
   if not unmentioned.is_empty() { return question(:contents, unmentioned) }
 
   (first, second) = (a.description, b.description)
@@ -48,15 +55,22 @@ pub fn between_bags(report: Report, a: Bag, b: Bag, rarity: Rarity) -> Question 
     return question(:shape, [clue(a, first.shape.name), clue(b, second.shape.name)])
   }
 
-  others = items_in_only_one(a, b, Set(), 0, rarity)
+  others = items_in_only_one(a, b, Set(), 0, glossary, rarity)
   question(if others.is_empty() { :photo } else { :contents }, others)
 }
 
 // Returns what to ask both passengers, when two reports fit one bag. It's something about the bag
 // that neither has said yet, which its owner should know and the other shouldn't.
-pub fn between_reports(bag: Bag, a: Report, b: Report, rarity: Rarity) -> Question {
-  mentioned = words(a.description).union(words(b.description))
-  if rarest_item(bag, mentioned, telling_weight, rarity) is some(item) {
+pub fn between_reports(
+  bag: Bag,
+  a: Report,
+  b: Report,
+  glossary: Glossary,
+  rarity: Rarity,
+) -> Question {
+  mentioned = glossary.words_of_all(a.description.contents)
+    .union(glossary.words_of_all(b.description.contents))
+  if rarest_item(bag, mentioned, telling_weight, glossary, rarity) is some(item) {
     return question(:contents, [item])
   }
 
@@ -75,22 +89,37 @@ fn has_unconfirmed_digit(tag: tags.Tag, report: Report) -> Bool {
 
 fn clue(bag: Bag, detail: Str) -> Clue { Clue { bag_id: bag.id, detail } }
 
-fn words(description: luggage.Description) -> Set<Text> {
-  contents.words_of_all(description.contents)
-}
-
 // Returns each bag's rarest item that the other lacks, if it has one.
-fn items_in_only_one(a: Bag, b: Bag, ignored: Set<Text>, least: Int, rarity: Rarity) -> List<Clue> {
+fn items_in_only_one(
+  a: Bag,
+  b: Bag,
+  ignored: Set<Text>,
+  least: Int,
+  glossary: Glossary,
+  rarity: Rarity,
+) -> List<Clue> {
   [(a, b), (b, a)].filter_map(((bag, other)) => {
-    rarest_item(bag, words(other.description).union(ignored), least, rarity)
+    rarest_item(
+      bag,
+      glossary.words_of_all(other.description.contents).union(ignored),
+      least,
+      glossary,
+      rarity,
+    )
   })
 }
 
 // Returns the item with the heaviest word that isn't `ignored`, if that weighs at least `least`.
-fn rarest_item(bag: Bag, ignored: Set<Text>, least: Int, rarity: Rarity) -> Clue? {
+fn rarest_item(
+  bag: Bag,
+  ignored: Set<Text>,
+  least: Int,
+  glossary: Glossary,
+  rarity: Rarity,
+) -> Clue? {
   var best: Clue? = none, best_weight = least - 1
   for item in bag.description.contents {
-    for word in contents.words_of(item) {
+    for word in glossary.words_of(item) {
       weight = rarity.weight(word)
       if weight > best_weight and not ignored.has(word) {
         best = clue(bag, item)

@@ -4,8 +4,11 @@ import ./samples { bag, described, report }
 // The shelf has the two bags, and 30 more with a laptop each.
 fn rarity_with(bags: [Description]) -> Rarity {
   var rarity = Rarity()
-  for description in bags { rarity.count_bag(words(description)) }
-  for _ in 0..30 { rarity.count_bag(words(described(["laptop"]))) }
+  for description in bags {
+    rarity.count_bag(Glossary().words_of_all(description.contents))
+  }
+
+  for _ in 0..30 { rarity.count_bag(Set.of(["laptop"])) }
   rarity
 }
 
@@ -15,7 +18,15 @@ fn summary(asked: Question) -> Text {
 
 // The passenger has mentioned only a drone.
 fn about_bags(a: Description, b: Description) -> Text {
-  summary(between_bags(report(1, described(["drone"])), bag(1, a), bag(2, b), rarity_with([a, b])))
+  summary(
+    between_bags(
+      report(1, described(["drone"])),
+      bag(1, a),
+      bag(2, b),
+      Glossary(),
+      rarity_with([a, b]),
+    )
+  )
 }
 
 test "it's each bag's rarest item that the other lacks and the passenger hasn't named" {
@@ -36,7 +47,9 @@ test "failing that, it's the tag, the color, the shape, any other item, and last
 }
 
 fn about_reports(found: Description, a: Description, b: Description) -> Text {
-  summary(between_reports(bag(7, found), report(1, a), report(2, b), rarity_with([found])))
+  summary(
+    between_reports(bag(7, found), report(1, a), report(2, b), Glossary(), rarity_with([found]))
+  )
 }
 
 test "two passengers are asked for something that neither has said" {
@@ -49,7 +62,7 @@ test "two passengers are asked for something that neither has said" {
 }
 
 test "a clue is never true of both bags" (lost: Description, a: Description, b: Description) {
-  asked = between_bags(report(1, lost), bag(1, a), bag(2, b), rarity_with([a, b]))
+  asked = between_bags(report(1, lost), bag(1, a), bag(2, b), Glossary(), rarity_with([a, b]))
   expect asked.clues.is_empty() == (asked.about == :photo)
   for each in asked.clues {
     (own, other) = if each.bag_id == 1 { (a, b) } else { (b, a) }

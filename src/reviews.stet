@@ -99,7 +99,9 @@ fn review(pool: Pool, report: Report, matches: [Match]) -> ReportReview {
     description: report.description,
     bags: matches.map(each => ranked(each.candidate.bag.id, each.candidate.bag.description, each)),
     question: close_pair(matches).map(((best, next)) => {
-      questions.between_bags(report, best.candidate.bag, next.candidate.bag, pool.rarity)
+      questions.between_bags(
+        report, best.candidate.bag, next.candidate.bag, pool.glossary, pool.rarity,
+      )
     }),
     rival: rival(pool, matches),
   }
@@ -121,7 +123,9 @@ fn rival(pool: Pool, matches: [Match]) -> Rival? {
   Rival {
     report_id: other.candidate.report.id,
     total: other.score.total(),
-    question: questions.between_reports(bag, report, other.candidate.report, pool.rarity),
+    question: questions.between_reports(
+      bag, report, other.candidate.report, pool.glossary, pool.rarity,
+    ),
   }
 }
 
@@ -162,7 +166,9 @@ pub fn of_bag(pool: Pool, bag_at: Size) -> BagReview {
       ranked(each.candidate.report.id, each.candidate.report.description, each)
     }),
     question: close_pair(matches).map(((best, next)) => {
-      questions.between_reports(bag, best.candidate.report, next.candidate.report, pool.rarity)
+      questions.between_reports(
+        bag, best.candidate.report, next.candidate.report, pool.glossary, pool.rarity,
+      )
     }),
   }
 }
