@@ -1,7 +1,11 @@
 import ./contents { Item, Items }
+import ./glossary { Entry, Kind }
 import ./looks { Color }
 import ./luggage { Description }
-import ./samples { Count, bag, counted, described, hour, report, shades }
+import ./samples {
+  Count, Draft, Wording, bag, counted, described, entries_of, entry, hour, plain_words, report,
+  shades, spelled,
+}
 import ./tags { Tag }
 
 fn bag_ids(matches: [Match]) -> List<Int> { matches.map(each => each.candidate.bag.id) }
@@ -117,6 +121,49 @@ test "an unusual item comes before a common one, however many words either takes
   if many >= 3 * few { expect matches[0].bag_at == many }
 }
 
+// ## Any glossary
+
+type Wordings = List<Wording> where it.size <= 3
+
+fn contents_points(found: [Item], lost: [Item], entries: [Entry]) -> Int {
+  pool = Pool([bag(1, listing(found))], [report(1, listing(lost))], [], Glossary(entries))
+  pool.bags_for(0, 1)[0].score.contents
+}
+
+fn spelled_all(items: Wordings) -> List<Item> { items.map(item => spelled(item)) }
+
+test "any two terms of an entry that isn't ignored earn points, whatever else is listed" (
+  drafts: List<Draft>,
+  found: Wordings,
+  lost: Wordings,
+  count: Count?,
+) {
+  entries = entries_of(drafts)
+  for kept in entries.filter(each => each.kind != :ignored) {
+    for logged in kept.terms {
+      for told in kept.terms {
+        in_bag = spelled_all(found) + [counted(none, logged)]
+        expect contents_points(in_bag, spelled_all(lost) + [counted(count, told)], entries) > 0
+      }
+    }
+  }
+}
+
+test "only an ignored entry can take the last of a bag's points for contents" (
+  drafts: List<Draft>,
+  found: Wordings,
+  lost: Wordings,
+) {
+  entries = entries_of(drafts)
+  points = List.filled_by(entries.size + 1, size => {
+    contents_points(spelled_all(found), spelled_all(lost), entries[..size])
+  })
+
+  for at, added in entries {
+    if points[at] > 0 and added.kind != :ignored { expect points[at + 1] > 0 }
+  }
+}
+
 // ## Against a plain model
 // It has few values of each kind, so that ties, conflicts and shared words are common.
 
@@ -133,7 +180,26 @@ table Thing | text: Str {
   ring      | "gold ring"
 }
 
-fn is_everyday(word: Str) -> Bool { word is "socks" | "coat" | "scarf" | "dark" | "teal" }
+// Entries that the glossary may have. A comma separates their terms.
+table Listing  | kind: Kind | terms: Str {
+  synonyms     | :same      | "drone,kettle"
+  like_socks   | :same      | "socks,film"
+  like_a_shade | :same      | "dark teal,ring"
+  longer       | :same      | "35mm film,iphone,dark gold scarf"
+  overlapping  | :same      | "gold scarf,35mm drone"
+  usual        | :everyday  | "saxophone,iphone 14"
+  noise        | :ignored   | "gold,coat"
+  noise_too    | :ignored   | "dark,35mm"
+}
+
+fn Listing.entry(self) -> Entry {
+  entry(Int(self), @kind, @terms.split(',').map(term => "{term}"))
+}
+
+fn is_everyday(word: Str) -> Bool {
+  word is "socks" | "coat" | "scarf" | "dark" | "teal"
+    or [Listing.like_socks, :like_a_shade, :usual].any(each => word == "#{Int(each)}")
+}
 
 type Shade = black | navy | red
 
@@ -162,12 +228,12 @@ fn Sketch.description(self) -> Description {
 }
 
 // The model never looks at a count.
-fn Sketch.words(self) -> Set<Text> {
-  Set.of(@things.keys().flat_map(thing => thing.text.words().map(word => "{word}")))
+fn Sketch.words(self, entries: [Entry]) -> Set<Text> {
+  Set.of(@things.keys().flat_map(thing => plain_words(thing.text, entries).keys()))
 }
 
-fn plain_weight(word: Str, shelf: [Sketch]) -> Int {
-  holders = shelf.count(other => other.words().has(word)) + if is_everyday(word) { 200 } else { 1 }
+fn plain_weight(word: Str, shelf: [Set<Text>]) -> Int {
+  holders = shelf.count(words => words.has(word)) + if is_everyday(word) { 200 } else { 1 }
   min((4 * (shelf.size + 400) / holders).isqrt() - 1, 30)
 }
 
@@ -175,7 +241,7 @@ fn plain_weight(word: Str, shelf: [Sketch]) -> Int {
 type Rank = (Bool, Int, Int)
 
 // Returns none if the bag is ruled out.
-fn plain_rank(lost: Sketch, found: Sketch, shelf: [Sketch]) -> Rank? {
+fn plain_rank(lost: Sketch, found: Sketch, shelf: [Set<Text>], entries: [Entry]) -> Rank? {
   if found.found_at < if lost.starts_here { 0 } else { 6 } { return none }
   var digits = 0, tag_points = 0
   for at in 0..10 {
@@ -188,11 +254,12 @@ fn plain_rank(lost: Sketch, found: Sketch, shelf: [Sketch]) -> Rank? {
 
   if digits == 10 { tag_points += 30 }
 
+  held = found.words(entries)
   var earned = 0, missing = 0, shared = 0, taken = List<Text>()
   for thing in lost.things.keys() {
-    own = thing.text.words().map(word => "{word}").filter(word => not taken.has(word))
+    own = plain_words(thing.text, entries).keys().filter(word => not taken.has(word))
     taken.extend(own)
-    weights = own.filter(word => found.words().has(word)).map(word => plain_weight(word, shelf))
+    weights = own.filter(word => held.has(word)).map(word => plain_weight(word, shelf))
     shared += weights.sum()
     earned += weights.max() else 0
     if weights.is_empty() {
@@ -210,7 +277,9 @@ test "both rankings agree with scoring every pair and sorting" (
   lost: List<Sketch>,
   rejected: List<(Few, Few)>,
   most: Few,
+  listed: Set<Listing>,
 ) {
+  entries = listed.map(each => each.entry())
   pool = Pool(
     List.filled_by(shelf.size, id => bag(id, shelf[id].description(), hour(shelf[id].found_at))),
     List.filled_by(lost.size, id => {
@@ -218,13 +287,15 @@ test "both rankings agree with scoring every pair and sorting" (
       report(id, lost[id].description())
     }),
     rejected.map(((report_id, bag_id)) => Rejection { report_id, bag_id }),
+    Glossary(entries),
   )
 
+  held = shelf.map(found => found.words(entries))
   var pairs = List<(Int, Int, Rank)>()  // Each is a report, a bag and their rank.
   for report_id, sketch in lost {
     for bag_id, found in shelf {
       if rejected.any(pair => pair.0 == report_id and pair.1 == bag_id) { continue }
-      pairs.push((report_id, bag_id, plain_rank(sketch, found, shelf) else continue))
+      pairs.push((report_id, bag_id, plain_rank(sketch, found, held, entries) else continue))
     }
   }
 

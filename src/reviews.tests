@@ -1,5 +1,6 @@
+import ./glossary { Entry, Glossary }
 import ./looks { Color }
-import ./samples { Count, bag, counted, described, report }
+import ./samples { Count, bag, counted, described, entry, report }
 
 type Small = Int where 1 <= it <= 4
 
@@ -49,13 +50,19 @@ type Thing = shirts | drone | kettle | violin
 type Packing = Map<Thing, (Count?, Count?)>
 type Packings = List<Packing> where it.size <= 4
 
-fn pool_of(shelf: Packings, lost: Packings, pick: fn((Count?, Count?)) -> Count?) -> Pool {
+fn pool_of(
+  shelf: Packings,
+  lost: Packings,
+  entries: [Entry],
+  pick: fn((Count?, Count?)) -> Count?,
+) -> Pool {
   descriptions = (shelf + lost).map(packing => {
     described(packing.map((thing, counts) => counted(pick(counts), thing.name)))
   })
 
   bags = List.filled_by(shelf.size, id => bag(id, descriptions[id]))
-  Pool(bags, List.filled_by(lost.size, id => report(id, descriptions[shelf.size + id])), [])
+  reports = List.filled_by(lost.size, id => report(id, descriptions[shelf.size + id]))
+  Pool(bags, reports, [], Glossary(entries))
 }
 
 fn scores(matches: [Ranked]) -> List<(Int, Score)> { matches.map(each => (each.id, each.points)) }
@@ -74,8 +81,10 @@ test "changing how many there were never changes a score or a question" (
   shelf: Packings,
   lost: Packings,
 ) {
-  first = pool_of(shelf, lost, counts => counts.0)
-  second = pool_of(shelf, lost, counts => counts.1)
+  all = [entry(1, :same, ["two drones", "kettle"]), entry(2, :ignored, ["12 shirts"])]
+  entries = all[..each(0..=all.size)]
+  first = pool_of(shelf, lost, entries, counts => counts.0)
+  second = pool_of(shelf, lost, entries, counts => counts.1)
   for at in 0..lost.size {
     (a, b) = (of_report(first, at), of_report(second, at))
     expect scores(a.bags) == scores(b.bags)
