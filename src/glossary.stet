@@ -62,6 +62,18 @@ pub fn Glossary.words_by_item(self, items: [Item]) -> List<Set<Text>> {
   contents.first_mentions(items.map(item => @words_of(item)))
 }
 
+// Returns an item's words, apart from those that are there only as part of a longer term.
+pub fn Glossary.clue_words(self, item: Str) -> List<Text> {
+  words = contents.words_of(item)
+  var left = List<Text>()
+  for at in 0..words.size {
+    if not @is_in_longer_term(words, at) and @word_for(words, at) is some(word) { left.push(word) }
+    @add_longer_terms(words, at, edit left)
+  }
+
+  left
+}
+
 // Each term is sought in the words as they were read, so no entry can hide another's term.
 fn Glossary.apply(self, words: [Text]) -> List<Text> {
   var left = List<Text>()
@@ -83,6 +95,16 @@ fn Glossary.add_longer_terms(self, words: [Text], at: Size, edit found: List<Tex
   for end in at + 2..=min(at + longest_term, words.size) {
     if @terms.get(words[at..end]) is some(some(word)) { found.push(word) }
   }
+}
+
+fn Glossary.is_in_longer_term(self, words: [Text], at: Size) -> Bool {
+  for start in max(at + 1 - longest_term, 0)..=at {
+    for end in max(start + 2, at + 1)..=min(start + longest_term, words.size) {
+      if @terms.has(words[start..end]) { return true }
+    }
+  }
+
+  false
 }
 
 // Rule 9: items that read the same, as those do that differ only in counts, leave the same words.

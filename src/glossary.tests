@@ -27,6 +27,19 @@ test "a one-word term is replaced or dropped, and a longer one adds its entry's 
   expect sample().words_of(item).sorted().join(" ") == words
 }
 
+test "a word that's there only as part of a longer term is no clue" {
+  (item, words) = each(
+    ("2 pcs MacBook case", "#1 case"),
+    ("Dyson hair dryer", "#2 dyson"),
+    ("hair dryer and hair clips", "#2 clip hair"),
+    ("travel iron", "#4"),
+    ("travel iron, old iron", "#4 #5 old"),
+    ("red Dyson Supersonic hair dryer case", "#2 #4 case red"),
+  )
+
+  expect sample().clue_words(item).sorted().join(" ") == words
+}
+
 test "the words that are left agree with a plain model" (drafts: List<Draft>, item: Wording) {
   entries = entries_of(drafts)
   expect Set.of(Glossary(entries).words_of(spelled(item))) == plain_words(spelled(item), entries)
@@ -34,6 +47,7 @@ test "the words that are left agree with a plain model" (drafts: List<Draft>, it
 
 test "with no entries, any text keeps its words" (item: Text) {
   expect Glossary().words_of(item) == contents.words_of(item)
+  expect Glossary().clue_words(item) == contents.words_of(item)
 }
 
 test "an entry's word can't be typed" (id: Int, before: Text) {

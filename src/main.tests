@@ -827,6 +827,27 @@ test "an ignored word earns nothing, and costs nothing" {
   })
 }
 
+test "two terms of one entry don't tell two bags apart" {
+  with_server(() => {
+    Staff { handler, agent, supervisor } = hire_staff()
+    _ = log_bag(handler, described(["violin", "laptop", "hair dryer"]))
+    second = log_bag(handler, described(["violin", "MacBook", "blowdryer"]))
+    path = "/reports/{file_report(agent, described(["violin"]))}/matches"
+    expect totals(supervisor, "bags") == [52, 52]
+    expect supervisor.get(path).text_at("question.about") == "contents"
+
+    for body in [laptop_entry(), dryer_entry()] { _ = add_entry(supervisor, body) }
+    expect totals(supervisor, "bags") == [52, 52]
+    expect supervisor.get(path).text_at("question.about") == "photo"
+
+    with_drone = described(["violin", "MacBook", "blowdryer", "drone"])
+    expect handler.put("/bags/{second}", bag_body(with_drone)).status() == 204
+    review = supervisor.get(path)
+    expect review.text_at("question.about") == "contents"
+    expect review.json_at("question.clues") == `[{"bag_id":2,"detail":"drone"}]`
+  })
+}
+
 // ## Releases
 
 fn release(client: TestClient, bag_id: Int, report_id: Int) -> Reply {

@@ -99,13 +99,8 @@ fn items_in_only_one(
   rarity: Rarity,
 ) -> List<Clue> {
   [(a, b), (b, a)].filter_map(((bag, other)) => {
-    rarest_item(
-      bag,
-      glossary.words_of_all(other.description.contents).union(ignored),
-      least,
-      glossary,
-      rarity,
-    )
+    in_other = glossary.words_of_all(other.description.contents)
+    rarest_item(bag, in_other.union(ignored), least, glossary, rarity)
   })
 }
 
@@ -119,7 +114,7 @@ fn rarest_item(
 ) -> Clue? {
   var best: Clue? = none, best_weight = least - 1
   for item in bag.description.contents {
-    for word in glossary.words_of(item) {
+    for word in glossary.clue_words(item) {
       weight = rarity.weight(word)
       if weight > best_weight and not ignored.has(word) {
         best = clue(bag, item)

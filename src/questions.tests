@@ -1,5 +1,5 @@
 import ./luggage { Description }
-import ./samples { bag, described, report }
+import ./samples { bag, described, entry, report }
 
 // The shelf has the two bags, and 30 more with a laptop each.
 fn rarity_with(bags: [Description]) -> Rarity {
@@ -59,6 +59,20 @@ test "two passengers are asked for something that neither has said" {
   expect about_reports(described(["drone", "socks"], tag: "????????56"), a, b)
     == "tag: 7 ????????56"
   expect about_reports(described(["drone", "socks"], tag: "????????56"), a, a) == "photo: "
+}
+
+test "nobody is asked for a thing that's been named by another of its terms" {
+  glossary = Glossary([entry(1, :same, ["hair dryer", "blowdryer"]), entry(2, :ignored, ["pcs"])])
+  (logged, told) = each(("hair dryer", "blowdryer"), ("blowdryer", "hair dryer"))
+  found = bag(1, described([logged, "pcs"]))
+  (named, silent) = (report(1, described([told])), report(2, described()))
+  expect summary(between_reports(found, named, silent, glossary, Rarity())) == "photo: "
+  expect summary(between_reports(found, silent, silent, glossary, Rarity()))
+    == "contents: 1 {logged}"
+
+  red = bag(2, described([], :red))
+  expect between_bags(named, found, red, glossary, Rarity()).about == :color
+  expect summary(between_bags(silent, found, red, glossary, Rarity())) == "contents: 1 {logged}"
 }
 
 test "a clue is never true of both bags" (lost: Description, a: Description, b: Description) {
