@@ -53,6 +53,7 @@ Each account has one role, and no role includes another.
 | `POST /bags/:id/dispose` | supervisor | Take a bag off the shelf without a report |
 | `POST /glossary`, `GET /glossary` | supervisor | Add an entry and get its `id`, or list them as typed, oldest first |
 | `PUT`, `DELETE /glossary/:id` | supervisor | Replace or remove an entry |
+| `GET /unmatched-words` | supervisor | The 50 words that the most open reports have and no held bag has |
 | `GET /healthz` | anyone | Whether the server is up |
 
 A list takes `?limit=`, up to 100, and `?after=` with the last page's `next`. A page of `/matches` tries at most 1,000 reports, so even if it's empty, go on until `next` is null. A write that's sent again within a day with the same `Idempotency-Key` header isn't done twice, apart from replacing a token. A repeat of `POST /accounts` gets 409, since its token isn't kept.

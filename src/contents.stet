@@ -21,6 +21,17 @@ const filler = Set.of(split("""
 // Returns the words of an item, without case, accents, plural endings, filler or counts.
 pub fn words_of(item: Str) -> List<Text> { compared_words(split(fold(item))) }
 
+// Returns the same words, with the endings that they were typed with.
+pub fn spellings_of(item: Str) -> List<Text> {
+  folded = fold(item)
+  var spellings = List<Text>()
+  for at, word in split(folded) {
+    if compared_form(word, is_first: at == 0) is not none { spellings.push(unicode.nfc(word)) }
+  }
+
+  spellings
+}
+
 fn compared_words(typed: [Str]) -> List<Text> {
   claim result == compared_among(typed, typed.size)
 

@@ -171,6 +171,7 @@ test "a word isn't a count just because it has the stem of one" {
 
 test "any text can be split into words, and none is empty" (item: Text) {
   expect words_of(item).all(word => not word.is_empty())
+  expect spellings_of(item).size == words_of(item).size
 }
 
 type Thing = Text where it.char_count() <= 50

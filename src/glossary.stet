@@ -97,6 +97,11 @@ fn Glossary.add_longer_terms(self, words: [Text], at: Size, edit found: List<Tex
   }
 }
 
+// Returns whether the word at this position is a term, or part of one.
+pub fn Glossary.is_in_term(self, words: [Text], at: Size) -> Bool {
+  @terms.has(words[at..at + 1]) or @is_in_longer_term(words, at)
+}
+
 fn Glossary.is_in_longer_term(self, words: [Text], at: Size) -> Bool {
   for start in max(at + 1 - longest_term, 0)..=at {
     for end in max(start + 2, at + 1)..=min(start + longest_term, words.size) {

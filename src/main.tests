@@ -848,6 +848,49 @@ test "two terms of one entry don't tell two bags apart" {
   })
 }
 
+// ## Unmatched words
+
+fn unmatched_words(supervisor: TestClient) -> List<Text> {
+  reply = supervisor.get("/unmatched-words")
+  List.filled_by(reply.int_at("items.size"), at => reply.json_at("items.{at}"))
+}
+
+test "a supervisor sees the words that reports have and bags lack, apart from terms" {
+  with_server(() => {
+    supervisor = stock_all(
+      [["laptop", "violin"]],
+      [
+        ["violin", "MacBook", "Batteries", "hair dryer"],
+        ["2 kettles", "kettle lid", "battery"],
+        ["Kettle", "hair clips"],
+      ],
+    )
+
+    for body in [laptop_entry(), dryer_entry()] { _ = add_entry(supervisor, body) }
+    expect unmatched_words(supervisor) == [
+      `{"word":"batteries","item":"Batteries","reports":2}`,
+      `{"word":"kettles","item":"2 kettles","reports":2}`,
+      `{"word":"lid","item":"kettle lid","reports":1}`,
+      `{"word":"hair","item":"hair clips","reports":1}`,
+      `{"word":"clips","item":"hair clips","reports":1}`,
+    ]
+  })
+}
+
+test "unmatched words go by the held bags and the open reports" {
+  with_server(() => {
+    Staff { handler, agent, supervisor } = hire_staff()
+    bag = log_bag(handler, described(["oud"]))
+    report = file_report(agent, described(["Ouds", "drone"]))
+    _ = file_report(agent, described(["oud"]))
+    expect agent.post("/reports/{report}/withdraw", "").status() == 204
+    expect supervisor.get("/unmatched-words").body == `{"items":[]}`
+
+    expect supervisor.post("/bags/{bag}/dispose", "").status() == 204
+    expect unmatched_words(supervisor) == [`{"word":"oud","item":"oud","reports":1}`]
+  })
+}
+
 // ## Releases
 
 fn release(client: TestClient, bag_id: Int, report_id: Int) -> Reply {
@@ -1297,6 +1340,7 @@ const routes: List<(Text, Text)> = [
   ("GET /glossary", "supervisor"),
   ("PUT /glossary/99", "supervisor"),
   ("DELETE /glossary/99", "supervisor"),
+  ("GET /unmatched-words", "supervisor"),
 ]
 
 test "each route admits its own roles and no others" {

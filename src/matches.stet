@@ -15,6 +15,7 @@ import ./matching { Pool, Rejection }
 import ./reports { Here, ReportRow }
 import ./reviews { BagReview, Queue, ReportReview }
 import ./rules
+import ./unmatched { UnmatchedWords }
 
 // These are reads and not queries, so that they give back their connection before they compute.
 pub fn add_routes(edit router: http.Router<Text>) {
@@ -23,6 +24,7 @@ pub fn add_routes(edit router: http.Router<Text>) {
     group.read("GET /matches", list_strong_matches)
     group.read("GET /reports/:id/matches", review_report)
     group.read("GET /bags/:id/matches", review_bag)
+    group.read("GET /unmatched-words", list_unmatched_words)
   })
 }
 
@@ -78,6 +80,17 @@ fn review_bag(supervisor: Supervisor, request: http.Request, id: Int) -> BagRevi
   })
 
   request.compute(() => waiting.bag_review(id))
+}
+
+fn list_unmatched_words(supervisor: Supervisor, request: http.Request) -> UnmatchedWords {
+  waiting = db.snapshot(tx => load_waiting(supervisor, edit tx))
+  request.compute(() => {
+    unmatched.most_reported(
+      waiting.bags.map(bag => bag.description.contents),
+      waiting.reports.map(report => report.description.contents),
+      Glossary(waiting.entries),
+    )
+  })
 }
 
 // ## The replies
