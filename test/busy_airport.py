@@ -2,7 +2,8 @@
 """Runs two copies of the built server on one database, with a busy airport's backlog.
 
 It checks that owners' bags come first among thousands, that few wrong ones are called strong,
-that the largest requests work, and that the copies can't release one bag twice between them.
+that the largest requests and the largest glossary work, and that the copies share one glossary
+and can't release one bag twice between them.
 """
 import http.client
 import itertools
@@ -34,8 +35,8 @@ def call(token, method, path, body=None, port=PORTS[0]):
     return reply.status, json.loads(reply.read() or "null")
 
 
-def must(token, method, path, body=None):
-    status, reply = call(token, method, path, body)
+def must(token, method, path, body=None, port=PORTS[0]):
+    status, reply = call(token, method, path, body, port)
     assert status < 300, (method, path, status, reply)
     return reply
 
@@ -117,13 +118,64 @@ def check_backlog(pool, handler, agent, supervisor):
 
     # Several supervisors can look at once.
     list(pool.map(lambda _: must(supervisor, "GET", "/matches"), range(8)))
+    return dict(zip(owners, reports))
+
+
+def check_glossary(pool, agent, supervisor, owners):
+    """Once there are entries, owners who use Arabic words get the points that they had before."""
+    def points():
+        queue = timed(supervisor, "/matches?limit=100")["items"]
+        return {item["report_id"]: [(bag["id"], bag["points"]) for bag in item["bags"]]
+                for item in queue if item["report_id"] in owners}
+
+    before = points()
+    arabic = {thing: f"شيء{n}" for n, thing in enumerate(THINGS[:1_000])}
+    for report_id, report in owners.items():
+        items = [arabic.get(item, item) for item in report["description"]["contents"]]
+        description = {**report["description"], "contents": items}
+        must(agent, "PUT", f"/reports/{report_id}", {**report, "description": description})
+    assert points() != before
+    assert timed(supervisor, "/unmatched-words")["items"][0]["word"] in arabic.values()
+
+    # The entries go to the other copy.
+    entries = [{"kind": "same", "terms": [thing, word, f"x{thing}", f"big {thing}", f"an old {word}"]}
+               for thing, word in arabic.items()]
+    ids = list(pool.map(lambda e: must(supervisor, "POST", "/glossary", e, PORTS[1])["id"], entries))
+    print("With 1,000 entries of five terms:")
+    assert points() == before
+    timed(supervisor, f"/reports/{min(owners)}/matches")
+    unmatched = timed(supervisor, "/unmatched-words")["items"]
+    assert not any(each["word"] in arabic.values() for each in unmatched)
+    return ids
+
+
+def text(size):
+    """Each character here takes 12 bytes of JSON, and 4 of UTF-8."""
+    return "".join(chr(0x20000 + rng.randrange(1000)) for _ in range(size))
+
+
+def check_largest_glossary(pool, supervisor, ids):
+    def largest():
+        return {"kind": "same", "terms": [" ".join(map(text, [20, 19, 19, 19])) for _ in range(20)]}
+
+    def race(entries):
+        def add(n):
+            return call(supervisor, "POST", "/glossary", entries[n], PORTS[n % 2])[0]
+
+        return sorted(pool.map(add, range(len(entries))))
+
+    assert race([{"kind": "same", "terms": [f"lute{n}", "oud"]} for n in range(8)]) == [201] + [409] * 7
+    list(pool.map(lambda each: must(supervisor, "PUT", f"/glossary/{each}", largest()), ids))
+    room = 2_000 - len(ids) - 1
+    assert race([largest() for _ in range(room + 7)]) == [201] * room + [409] * 7
+
+    print("With 2,000 entries of the largest size:")
+    assert len(timed(supervisor, "/glossary?limit=100")["items"]) == 100
+    timed(supervisor, "/matches?limit=100")
+    timed(supervisor, "/unmatched-words")
 
 
 def check_largest(handler, agent, supervisor):
-    """Each character here takes 12 bytes of JSON, and 4 of UTF-8."""
-    def text(size):
-        return "".join(chr(0x20000 + rng.randrange(1000)) for _ in range(size))
-
     luggage = some_luggage()
     description = {**luggage, "contents": [text(80) for _ in range(50)]}
     flights = [{"number": "EK123456", "from": "DXB", "to": "DXB",
@@ -172,7 +224,9 @@ def main():
                 must(handler, "POST", "/bags", bag_of(untagged))
                 must(agent, "POST", "/reports", report_of(untagged))
             check_race(pool, supervisor)
-            check_backlog(pool, handler, agent, supervisor)
+            owners = check_backlog(pool, handler, agent, supervisor)
+            entry_ids = check_glossary(pool, agent, supervisor, owners)
+            check_largest_glossary(pool, supervisor, entry_ids)
         check_largest(handler, agent, supervisor)
     finally:
         for server in servers:
