@@ -51,6 +51,10 @@ fn compared_form(word: Str, is_first: Bool) -> Text? {
 // Returns each item's own words. A word belongs to the first item that has it.
 pub fn first_mentions(items: [List<Text>]) -> List<Set<Text>> {
   claim result.size == items.size
+  claim every word: Text {
+    (any own in result { own.has(word) }) == is_mentioned_before(items, items.size, word)
+  }
+
   claim every at, own in result {
     every word: Text {
       own.has(word) == (items[at].has(word) and not is_mentioned_before(items, at, word))
@@ -60,6 +64,10 @@ pub fn first_mentions(items: [List<Text>]) -> List<Set<Text>> {
   var seen = Set<Text>(), by_item = List<Set<Text>>()
   for done, words in items {
     invariant by_item.size == done
+    invariant every word: Text {
+      seen.has(word) == any own in by_item { own.has(word) }
+    }
+
     invariant every word: Text { seen.has(word) == is_mentioned_before(items, done, word) }
 
     by_item.push(Set.of(words).difference(seen))

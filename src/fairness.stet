@@ -1,5 +1,5 @@
-// Rules 6 and 9 to 11, of whole pools. Nothing calls these. `Pool.total` and `Pool.standing` are
-// what the rankings are proved to go by.
+// Rules 6, 9 to 11, 13 and 14, of whole pools. Nothing calls these. `Pool.total` and
+// `Pool.standing` are what the rankings are proved to go by.
 part of matching
 
 spec fn Pool.both_have(self, report_at: Int, bag_at: Int, word: Text) -> Bool {
@@ -112,6 +112,83 @@ pub proof fn shared_word_always_earns(pool: Pool, report_at: Size, bag_at: Size,
   claim points > 0 and points * 2 >= pool.rarity.weight(word)
 
   contents.one_word_earns(pool.rarity, pool.reported[report_at], pool.rarity.shelf[bag_at], word)
+}
+
+spec fn Pool.has_contents_points(self, report_at: Int, bag_at: Int) -> Bool {
+  0 <= report_at < @reports.size
+    and 0 <= bag_at < @bags.size
+    and @total(report_at, bag_at) > scoring.outside_points(@reports[report_at], @bags[bag_at])
+}
+
+spec fn Pool.can_read(self, report_at: Int, bag_at: Int) -> Bool {
+  0 <= report_at < @reports.size
+    and 0 <= bag_at < @bags.size
+    and @glossary.can_read(@reports[report_at].description.contents)
+    and @glossary.can_read(@bags[bag_at].description.contents)
+}
+
+// Rule 13: a bag earns points if it and a report each have a term of an entry that isn't ignored.
+pub proof fn two_terms_earn_points(
+  pool: Pool,
+  report_at: Size,
+  bag_at: Size,
+  entry: glossary.Reading,
+  told: contents.Item,
+  logged: contents.Item,
+) {
+  require pool.can_read(report_at, bag_at)
+  require pool.reports[report_at].description.contents.has(told)
+  require pool.bags[bag_at].description.contents.has(logged)
+  require glossary.have_no_term_twice(pool.glossary.entries)
+  require pool.glossary.entries.has(entry), entry.kind != :ignored
+  require entry.is_found_in(contents.words_of(told)), entry.is_found_in(contents.words_of(logged))
+  claim pool.has_contents_points(report_at, bag_at)
+
+  glossary.words_follow_entries(pool.glossary, told, entry.word)
+  glossary.words_follow_entries(pool.glossary, logged, entry.word)
+  shared_word_always_earns(pool, report_at, bag_at, entry.word)
+}
+
+// Rule 14: a bag that has points for contents still has some once an entry is added.
+pub proof fn added_entry_keeps_points(
+  before: Pool,
+  after: Pool,
+  report_at: Size,
+  bag_at: Size,
+  added: glossary.Reading,
+) {
+  require after.bags == before.bags, after.reports == before.reports
+  require after.glossary.entries == before.glossary.entries + [added]
+  require added.can_join(before.glossary.entries)
+  require before.can_read(report_at, bag_at), after.can_read(report_at, bag_at)
+  require before.has_contents_points(report_at, bag_at)
+  claim after.has_contents_points(report_at, bag_at)
+
+  spec items = before.reported[report_at]
+  contents.earned_is_shared(before.rarity, items, before.rarity.shelf[bag_at])
+  contents.only_shared_words_earn(before.rarity, items, before.rarity.shelf[bag_at])
+  prove any word: Text { before.both_have(report_at, bag_at, word) }
+  prove every word: Text {
+    if before.both_have(report_at, bag_at, word) { after.has_contents_points(report_at, bag_at) }
+  } by {
+    if before.both_have(report_at, bag_at, word) {
+      glossary.added_entry_loses_no_word(
+        before.glossary,
+        after.glossary,
+        added,
+        before.reports[report_at].description.contents,
+        word,
+      )
+      glossary.added_entry_loses_no_word(
+        before.glossary,
+        after.glossary,
+        added,
+        before.bags[bag_at].description.contents,
+        word,
+      )
+      shared_word_always_earns(after, report_at, bag_at, added.renames(word))
+    }
+  }
 }
 
 // Rule 9: a total depends on contents only by their words, which `counts_change_no_words` is about.

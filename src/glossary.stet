@@ -1,5 +1,7 @@
 // What supervisors have said about words: which mean the same, which are everyday, and which say
 // nothing.
+part glossary_proof
+
 import json { Json }
 import sql { Row }
 import ./contents { Item, Items }
@@ -22,42 +24,77 @@ pub data Entry { id: Int, kind: Kind, terms: List<Text> }
 pub Entry is Json
 pub Entry is Row
 
-// The entry's own word, or none if it's ignored. No item can spell it, since a # ends a word.
-fn Entry.word(self) -> Text? {
-  if @kind == :ignored { none } else { "#{@id}" }
+// An entry, with each of its terms read into words.
+pub data Reading { kind: Kind, word: Text, terms: List<List<Text>> }
+
+// No item can spell an entry's own word, since a # ends a word.
+fn Entry.reading(self) -> Reading {
+  claim result.is_of(self)
+
+  Reading { kind: @kind, word: "#{@id}", terms: @terms.map(term => contents.words_of(term)) }
 }
 
-fn Entry.is_everyday(self) -> Bool {
-  @kind == :everyday
-    or @terms.any(term => contents.words_of(term).all(word => contents.is_built_in_everyday(word)))
+fn Reading.word_to_use(self) -> Text? {
+  if @kind == :ignored { none } else { @word }
+}
+
+fn Reading.is_everyday(self) -> Bool {
+  claim result == @counts_as_everyday()
+
+  @kind == :everyday or @terms.any(term => term.all(word => contents.is_built_in_everyday(word)))
 }
 
 pub type Glossary {
-  terms: Map<List<Text>, Text?> = Map(),     // The words of each term, and the word of its entry.
+  terms: Map<List<Text>, Text?> = Map(),  // Each term's words, and its entry's word unless ignored.
   pub readonly everyday: Set<Text> = Set(),  // The entries' words that are everyday.
+  pub readonly entries: ProofOnly<List<Reading>> = proof_only([]),
 }
+  claim every entry in @entries {
+    every term in entry.terms { @terms.has(term) }
+  }
+  claim every term, word in @terms {
+    any entry in @entries {
+      entry.terms.has(term) and word == if entry.kind == :ignored { none } else { some(entry.word) }
+    }
+  }
+  claim every word: Text {
+    @everyday.has(word)
+      == any entry in @entries { entry.word == word and entry.counts_as_everyday() }
+  }
 
 pub fn Glossary.new(entries: [Entry] = []) -> Glossary {
+  claim result.is_of(entries)
+
   var glossary = Glossary {}
-  for entry in entries { glossary.add(entry) }
+  for entry in entries { glossary.add(entry.reading()) }
   glossary
 }
 
-fn Glossary.add(edit self, entry: Entry) {
-  for term in entry.terms { @terms[contents.words_of(term)] = entry.word() }
-  if entry.word() is some(word) and entry.is_everyday() { @everyday.add(word) }
+fn Glossary.add(edit self, entry: Reading) {
+  claim @entries == old @entries + [entry]
+
+  for term in entry.terms { @terms[term] = entry.word_to_use() }
+  if entry.is_everyday() { @everyday.add(entry.word) }
+  @entries = proof_only(@entries + [entry])
 }
 
 // Returns the words that an item is compared by.
 pub fn Glossary.words_of(self, item: Str) -> List<Text> { @apply(contents.words_of(item)) }
 
 pub fn Glossary.words_of_all(self, items: [Item]) -> Set<Text> {
+  claim every word: Text {
+    result.has(word) == any item in items { @words_of(item).has(word) }
+  }
+
   Set.of(items.flat_map(item => @words_of(item)))
 }
 
 // Returns each item's own words. A word belongs to the first item that has it.
 pub fn Glossary.words_by_item(self, items: [Item]) -> List<Set<Text>> {
   claim contents.have_no_word_twice(result)
+  claim every word: Text {
+    (any own in result { own.has(word) }) == any item in items { @words_of(item).has(word) }
+  }
 
   contents.first_mentions(items.map(item => @words_of(item)))
 }
@@ -76,8 +113,19 @@ pub fn Glossary.clue_words(self, item: Str) -> List<Text> {
 
 // Each term is sought in the words as they were read, so no entry can hide another's term.
 fn Glossary.apply(self, words: [Text]) -> List<Text> {
+  claim every word: Text {
+    result.has(word) == any at in 0..words.size { @gives(words, at, word) }
+  }
+
+  // With no entries, every answer is as it would be without a glossary.
+  claim if @entries.size == 0 { result == words }
+
   var left = List<Text>()
   for at in 0..words.size {
+    invariant every word: Text {
+      left.has(word) == any done in 0..at { @gives(words, done, word) }
+    }
+
     if @word_for(words, at) is some(word) { left.push(word) }
     @add_longer_terms(words, at, edit left)
   }
@@ -92,8 +140,18 @@ fn Glossary.word_for(self, words: [Text], at: Size) -> Text? {
 
 // Adds the entry's word for each term of several words that starts at this position.
 fn Glossary.add_longer_terms(self, words: [Text], at: Size, edit found: List<Text>) {
-  for end in at + 2..=min(at + longest_term, words.size) {
-    if @terms.get(words[at..end]) is some(some(word)) { found.push(word) }
+  proved require at < words.size
+  claim if @entries.size == 0 { found == old found }
+  claim every word: Text {
+    found.has(word) == ((old found).has(word) or @adds(words, at, min(at + 4, words.size), word))
+  }
+
+  for last in at + 1..min(at + longest_term, words.size) {
+    invariant every word: Text {
+      found.has(word) == ((old found).has(word) or @adds(words, at, last, word))
+    }
+
+    if @terms.get(words[at..last + 1]) is some(some(word)) { found.push(word) }
   }
 }
 
@@ -110,12 +168,4 @@ fn Glossary.is_in_longer_term(self, words: [Text], at: Size) -> Bool {
   }
 
   false
-}
-
-// Rule 9: items that read the same, as those do that differ only in counts, leave the same words.
-pub proof fn same_items_same_words(glossary: Glossary, a: Items, b: Items) {
-  require a.size == b.size
-  require every at in 0..a.size { contents.words_of(a[at]) == contents.words_of(b[at]) }
-  claim identical(glossary.words_of_all(a), glossary.words_of_all(b))
-  claim identical(glossary.words_by_item(a), glossary.words_by_item(b))
 }

@@ -51,7 +51,7 @@ test "with no entries, any text keeps its words" (item: Text) {
 }
 
 test "an entry's word can't be typed" (id: Int, before: Text) {
-  word = entry(id, :same, ["oud"]).word() else panic("it isn't ignored")
+  word = entry(id, :same, ["oud"]).reading().word
   for item in [word, "{before} {word}", "{before} {word.replace("#", "＃")}"] {
     expect not contents.words_of(item).has(word)
   }

@@ -113,7 +113,7 @@ spec fn Waiting.offers_only_allowed(self, review: ReportReview) -> Bool {
 
 fn Waiting.pool(self) -> Pool {
   claim result.bags == @bags and result.reports.size == @reports.size
-  claim identical(result.glossary, Glossary(@entries))
+  claim result.glossary.is_of(@entries)
   claim every at, report in @reports {
     (result.reports[at].id, result.reports[at].description) == (report.id, report.description)
   }

@@ -24,6 +24,18 @@ pub proof fn one_word_earns(rarity: Rarity, items: [Set<Text>], bag: Set<Text>, 
   earned_is_shared(rarity, items, bag)
 }
 
+// And nothing else earns.
+pub proof fn only_shared_words_earn(rarity: Rarity, items: [Set<Text>], bag: Set<Text>) {
+  require rarity.earned(items, bag) > 0
+  claim any item in items {
+    any word in item { bag.has(word) }
+  }
+
+  if items.last() is some(item) and rarity.earned(items[..items.size - 1], bag) > 0 {
+    only_shared_words_earn(rarity, items[..items.size - 1], bag)
+  }
+}
+
 pub proof fn earned_is_shared(rarity: Rarity, items: [Set<Text>], bag: Set<Text>) {
   claim 0 <= rarity.earned(items, bag) <= rarity.shared(items, bag)
   claim rarity.missing(items, bag) >= 0
