@@ -56,14 +56,11 @@ pub proof fn unusual_never_counts_for_less(
 
   claim pool.total(report_at, own_at) >= pool.total(report_at, other_at) - 6
 
-  prove every each in items[common_at] {
-    if pool.rarity.is_as_unusual(word, each) {
-      pool.rarity.weight(word) >= pool.rarity.weight(each)
-    }
-  } by {
-    if pool.rarity.is_as_unusual(word, each) {
-      contents.unusual_word_never_weighs_less(pool.rarity, word, each)
-    }
+  spec unusual = items[unusual_at]
+  spec common = items[common_at]
+  contents.unusual_item_never_weighs_less(pool.rarity, word, unusual, own, common, other)
+  if every each in common { pool.rarity.is_as_unusual(word, each) } {
+    contents.unusual_item_never_weighs_less(pool.rarity, word, unusual, unusual, common, common)
   }
 
   contents.swap_items(pool.rarity, items, own, other, unusual_at, common_at)

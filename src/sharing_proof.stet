@@ -43,6 +43,30 @@ pub proof fn earned_is_shared(rarity: Rarity, items: [Set<Text>], bag: Set<Text>
   if items.last() is some(item) { earned_is_shared(rarity, items[..items.size - 1], bag) }
 }
 
+// An item that shares `word` with one bag earns at least what another does from a second bag, if
+// none of the words that those two share is rarer.
+pub proof fn unusual_item_never_weighs_less(
+  rarity: Rarity,
+  word: Text,
+  unusual: Set<Text>,
+  own: Set<Text>,
+  common: Set<Text>,
+  other: Set<Text>,
+) {
+  require unusual.has(word), own.has(word)
+  require every each in common {
+    if other.has(each) { rarity.is_as_unusual(word, each) }
+  }
+
+  claim rarity.heaviest_shared(unusual, own) >= rarity.heaviest_shared(common, other)
+
+  prove every each in common {
+    if other.has(each) { rarity.weight(word) >= rarity.weight(each) }
+  } by {
+    if other.has(each) { unusual_word_never_weighs_less(rarity, word, each) }
+  }
+}
+
 pub spec fn have_no_word_twice(items: [Set<Text>]) -> Bool {
   every later in 0..items.size {
     every earlier in 0..later {
