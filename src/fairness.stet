@@ -64,8 +64,6 @@ pub proof fn unusual_never_counts_for_less(
   }
 
   contents.swap_items(pool.rarity, items, own, other, unusual_at, common_at)
-  contents.earned_is_shared(pool.rarity, items, own)
-  contents.earned_is_shared(pool.rarity, items, other)
 }
 
 // Rule 10: on a shelf of under 100, a bag that shares a word that isn't everyday is listed ahead of

@@ -62,26 +62,11 @@ spec fn Glossary.gives(self, words: [Text], at: Int, word: Text) -> Bool {
 proof fn given_word_is_left(glossary: Glossary, words: [Text], at: Int, word: Text) {
   require 0 <= at < words.size, glossary.gives(words, at, word)
   claim leaves(glossary.entries, words, word)
-
-  prove words[at..at + 1] == [words[at]]
 }
 
 proof fn left_word_is_given(glossary: Glossary, words: [Text], word: Text) {
   require have_no_term_twice(glossary.entries), leaves(glossary.entries, words, word)
   claim any at in 0..words.size { glossary.gives(words, at, word) }
-
-  prove every at in 0..words.size { words[at..at + 1] == [words[at]] }
-  prove every entry in glossary.entries {
-    every term in entry.terms {
-      if entry.kind != :ignored { glossary.terms.get(term) == some(some(entry.word)) }
-    }
-  }
-
-  prove every at in 0..words.size {
-    every end in at + 1..=min(at + 4, words.size) {
-      if glossary.terms.get(words[at..end]) == some(some(word)) { glossary.gives(words, at, word) }
-    }
-  }
 }
 
 pub proof fn words_follow_entries(glossary: Glossary, item: Text, word: Text) {
@@ -113,8 +98,6 @@ pub spec fn Reading.renames(self, word: Text) -> Text {
 proof fn added_entry_leaves_word(entries: [Reading], added: Reading, words: [Text], word: Text) {
   require added.can_join(entries), leaves(entries, words, word)
   claim leaves(entries + [added], words, added.renames(word))
-
-  prove every at in 0..words.size { words[at..at + 1] == [words[at]] }
 }
 
 // Reading these items doesn't run out of memory.
@@ -137,11 +120,11 @@ pub proof fn added_entry_loses_no_word(
   require any item in items { before.words_of(item).has(word) }
   claim any item in items { after.words_of(item).has(added.renames(word)) }
 
-  prove have_no_term_twice(before.entries)
   prove every item in items {
     if before.words_of(item).has(word) { after.words_of(item).has(added.renames(word)) }
   } by {
     if before.words_of(item).has(word) {
+      // From the first glossary's words to README.md's rule, and back to the second's.
       words_follow_entries(before, item, word)
       added_entry_leaves_word(before.entries, added, contents.words_of(item), word)
       words_follow_entries(after, item, added.renames(word))
