@@ -92,11 +92,38 @@ Two matches within 10 points are **close**, and the reply then has a `question`.
 
 A match whose ten digits all agree has the **whole tag**. It comes before every match without that, whatever their totals, and the two are never close. If only one of two reports has a bag's whole tag, it's the other's rival for that bag, and never the reverse.
 
+## The glossary
+
+Supervisors keep one glossary, of up to 2,000 entries such as this:
+
+    api $supervisor /glossary --json '{"kind": "same", "terms": ["laptop", "MacBook", "حاسوب"]}'
+
+| `kind` | Its terms |
+|-|-|
+| `same` | Name one thing |
+| `everyday` | Name one thing, which is as ordinary as socks |
+| `ignored` | Say nothing, like "pcs" |
+
+An entry has 1 to 20 terms of up to 80 characters. Each is read into words as an item is, and must give one to four, or exactly one if it's ignored. Anything else gets 400. A term that reads the same as another entry's gets 409, and so does a 2,001st entry. A change applies from the next request, on every copy of the server, and to old bags and reports too. Items are still shown as typed.
+
+**An entry applies everywhere,** since no program can tell what a word means in its place. Listing "tablet" with "iPad" also catches medicine.
+
+Terms are sought among an item's words before any entry applies. They may overlap, and all apply.
+- An ignored word is dropped.
+- Any other entry has a word of its own, which replaces each of its one-word terms.
+- A longer term, whose words stand together and in order within one item, adds the entry's word to that item. The item keeps those words too, so "hair dryer" still matches "dryer".
+- An entry's word is weighed and shared like any other. It's everyday if its kind is, or if one of its terms has only built-in everyday words, as "sneakers" and "dark blue" do.
+- Questions go by these words, but one that's there only as part of a longer term is never the reason for a clue.
+
+`GET /unmatched-words` suggests what to add. Its `items` are the 50 words that the most open reports have and no held bag has, and ties go to the one that was written first. A word doesn't count where a report has it as a term or part of one. Each has `reports`, how many have it; `item`, the first item with it in the oldest of those; and `word`, its spelling there, without case or accents.
+
 ## Limits
 
 - **The time to fly here is an estimate.** It goes by the passenger's longest flight, since the service doesn't know where airports are. So a bag that's found here a minute after check-in at London for New York is offered. So is one that's found 5 h 20 after check-in at New York, by way of London. And one that was sent straight here from Muscat, while its owner came by Istanbul, is ruled out if it's found within about four hours, even with a whole tag.
 - **A single Western digit isn't compared.** "PlayStation 5" ties with "PlayStation 4", and the question asks for a photo.
-- **The built-in lists of counts, filler and everyday words are short.** On a small shelf, one shared word that isn't on them makes like-looking bags a strong match. That includes "2x", "x2", "pcs", "his", the "000" of "1,000", the 12 of "10-12", and everyday words and filler in languages such as Hindi.
+- **The built-in lists of counts, filler and everyday words are short.** On a small shelf, one shared word that isn't on them makes like-looking bags a strong match. That includes "2x", "x2", "pcs", "his", the "000" of "1,000", the 12 of "10-12", and everyday words and filler in languages such as Hindi. The glossary can ignore them, or make them everyday.
+- **A longer term's own words keep their weight,** even in an `everyday` entry. To make "hair dryer" ordinary, "hair" and "dryer" need everyday entries too.
+- **A number by itself can't be a term,** since it's read as a count. Write "my 501" for the word "501", or "1,000" for "000".
 - **Arabic with an attached "the" or "and", or with other digits, is a different word.** "العود" doesn't match "عود", nor does "١٤" match "14".
 - **A missing item costs even for a word that no bag has,** which can put a commoner item's bag first. Three bags hold a "drone" and four a "hair dryer", and a report lists "drone" and "Dyson hair dryer". The drone earns 19 and the dryer 17, but the missing "Dyson" costs 6 and the missing drone 3, so the dryers' bags lead by 44 to 43. One such item gives a lead of at most 6.
 - **A long report needs no more points to be strong,** so chance words add up. With 10,000 made-up bags, and 50 items in every bag and report, 40 of them of three random words, each of 100 reports whose bags weren't there had a wrong strong match. With 7 items of one word, 3 in 100 do.
@@ -111,29 +138,34 @@ A bag "had time to fly here" if three quarters of the passenger's longest flight
 
 **Proved, for every route:**
 - (1, 2, 7) A release is only saved for a held bag and an open report that its transaction has locked, and only if the bag was found after check-in, had time to fly here, and has no readable digit that differs. Only a bag that fails one of those is refused as impossible.
-- (3, 4, 8) Only a handler's or a supervisor's request can query the bags, and only an agent's or a supervisor's the reports. Only a supervisor's can reach releases or rejections, or work out a score or a question. Only an agent's can write to a report, other than to mark it as matched, so no route can copy a bag's contents into one. This trusts sign-in to find the caller's role.
+- (3, 4, 8, 15) Only a handler's or a supervisor's request can query the bags, and only an agent's or a supervisor's the reports. Only a supervisor's can reach releases, rejections or the glossary, or work out a score or a question. Only an agent's can write to a report, other than to mark it as matched, so no route can copy a bag's contents into one. This trusts sign-in to find the caller's role.
 
-**Proved, for every shelf:**
+**Proved, for every shelf and glossary,** of the words that the glossary leaves:
 - (1, 2, 7) The lists of matches, and the queue, offer only pairs that pass those three checks and haven't been rejected.
 - (12) In each of those lists, whole tags come before all other matches.
 - (5) A report's or a bag's list has every such pair, unless it has ten that rank at least as high, by whole tag and then by total. If the reports are loaded in order, a page of the queue skips no report that has a strong match. Looks and contents never rule a pair out, and a bag that's found after its owner's flight has landed here, with no digit misread, passes all three checks.
 - Each total in those lists follows the table above, given each word's weight and the points for color and shape. Each word belongs to the first item that has it, and rarity counts each held bag once for each of its words.
-- (6) A word that fewer bags hold never weighs less, unless it alone is on the built-in list of everyday words. With that exception, an item whose rarest shared word is as rare as another's never earns less, however many words either has. A bag that has the rarer item in place of the commoner never scores less, if the rest of it fits as well, unless the commoner item has a still rarer word that wasn't shared. Then it can be up to 6 points behind (see Limits).
+- (6) A word that fewer bags hold never weighs less, unless it alone is everyday. With that exception, an item whose rarest shared word is as rare as another's never earns less, however many words either has. A bag that has the rarer item in place of the commoner never scores less, if the rest of it fits as well, unless the commoner item has a still rarer word that wasn't shared. Then it can be up to 6 points behind (see Limits).
 - (11) A bag that shares a word with a report gets at least half of that word's weight for contents, and never 0.
 - (9) Once items are split into words, changing a count changes no word that's compared, and the same words give the same totals.
-- (10) On a shelf of under 100 bags, an everyday word weighs at most 2. A bag that shares only one such word ranks below one that shares any word that isn't everyday, if that one's color, shape and tag earn as much. Their totals can tie.
+- (10) On a shelf of under 100 bags, an everyday word weighs at most 2. A bag that shares only one such word ranks below one that shares any word that isn't everyday, if that one's color, shape and tag earn as much. Their totals can tie. No entry turns a built-in everyday word into one that isn't.
+- If no two entries have a term that reads the same, an item is left with just the words that the glossary's first three rules give. With no entries, it keeps its words as they are.
+- (13) On that condition, a bag earns points for contents if it and the report each have an item with a term of one entry that isn't ignored.
+- (14) On that condition, a bag that has points for contents still has some after an entry is added that isn't ignored. This takes it that no term spells an entry's own word, which is only tested.
 - A whole tag that agrees is always strong. Color and shape alone are never strong.
 
 **Checked by the database,** on every write:
 - (3) A bag has at most one release and a report at most one bag. A release is by a supervisor, and is never changed or deleted. Nor is its bag or report.
 - (1, 2, 7) A new release's bag was found after check-in, had time to fly here, and has no readable digit that differs. The flight's time is only checked if the release names the airport, which this build's do and older builds' don't.
+- No two entries have saved the same reading of a term, and there are at most 2,000 entries. That the routes save each term's reading is only tested.
 
 **Only tested:**
 - Saving and loading the right rows (against a plain model), sign-in, and that the routes accept a valid release.
 - That the routes send the lists that were proved. That a reply keeps the proved order, beyond having whole tags first, and marks the right matches strong. That the queue has only reports with a strong match, and that its pages come to an end.
 - Splitting items into words, that the shades are on the everyday list, the weights' exact values, where a match becomes strong between 50 and 80, which colors and shapes are alike and their points, and whether flights call here.
-- Choosing questions and rivals, including that a whole tag is never close to a match without one, and that a count never changes a question.
-- Who may call each route, and that a token stops working once it's replaced or revoked. That nothing an agent is sent depends on the bags, apart from a report being matched, and that nothing a handler or an admin is sent depends on how well a report fits. How long a reply takes isn't compared.
-- Releases that race with each other, with corrections and with rejections, or that meet crashes and lost replies.
+- Which entries are refused, that each entry's word is its own, and the unmatched words (against a plain model).
+- Choosing questions and rivals, including that a whole tag is never close to a match without one, that a count never changes a question, and that part of a longer term is never a clue.
+- Who may call each route, and that a token stops working once it's replaced or revoked. That nothing an agent is sent depends on the bags, apart from a report being matched, and that nothing a handler or an admin is sent depends on how well a report fits. (15) That nothing any of the three is sent depends on the glossary. How long a reply takes isn't compared.
+- Releases that race with each other, with corrections and with rejections, or that meet crashes and lost replies. Entries that race for a term, or for the last place.
 
-Each request for matches reads the whole backlog. With 10,000 bags and 5,000 reports, one report's matches take about 0.2 s, and a page of `/matches` up to 1 s. At five times that size they take five times as long. With 50 items in each bag and report, they take about 0.8 s and 1.3 s. On the made-up bags in test/busy_airport.py, 96 in 100 owners' bags are strong and ranked first, and 3 in 100 reports whose bags aren't there get a wrong strong match. Far more do if the reports are long. The points haven't been tuned on real bags.
+Each request for matches reads the whole backlog. With 10,000 bags and 5,000 reports, one report's matches take about 0.2 s, and a page of `/matches` up to 1 s. At five times that size they take five times as long. With 50 items in each bag and report, they take about 0.8 s and 1.3 s. A glossary of 1,000 entries of five terms adds up to a quarter to those times, and the largest adds about half a second. `/unmatched-words` takes about as long as one report's matches. On the made-up bags in test/busy_airport.py, 96 in 100 owners' bags are strong and ranked first, and 3 in 100 reports whose bags aren't there get a wrong strong match. Far more do if the reports are long. The points haven't been tuned on real bags.

@@ -19,6 +19,8 @@ const filler = Set.of(split("""
   """))
 
 // Returns the words of an item, without case, accents, plural endings, filler or counts.
+// The table `reserved_term` has these for each of the glossary's terms, so a change here can make
+// it stale.
 pub fn words_of(item: Str) -> List<Text> { compared_words(split(fold(item))) }
 
 // Returns the same words, with the endings that they were typed with.
