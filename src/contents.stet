@@ -181,8 +181,12 @@ const endings: List<(Text, Text)> = [
   ("wive", "wife"),
 ] + singulars_in_s.map(noun => (noun + "e", "{without_final_s(noun)}"))
 
+// Few words have any of the endings, and trying each was most of the time taken to read an item.
+const last_letters = ascii_set_where(c => endings.any(((ending, _)) => ending.bytes.last() == c))
+
 fn stem(word: Str) -> Text {
   base = without_final_s(word)
+  if base.bytes.last() is some(last) and not last_letters.has(last) { return base }
   for (ending, replacement) in endings {
     if base.strip_suffix(ending) is some(start) { return start + replacement }
   }

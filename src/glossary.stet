@@ -79,7 +79,10 @@ fn Glossary.add(edit self, entry: Reading) {
 }
 
 // Returns the words that an item is compared by.
-pub fn Glossary.words_of(self, item: Str) -> List<Text> { @apply(contents.words_of(item)) }
+pub fn Glossary.words_of(self, item: Str) -> List<Text> {
+  words = contents.words_of(item)
+  if @terms.is_empty() { words } else { @apply(words) }
+}
 
 pub fn Glossary.words_of_all(self, items: [Item]) -> Set<Text> {
   claim every word: Text {
