@@ -128,6 +128,7 @@ Terms are sought among an item's words before any entry applies. They may overla
 - **A missing item costs even for a word that no bag has,** which can put a commoner item's bag first. Three bags hold a "drone" and four a "hair dryer", and a report lists "drone" and "Dyson hair dryer". The drone earns 19 and the dryer 17, but the missing "Dyson" costs 6 and the missing drone 3, so the dryers' bags lead by 44 to 43. One such item gives a lead of at most 6.
 - **A long report needs no more points to be strong,** so chance words add up. With 10,000 made-up bags, and 50 items in every bag and report, 40 of them of three random words, each of 100 reports whose bags weren't there had a wrong strong match. With 7 items of one word, 3 in 100 do.
 - **A `rival` that alone has the whole tag still has a question,** as any rival that's far ahead does. That doesn't mean that the two are close, and the bag's own list has none.
+- **A request for matches that takes about 2 s can, rarely, get 500.** Matching may run past that limit on CPU time, but a request that reaches it just as matching ends is stopped. It's safe to ask again.
 - **Accounts have no quota.** One agent's 1,500 reports of the costliest text make each request for matches take over 5 s, and only an agent can withdraw them.
 
 ## What's proved, and what's tested
@@ -168,4 +169,4 @@ A bag "had time to fly here" if three quarters of the passenger's longest flight
 - Who may call each route, and that a token stops working once it's replaced or revoked. That nothing an agent is sent depends on the bags, apart from a report being matched, and that nothing a handler or an admin is sent depends on how well a report fits. (15) That nothing any of the three is sent depends on the glossary. How long a reply takes isn't compared.
 - Releases that race with each other, with corrections and with rejections, or that meet crashes and lost replies. Entries that race for a term, or for the last place.
 
-Each request for matches reads the whole backlog. With 10,000 bags and 5,000 reports, one report's matches take about 0.2 s, and a page of `/matches` up to 1 s. At five times that size they take five times as long. With 50 items in each bag and report, they take about 0.8 s and 1.3 s. A glossary of 1,000 entries of five terms adds up to a quarter to those times, and the largest adds about half a second. `/unmatched-words` takes about as long as one report's matches. On the made-up bags in test/busy_airport.py, 96 in 100 owners' bags are strong and ranked first, and 3 in 100 reports whose bags aren't there get a wrong strong match. Far more do if the reports are long. The points haven't been tuned on real bags.
+Each request for matches reads the whole backlog. With 10,000 bags and 5,000 reports, one report's matches take about 0.2 s, and a page of `/matches` up to 1 s. At five times that size they take five times as long. With 50 items in each bag and report, they take about 0.8 s and 1.3 s. Those times are about the same with a glossary of 1,000 entries of five terms. The largest glossary adds about half a second. `/unmatched-words` takes about as long as one report's matches. On the made-up bags in test/busy_airport.py, 96 in 100 owners' bags are strong and ranked first, and 3 in 100 reports whose bags aren't there get a wrong strong match. Far more do if the reports are long. The points haven't been tuned on real bags.
