@@ -1,7 +1,7 @@
 # Notes
 
 ## Open questions about the spec
-- **Is a word unmatched if a bag has it only as part of a longer term?** It isn't. With a "hair dryer" entry, a report's "hair clips" still earn points from a bag's "hair dryer", since that keeps its words. So "hair" has a match, and isn't listed. "A word doesn't count where it's a term or part of one" is only applied to the reports.
+- **Should a handler's or an agent's search use the glossary?** It doesn't. A search is meant to compare words as matching does, but rule 15 says that nothing those roles are sent depends on the glossary, and the rule wins. So with a "laptop" and "MacBook" entry, "MacBook" finds a "laptop" only for a supervisor. Giving up the rule would let an agent test guesses at entries, which supervisors may have written from what's in the bags (rule 4).
 
 ## Rules that must always hold
 They hold for any glossary, of the words that it leaves.
@@ -21,6 +21,8 @@ They hold for any glossary, of the words that it leaves.
 13. If a handler and I name an item by two terms of one glossary entry that isn't ignored, the bag earns points for it.
 14. A bag that has points for my contents still has some after an entry is added, unless that entry is ignored.
 15. Nothing that an agent, a handler or an admin is sent depends on the glossary.
+16. If I search for an item just as it was typed, and the search isn't refused, its bag or report is found.
+17. A search shows me only rows that the same list shows me without it, and its pages give each row once.
 
 ## Other rules
 - The time to fly here is an estimate. A bag can have flown here once three quarters of the longest flight on the way has passed since check-in. If the journey starts here, or never calls here, only check-in counts. A bag that's found at the very moment is a candidate.
@@ -40,6 +42,8 @@ They hold for any glossary, of the words that it leaves.
 - A word that's in an item only as part of a longer term is never the reason for a clue, and nor is the entry's word that replaces it. A longer term's own entry can be, even inside a still longer term.
 - Supervisors share one glossary. An entry keeps its place in the list when it's replaced, and no record is kept of who changed it, or of what it was.
 - An unmatched word counts once for each report. Its spelling, its item and its place in a tie come from where it isn't a term or part of one.
+- A word that a bag has only inside a longer term isn't unmatched, since it still earns points. A bag's "hair dryer" keeps the "hair" of a report's "hair clips" off the list.
+- A search requires nothing that lies wholly inside one of its longer terms, not even another term. So "hair dryer brush" finds all of its entry's terms, whether or not "hair dryer" has an entry. Terms that only overlap are both required.
 - A missing item weighs what its heaviest word does, even if no bag has that word. Rule 6 is about what an item earns, and not about its bag's place.
 - A long report needs no more points to be strong.
 - A rival that alone has the whole tag still comes with its question.
