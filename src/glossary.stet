@@ -114,6 +114,31 @@ pub fn Glossary.clue_words(self, item: Str) -> List<Text> {
   left
 }
 
+// Returns the words that an item needs, to be found by this search. Nothing that's inside a longer
+// term is required. Unlike a clue, that goes for another longer term too, or one of an entry's
+// terms might not find the others.
+pub fn Glossary.required_words(self, search: Str) -> List<Text> {
+  words = contents.words_of(search)
+  var required = List<Text>(), covered = 0
+  for at in 0..words.size {
+    end = @end_of_longest_term(words, at)
+    if end <= covered { continue }
+    covered = end
+    if (@terms.get(words[at..end]) else some(words[at])) is some(word) { required.push(word) }
+  }
+
+  required
+}
+
+// Returns where the longest term that starts at this position ends, or else where the word does.
+fn Glossary.end_of_longest_term(self, words: [Text], at: Size) -> Size {
+  for last in reverse at + 1..min(at + longest_term, words.size) {
+    if @terms.has(words[at..last + 1]) { return last + 1 }
+  }
+
+  at + 1
+}
+
 // Each term is sought in the words as they were read, so no entry can hide another's term.
 fn Glossary.apply(self, words: [Text]) -> List<Text> {
   claim every word: Text {

@@ -1,0 +1,74 @@
+import ./glossary { Entry }
+import ./samples { Draft, Wording, entries_of, entry, plain_words, spelled }
+
+fn sample() -> Glossary {
+  Glossary([
+    entry(1, :same, ["hair dryer", "blowdryer"]),
+    entry(2, :same, ["hair dryer brush", "airwrap"]),
+    entry(3, :same, ["dryer bag", "travel iron"]),
+    entry(4, :ignored, ["travel"]),
+  ])
+}
+
+test "one item has to have all of a search's words, apart from those inside a longer term" {
+  (search, item, is_found) = each(
+    ("drones, red", "Red drone case", true),
+    ("red drone", "drone", false),
+    ("dro", "drone", false),
+    ("hair dryer", "blowdryer", true),
+    ("hair dryer", "dryer hair", false),
+    ("hair dryer, hair", "blowdryer", false),
+    ("hair dryer brush", "airwrap", true),
+    ("hair dryer bag", "blowdryer", false),
+    ("hair dryer bag", "blowdryer and travel iron", true),
+    ("travel kettle", "kettle", true),
+    ("travel iron", "iron", false),
+  )
+
+  expect Search(search, sample()).finds(["red scarf", item]) == is_found
+}
+
+test "a search that's left with no words is refused" {
+  expect Search(each("three", "501", "of the", "?", "2 travel"), sample()) fails error.Error {
+    status: 400,
+    ..,
+  }
+}
+
+// Takes each word and term of the search that no longer term surrounds.
+fn plain_required_words(search: Wording, entries: [Entry]) -> List<Text> {
+  var spans = List<(Int, Int)>()
+  for start in 0..search.size {
+    for end in start + 1..=search.size {
+      is_term = entries.any(each => each.terms.has(spelled(search[start..end])))
+      if is_term or end == start + 1 { spans.push((start, end)) }
+    }
+  }
+
+  var required = List<Text>()
+  for (start, end) in spans {
+    if spans.count(other => other.0 <= start and end <= other.1) > 1 { continue }
+    text = spelled(search[start..end])
+    match entries.first_where(each => each.terms.has(text)) {
+      none => required.push(text)
+      some(found) => if found.kind != :ignored { required.push("#{found.id}") }
+    }
+  }
+
+  required
+}
+
+test "a search agrees with a plain model" (
+  drafts: List<Draft>,
+  search: Wording,
+  bag: List<Wording>,
+) {
+  entries = entries_of(drafts.first_items(each(1, 3, 20)))
+  required = plain_required_words(search, entries)
+  expect Glossary(entries).required_words(spelled(search)) == required
+  if required.is_empty() { return }
+
+  items = bag.first_items(3).map(item => spelled(item))
+  expect Search(spelled(search), Glossary(entries)).finds(items)
+    == items.any(item => plain_words(item, entries).has_all(Set.of(required)))
+}
