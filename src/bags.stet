@@ -2,13 +2,15 @@
 import error
 import json { Json }
 import sql { Row }
-import server/db { Page, Tx }
+import server/db { Tx }
 import server/http { Created }
 import server/row
 import server/verbs { Verbs }
 import ./access { BagReader, Handler, Supervisor }
+import ./contents { Item }
 import ./inputs { Added, Label, Paging }
 import ./luggage { Bag, Description }
+import ./searches { Listed, Listing, Sought }
 
 pub fn add_routes(edit router: http.Router<Text>) {
   router.change("POST /bags", add_bag)
@@ -25,6 +27,11 @@ pub Status is Row
 pub data BagRow { id: Int, status: Status, found_at: Moment, place: Text, description: Description }
 pub BagRow is Json
 pub BagRow is Row
+
+BagRow is Listed {
+  fn row_id(self) -> Int { @id }
+  fn items(self) -> [Item] { @description.contents }
+}
 
 pub fn BagRow.check_is_held(self) {
   if @status != :held { fail error.conflict("the bag is no longer held") }
@@ -51,8 +58,16 @@ fn add_bag(handler: Handler, edit tx: Tx, new: BagInput) -> Created<Added> {
 
 data Filter is http.Query { status: Status = :held }
 
-fn list_bags(reader: BagReader, filter: Filter, paging: Paging) -> Page<BagRow> {
-  db.page<BagRow>(access.bags(reader).where("status = {filter.status}"), "id", paging.page())
+fn list_bags(
+  reader: BagReader,
+  request: http.Request,
+  filter: Filter,
+  sought: Sought,
+  paging: Paging,
+) -> Listing<BagRow> {
+  bags = access.bags(reader)
+  listed = bags.where("status = {filter.status}")
+  searches.list(request, bags, listed, sought, paging.page())
 }
 
 fn show_bag(reader: BagReader, id: Int) -> BagRow {

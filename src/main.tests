@@ -891,6 +891,136 @@ test "unmatched words go by the held bags and the open reports" {
   })
 }
 
+// ## Searches
+
+fn search(client: TestClient, list: Str, item: Str) -> Reply {
+  client.get("{list}?item={item.percent_encode()}")
+}
+
+fn ids(page: Reply) -> List<Int> {
+  List.filled_by(page.int_at("items.size"), at => page.int_at("items.{at}.id"))
+}
+
+// Follows `next` until it's null, and returns the ids on each page.
+fn pages(client: TestClient, path: Str) -> List<List<Int>> {
+  var page = client.get(path)
+  var seen: List<List<Int>> = [ids(page)]
+  while page.json_at("next") != "null" {
+    page = client.get("{path}&after={page.text_at("next")}")
+    seen.push(ids(page))
+  }
+
+  seen
+}
+
+// Returns a statement that logs this many bags, of socks apart from those that have a violin.
+fn shelf(size: Int, violins: [Int]) -> Sql {
+  """
+    insert into bag (found_at, place, color, shape, tag, contents, logged_by)
+    select now(), 'Belt 4', 'black', 'box', '??????????',
+      case when n = any({violins}) then array['violin'] else array['socks'] end, 1
+    from generate_series(1, {size}) as n
+    """
+}
+
+test "a bag is found, once, if one of its items has all of the search's words" {
+  with_server(() => {
+    Staff { handler, supervisor, .. } = hire_staff()
+    _ = log_bag(handler, described(["Red Drone", "socks"]))
+    _ = log_bag(handler, described(["red scarf", "drone"]))
+    _ = log_bag(handler, described(["2 drones, red", "red drone case"]))
+    at_desk = bag_body(described(["kettle"])).replace("Belt 4", "Drone desk")
+    expect handler.post("/bags", at_desk).status() == 201
+
+    expect ids(search(supervisor, "/bags", "drone")) == [1, 2, 3]
+    for item in ["red drones", "three drones in red"] {
+      found = search(supervisor, "/bags", item)
+      expect ids(found) == [1, 3] and found.json_at("items.1") == supervisor.get("/bags/3").body
+    }
+
+    for item in ["dro", "violin"] {
+      found = search(supervisor, "/bags", item)
+      expect found.status() == 200 and found.body == `{"items":[],"next":null}`
+    }
+  })
+}
+
+test "a search of the reports reads words as matching does" {
+  with_server(() => {
+    Staff { agent, supervisor, .. } = hire_staff()
+    _ = file_report(agent, described(["Café mugs", "iPhone 14"]))
+    _ = file_report(agent, described(["عُود", "iPhone 12"]))
+    _ = file_report(agent, described(["14 socks"]))
+    for client in [agent, supervisor] {
+      expect ids(search(client, "/reports", "cafe mug")) == [1]
+      expect ids(search(client, "/reports", "عود")) == [2]
+      expect ids(search(client, "/reports", "iphone")) == [1, 2]
+      expect ids(search(client, "/reports", "iPhone 14")) == [1]
+      expect ids(search(client, "/reports", "12 socks")) == [3]
+    }
+
+    expect search(agent, "/reports", "mug").json_at("items.0") == agent.get("/reports/1").body
+    expect pages(agent, "/reports?item=iphone&limit=1") == [[1], [2]]
+    expect agent.post("/reports/1/withdraw", "").status() == 204
+    expect pages(agent, "/reports?item=iphone") == [[2]]
+    expect pages(agent, "/reports?item=iphone&status=withdrawn") == [[1]]
+  })
+}
+
+test "a search's limit counts the rows found, and it goes by their status and contents now" {
+  test_db.run(
+    main,
+    database.Migrations.steps,
+    inserts: [shelf(250, [1, 120, 121, 240, 250])],
+    () => {
+      Staff { handler, supervisor, .. } = hire_staff()
+      for client in [handler, supervisor] {
+        expect pages(client, "/bags?item=violin&limit=2") == [[1, 120], [121, 240], [250]]
+      }
+
+      expect supervisor.post("/bags/120/dispose", "").status() == 204
+      expect handler.put("/bags/121", bag_body(described(["viola"]))).status() == 204
+      for client in [handler, supervisor] {
+        expect pages(client, "/bags?item=violin") == [[1, 240, 250]]
+        expect pages(client, "/bags?item=violin&status=disposed") == [[120]]
+      }
+    },
+  )
+}
+
+test "a search and the whole list take each other's `next`, and end as each should" {
+  test_db.run(main, database.Migrations.steps, inserts: [shelf(4, [2, 4])], () => {
+    handler = hire("hana", :handler)
+    after_two = handler.get("/bags?limit=2").text_at("next")
+    expect handler.get("/bags?item=violin&limit=1").text_at("next") == after_two
+    expect ids(handler.get("/bags?item=socks&after={after_two}")) == [3]
+    expect handler.get("/bags?status=released").body == `{"items":[]}`
+  })
+}
+
+test "a search that's too long or has no words is refused, as is one by the wrong role" {
+  with_server(() => {
+    Staff { handler, agent, supervisor } = hire_staff()
+    for (list, outsider) in [("/bags", agent), ("/reports", handler)] {
+      for item in ["", " ", "three", "501", "of the", "a".repeat(81)] {
+        expect search(supervisor, list, item).status() == 400
+      }
+
+      for letter in ["a", "ع"] {
+        expect search(supervisor, list, letter.repeat(80)).status() == 200
+      }
+
+      for rest in ["after=1", "limit=0", "limit=101", "status=lost"] {
+        expect supervisor.get("{list}?item=oud&{rest}").status() == 400
+      }
+
+      for client in [outsider, admin()] {
+        for item in ["oud", ""] { expect search(client, list, item).status() == 403 }
+      }
+    }
+  })
+}
+
 // ## Releases
 
 fn release(client: TestClient, bag_id: Int, report_id: Int) -> Reply {

@@ -2,14 +2,16 @@
 import error
 import json { Json }
 import sql { Row }
-import server/db { Page, Tx }
+import server/db { Tx }
 import server/http { Created }
 import server/row
 import server/verbs { Verbs }
 import ./access { Agent, ReportReader }
+import ./contents { Item }
 import ./inputs { Added, Label, Paging }
 import ./journeys { Airport, Flights }
 import ./luggage { Description, Report }
+import ./searches { Listed, Listing, Sought }
 
 pub fn add_routes(edit router: http.Router<Text>) {
   router.change("POST /reports", add_report)
@@ -35,6 +37,11 @@ pub data ReportRow {
 
 pub ReportRow is Json
 pub ReportRow is Row
+
+ReportRow is Listed {
+  fn row_id(self) -> Int { @id }
+  fn items(self) -> [Item] { @description.contents }
+}
 
 pub fn ReportRow.check_is_open(self) {
   if @status != :open { fail error.conflict("the report is no longer open") }
@@ -84,9 +91,16 @@ fn add_report(agent: Agent, edit tx: Tx, new: ReportInput) -> Created<Added> {
 
 data Filter is http.Query { status: Status = :open }
 
-fn list_reports(reader: ReportReader, filter: Filter, paging: Paging) -> Page<ReportRow> {
-  rows = access.reports(reader).where("status = {filter.status}")
-  db.page<ReportRow>(rows, "id", paging.page())
+fn list_reports(
+  reader: ReportReader,
+  request: http.Request,
+  filter: Filter,
+  sought: Sought,
+  paging: Paging,
+) -> Listing<ReportRow> {
+  reports = access.reports(reader)
+  listed = reports.where("status = {filter.status}")
+  searches.list(request, reports, listed, sought, paging.page())
 }
 
 fn show_report(reader: ReportReader, id: Int) -> ReportRow {

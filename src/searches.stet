@@ -1,7 +1,15 @@
 // Searches a list of bags or reports for an item.
 import error
+import json { Json }
+import sql { Row }
+import server/db { Page, PageRequest }
+import server/http
 import ./contents { Item }
 import ./glossary { Glossary }
+
+// An empty `item` gets 400, and isn't taken for no search.
+pub data Sought { item: Item? }
+pub Sought is http.Query { null_is_none = false }
 
 type Search { glossary: Glossary, required: List<Text> }
 
@@ -20,4 +28,62 @@ fn Search.finds(self, items: [Item]) -> Bool {
     words = @glossary.words_of(item)
     @required.all(word => words.has(word))
   })
+}
+
+// ## Pages
+
+pub trait Listed {
+  row_id(self) -> Int
+  items(self) -> [Item]
+}
+
+// On the last page, a search's `next` is null, and a whole list's is left out.
+pub data Listing<R> { items: List<R>, next: Text?? }
+pub Listing<R: Json> is Json
+
+// Returns a page of the rows in `listed`, or of those that have the item if one is sought. `table`
+// has the rows of every status.
+pub inline fn list<R: Listed + Row + Copy + Owned, T: sql.Named>(
+  request: http.Request,
+  table: sql.Rows<T>,
+  listed: sql.Rows<T>,
+  sought: Sought,
+  wanted: PageRequest,
+) -> Listing<R> {
+  item = sought.item else {
+    Page { items, next } = db.page<R>(listed, "id", wanted)
+    return Listing { items, next: next.map(after => some(after)) }
+  }
+
+  Page { items, next } =
+    page_of_finds<R, T>(request, table, listed, Search(item, Glossary()), wanted)
+  Listing { items, next: some(next) }
+}
+
+// Rows are read in batches, so that a search can stop early and never holds a whole list.
+const batch_size = 1_000
+const most_rows_tried = 10_000
+
+inline fn page_of_finds<R: Listed + Row + Copy + Owned, T: sql.Named>(
+  request: http.Request,
+  table: sql.Rows<T>,
+  listed: sql.Rows<T>,
+  search: Search,
+  wanted: PageRequest,
+) -> Page<R> {
+  var found = List<R>(), after = wanted.after
+  for _ in 0..most_rows_tried / batch_size {
+    batch = db.page<R>(listed, "id", PageRequest { after, limit: batch_size })
+    found.append(request.compute(() => batch.items.filter(row => search.finds(row.items()))))
+    after = batch.next
+    if after is none or found.size > wanted.limit { break }
+  }
+
+  if found.size <= wanted.limit { return Page { items: found, next: after } }
+
+  // Only `db.page` can make a `next`. The last row may have left the list by now, but no row ever
+  // leaves the table.
+  found.truncate(wanted.limit)
+  from_last = table.where("id >= {found[wanted.limit - 1].row_id()}")
+  Page { items: found, next: db.page<R>(from_last, "id", PageRequest { limit: 1 }).next }
 }
