@@ -18,6 +18,5 @@ limits src/main.stet
   only src/releases may use src/access.releases, src/access.mark_matched
 
   // An entry is only saved along with its terms' readings, in this module.
-  only src/entries may use src/access.reserved_terms
-  only src/entries, src/matches may use src/access.entries
+  only src/entries may use src/access.entries, src/access.reserved_terms
   nobody may use db.unchecked

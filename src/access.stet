@@ -41,7 +41,7 @@ pub fn sign_in(request: http.SignInRequest, admin_token: keys.Key) -> auth.SignI
 }
 
 // A caller who has one of A's roles. Anyone else gets 403 before anything is read.
-pub check OneOf<A> { pub readonly id: Int }
+pub check OneOf<A> { pub readonly id: Int, role: Int }
 
 pub trait Audience { const roles: List<Role> }
 
@@ -50,7 +50,8 @@ pub OneOf<A: Audience> is verbs.Caller<Text> {
 
   fn admit(take by: SignedIn<Text>, _given: (), edit _tx: verbs.NoDatabase) -> OneOf<A> {
     check_role(by, A.roles)
-    OneOf<A> { id: by.id.to_int() else panic("sign_in returns an account's number") }
+    id = by.id.to_int() else panic("sign_in returns an account's number")
+    OneOf<A> { id, role: by.role }
   }
 }
 
@@ -77,6 +78,10 @@ pub type ReportReader = OneOf<ReportReaders>
 pub type Supervisors {}
 pub Supervisors is Audience { roles = [:supervisor] }
 pub type Supervisor = OneOf<Supervisors>
+
+pub fn OneOf.as_supervisor(self) -> Supervisor? {
+  if @role == Int(Role.supervisor) { Supervisor { id: @id, role: @role } } else { none }
+}
 
 // ## Tables
 

@@ -67,7 +67,7 @@ fn list_bags(
 ) -> Listing<BagRow> {
   bags = access.bags(reader)
   listed = bags.where("status = {filter.status}")
-  searches.list(request, bags, listed, sought, paging.page())
+  searches.list(reader, request, bags, listed, sought, paging.page())
 }
 
 fn show_bag(reader: BagReader, id: Int) -> BagRow {

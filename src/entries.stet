@@ -36,6 +36,10 @@ fn list_entries(supervisor: Supervisor, paging: Paging) -> Page<Entry> {
   db.page<Entry>(access.entries(supervisor).read_only(), "id", paging.page())
 }
 
+pub fn load(supervisor: Supervisor, edit tx: Tx) -> List<Entry> {
+  tx.all<Entry>("select * from {access.entries(supervisor)} order by id")
+}
+
 fn replace_entry(supervisor: Supervisor, edit tx: Tx, id: Int, new: EntryInput) {
   tx.must_change("""
     update {access.entries(supervisor)} set kind = {new.kind}, terms = {new.terms}::text[]

@@ -967,6 +967,39 @@ test "a search of the reports reads words as matching does" {
   })
 }
 
+test "a supervisor's search finds an entry's other terms" {
+  with_server(() => {
+    supervisor =
+      stock_all([["laptop"], ["silver MacBook"], ["blowdryer"], ["Dyson hair dryer"]], [["حاسوب"]])
+    expect ids(search(supervisor, "/bags", "MacBook")) == [2]
+    expect ids(search(supervisor, "/reports", "MacBook")) == []
+    expect ids(search(supervisor, "/bags", "hair dryer")) == [4]
+
+    for body in [laptop_entry(), dryer_entry()] { _ = add_entry(supervisor, body) }
+    expect ids(search(supervisor, "/bags", "MacBook")) == [1, 2]
+    expect ids(search(supervisor, "/reports", "MacBook")) == [1]
+    expect ids(search(supervisor, "/bags", "silver laptop")) == [2]
+    for item in ["hair dryer", "blowdryer"] {
+      expect ids(search(supervisor, "/bags", item)) == [3, 4]
+    }
+
+    for item in ["Dyson blowdryer", "dryer"] {
+      expect ids(search(supervisor, "/bags", item)) == [4]
+    }
+  })
+}
+
+test "a supervisor's search drops an ignored word" {
+  with_server(() => {
+    supervisor = stock_all([["6 pcs socks"], ["socks"]], [])
+    expect ids(search(supervisor, "/bags", "pcs socks")) == [1]
+
+    _ = add_entry(supervisor, entry("ignored", ["pcs"]))
+    expect ids(search(supervisor, "/bags", "pcs socks")) == [1, 2]
+    expect search(supervisor, "/bags", "pcs").status() == 400
+  })
+}
+
 test "a search's limit counts the rows found, and it goes by their status and contents now" {
   test_db.run(
     main,
@@ -1595,6 +1628,9 @@ test "nothing that an agent, a handler or an admin is sent depends on the glossa
 
     _ = handler.put("/bags/{bag}", bag_body(described(["حاسوب", "pcs"])))
     _ = agent.put("/reports/{report}", report_body(described(["MacBook", "pcs"])))
+    for (client, list) in [(handler, "/bags"), (agent, "/reports")] {
+      expect ids(search(client, list, "laptop")) == [] and ids(search(client, list, "pcs")) == [1]
+    }
   })
 }
 

@@ -9,6 +9,7 @@ import server/http
 import server/verbs { Verbs }
 import ./access { Supervisor }
 import ./bags { BagRow }
+import ./entries
 import ./glossary { Entry, Glossary }
 import ./luggage { Bag }
 import ./matching { Pool, Rejection }
@@ -49,7 +50,7 @@ fn load_waiting(supervisor: Supervisor, edit tx: Tx) -> Waiting {
       select * from {access.rejections(supervisor)} where report_id in
         (select id from {access.reports_to_decide(supervisor)} where status = 'open')
       """),
-    entries: tx.all<Entry>("select * from {access.entries(supervisor)} order by id"),
+    entries: entries.load(supervisor, edit tx),
     here: settings.Given<Here>.get(),
   }
 }

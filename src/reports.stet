@@ -100,7 +100,7 @@ fn list_reports(
 ) -> Listing<ReportRow> {
   reports = access.reports(reader)
   listed = reports.where("status = {filter.status}")
-  searches.list(request, reports, listed, sought, paging.page())
+  searches.list(reader, request, reports, listed, sought, paging.page())
 }
 
 fn show_report(reader: ReportReader, id: Int) -> ReportRow {

@@ -4,7 +4,9 @@ import json { Json }
 import sql { Row }
 import server/db { Page, PageRequest }
 import server/http
+import ./access { OneOf }
 import ./contents { Item }
+import ./entries
 import ./glossary { Glossary }
 
 // An empty `item` gets 400, and isn't taken for no search.
@@ -30,6 +32,14 @@ fn Search.finds(self, items: [Item]) -> Bool {
   })
 }
 
+// Only a supervisor's search uses the glossary, since nothing that anyone else is sent may depend
+// on it (rule 15).
+fn search_by<A>(reader: OneOf<A>, request: http.Request, item: Str) -> Frozen<Search> {
+  supervisor = reader.as_supervisor() else return Frozen.of(Search(item, Glossary()))
+  loaded = db.snapshot(tx => entries.load(supervisor, edit tx))
+  request.compute(() => Frozen.of(Search(item, Glossary(loaded))))
+}
+
 // ## Pages
 
 pub trait Listed {
@@ -43,7 +53,8 @@ pub Listing<R: Json> is Json
 
 // Returns a page of the rows in `listed`, or of those that have the item if one is sought. `table`
 // has the rows of every status.
-pub inline fn list<R: Listed + Row + Copy + Owned, T: sql.Named>(
+pub inline fn list<R: Listed + Row + Copy + Owned, T: sql.Named, A>(
+  reader: OneOf<A>,
   request: http.Request,
   table: sql.Rows<T>,
   listed: sql.Rows<T>,
@@ -55,8 +66,8 @@ pub inline fn list<R: Listed + Row + Copy + Owned, T: sql.Named>(
     return Listing { items, next: next.map(after => some(after)) }
   }
 
-  Page { items, next } =
-    page_of_finds<R, T>(request, table, listed, Search(item, Glossary()), wanted)
+  search = search_by(reader, request, item)
+  Page { items, next } = page_of_finds<R, T>(request, table, listed, search, wanted)
   Listing { items, next: some(next) }
 }
 
