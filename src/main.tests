@@ -9,6 +9,7 @@ import server/request_search
 import server/scenarios { Reply, TestClient, anonymous, as_user }
 import server/test_db
 import server/two_worlds
+import ./contents
 
 with scenarios
 
@@ -913,14 +914,16 @@ fn pages(client: TestClient, path: Str) -> List<List<Int>> {
   seen
 }
 
-// Returns a statement that logs this many bags, of socks apart from those that have a violin.
-fn shelf(size: Int, violins: [Int]) -> Sql {
-  """
+// Starts with this many bags, which have socks unless they have a violin.
+fn with_shelf(size: Int, violins: [Int], scene: fn()) {
+  shelf: Sql = """
     insert into bag (found_at, place, color, shape, tag, contents, logged_by)
     select now(), 'Belt 4', 'black', 'box', '??????????',
       case when n = any({violins}) then array['violin'] else array['socks'] end, 1
     from generate_series(1, {size}) as n
     """
+
+  test_db.run(main, database.Migrations.steps, inserts: [shelf], scene)
 }
 
 test "a bag is found, once, if one of its items has all of the search's words" {
@@ -1001,28 +1004,23 @@ test "a supervisor's search drops an ignored word" {
 }
 
 test "a search's limit counts the rows found, and it goes by their status and contents now" {
-  test_db.run(
-    main,
-    database.Migrations.steps,
-    inserts: [shelf(250, [1, 120, 121, 240, 250])],
-    () => {
-      Staff { handler, supervisor, .. } = hire_staff()
-      for client in [handler, supervisor] {
-        expect pages(client, "/bags?item=violin&limit=2") == [[1, 120], [121, 240], [250]]
-      }
+  with_shelf(250, [1, 120, 121, 240, 250], () => {
+    Staff { handler, supervisor, .. } = hire_staff()
+    for client in [handler, supervisor] {
+      expect pages(client, "/bags?item=violin&limit=2") == [[1, 120], [121, 240], [250]]
+    }
 
-      expect supervisor.post("/bags/120/dispose", "").status() == 204
-      expect handler.put("/bags/121", bag_body(described(["viola"]))).status() == 204
-      for client in [handler, supervisor] {
-        expect pages(client, "/bags?item=violin") == [[1, 240, 250]]
-        expect pages(client, "/bags?item=violin&status=disposed") == [[120]]
-      }
-    },
-  )
+    expect supervisor.post("/bags/120/dispose", "").status() == 204
+    expect handler.put("/bags/121", bag_body(described(["viola"]))).status() == 204
+    for client in [handler, supervisor] {
+      expect pages(client, "/bags?item=violin") == [[1, 240, 250]]
+      expect pages(client, "/bags?item=violin&status=disposed") == [[120]]
+    }
+  })
 }
 
 test "a search and the whole list take each other's `next`, and end as each should" {
-  test_db.run(main, database.Migrations.steps, inserts: [shelf(4, [2, 4])], () => {
+  with_shelf(4, [2, 4], () => {
     handler = hire("hana", :handler)
     after_two = handler.get("/bags?limit=2").text_at("next")
     expect handler.get("/bags?item=violin&limit=1").text_at("next") == after_two
@@ -1051,6 +1049,64 @@ test "a search that's too long or has no words is refused, as is one by the wron
         for item in ["oud", ""] { expect search(client, list, item).status() == 403 }
       }
     }
+  })
+}
+
+test "an item is found by a search for it just as it was typed" (text: Text) {
+  with_server(() => {
+    Staff { handler, supervisor, .. } = hire_staff()
+    for body in [dryer_entry(), entry("ignored", ["hair"])] { _ = add_entry(supervisor, body) }
+    odd = text.first_bytes(60)
+    for item in ["{odd}", "hair dryer {odd}", " 50% R&B + 12\" LPs\t#1\n"] {
+      logged = handler.post("/bags", bag_body(described([item])))
+      if logged.status() == 400 { continue }
+      for client in [handler, supervisor] {
+        found = search(client, "/bags", item)
+        if contents.words_of(item).is_empty() {
+          expect found.status() == 400
+        } else {
+          expect ids(found).has(logged.int_at("id"))
+        }
+      }
+    }
+  })
+}
+
+// Rows are read 1,000 at a time, so these violins are on both sides of each break.
+test "a search's pages are full, and give each row once, wherever they end" {
+  violins = [1, 999, 1_000, 1_001, 2_000, 2_001]
+  with_shelf(2_002, violins, () => {
+    handler = hire("hana", :handler)
+    for limit in 1..=7 {
+      expect pages(handler, "/bags?item=violin&limit={limit}")
+        == violins.chunks(limit).map(page => copy page)
+    }
+  })
+}
+
+test "a search's page is short once it has tried 10,000 rows, and the next goes on from there" {
+  set_time_limit(2m)
+  with_shelf(10_001, [1, 10_000, 10_001], () => {
+    supervisor = hire("sam", :supervisor)
+    expect pages(supervisor, "/bags?item=violin") == [[1, 10_000], [10_001]]
+    expect pages(supervisor, "/bags?item=oud") == [[], []]
+
+    expect supervisor.post("/bags/2/dispose", "").status() == 204
+    expect pages(supervisor, "/bags?item=violin") == [[1, 10_000, 10_001]]
+  })
+}
+
+test "a search skips no bag when its page's last one is disposed of meanwhile" {
+  with_shelf(3, [1, 2, 3], () => {
+    Staff { handler, supervisor, .. } = hire_staff()
+    (seen, disposal) = simulate(only: [], () => {
+      tasks.all(
+        () => pages(handler, "/bags?item=violin&limit=1"),
+        () => supervisor.post("/bags/1/dispose", ""),
+      )
+    })
+
+    expect disposal.status() == 204 and (seen == [[1], [2], [3]] or seen == [[2], [3]])
   })
 }
 
