@@ -2,8 +2,8 @@
 """Runs two copies of the built server on one database, with a busy airport's backlog.
 
 It checks that owners' bags come first among thousands, that few wrong ones are called strong,
-that the largest requests and the largest glossary work, and that the copies share one glossary
-and can't release one bag twice between them.
+that a search finds every bag with an item, that the largest requests and the largest glossary work,
+and that the copies share one glossary and can't release one bag twice between them.
 """
 import http.client
 import itertools
@@ -14,6 +14,7 @@ import subprocess
 import threading
 import time
 from concurrent.futures import ThreadPoolExecutor
+from urllib.parse import quote
 
 BAGS = int(os.environ.get("BAGS", 10_000))
 REPORTS = BAGS // 2
@@ -46,6 +47,17 @@ def timed(token, path):
     reply = must(token, "GET", path)
     print(f"GET {path}: {time.monotonic() - start:.2f} s")
     return reply
+
+
+def search(token, path, item):
+    """Returns the ids on all of a search's pages, which the two copies take turns to give."""
+    ids, after = [], ""
+    for port in itertools.cycle(PORTS):
+        page = must(token, "GET", f"{path}?item={quote(item)}&after={after}", port=port)
+        ids += [row["id"] for row in page["items"]]
+        after = page["next"]
+        if after is None:
+            return ids
 
 
 def wait_until_up(port):
@@ -116,8 +128,14 @@ def check_backlog(pool, handler, agent, supervisor):
     print(f"{len(page['items'])} of {tried} reports whose bags aren't here have a strong match")
     assert len(page["items"]) <= 0.06 * tried
 
+    timed(supervisor, "/bags?item=stethoscope")
+    for thing in ["socks", "thing100", "thing4000"]:
+        holders = [bag_id for bag_id, each in zip(bag_ids, shelf) if thing in each["contents"]]
+        assert search(handler, "/bags", thing) == sorted(holders)
+
     # Several supervisors can look at once.
     list(pool.map(lambda _: must(supervisor, "GET", "/matches"), range(8)))
+    assert not any(pool.map(lambda _: search(supervisor, "/bags", "stethoscope"), range(8)))
     return dict(zip(owners, reports))
 
 
@@ -173,6 +191,7 @@ def check_largest_glossary(pool, supervisor, ids):
     assert len(timed(supervisor, "/glossary?limit=100")["items"]) == 100
     timed(supervisor, "/matches?limit=100")
     timed(supervisor, "/unmatched-words")
+    timed(supervisor, "/bags?item=stethoscope")
 
 
 def check_largest(handler, agent, supervisor):
@@ -190,6 +209,8 @@ def check_largest(handler, agent, supervisor):
     must(handler, "PUT", f"/bags/{bag_id}", bag)
     must(agent, "PUT", f"/reports/{report_id}", report)
     assert timed(supervisor, f"/reports/{report_id}/matches")["bags"][0]["id"] == bag_id
+    assert search(supervisor, "/bags", description["contents"][-1]) == [bag_id]
+    assert search(supervisor, "/reports", description["contents"][-1]) == [report_id]
 
 
 def check_race(pool, supervisor):
