@@ -118,9 +118,18 @@ pub fn Glossary.clue_words(self, item: Str) -> List<Text> {
 // term is required. Unlike a clue, that goes for another longer term too, or one of an entry's
 // terms might not find the others.
 pub fn Glossary.required_words(self, search: Str) -> List<Text> {
+  claim every word in result { @words_of(search).has(word) }
+  claim if @entries.size == 0 { result == contents.words_of(search) }
+
   words = contents.words_of(search)
   var required = List<Text>(), covered = 0
   for at in 0..words.size {
+    invariant every word in required {
+      any done in 0..at { @gives(words, done, word) }
+    }
+
+    invariant if @terms.is_empty() { required == words[..at] and covered == at }
+
     end = @end_of_longest_term(words, at)
     if end <= covered { continue }
     covered = end
@@ -132,6 +141,10 @@ pub fn Glossary.required_words(self, search: Str) -> List<Text> {
 
 // Returns where the longest term that starts at this position ends, or else where the word does.
 fn Glossary.end_of_longest_term(self, words: [Text], at: Size) -> Size {
+  proved require at < words.size
+  claim at < result <= min(at + 4, words.size)
+  claim result == at + 1 or @terms.has(words[at..result])
+
   for last in reverse at + 1..min(at + longest_term, words.size) {
     if @terms.has(words[at..last + 1]) { return last + 1 }
   }

@@ -17,6 +17,10 @@ type Search { glossary: Glossary, required: List<Text> }
 
 // Fails with 400 if the text is left with no words.
 fn Search.new(text: Str, take glossary: Glossary) -> Search {
+  claim fails == (old glossary).required_words(text).is_empty()
+  claim if succeeds { result.required == (old glossary).required_words(text) }
+  claim if succeeds { identical(result.glossary, old glossary) }
+
   required = glossary.required_words(text)
   if required.is_empty() {
     fail error.bad_request("item must have a word to search for")
@@ -26,10 +30,20 @@ fn Search.new(text: Str, take glossary: Glossary) -> Search {
 }
 
 fn Search.finds(self, items: [Item]) -> Bool {
+  claim result == any item in items {
+    every word in @required { @glossary.words_of(item).has(word) }
+  }
+
   items.any(item => {
     words = @glossary.words_of(item)
     @required.all(word => words.has(word))
   })
+}
+
+// Rule 16.
+pub proof fn item_finds_itself(glossary: Glossary, items: [Item], item: Item) {
+  require items.has(item)
+  claim if Search(item, glossary) returns search { search.finds(items) }
 }
 
 // Only a supervisor's search uses the glossary, since nothing that anyone else is sent may depend

@@ -72,3 +72,15 @@ test "a search agrees with a plain model" (
   expect Search(spelled(search), Glossary(entries)).finds(items)
     == items.any(item => plain_words(item, entries).has_all(Set.of(required)))
 }
+
+test "each of an entry's terms finds the others, whatever else has an entry" (drafts: List<Draft>) {
+  all = entries_of(drafts.first_items(20))
+  for found in all.filter(each => each.kind != :ignored) {
+    for term in found.terms {
+      search = Search(term, Glossary(all))
+      for other in found.terms {
+        expect search.finds([Item.of(other) else panic("it's short")])
+      }
+    }
+  }
+}
