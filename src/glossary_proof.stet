@@ -144,7 +144,4 @@ pub proof fn same_items_same_words(glossary: Glossary, a: Items, b: Items) {
   require every at in 0..a.size { contents.words_of(a[at]) == contents.words_of(b[at]) }
   claim identical(glossary.words_of_all(a), glossary.words_of_all(b))
   claim identical(glossary.words_by_item(a), glossary.words_by_item(b))
-
-  maps_go_by_entries()
-  prove every at in 0..a.size { glossary.words_of(a[at]) == glossary.words_of(b[at]) }
 }

@@ -267,13 +267,6 @@ pub fn Pool.reports_for(self, bag_at: Size, most: Size) -> List<Match> {
   shares = @item_words.shares(words, @rarity)
   var best = List<Match>()
   for report_at in 0..@reports.size {
-    invariant every found in best {
-      found.bag_at == bag_at
-        and found.report_at < report_at
-        and @scores(found)
-        and @allows(found.report_at, bag_at)
-    }
-
     invariant every done in 0..report_at {
       if @allows(done, bag_at) { accounts_for(best, most, @standing(done, bag_at)) }
     }

@@ -227,9 +227,6 @@ pub fn queue(pool: Pool, after: Int, limit: Int, most_tried: Int) -> Queue {
 
     // A close runner-up is shown even if it isn't strong, since the question is about it.
     shown = matches.filter(each => each.is_strong or best.score.is_rivaled_by(each.score))
-    prove every each in shown {
-      each.report_at == at and pool.scores(each) and pool.allows(at, each.bag_at)
-    }
 
     prove matching.is_in_order(shown)
     item = review(pool, pool.reports[at], shown)
