@@ -40,10 +40,10 @@ Each account has one role, and no role includes another.
 | `POST /accounts`, `GET /accounts` | admin | Add an account and get its token, or list them |
 | `POST`, `DELETE /accounts/:id/token` | admin | Replace or revoke a token. The first admin's gets 409, so change `ADMIN_TOKEN` instead |
 | `POST /bags`, `PUT /bags/:id` | handler | Log a bag, or correct it |
-| `GET /bags`, `GET /bags/:id` | handler, supervisor | `?status=` is `held` (the default), `released` or `disposed` |
+| `GET /bags`, `GET /bags/:id` | handler, supervisor | `?status=` is `held` (the default), `released` or `disposed`. `?item=` searches the list |
 | `POST /reports`, `PUT /reports/:id` | agent | File a report about one bag, or correct it |
 | `POST /reports/:id/withdraw` | agent | Close a report without a bag |
-| `GET /reports`, `GET /reports/:id` | agent, supervisor | `?status=` is `open` (the default), `matched` or `withdrawn` |
+| `GET /reports`, `GET /reports/:id` | agent, supervisor | `?status=` is `open` (the default), `matched` or `withdrawn`. `?item=` searches the list |
 | `GET /matches` | supervisor | The open reports that have a strong match, oldest first |
 | `GET /reports/:id/matches`, `GET /bags/:id/matches` | supervisor | The ten best matches, strong or not |
 | `PUT`, `DELETE /reports/:id/rejections/:bag_id` | supervisor | Say that it isn't this bag, or undo that |
@@ -56,7 +56,7 @@ Each account has one role, and no role includes another.
 | `GET /unmatched-words` | supervisor | The 50 words that the most open reports have and no held bag has |
 | `GET /healthz` | anyone | Whether the server is up |
 
-A list takes `?limit=`, up to 100, and `?after=` with the last page's `next`. A page of `/matches` tries at most 1,000 reports, so even if it's empty, go on until `next` is null. A write that's sent again within a day with the same `Idempotency-Key` header isn't done twice, apart from replacing a token. A repeat of `POST /accounts` gets 409, since its token isn't kept.
+A list takes `?limit=`, up to 100, and `?after=` with the last page's `next`. A page of `/matches` tries at most 1,000 reports, so even if it's empty, go on until `next` is null. The same goes for a search, and other lists leave `next` out of their last page. A write that's sent again within a day with the same `Idempotency-Key` header isn't done twice, apart from replacing a token. A repeat of `POST /accounts` gets 409, since its token isn't kept.
 
 A description has:
 - `color`: black, gray, silver, white, beige, brown, gold, yellow, orange, red, maroon, pink, purple, navy, blue, teal, green, olive or patterned.
@@ -117,13 +117,25 @@ Terms are sought among an item's words before any entry applies. They may overla
 
 `GET /unmatched-words` suggests what to add. Its `items` are the 50 words that the most open reports have and no held bag has, and ties go to the one that was written first. A word doesn't count where a report has it as a term or part of one. Each has `reports`, how many have it; `item`, the first item with it in the oldest of those; and `word`, its spelling there, without case or accents.
 
+## Searching for an item
+
+`GET /bags` and `GET /reports` take `?item=`, with up to 80 characters. Whoever may read a list may search it.
+
+    api $supervisor '/bags?status=released&item=alto%20saxophones'
+
+- The text is read into words as one item is, so case, accents, plurals, counts and filler don't matter. A search that's too long, or is left with no words, gets 400. One that finds nothing gets an empty list.
+- A bag or report is listed, once, if a single one of its items has all of those words, in any order. Only contents are searched, and only whole words.
+- **Only a supervisor's search uses the glossary.** A handler's or an agent's goes as if there were no entries, since nothing that they're sent may depend on it.
+- A word that's in the search only as part of a longer term isn't required, but the term's entry is. So with an entry for both, "hair dryer" finds "blowdryer", and no longer finds "dryer for hair".
+- Rows keep their order and fields, and `status`, `after` and `next` work as they do on the whole list. `limit` counts the rows found. A page tries at most 10,000 rows, so even if it's short or empty, go on until `next` is null.
+
 ## Limits
 
 - **The time to fly here is an estimate.** It goes by the passenger's longest flight, since the service doesn't know where airports are. So a bag that's found here a minute after check-in at London for New York is offered. So is one that's found 5 h 20 after check-in at New York, by way of London. And one that was sent straight here from Muscat, while its owner came by Istanbul, is ruled out if it's found within about four hours, even with a whole tag.
 - **A single Western digit isn't compared.** "PlayStation 5" ties with "PlayStation 4", and the question asks for a photo.
 - **The built-in lists of counts, filler and everyday words are short.** On a small shelf, one shared word that isn't on them makes like-looking bags a strong match. That includes "2x", "x2", "pcs", "his", the "000" of "1,000", the 12 of "10-12", and everyday words and filler in languages such as Hindi. The glossary can ignore them, or make them everyday.
 - **A longer term's own words keep their weight,** even in an `everyday` entry. To make "hair dryer" ordinary, "hair" and "dryer" need everyday entries too.
-- **A number by itself can't be a term,** since it's read as a count. Write "my 501" for the word "501", or "1,000" for "000".
+- **A number by itself can't be a term or a search,** since it's read as a count. Write "my 501" for the word "501", or "1,000" for "000".
 - **Arabic with an attached "the" or "and", or with other digits, is a different word.** "العود" doesn't match "عود", nor does "١٤" match "14".
 - **A missing item costs even for a word that no bag has,** which can put a commoner item's bag first. Three bags hold a "drone" and four a "hair dryer", and a report lists "drone" and "Dyson hair dryer". The drone earns 19 and the dryer 17, but the missing "Dyson" costs 6 and the missing drone 3, so the dryers' bags lead by 44 to 43. One such item gives a lead of at most 6.
 - **A long report needs no more points to be strong,** so chance words add up. With 10,000 made-up bags, and 50 items in every bag and report, 40 of them of three random words, each of 100 reports whose bags weren't there had a wrong strong match. With 7 items of one word, 3 in 100 do.
@@ -153,6 +165,7 @@ A bag "had time to fly here" if three quarters of the passenger's longest flight
 - If no two entries have a term that reads the same, an item is left with just the words that the glossary's first three rules give. With no entries, it keeps its words as they are.
 - (13) On that condition, a bag earns points for contents if it and the report each have an item with a term of one entry that isn't ignored.
 - (14) On that condition, a bag that has points for contents still has some after an entry is added that isn't ignored. This takes it that no term spells an entry's own word, which is only tested.
+- (16) A search for an item just as it was typed, unless it's refused, fits any contents that have that item. Contents fit a search just when one item has all the words that it requires. With no entries, those are all of its words. That the lists then show the rows that fit is only tested.
 - A whole tag that agrees is always strong. Color and shape alone are never strong.
 
 **Checked by the database,** on every write:
@@ -165,8 +178,9 @@ A bag "had time to fly here" if three quarters of the passenger's longest flight
 - That the routes send the lists that were proved. That a reply keeps the proved order, beyond having whole tags first, and marks the right matches strong. That the queue has only reports with a strong match, and that its pages come to an end.
 - Splitting items into words, that the shades are on the everyday list, the weights' exact values, where a match becomes strong between 50 and 80, which colors and shapes are alike and their points, and whether flights call here.
 - Which entries are refused, that each entry's word is its own, and the unmatched words (against a plain model).
+- Which words a search requires when there are entries (against a plain model). (17) That a search shows only rows of its list, and that its pages give each once and skip none, even if a bag leaves meanwhile.
 - Choosing questions and rivals, including that a whole tag is never close to a match without one, that a count never changes a question, and that part of a longer term is never a clue.
 - Who may call each route, and that a token stops working once it's replaced or revoked. That nothing an agent is sent depends on the bags, apart from a report being matched, and that nothing a handler or an admin is sent depends on how well a report fits. (15) That nothing any of the three is sent depends on the glossary. How long a reply takes isn't compared.
 - Releases that race with each other, with corrections and with rejections, or that meet crashes and lost replies. Entries that race for a term, or for the last place.
 
-Each request for matches reads the whole backlog. With 10,000 bags and 5,000 reports, one report's matches take about 0.2 s, and a page of `/matches` up to 1 s. At five times that size they take five times as long. With 50 items in each bag and report, they take about 0.8 s and 1.3 s. Those times are about the same with a glossary of 1,000 entries of five terms. The largest glossary adds about half a second. `/unmatched-words` takes about as long as one report's matches. On the made-up bags in test/busy_airport.py, 96 in 100 owners' bags are strong and ranked first, and 3 in 100 reports whose bags aren't there get a wrong strong match. Far more do if the reports are long. The points haven't been tuned on real bags.
+Each request for matches reads the whole backlog. With 10,000 bags and 5,000 reports, one report's matches take about 0.2 s, and a page of `/matches` up to 1 s. At five times that size they take five times as long. With 50 items in each bag and report, they take about 0.8 s and 1.3 s. Those times are about the same with a glossary of 1,000 entries of five terms. The largest glossary adds about half a second. `/unmatched-words` takes about as long as one report's matches, and a page of a search no longer. On the made-up bags in test/busy_airport.py, 96 in 100 owners' bags are strong and ranked first, and 3 in 100 reports whose bags aren't there get a wrong strong match. Far more do if the reports are long. The points haven't been tuned on real bags.
