@@ -151,21 +151,24 @@ A bag "had time to fly here" if three quarters of the passenger's longest flight
 
 **Proved, for every route:**
 - (1, 2, 7) A release is only saved for a held bag and an open report that its transaction has locked, and only if the bag was found after check-in, had time to fly here, and has no readable digit that differs. Only a bag that fails one of those is refused as impossible.
-- (3, 4, 8, 15) Only a handler's or a supervisor's request can query the bags, and only an agent's or a supervisor's the reports. Only a supervisor's can reach releases, rejections or the glossary, or work out a score or a question. Only an agent's can write to a report, other than to mark it as matched, so no route can copy a bag's contents into one. This trusts sign-in to find the caller's role.
+- (3, 4, 8, 15) Only a handler's or a supervisor's request can query the bags, and only an agent's or a supervisor's the reports. Only a supervisor's can reach releases, rejections or the glossary, or work out a score or a question. Only an agent's can write to a report, other than to mark it as matched, so no route can copy a bag's contents into one. This trusts sign-in to find the caller's role. That a reply gives nothing away by other means is only tested.
 
-**Proved, for every shelf and glossary,** of the words that the glossary leaves:
+**Proved, for every shelf and glossary.** A "word" here is one that's left once an item has been read and the glossary applied.
 - (1, 2, 7) The lists of matches, and the queue, offer only pairs that pass those three checks and haven't been rejected.
 - (12) In each of those lists, whole tags come before all other matches.
-- (5) A report's or a bag's list has every such pair, unless it has ten that rank at least as high, by whole tag and then by total. If the reports are loaded in order, a page of the queue skips no report that has a strong match. Looks and contents never rule a pair out, and a bag that's found after its owner's flight has landed here, with no digit misread, passes all three checks.
+- (5) A report's or a bag's list has every such pair, unless it has ten that rank at least as high, by whole tag and then by total. If the reports are loaded in order, a page of the queue skips no report that has a strong match.
+- (5) Looks and contents never rule a pair out. A bag that's found after its owner's flight has landed here, with no digit misread, passes all three checks.
 - Each total in those lists follows the table above, given each word's weight and the points for color and shape. Each word belongs to the first item that has it, and rarity counts each held bag once for each of its words.
-- (6) A word that fewer bags hold never weighs less, unless it alone is everyday. With that exception, an item whose rarest shared word is as rare as another's never earns less, however many words either has. A bag that has the rarer item in place of the commoner never scores less, if the rest of it fits as well, unless the commoner item has a still rarer word that wasn't shared. Then it can be up to 6 points behind (see Limits).
+- (6) A rarer word never weighs less than a commoner one, unless only the rarer is an everyday word. An item earns for its heaviest shared word, however many words it has.
+- (6) So a bag with a report's rarer item never scores less than a bag with its commoner item instead, if the rest of it fits as well. But it can be up to 6 points behind if the commoner item has a still rarer word that neither bag has (see "Dyson" in Limits).
 - (11) A bag that shares a word with a report gets at least half of that word's weight for contents, and never 0.
-- (9) Once items are split into words, changing a count changes no word that's compared, and the same words give the same totals.
-- (10) On a shelf of under 100 bags, an everyday word weighs at most 2. A bag that shares only one such word ranks below one that shares any word that isn't everyday, if that one's color, shape and tag earn as much. Their totals can tie. No entry turns a built-in everyday word into one that isn't.
-- If no two entries have a term that reads the same, an item is left with just the words that the glossary's first three rules give. With no entries, it keeps its words as they are.
-- (13) On that condition, a bag earns points for contents if it and the report each have an item with a term of one entry that isn't ignored.
-- (14) On that condition, a bag that has points for contents still has some after an entry is added that isn't ignored. This takes it that no term spells an entry's own word, which is only tested.
-- (16) A search for an item just as it was typed, unless it's refused, fits any contents that have that item. Contents fit a search just when one item has all the words that it requires. With no entries, those are all of its words. That the lists then show the rows that fit is only tested.
+- (9) Swapping one count for another, as in "2 shirts" and "twelve shirts", changes no total, provided that the rest of the item splits into the same words. Adding or removing a count isn't covered, and can change a total: the 12 is a count in "12-string guitar", but has weight in "two 12-string guitars".
+- (10) On a shelf of under 100 bags, an everyday word weighs at most 2. There, a bag that shares any other word ranks above a bag that shares only one everyday word, if its color, shape and tag earn as much. Their totals can tie. No entry turns a built-in everyday word into one that isn't.
+- Provided that no two entries have a term that reads the same:
+  - The glossary drops, replaces and adds an item's words just as "The glossary" says. With no entries, it changes none.
+  - (13) A bag earns points for contents if it and the report each have an item with a term of one entry that isn't ignored.
+  - (14) A bag that has points for contents still has some after an entry is added that isn't ignored. This assumes that nobody can type the hidden word that stands for an entry, which is only tested.
+- (16) A search fits a bag or report just when one of its items has all the words that the search requires. With no entries, that's all of the search's words. A search for an item just as it was typed always fits, unless it's refused. That the lists then show the rows that fit is only tested.
 - A whole tag that agrees is always strong. Color and shape alone are never strong.
 
 **Checked by the database,** on every write:
@@ -175,10 +178,10 @@ A bag "had time to fly here" if three quarters of the passenger's longest flight
 
 **Only tested:**
 - Saving and loading the right rows (against a plain model), sign-in, and that the routes accept a valid release.
-- That the routes send the lists that were proved. That a reply keeps the proved order, beyond having whole tags first, and marks the right matches strong. That the queue has only reports with a strong match, and that its pages come to an end.
+- That the routes send the lists that were proved. That a reply keeps the proved order, beyond having whole tags first, and marks the right matches strong. That the queue has only reports with a strong match, that it shows their strong bags, and that its pages come to an end.
 - Splitting items into words, that the shades are on the everyday list, the weights' exact values, where a match becomes strong between 50 and 80, which colors and shapes are alike and their points, and whether flights call here.
 - Which entries are refused, that each entry's word is its own, and the unmatched words (against a plain model).
-- Which words a search requires when there are entries (against a plain model). (17) That a search shows only rows of its list, and that its pages give each once and skip none, even if a bag leaves meanwhile.
+- When there are entries, which words a search requires, and so whether it's refused for having none (against a plain model). (17) That a search shows only rows of its list, and that its pages give each once and skip none, even if a bag leaves meanwhile.
 - Choosing questions and rivals, including that a whole tag is never close to a match without one, that a count never changes a question, and that part of a longer term is never a clue.
 - Who may call each route, and that a token stops working once it's replaced or revoked. That nothing an agent is sent depends on the bags, apart from a report being matched, and that nothing a handler or an admin is sent depends on how well a report fits. (15) That nothing any of the three is sent depends on the glossary. How long a reply takes isn't compared.
 - Releases that race with each other, with corrections and with rejections, or that meet crashes and lost replies. Entries that race for a term, or for the last place.
