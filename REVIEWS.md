@@ -31,3 +31,37 @@ Each follows a rule or a limit in README.md or NOTES.md, but could hurt a user. 
 10. **A worse bag can come first.** For a "PlayStation 5", an older bag's "PlayStation 4" ties and is listed ahead. README.md's "Dyson hair dryer" case also happens as it says.
 
 I didn't see the rare 500 that README.md gives for a request for matches that takes about 2 s, and didn't aim at that moment.
+
+## 2027-01-07, at b41bdcd
+
+**One bug found.** It gives wrong matches and search results, but only for a few pairs of words.
+
+### The bug
+**Unrelated words are taken for one word, such as "skis" and "sky".**
+
+- **Input.** On an empty shelf with no glossary, log a black hard suitcase with "sky blue shirt", and then a navy one with "skis". File a report of a black hard suitcase with "skis". None has a tag, and both bags are found after the flight lands here. Ask for the report's matches, and for `GET /bags?item=skis`.
+- **The right answer.** The bag with the skis comes first, at 49, and the shirt's bag has 30. The search finds only the skis. That's what happens if the shirt is "pale blue". README.md says that only whole words are searched, and NOTES.md lists the differences that don't count. "Sky" isn't "ski" or its plural, and differs from it in none of those ways.
+- **What it did.** The shirt's bag came first, as a strong match at 52, and led the report's entry in the queue. The owner's had 44. The search listed both bags, for a handler as well as a supervisor.
+- **Other pairs.** Each of these reports was a strong 57 for a like-looking bag with only the other item: "silk ties" and "TI-84 calculator", "aloe vera gel" and "Alo leggings", "Raspberry Pi" and "apple pie", and "Jo Malone candle" and "Trader Joe's cookies". The singulars meet too: "ski" finds "sky blue shirt", and "tie" finds "TI-84 calculator".
+- **The glossary can't part them.** Once "sky" is ignored, the owner's bag earns nothing for its skis, and a supervisor's search for "skis" gets 400. Once "skis" is a term, an entry for "sky" gets 409. And while only the shirt is held, `/unmatched-words` leaves out a report's "skis".
+
+### What I tried
+All of it went over HTTP, to the server on Postgres, and I looked where the last review didn't.
+- Different words that might read alike, and what questions and rivals say, beyond whether there is one.
+- Corrections with odd or empty contents and sub-microsecond times. Unknown, repeated and null fields.
+- Two copies: a revoked token, and 64 callers at once making different releases and entries. 1,200 bags sent with retries while the database's connections were cut were each saved once.
+- A server and a database set to Dubai time, with other date styles. 200 random journeys, each with a bag found at the earliest microsecond and one just before it. The code and the database's rule agreed.
+- Upgrading a database in use from 7c93ac6. Its rows, tokens and `Idempotency-Key` still worked, and the first admin's stored token didn't.
+- 50,000 bags and 25,000 reports of 50 items, over 500,000 disposed bags, and 16 searches at once of 10,000 long bags in Arabic. All got 200. So did 144 requests for matches that took about 2 s, so I didn't see README.md's rare 500 either.
+
+### For the owner to decide
+These add to the last review's ten. I saw each happen, on like-looking bags and a nearly empty shelf. The worst come first.
+
+1. **Only a report's best bag gets a `rival`.** Two bags tie for a report of "drone". The second has a "kettle", and another open report has its whole tag. The reply asks about the kettle, with `rival` null, and the second bag's release goes through for good. Only that bag's own list shows the other report.
+2. **The question can miss what would settle it.**
+   - It asks for the receipt only if two tags contradict each other. Bags with `01761234??` and `????????99`, or with a whole tag and none, get "Do you have a photo", with no clues. NOTES.md's "differs" could be read either way.
+   - It only compares the first two. Of three tied bags, if only the third has a "violin", it asks for a photo.
+   - An item counts as not named if any one of its words is new. For a reported "saxophone", bags with "alto saxophone" and "saxophone" get the clue "alto saxophone", though their tags contradict each other. If two reports name a "saxophone", the clue is the bag's "Yamaha saxophone", and not its "chess set".
+3. **Words earn wherever they are in a bag,** so one thing can earn several times. For a report of "Apple pencil", "MacBook sleeve", "Pro controller", "violin" and "drone", a bag with only an "Apple MacBook Pro" scores 101. One with the violin and the drone scores 66, and there's no question. Likewise, "silver ring" and "gold watch" tie with a reported "gold ring" and "silver watch".
+4. **One agent can stop matching altogether.** README.md only says that it slows. With 7,000 reports of the costliest text (50 items of 80 "ﷺ"), a report's matches, `/matches` and `/unmatched-words` each got 504 after 30 s. Only an agent can withdraw them.
+5. **More spellings don't meet,** in matching or in a search. "كتاب" misses "کتاب", which looks the same but is from a Persian or Urdu keyboard. "rakı" misses "RAKI", and "Smørrebrød" misses "smorrebrod". The French "thé" is read as filler, so it earns nothing and can't be searched for.
