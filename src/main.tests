@@ -602,6 +602,37 @@ test "two bags with the whole tag come before one with nine digits, and can be c
   })
 }
 
+// ## Rivals
+
+test "a bag that isn't my best still warns of a report that has its whole tag" {
+  with_server(() => {
+    Staff { handler, agent, supervisor } = hire_staff()
+    a = log_bag(handler, described(["drone"]))
+    b = log_bag(handler, described(["drone", "kettle"], tag: whole_tag))
+    p = file_report(agent, described(["drone"]))
+    q = file_report(agent, described([], tag: whole_tag))
+
+    mine = supervisor.get("/reports/{p}/matches")
+    expect ranking(mine) == [(a, 52, true), (b, 52, true)]
+    expect mine.json_at("rival") == "null" and mine.json_at("bags.0.rival") == "null"
+    expect mine.int_at("bags.1.rival.report_id") == q and mine.int_at("bags.1.rival.total") == 118
+    expect mine.text_at("bags.1.rival.question.about") == "contents"
+    expect mine.json_at("bags.1.rival.question.clues") == `[{"bag_id":2,"detail":"kettle"}]`
+    expect supervisor.get("/matches").json_at("items.0") == mine.body
+
+    theirs = supervisor.get("/reports/{q}/matches")
+    expect ranking(theirs) == [(b, 118, true), (a, 30, false)]
+    expect theirs.json_at("bags.0.rival") == "null"
+    expect theirs.int_at("bags.1.rival.report_id") == p
+    expect theirs.int_at("bags.1.rival.total") == 52
+    expect theirs.text_at("bags.1.rival.question.about") == "photo"
+    expect not supervisor.get("/bags/{b}/matches").contains("rival")
+
+    expect supervisor.put("/reports/{q}/rejections/{b}", "").status() == 204
+    expect supervisor.get("/reports/{p}/matches").json_at("bags.1.rival") == "null"
+  })
+}
+
 // ## The glossary's entries
 
 fn entry(kind: Str, terms: [Str]) -> Text {
