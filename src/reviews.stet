@@ -9,19 +9,27 @@ import ./tags { Tag }
 const most_shown = 10
 
 // A bag in a report's list, or a report in a bag's.
-pub data Ranked { id: Int, total: Int, is_strong: Bool, points: Score, description: Description }
+pub data Ranked {
+  id: Int,
+  total: Int,
+  is_strong: Bool,
+  points: Score,
+  description: Description,
+  rival: Rival??,  // A bag's is null if it has none, and a report's is left out.
+}
 
-fn ranked(id: Int, description: Description, found: Match) -> Ranked {
+fn ranked(id: Int, description: Description, found: Match, take rival: Rival?? = none) -> Ranked {
   Ranked {
     id,
     total: found.score.total(),
     is_strong: found.is_strong,
     points: found.score,
     description,
+    rival,
   }
 }
 
-// Another report that fits the best bag about as well, or better.
+// Another report that fits a bag about as well, or better.
 pub data Rival { report_id: Int, total: Int, question: Question }
 
 pub data ReportReview {
@@ -68,9 +76,49 @@ pub spec fn has_whole_tags_first(shown: [Ranked], tag: Tag) -> Bool {
   }
 }
 
+// The bag could be the other report's too, and fits that about as well or better.
+pub spec fn is_rival(pool: Pool, report_at: Int, bag_at: Int, other_at: Int) -> Bool {
+  require 0 <= report_at < pool.reports.size, 0 <= other_at < pool.reports.size
+  require 0 <= bag_at < pool.bags.size
+
+  (own, other) = (pool.standing(report_at, bag_at), pool.standing(other_at, bag_at))
+  other_at != report_at
+    and pool.allows(other_at, bag_at)
+    and if own.has_whole_tag == other.has_whole_tag {
+      other.total >= own.total - 10
+    } else {
+      other.has_whole_tag
+    }
+}
+
+// A rival is shown just when there is one, with its own id and total.
+pub spec fn shows_rival(pool: Pool, report_at: Int, bag_at: Int, shown: Rival?) -> Bool {
+  require 0 <= report_at < pool.reports.size, 0 <= bag_at < pool.bags.size
+
+  if shown is some(found) {
+    any at, other in pool.reports {
+      is_rival(pool, report_at, bag_at, at)
+        and found.report_id == other.id
+        and found.total == pool.total(at, bag_at)
+    }
+  } else {
+    every at in 0..pool.reports.size { not is_rival(pool, report_at, bag_at, at) }
+  }
+}
+
+// Rule 18: that goes for every bag that's listed.
+pub spec fn shows_all_rivals(pool: Pool, report_at: Int, shown: [Ranked]) -> Bool {
+  0 <= report_at < pool.reports.size and every each in shown {
+    each.rival is some(rival) and any bag_at, bag in pool.bags {
+      each.id == bag.id and shows_rival(pool, report_at, bag_at, rival)
+    }
+  }
+}
+
 pub fn of_report(pool: Pool, report_at: Size) -> ReportReview {
   claim result.report_id == pool.reports[report_at].id
   claim offers_only_possible(pool, report_at, result.bags)
+  claim shows_all_rivals(pool, report_at, result.bags)
 
   spec tag = pool.reports[report_at].description.tag
   claim has_whole_tags_first(result.bags, tag)
@@ -97,7 +145,10 @@ fn review(pool: Pool, report: Report, matches: [Match]) -> ReportReview {
   ReportReview {
     report_id: report.id,
     description: report.description,
-    bags: matches.map(each => ranked(each.candidate.bag.id, each.candidate.bag.description, each)),
+    bags: matches.map(each => {
+      warning = if each.bag_at == matches[0].bag_at { rival(pool, matches) } else { none }
+      ranked(each.candidate.bag.id, each.candidate.bag.description, each, some(warning))
+    }),
     question: close_pair(matches).map(((best, next)) => {
       questions.between_bags(
         report, best.candidate.bag, next.candidate.bag, pool.glossary, pool.rarity,
@@ -181,6 +232,7 @@ pub spec fn is_sound(pool: Pool, item: ReportReview) -> Bool {
   any report_at, report in pool.reports {
     item.report_id == report.id
       and offers_only_possible(pool, report_at, item.bags)
+      and shows_all_rivals(pool, report_at, item.bags)
       and has_whole_tags_first(item.bags, report.description.tag)
   }
 }

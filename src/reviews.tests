@@ -1,5 +1,6 @@
 import ./glossary { Entry, Glossary }
 import ./looks { Color }
+import ./matching { Rejection }
 import ./samples { Count, bag, counted, described, entry, report }
 
 type Small = Int where 1 <= it <= 4
@@ -152,5 +153,31 @@ test "whatever else they share, whole tags come first, and are only close to eac
       (is_whole(item.description, best.description), is_whole(other.description, best.description))
     is_rival = if has_tag == other_has_tag { other.total >= best.total - 10 } else { other_has_tag }
     expect item.rival?.report_id == if is_rival { some(other.id) } else { none }
+  }
+}
+
+// ## Rivals
+
+fn pool_of_pieces(shelf: Pieces, lost: Pieces, rejections: [Rejection]) -> Pool {
+  bags = List.filled_by(shelf.size, id => bag(id, shelf[id].description()))
+  Pool(bags, List.filled_by(lost.size, id => report(id, lost[id].description())), rejections)
+}
+
+test "each bag has the rival that the report would have if it were the only bag left" (
+  shelf: Pieces,
+  lost: Pieces,
+  rejected: List<(Small, Small)>,
+) {
+  rejections = rejected.map(((report_id, bag_id)) => Rejection { report_id, bag_id })
+  pool = pool_of_pieces(shelf, lost, rejections)
+  for item in pool.reports.map(each => of_report(pool, each.id)) + queue(pool, -1, 20, 20).items {
+    for shown in item.bags {
+      others = pool.bags
+        .filter(each => each.id != shown.id)
+        .map(each => { Rejection { report_id: item.report_id, bag_id: each.id } })
+
+      alone = of_report(pool_of_pieces(shelf, lost, rejections + others), item.report_id)
+      expect shown.rival == some(alone.rival)
+    }
   }
 }
