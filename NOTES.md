@@ -23,6 +23,7 @@ They hold for any glossary, of the words that it leaves.
 15. Nothing that an agent, a handler or an admin is sent depends on the glossary.
 16. If I search for an item just as it was typed, and the search isn't refused, its bag or report is found.
 17. A search shows me only rows that the same list shows me without it, and its pages give each row once.
+18. A bag is never shown for my report without a rival, if another report in its own list fits it about as well or better.
 
 ## Other rules
 - The time to fly here is an estimate. A bag can have flown here once three quarters of the longest flight on the way has passed since check-in. If the journey starts here, or never calls here, only check-in counts. A bag that's found at the very moment is a candidate.

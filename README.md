@@ -88,7 +88,7 @@ No program can tell what every word is doing, and these rules are all that this 
 
 A match is **strong** at 50 points. That rises by 3 each time the shelf doubles from 100 bags, up to 80, since a fuller shelf has better chance matches.
 
-Two matches within 10 points are **close**, and the reply then has a `question`. Its `ask` gives nothing away, and its `clues` say which answer points to which bag. A report's `rival` warns that another report fits its best bag about as well or better, and has a question for both passengers.
+Two matches within 10 points are **close**, and the reply then has a `question`. Its `ask` gives nothing away, and its `clues` say which answer points to which bag. Each bag in a report's list, and in the queue, has a `rival`, which is null unless another report fits that bag about as well or better. It names the best such report, and has a question for both passengers. The report's own `rival` is its best bag's.
 
 A match whose ten digits all agree has the **whole tag**. It comes before every match without that, whatever their totals, and the two are never close. If only one of two reports has a bag's whole tag, it's the other's rival for that bag, and never the reverse.
 

@@ -142,19 +142,20 @@ fn review(pool: Pool, report: Report, matches: [Match]) -> ReportReview {
       and shown.total == matches[at].score.exact_total()
   }
 
+  bags = matches.map(each => {
+    ranked(each.candidate.bag.id, each.candidate.bag.description, each, some(rival(pool, each)))
+  })
+
   ReportReview {
     report_id: report.id,
     description: report.description,
-    bags: matches.map(each => {
-      warning = if each.bag_at == matches[0].bag_at { rival(pool, matches) } else { none }
-      ranked(each.candidate.bag.id, each.candidate.bag.description, each, some(warning))
-    }),
+    rival: if bags.first() is some(best) { best.rival else none } else { none },
+    bags,
     question: close_pair(matches).map(((best, next)) => {
       questions.between_bags(
         report, best.candidate.bag, next.candidate.bag, pool.glossary, pool.rarity,
       )
     }),
-    rival: rival(pool, matches),
   }
 }
 
@@ -164,18 +165,18 @@ fn close_pair(matches: [Match]) -> (Match, Match)? {
 }
 
 // A bag can be by far the best for one report, and still belong to someone else.
-fn rival(pool: Pool, matches: [Match]) -> Rival? {
-  best = try matches.first()
-  (bag, report) = (best.candidate.bag, best.candidate.report)
-  bag_at = pool.bags.find_where(each => each.id == bag.id) else panic("it came from this pool")
-  claims = pool.reports_for(bag_at, 2)
-  other = try claims.first_where(each => each.candidate.report.id != report.id)
-  if not best.score.is_rivaled_by(other.score) { return none }
+fn rival(pool: Pool, own: Match) -> Rival? {
+  proved require pool.scores(own)
+  claim shows_rival(pool, own.report_at, own.bag_at, result)
+
+  claims = pool.reports_for(own.bag_at, 2)
+  other = try claims.first_where(each => each.report_at != own.report_at)
+  if not own.score.is_rivaled_by(other.score) { return none }
   Rival {
     report_id: other.candidate.report.id,
     total: other.score.total(),
     question: questions.between_reports(
-      bag, report, other.candidate.report, pool.glossary, pool.rarity,
+      own.candidate.bag, own.candidate.report, other.candidate.report, pool.glossary, pool.rarity,
     ),
   }
 }
