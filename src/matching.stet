@@ -2,12 +2,12 @@
 part fairness
 
 import sql { Row }
-import ./contents { Rarity, Weight }
+import ./contents { Rarity }
 import ./glossary { Glossary }
 import ./luggage { Bag, Candidate, Report }
 import ./scoring { Bar, Overlap, Score }
 import ./tags
-import ./word_index { Share, WordIndex }
+import ./word_index { Shares, WordIndex }
 
 pub data Match {
   report_at: Size,
@@ -28,8 +28,8 @@ fn Match.rank(self) -> (Bool, Int, Size) {
 pub data Rejection { report_id: Int, bag_id: Int }
 pub Rejection is Row
 
-// One of a report's items, by its position in `Pool.item_words`.
-data ReportedItem { at: Size, weight: Weight }
+// The weights of a report's items, which are side by side in `Pool.item_words` from `start` on.
+data ReportedItems { start: Size, weights: List<u8> }
 
 // Every held bag and open report, at one moment. Bags and reports are named by their positions.
 pub type Pool {
@@ -40,7 +40,7 @@ pub type Pool {
   pub readonly bar: Bar,
   bag_words: WordIndex,
   item_words: WordIndex,  // The items of all the reports.
-  report_items: List<List<ReportedItem>>,
+  report_items: List<ReportedItems>,
   reported: ProofOnly<List<List<Set<Text>>>>,  // The words of each report, by item.
   rejections: Set<Rejection>,
 }
@@ -59,16 +59,17 @@ pub type Pool {
   }
 
 spec fn are_indexed(
-  items: [ReportedItem],
+  items: ReportedItems,
   words: [Set<Text>],
   index: [Set<Text>],
   rarity: Rarity,
 ) -> Bool {
-  items.size == words.size and every n, item in items {
-    item.at < index.size
-      and identical(index[item.at], words[n])
-      and item.weight == rarity.heaviest_shared(words[n], words[n])
-  }
+  items.weights.size == words.size
+    and items.start + words.size <= index.size
+    and every n, weight in items.weights {
+      identical(index[items.start + n], words[n])
+        and weight == rarity.heaviest_shared(words[n], words[n])
+    }
 }
 
 // The weight of the words that a report and a bag share.
@@ -181,7 +182,7 @@ pub fn Pool.new(
     bag_words.add(words)
   }
 
-  var item_words = WordIndex(), report_items = List<List<ReportedItem>>()
+  var item_words = WordIndex(), report_items = List<ReportedItems>()
   var reported: ProofOnly<List<List<Set<Text>>>> = proof_only([])
   for report in reports {
     items = glossary.words_by_item(report.description.contents)
@@ -204,13 +205,13 @@ pub fn Pool.new(
   }
 }
 
-fn index_items(edit index: WordIndex, items: [Set<Text>], rarity: Rarity) -> List<ReportedItem> {
+fn index_items(edit index: WordIndex, items: [Set<Text>], rarity: Rarity) -> ReportedItems {
   claim identical(index.added, old index.added + items)
   claim are_indexed(result, items, index.added, rarity)
 
-  var indexed = List<ReportedItem>()
+  var indexed = ReportedItems { start: index.size, weights: [] }
   for words in items {
-    indexed.push(ReportedItem { at: index.size, weight: rarity.item_weight(words) })
+    indexed.weights.push(u8(rarity.item_weight(words)))
     index.add(words)
   }
 
@@ -265,13 +266,35 @@ pub fn Pool.reports_for(self, bag_at: Size, most: Size) -> List<Match> {
 
   words = @glossary.words_of_all(@bags[bag_at].description.contents)
   shares = @item_words.shares(words, @rarity)
+  outside = scoring.best_outside(@bags[bag_at])
   var best = List<Match>()
   for report_at in 0..@reports.size {
+    invariant best.size <= most and is_in_order(best)
+    invariant every found in best {
+      found.bag_at == bag_at
+        and found.report_at < report_at
+        and @scores(found)
+        and @allows(found.report_at, bag_at)
+    }
+
     invariant every done in 0..report_at {
       if @allows(done, bag_at) { accounts_for(best, most, @standing(done, bag_at)) }
     }
 
-    if @compare(report_at, bag_at, @add_up(report_at, shares, words)) is some(found) {
+    // A page of the queue asks this of up to 1,000 bags, so only a report that might be among the
+    // best has its looks and tag compared.
+    overlap = @add_up(report_at, shares, words)
+    best_rank = (outside.has_whole_tag(), outside.total() + overlap.points(), overlap.shared)
+    if best.size == most and best.last() is some(last) and last.rank() >= best_rank {
+      spec pair = @standing(report_at, bag_at)
+      prove pair.total <= best_rank.1 and pair.shared == best_rank.2
+      prove best_rank.0 or not pair.has_whole_tag
+      prove is_ahead(last.standing(), pair)
+      prove accounts_for(best, most, pair)
+      continue
+    }
+
+    if @compare(report_at, bag_at, overlap) is some(found) {
       @keep_if_among_best(edit best, found, most)
     }
   }
@@ -280,24 +303,22 @@ pub fn Pool.reports_for(self, bag_at: Size, most: Size) -> List<Match> {
 }
 
 // Returns a report's overlap with a bag, given what each reported item shares with that bag.
-fn Pool.add_up(self, report_at: Size, shares: [Share], bag: Set<Text>) -> Overlap {
-  proved require report_at < @reports.size and shares.size == @item_words.added.size
-  proved require every at, share in shares {
-    share.is_between(bag.keys(), @item_words.added[at].keys(), @rarity)
-  }
-
+simd fn Pool.add_up(self, report_at: Size, shares: Shares, bag: Set<Text>) -> Overlap {
+  proved require report_at < @reports.size
+  proved require shares.are_between(bag.keys(), @item_words.added, @rarity)
   claim result.is_between(@reported[report_at], bag, @rarity)
 
+  ReportedItems { start, weights } = @report_items[report_at]
+  (all, heaviest) = (shares.all[start..][..weights.size], shares.heaviest[start..][..weights.size])
   var overlap = Overlap {}
-  for done, item in @report_items[report_at] {
+  for done, weight in weights {
     invariant overlap.is_between(@reported[report_at][..done], bag, @rarity)
 
     // `is_between` goes through the item's words, and here it was the bag's.
     proof contents.sharing_is_mutual(@rarity, bag, @reported[report_at][done])
-    share = shares[item.at]
-    overlap.earned += share.heaviest
-    overlap.shared += share.all
-    if share.heaviest == 0 { overlap.missing += item.weight }
+    overlap.earned += heaviest[done]
+    overlap.shared += all[done]
+    overlap.missing += u8(heaviest[done] == 0) * weight
   }
 
   overlap

@@ -93,6 +93,8 @@ pub spec fn is_rival(pool: Pool, report_at: Int, bag_at: Int, other_at: Int) -> 
 
 // A rival is shown just when there is one, with its own id and total.
 pub spec fn shows_rival(pool: Pool, report_at: Int, bag_at: Int, shown: Rival?) -> Bool {
+  opaque
+
   require 0 <= report_at < pool.reports.size, 0 <= bag_at < pool.bags.size
 
   if shown is some(found) {
@@ -142,6 +144,11 @@ fn review(pool: Pool, report: Report, matches: [Match]) -> ReportReview {
       and shown.total == matches[at].score.exact_total()
   }
 
+  claim every at, shown in result.bags {
+    shown.rival is some(rival)
+      and shows_rival(pool, matches[at].report_at, matches[at].bag_at, rival)
+  }
+
   bags = matches.map(each => {
     ranked(each.candidate.bag.id, each.candidate.bag.description, each, some(rival(pool, each)))
   })
@@ -170,7 +177,15 @@ fn rival(pool: Pool, own: Match) -> Rival? {
   claim shows_rival(pool, own.report_at, own.bag_at, result)
 
   claims = pool.reports_for(own.bag_at, 2)
+  prove every each in claims { each.standing() == pool.standing(each.report_at, own.bag_at) }
+  prove claims.size < 2 or claims[0].report_at != claims[1].report_at
   other = try claims.first_where(each => each.report_at != own.report_at)
+  prove every at in 0..pool.reports.size {
+    if at != own.report_at and at != other.report_at and pool.allows(at, own.bag_at) {
+      matching.is_ahead(other.standing(), pool.standing(at, own.bag_at))
+    }
+  }
+
   if not own.score.is_rivaled_by(other.score) { return none }
   Rival {
     report_id: other.candidate.report.id,
@@ -284,6 +299,7 @@ pub fn queue(pool: Pool, after: Int, limit: Int, most_tried: Int) -> Queue {
     prove matching.is_in_order(shown)
     item = review(pool, pool.reports[at], shown)
     prove offers_only_possible(pool, at, item.bags)
+    prove shows_all_rivals(pool, at, item.bags)
     items.push(item)
   }
 

@@ -3,7 +3,7 @@ import json { Json }
 import ./contents { Rarity }
 import ./looks { Likeness }
 import ./luggage { Bag, Candidate, Report }
-import ./tags
+import ./tags { Tag }
 
 // The total at which a match is strong.
 pub type Bar = Int where 50 <= it <= 80
@@ -62,7 +62,7 @@ pub spec fn Overlap.is_between(self, items: [Set<Text>], bag: Set<Text>, rarity:
 // A missing item costs only a fifth of its weight, since handlers don't list everything and people
 // have different words for things. However many there are, half of what's earned is left. What the
 // passenger left out costs nothing.
-fn Overlap.points(self) -> Int { @earned - min(@missing / 5, @earned / 2) }
+pub fn Overlap.points(self) -> Int { @earned - min(@missing / 5, @earned / 2) }
 
 table color_points(likeness: Likeness) -> Int {
   :same      => 20
@@ -79,6 +79,13 @@ table shape_points(likeness: Likeness) -> Int {
 const serial_digit_points = 9
 const whole_tag_points = 30
 const misrouted_points = -8
+
+fn tag_points(lost: Tag, found: Tag) -> Int {
+  airline_digits = tags.shared_digits(lost, found, 0, tags.serial_start)
+  serial_digits = tags.shared_digits(lost, found, tags.serial_start, tags.size)
+  bonus = if airline_digits + serial_digits == tags.size { whole_tag_points } else { 0 }
+  airline_digits + serial_digits * serial_digit_points + bonus
+}
 
 // README.md's points for all but the contents.
 pub spec fn outside_points(report: Report, bag: Bag) -> Int {
@@ -120,16 +127,24 @@ pub fn score(candidate: Candidate, overlap: Overlap) -> Score {
 
   lost = candidate.report.description
   found = candidate.bag.description
-  airline_digits = tags.shared_digits(lost.tag, found.tag, 0, tags.serial_start)
-  serial_digits = tags.shared_digits(lost.tag, found.tag, tags.serial_start, tags.size)
-  bonus = if airline_digits + serial_digits == tags.size { whole_tag_points } else { 0 }
   Score {
     color: color_points(looks.compare_colors(lost.color, found.color)),
     shape: shape_points(looks.compare_shapes(lost.shape, found.shape)),
-    tag: airline_digits + serial_digits * serial_digit_points + bonus,
+    tag: tag_points(lost.tag, found.tag),
     contents: overlap.points(),
     route: if candidate.report.calls_here { 0 } else { misrouted_points },
   }
+}
+
+// Returns the most that any report could score for this bag, apart from contents.
+pub fn best_outside(bag: Bag) -> Score {
+  claim every report: Report { outside_points(report, bag) <= result.exact_total() }
+  claim every told: Tag {
+    if tags.is_whole_match(told, bag.description.tag) { result.has_whole_tag() }
+  }
+
+  tag = tag_points(bag.description.tag, bag.description.tag)
+  Score { color: color_points(:same), shape: shape_points(:same), tag, contents: 0, route: 0 }
 }
 
 // Sharing a heavier item in place of a lighter one never lowers a score.

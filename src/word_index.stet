@@ -44,48 +44,49 @@ pub fn WordIndex.add(edit self, words: Set<Text>) {
 
 // ## From a bag to the items
 
-// The weight of all the words that an item shares with a bag, and that of the heaviest.
-pub data Share { all: Size = 0, heaviest: Weight = 0 }
+// For each item, the weight of all the words that it shares with a bag, and that of the heaviest.
+// They're packed, since they're filled and summed for each bag in the queue. An item's 80
+// characters can't give the 2,000 words that it would take to fill a u16.
+pub data Shares { all: List<u16>, heaviest: List<u8> }
 
-pub spec fn Share.is_between(self, a: [Text], b: [Text], rarity: Rarity) -> Bool {
-  @all == rarity.weight_among(a, b) and @heaviest == rarity.heaviest_among(a, b)
+pub spec fn Shares.are_between(self, bag: [Text], items: [Set<Text>], rarity: Rarity) -> Bool {
+  @all.size == items.size and @heaviest.size == items.size and every at, item in items {
+    @all[at] == rarity.weight_among(bag, item.keys())
+      and @heaviest[at] == rarity.heaviest_among(bag, item.keys())
+  }
 }
 
 // Returns what the item at each position shares with a bag.
-pub fn WordIndex.shares(self, bag: Set<Text>, rarity: Rarity) -> List<Share> {
-  claim result.size == @added.size
-  claim every at, share in result { share.is_between(bag.keys(), @added[at].keys(), rarity) }
+pub fn WordIndex.shares(self, bag: Set<Text>, rarity: Rarity) -> Shares {
+  claim result.are_between(bag.keys(), @added, rarity)
 
-  var shares = List.filled(@size, Share {})
+  var shares = Shares { all: List.filled(@size, u16(0)), heaviest: List.filled(@size, u8(0)) }
   for done in 0..bag.size {
-    invariant shares.size == @size
-    invariant every at in 0..@size {
-      shares[at].is_between(bag.keys()[..done], @added[at].keys(), rarity)
-    }
+    invariant shares.are_between(bag.keys()[..done], @added, rarity)
 
     word = bag.key_at(done)
     if @positions.get(word) is some(listed) {
-      add_to_shares(edit shares, listed, rarity.weight(word))
+      add_to_shares(edit shares.all, edit shares.heaviest, listed, u8(rarity.weight(word)))
     }
   }
 
   shares
 }
 
-fn add_to_shares(edit shares: List<Share>, listed: [Size], weight: Weight) {
-  claim shares.size == old shares.size
-  claim every at, before in old shares {
-    (if listed.count_of(at) == 0 { shares[at] == before })
+fn add_to_shares(edit all: [u16], edit heaviest: [u8], listed: [Size], weight: u8) {
+  require all.size == heaviest.size
+  claim every at in 0..all.size {
+    (if listed.count_of(at) == 0 {
+      all[at] == (old all)[at] and heaviest[at] == (old heaviest)[at]
+    })
       and if listed.count_of(at) == 1 {
-        shares[at].all == before.all + weight
-          and shares[at].heaviest == max(before.heaviest, weight)
+        all[at] == (old all)[at] + weight and heaviest[at] == max((old heaviest)[at], weight)
       }
   }
 
   for at in listed {
-    edit share = shares[at]
-    share.all += weight
-    share.heaviest = max(share.heaviest, weight)
+    all[at] += weight
+    heaviest[at] = max(heaviest[at], weight)
   }
 }
 

@@ -2,8 +2,9 @@
 """Runs two copies of the built server on one database, with a busy airport's backlog.
 
 It checks that owners' bags come first among thousands, that few wrong ones are called strong,
-that a search finds every bag with an item, that the largest requests and the largest glossary work,
-and that the copies share one glossary and can't release one bag twice between them.
+that a search finds every bag with an item, that the largest requests, the fullest page of the queue
+and the largest glossary work, and that the copies share one glossary and can't release one bag twice
+between them.
 """
 import http.client
 import itertools
@@ -167,6 +168,20 @@ def check_glossary(pool, agent, supervisor, owners):
     return ids
 
 
+def check_fullest_queue(pool, handler, agent, supervisor):
+    """Each of a page's 100 reports ties ten bags of its own with a later report."""
+    groups = [{**some_luggage(), "tag": "?" * 10, "contents": [f"lot{n}x{k}" for k in range(50)]}
+              for n in range(100)]
+    list(pool.map(lambda bag: must(handler, "POST", "/bags", bag), list(map(bag_of, groups)) * 10))
+    first, later = ([must(agent, "POST", "/reports", {**report_of(each), "description": each})["id"]
+                     for each in groups] for _ in range(2))
+
+    print("With 1,000 bags on a page, each with a rival:")
+    queue = timed(supervisor, f"/matches?limit=100&after={first[0] - 1}")["items"]
+    rivals = [[bag["rival"]["report_id"] for bag in item["bags"]] for item in queue]
+    assert rivals == [[report_id] * 10 for report_id in later]
+
+
 def text(size):
     """Each character here takes 12 bytes of JSON, and 4 of UTF-8."""
     return "".join(chr(0x20000 + rng.randrange(1000)) for _ in range(size))
@@ -247,6 +262,7 @@ def main():
             check_race(pool, supervisor)
             owners = check_backlog(pool, handler, agent, supervisor)
             entry_ids = check_glossary(pool, agent, supervisor, owners)
+            check_fullest_queue(pool, handler, agent, supervisor)
             check_largest_glossary(pool, supervisor, entry_ids)
         check_largest(handler, agent, supervisor)
     finally:
