@@ -476,6 +476,47 @@ test "a shared \"and\" earns nothing in Arabic, and a toe isn't taken for \"to\"
   })
 }
 
+// Checks the total for a report of one item and a bag of another, and whether a search finds it.
+fn check_pair(lost: Str, found: Str, total: Int) {
+  with_server(() => {
+    Staff { handler, agent, supervisor } = hire_staff()
+    _ = (log_bag(handler, described([found])), file_report(agent, described([lost])))
+    review = supervisor.get("/reports/1/matches")
+    expect review.int_at("bags.0.total") == total
+    expect review.text_at("description.contents.0") == lost
+    expect review.text_at("bags.0.description.contents.0") == found
+    for client in [handler, supervisor] {
+      expect ids(search(client, "/bags", lost)).size == if total > 30 { 1 } else { 0 }
+    }
+  })
+}
+
+test "one word matches, and is found, whichever keyboard it was typed on" {
+  (lost, found, total) = each(
+    ("مبخره", "مبخرة", 57),
+    ("مبخرہ", "مبخرة", 57),
+    ("حلوي", "حلوى", 57),
+    ("كرسي", "کرسی", 57),
+    ("RAKI", "rakı", 57),
+    ("smorrebrod", "Smørrebrød", 57),
+    ("Lodz", "Łódź", 57),
+    ("عبايه", "عباية", 31),  // An everyday word.
+    ("عود", "العود", 30),
+  )
+
+  check_pair(lost, found, total)
+}
+
+test "filler is filler on any keyboard" {
+  with_server(() => {
+    Staff { handler, supervisor, .. } = hire_staff()
+    for item in ["فى", "علي"] {
+      expect search(handler, "/bags", item).status() == 400
+      expect search(supervisor, "/bags", item).status() == 400
+    }
+  })
+}
+
 // ## Items
 
 const detailed_saxophone: Str = "Yamaha YAS-280 alto saxophone in its case"
