@@ -91,6 +91,59 @@ test "a character that can't be seen changes no word, unless it's a space" {
   }
 }
 
+// ## Letters that differ by keyboard
+
+const letter_groups: List<Str> = ["ةهہ", "ىيی", "كک", "ıiI", "øoØO", "łlŁL"]
+
+// Returns the text with each of its grouped letters in turn replaced by each letter of that group.
+fn retypings(text: Str) -> List<Text> {
+  letters = text.char_list().map(c => "{c}")
+  var retyped = List<Text>()
+  for at, letter in letters {
+    group = letter_groups.first_where(each => each.contains(letter)) else continue
+    for other in group.chars {
+      retyped.push((letters[..at] + ["{other}"] + letters[at + 1..]).join(""))
+    }
+  }
+
+  retyped
+}
+
+// Rule 19. Scores and searches are proved to go by an item's words alone.
+test "another letter of the same group changes no word, whatever is around it" (
+  before: Thing,
+  after: Thing,
+) {
+  for group in letter_groups {
+    expected = words_of("{before}{group.char_list()[0]}{after}")
+    for letter in group.chars { expect words_of("{before}{letter}{after}") == expected }
+  }
+}
+
+test "another letter of the same group changes no count, filler, everyday word or plural" {
+  listed = count_words.keys() + filler.keys() + singulars_in_s
+  plural = "batteries mangoes shelves knives skis".words().list()
+  for word in listed.map(each => "{each}") + everyday.keys() + plural.map(each => "{each}") {
+    for retyped in retypings(word) {
+      expect (retyped, words_of(retyped)) == (retyped, words_of(word))
+    }
+  }
+
+  for word in retypings("أحذية عباية قميص clothing").flat_map(each => words_of(each)) {
+    expect (word, is_built_in_everyday(word)) == (word, true)
+  }
+}
+
+test "a letter with an accent, or in another form, is in its plain letter's group" {
+  for letter in chars_in("Letter") {
+    for retyped in retypings(unicode.nfkd("{letter}")) {
+      expect (letter, words_of("zz{retyped}zz")) == (letter, words_of("zz{letter}zz"))
+    }
+  }
+}
+
+// ## Filler, plurals and counts
+
 const english_filler: Str =
   "an and for from in my of on ones or pair pairs set sets some the to twos with"
 

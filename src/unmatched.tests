@@ -11,6 +11,8 @@ test "a word is shown as it was first spelled, without case or accents" {
     ("عُـود", "عود"),
     ("ﾊﾞｯｸﾞ", "バッグ"),
     ("가방", "가방"),
+    ("علي مبخرة", "مبخرة"),
+    ("øf Łódź", "łodz"),
   )
 
   expect summary(most_reported([], [[item]], Glossary())) == [(word, item, 1)]
