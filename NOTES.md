@@ -24,6 +24,7 @@ They hold for any glossary, of the words that it leaves.
 16. If I search for an item just as it was typed, and the search isn't refused, its bag or report is found.
 17. A search shows me only rows that the same list shows me without it, and its pages give each row once.
 18. A bag is never shown for my report without a rival, if another report in its own list fits it about as well or better.
+19. Typing another letter of the same group, as README.md lists them, never changes a score, or what a search finds.
 
 ## Other rules
 - The time to fly here is an estimate. A bag can have flown here once three quarters of the longest flight on the way has passed since check-in. If the journey starts here, or never calls here, only check-in counts. A bag that's found at the very moment is a candidate.
@@ -42,7 +43,7 @@ They hold for any glossary, of the words that it leaves.
 - A word of a longer term is still dropped if it's ignored, and still replaced if it's a term by itself.
 - A word that's in an item only as part of a longer term is never the reason for a clue, and nor is the entry's word that replaces it. A longer term's own entry can be, even inside a still longer term.
 - Supervisors share one glossary. An entry keeps its place in the list when it's replaced, and no record is kept of who changed it, or of what it was.
-- An unmatched word counts once for each report. Its spelling, its item and its place in a tie come from where it isn't a term or part of one.
+- An unmatched word counts once for each report, and keeps the letter of a group that was typed. Its spelling, its item and its place in a tie come from where it isn't a term or part of one.
 - A word that a bag has only inside a longer term isn't unmatched, since it still earns points. A bag's "hair dryer" keeps the "hair" of a report's "hair clips" off the list.
 - A search requires nothing that lies wholly inside one of its longer terms, not even another term. So "hair dryer brush" finds all of its entry's terms, whether or not "hair dryer" has an entry. Terms that only overlap are both required.
 - A missing item weighs what its heaviest word does, even if no bag has that word. Rule 6 is about what an item earns, and not about its bag's place.

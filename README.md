@@ -80,6 +80,8 @@ A word **weighs** up to 30, by how few held bags have it: about 1 if half do, 5 
 
 No program can tell how rare a phrase is, so **an item is only as unusual as its rarest shared word.** A reported "Samsung phone" earns as much for a "Samsung television" as for a "phone", if those two words are as rare.
 
+Wherever words are compared, including in the built-in lists, each of these **groups** is one letter: ة, ه and ہ; ى, ي and ی; ك and ک; ı and i; ø and o; ł and l.
+
 A **count** earns nothing, costs nothing when the bag lacks it, and doesn't affect rarity or the choice of a question. An item's first word is a count if it's all digits, Western or Arabic. So are these, anywhere in an item: the words one to twelve, dozen, few, several, many and assorted. A number later in an item, as in "iPhone 14", and a word such as "35mm", keep their weight. A single Western digit has none, wherever it is. Items are still shown as typed.
 
 These **shades** are everyday words, as blue is, and so get about 1 point on a small shelf: navy, beige, maroon, purple, teal, orange, patterned, dark and light. Gold, silver and olive are also things, and keep their weight.

@@ -12,23 +12,24 @@ pub type Items = List<Item> where it.size <= 50, "must have at most 50 items"
 
 // ## Words
 
-// These are written as `fold` leaves them. They aren't stemmed, or "toe" would be taken for "to".
-const filler = Set.of(split("""
+// These aren't stemmed, or "toe" would be taken for "to".
+const filler = Set.of(split(fold("""
   an and for from in my of on ones or pair pairs set sets some the to twos with
   الى او بعض زوج طقم على في مع من و
-  """))
+  """)))
 
 // Returns the words of an item, without case, accents, plural endings, filler or counts.
 // The table `reserved_term` has these for each of the glossary's terms, so a change here can make
 // it stale.
 pub fn words_of(item: Str) -> List<Text> { compared_words(split(fold(item))) }
 
-// Returns the same words, with the endings that they were typed with.
+// Returns the same words, with the letters and endings that they were typed with.
 pub fn spellings_of(item: Str) -> List<Text> {
-  folded = fold(item)
+  (folded, plain) = (fold(item), without_case_or_accents(item, c => c))
+  typed = split(plain)
   var spellings = List<Text>()
   for at, word in split(folded) {
-    if compared_form(word, is_first: at == 0) is not none { spellings.push(unicode.nfc(word)) }
+    if compared_form(word, is_first: at == 0) is not none { spellings.push(unicode.nfc(typed[at])) }
   }
 
   spellings
@@ -87,12 +88,26 @@ spec fn is_mentioned_before(items: [List<Text>], at: Int, word: Text) -> Bool {
 
 fn stems(text: Str) -> List<Text> { split(fold(text)).map(word => stem(word)) }
 
-fn fold(text: Str) -> Text {
+fn fold(text: Str) -> Text { without_case_or_accents(text, c => usual_letter(c)) }
+
+// Keyboards differ in which letter of each group they offer. The code points are spelled out, since
+// some of the Arabic ones look the same.
+table usual_letter(c: Char) -> Char {
+  '\u{629}' or '\u{6c1}' => '\u{647}'  // Teh marbuta and Urdu's heh are heh.
+  '\u{649}' or '\u{6cc}' => '\u{64a}'  // Alef maksura and Persian yeh are yeh.
+  '\u{6a9}'              => '\u{643}'  // Persian kaf is kaf.
+  'ı'                    => 'i'
+  'ø'                    => 'o'
+  'ł'                    => 'l'
+  else                   => c
+}
+
+fn without_case_or_accents(text: Str, respell: fn(Char) -> Char) -> Text {
   if text.is_ascii() { return text.lower_ascii() }
 
   var plain = ""
   for c in unicode.fold_full(unicode.nfkd(without_symbols(text))).chars {
-    if not is_optional(c) { plain.push_char(c) }
+    if not is_optional(c) { plain.push_char(respell(c)) }
   }
 
   plain
