@@ -517,6 +517,49 @@ test "filler is filler on any keyboard" {
   })
 }
 
+test "skis aren't a sky blue shirt, in matches, searches, unmatched words or the glossary" {
+  with_server(() => {
+    Staff { handler, agent, supervisor } = hire_staff()
+    a = log_bag(handler, described(["sky blue shirt"]))
+    path = "/reports/{file_report(agent, described(["skis"]))}/matches"
+    expect unmatched_words(supervisor) == [`{"word":"skis","item":"skis","reports":1}`]
+
+    b = log_bag(handler, described(["skis"], "navy"))
+    expect ranking(supervisor.get(path)) == [(b, 49, false), (a, 30, false)]
+    expect supervisor.get(path).json_at("question") == "null"
+    for client in [handler, supervisor] {
+      expect ids(search(client, "/bags", "skis")) == [b]
+      expect ids(search(client, "/bags", "sky")) == [a]
+    }
+
+    for body in [entry("ignored", ["sky"]), entry("same", ["skis"])] {
+      _ = add_entry(supervisor, body)
+    }
+
+    expect ranking(supervisor.get(path)) == [(b, 49, false), (a, 30, false)]
+  })
+}
+
+test "a short word in i or o isn't taken for another, and plurals still meet" {
+  (lost, found, total) = each(
+    ("silk ties", "TI-84 calculator", 30),
+    ("aloe vera gel", "Alo leggings", 30),
+    ("Raspberry Pi", "apple pie", 30),
+    ("Jo Malone candle", "Trader Joe's cookies", 30),
+    ("ski", "skis", 57),
+    ("sky", "skies", 57),
+    ("tie", "ties", 57),
+    ("pie", "pies", 57),
+    ("aloe", "aloes", 57),
+    ("duo", "duos", 57),
+    ("chilli", "chillies", 57),
+    ("mango", "mangoes", 57),
+    ("Sony", "Soni", 57),  // This is README.md's limit.
+  )
+
+  check_pair(lost, found, total)
+}
+
 // ## Items
 
 const detailed_saxophone: Str = "Yamaha YAS-280 alto saxophone in its case"
