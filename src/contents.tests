@@ -18,6 +18,7 @@ test "two ways of writing one thing have the same words" {
     ("thermos", "thermoses"),
     ("canvas", "canvases"),
     ("bus", "buses"),
+    ("iris", "irises"),
     ("ice axe", "ice axes"),
     ("tea leaf", "tea leaves"),
     ("shelf", "shelves"),
@@ -189,6 +190,33 @@ test "a noun meets its regular plurals, however it ends" {
       expect (plural, words_of(plural)) == (plural, words_of("bl{ending}"))
     }
   }
+}
+
+// Returns the spellings that have each reading, of all those that have up to three letters and then
+// an ending that a plural might.
+fn spellings_by_reading() -> Map<List<Text>, Set<Text>> {
+  var spellings = Map<List<Text>, Set<Text>>()
+  for start in short_words() {
+    for ending in ["", "s", "e", "es", "y", "ys", "ies", "ses"] {
+      spellings.get_or_insert(words_of(start + ending), Set()).add(start + ending)
+    }
+  }
+
+  spellings
+}
+
+test "a word of two or three letters in i or o meets only itself, with or without an s" {
+  spellings = spellings_by_reading()
+  for word in short_words().filter(each => each.size > 1 and each.bytes.last() is some('i' | 'o')) {
+    if words_of(word).is_empty() { continue }                      // It's a count or filler.
+    plural = if word == "iri" { ["irises"] } else { List<Str>() }  // An iris keeps its plural.
+    expect spellings.get(words_of(word)) == Set.of([word, "{word}s"] + plural.map(each => "{each}"))
+  }
+}
+
+test "a short word is measured in letters, however many bytes they take" {
+  expect words_of("đæi") != words_of("đæy") and words_of("đæo") != words_of("đæoe")
+  expect words_of("đæði") == words_of("đæðy")
 }
 
 test "no count word is compared, wherever it stands" {
