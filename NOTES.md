@@ -33,6 +33,7 @@ They hold for any glossary, of the words that it leaves.
 - A report has 1 to 12 flights. Each leaves from where the last landed, and no earlier. The first doesn't leave before check-in, and the last lands within a year of it.
 - A word ends at a space, a punctuation mark or a symbol such as ™. It counts once in a description.
 - Words are compared without case, accents, Arabic and Hebrew vowel marks, Hindi's dot below a letter, invisible characters, regular English plural endings, English and Arabic filler such as "of" and "and", or single ASCII letters and digits. Other marks, such as the vowels of Indian scripts and Thai, are part of the spelling.
+- For the rule on short words in i or o, a digit counts as a letter. "Iris" still meets "irises", though it could be read as "iri" with an s.
 - Irregular plurals such as "mice" aren't known. Of nouns that end in one s, only a few such as "lens" and "thermos" meet their plurals.
 - Only the first group of digits is a count, as in "1,000" or "12-string guitar". "Dozens" is a count, but other plurals of count words aren't, as in "TENS unit". Arabic digits include their Persian and Urdu forms.
 - A single Western digit isn't compared, even where it names a model.

@@ -82,6 +82,8 @@ No program can tell how rare a phrase is, so **an item is only as unusual as its
 
 Wherever words are compared, including in the built-in lists, each of these **groups** is one letter: ة, ه and ہ; ى, ي and ی; ك and ک; ı and i; ø and o; ł and l.
 
+A word meets its regular English plurals. But one of two or three letters that ends in i or o meets only itself, with or without a final s, so "skis" isn't "sky" and "Alo" isn't "aloe".
+
 A **count** earns nothing, costs nothing when the bag lacks it, and doesn't affect rarity or the choice of a question. An item's first word is a count if it's all digits, Western or Arabic. So are these, anywhere in an item: the words one to twelve, dozen, few, several, many and assorted. A number later in an item, as in "iPhone 14", and a word such as "35mm", keep their weight. A single Western digit has none, wherever it is. Items are still shown as typed.
 
 These **shades** are everyday words, as blue is, and so get about 1 point on a small shelf: navy, beige, maroon, purple, teal, orange, patterned, dark and light. Gold, silver and olive are also things, and keep their weight.
@@ -134,6 +136,7 @@ Terms are sought among an item's words before any entry applies. They may overla
 ## Limits
 
 - **The time to fly here is an estimate.** It goes by the passenger's longest flight, since the service doesn't know where airports are. So a bag that's found here a minute after check-in at London for New York is offered. So is one that's found 5 h 20 after check-in at New York, by way of London. And one that was sent straight here from Muscat, while its owner came by Istanbul, is ruled out if it's found within about four hours, even with a whole tag.
+- **No simple rule knows every plural.** Longer words that differ only in a final y, i or ie, or in o or oe, are taken for one, so "Sony" matches "Soni". So are "tie" and "Ty". "Go" misses "goes", and "mouse" misses "mice". The glossary can join two words, but can't part them.
 - **A single Western digit isn't compared.** "PlayStation 5" ties with "PlayStation 4", and the question asks for a photo.
 - **The built-in lists of counts, filler and everyday words are short.** On a small shelf, one shared word that isn't on them makes like-looking bags a strong match. That includes "2x", "x2", "pcs", "his", the "000" of "1,000", the 12 of "10-12", and everyday words and filler in languages such as Hindi. The glossary can ignore them, or make them everyday.
 - **A longer term's own words keep their weight,** even in an `everyday` entry. To make "hair dryer" ordinary, "hair" and "dryer" need everyday entries too.

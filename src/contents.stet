@@ -12,7 +12,7 @@ pub type Items = List<Item> where it.size <= 50, "must have at most 50 items"
 
 // ## Words
 
-// These aren't stemmed, or "toe" would be taken for "to".
+// These aren't stemmed, or "ORS" would be taken for "or".
 const filler = Set.of(split(fold("""
   an and for from in my of on ones or pair pairs set sets some the to twos with
   الى او بعض زوج طقم على في مع من و
@@ -203,7 +203,15 @@ fn stem(word: Str) -> Text {
   base = without_final_s(word)
   if base.bytes.last() is some(last) and not last_letters.has(last) { return base }
   for (ending, replacement) in endings {
-    if base.strip_suffix(ending) is some(start) { return start + replacement }
+    start = base.strip_suffix(ending) else continue
+
+    // A word of two or three letters in i or o is its own stem, and mustn't be another word's too.
+    // So "sky" and "skies" are "sky" and not "ski", and "aloe" isn't "alo".
+    if replacement is "i" | "o" and 1 <= start.char_count() <= 2 {
+      return start + if replacement == "i" { "y" } else { "oe" }
+    }
+
+    return start + replacement
   }
 
   base

@@ -170,12 +170,12 @@ test "no word is left out, unless it's one letter, a count or filler" {
 }
 
 // The plurals that English's spelling rules allow for a noun. One that ends in a single s looks
-// like a plural itself, so no rule covers it.
+// like a plural itself, so no rule covers it. A short one in o only takes an s.
 fn plurals(noun: Str) -> List<Text> {
   if ["ss", "x", "zz", "sh", "ch"].any(end => noun.ends_with(end)) { return ["{noun}es"] }
   if noun.ends_with("s") { return [] }
   if noun.ends_with("z") { return ["{noun}es", "{noun}zes"] }
-  if noun.ends_with("o") { return ["{noun}s", "{noun}es"] }
+  if noun.ends_with("o") and noun.size > 3 { return ["{noun}s", "{noun}es"] }
   if noun.strip_suffix("y") is some(start) { return ["{noun}s", "{start}ies"] }
   if ["lf", "rf", "af", "ief", "oof", "nife", "wife"].any(end => noun.ends_with(end)) {
     return ["{noun}s", "{noun.trim_suffix("e").trim_suffix("f")}ves"]
