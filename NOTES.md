@@ -43,7 +43,7 @@ They hold for any glossary, of the words that it leaves.
 - A glossary's terms are sought among an item's words before any entry applies. So counts and filler don't break up a longer term, but an ignored word does, unless it's one of that term's own words.
 - A word of a longer term is still dropped if it's ignored, and still replaced if it's a term by itself.
 - A word that's in an item only as part of a longer term is never the reason for a clue, and nor is the entry's word that replaces it. A longer term's own entry can be, even inside a still longer term.
-- Supervisors share one glossary. An entry keeps its place in the list when it's replaced, and no record is kept of who changed it, or of what it was.
+- Supervisors share one glossary. An entry keeps its place in the list when it's replaced, and that place says which of two is the newer. No record is kept of who changed it, or of what it was.
 - An unmatched word counts once for each report, and keeps the letter of a group that was typed. Its spelling, its item and its place in a tie come from where it isn't a term or part of one.
 - A word that a bag has only inside a longer term isn't unmatched, since it still earns points. A bag's "hair dryer" keeps the "hair" of a report's "hair clips" off the list.
 - A search requires nothing that lies wholly inside one of its longer terms, not even another term. So "hair dryer brush" finds all of its entry's terms, whether or not "hair dryer" has an entry. Terms that only overlap are both required.

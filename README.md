@@ -110,6 +110,8 @@ Supervisors keep one glossary, of up to 2,000 entries such as this:
 
 An entry has 1 to 20 terms of up to 80 characters. Each is read into words as an item is, and must give one to four, or exactly one if it's ignored. Anything else gets 400. A term that reads the same as another entry's gets 409, and so does a 2,001st entry. A change applies from the next request, on every copy of the server, and to old bags and reports too. Items are still shown as typed.
 
+**A new build may take saved terms out,** if it reads words differently, as the one that brought in the groups of letters does. Each copy reads the saved terms again as it starts. If two entries then have a term that reads the same, it's taken out of the newer. So is any term that's left with no words, and an entry with no terms left goes. That can't be undone, and the log names each entry. If a copy of the older build saves an entry after that, restart a new copy.
+
 **An entry applies everywhere,** since no program can tell what a word means in its place. Listing "tablet" with "iPad" also catches medicine.
 
 Terms are sought among an item's words before any entry applies. They may overlap, and all apply.

@@ -19,4 +19,5 @@ limits src/main.stet
 
   // An entry is only saved along with its terms' readings, in this module.
   only src/entries may use src/access.entries, src/access.reserved_terms
+  only src/entries may use src/access.all_entries, src/access.all_reserved_terms
   nobody may use db.unchecked

@@ -152,11 +152,17 @@ pub fn rejections(_: Supervisor) -> sql.Writable<Rejections, sql.Everyone> { Rej
 pub type Entries {}
 Entries is tables.Shared { name = "glossary_entry" }
 
-pub fn entries(_: Supervisor) -> sql.Writable<Entries, sql.Everyone> { Entries.rows() }
+// This and `all_reserved_terms` are for startup, when there's no caller. main.stet's claims keep
+// any request but a supervisor's from them.
+pub fn all_entries() -> sql.Writable<Entries, sql.Everyone> { Entries.rows() }
+
+pub fn entries(_: Supervisor) -> sql.Writable<Entries, sql.Everyone> { all_entries() }
 
 pub type ReservedTerms {}
 ReservedTerms is tables.Shared { name = "reserved_term" }
 
+pub fn all_reserved_terms() -> sql.Writable<ReservedTerms, sql.Everyone> { ReservedTerms.rows() }
+
 pub fn reserved_terms(_: Supervisor) -> sql.Writable<ReservedTerms, sql.Everyone> {
-  ReservedTerms.rows()
+  all_reserved_terms()
 }

@@ -19,8 +19,8 @@ const filler = Set.of(split(fold("""
   """)))
 
 // Returns the words of an item, without case, accents, plural endings, filler or counts.
-// The table `reserved_term` has these for each of the glossary's terms, so a change here can make
-// it stale.
+// The table `reserved_term` has these for each of the glossary's terms, so a change here can take
+// terms out of the saved glossary (see `entries.reread_saved`).
 pub fn words_of(item: Str) -> List<Text> { compared_words(split(fold(item))) }
 
 // Returns the same words, with the letters and endings that they were typed with.

@@ -160,8 +160,8 @@ pub Migrations is db.Schema {
         """,
     ).ignorable(),
 
-    // A reading is a term's words, and its key keeps two entries from having the same one. Only
-    // writes use it, so a build that reads words differently has to fill `reserved_term` again.
+    // A reading is a term's words, and its key keeps two entries from having the same one. Each
+    // build fills `reserved_term` again as it starts, if it reads any saved term differently.
     // An older build matches as if the glossary were empty.
     db.step(
       "create_glossary",
@@ -182,5 +182,9 @@ pub Migrations is db.Schema {
       "(select count(*) from glossary_entry) <= 2000",
       message: "the glossary already has 2,000 entries",
     ).ignorable(),
+
+    // This only marks a change in how words are read. An older build would take entries for "ski"
+    // and "sky" as one, and go by readings that it didn't make.
+    db.step("reread_letters_and_short_words", "select 1 as reread_letters_and_short_words"),
   ]
 }

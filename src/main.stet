@@ -57,8 +57,8 @@ claim before access.releases(_) inside http.run_route { caller_is(:supervisor) }
 claim before access.rejections(_) inside http.run_route { caller_is(:supervisor) }
 
 // The same goes for the glossary.
-claim before access.entries(_) inside http.run_route { caller_is(:supervisor) }
-claim before access.reserved_terms(_) inside http.run_route { caller_is(:supervisor) }
+claim before access.all_entries() inside http.run_route { caller_is(:supervisor) }
+claim before access.all_reserved_terms() inside http.run_route { caller_is(:supervisor) }
 
 // There's no other way to those tables.
 claim never uses tables.Shared.whole
@@ -68,8 +68,8 @@ claim never uses tables.Shared.rows except [
   access.all_reports,
   access.releases,
   access.rejections,
-  access.entries,
-  access.reserved_terms,
+  access.all_entries,
+  access.all_reserved_terms,
 ]
 
 // Scores and questions aren't saved, and are only worked out in a supervisor's request.
@@ -137,6 +137,7 @@ fn main() {
   // handler has checked is still true when it commits.
   var opened = db.open_from_settings(db.all_serializable())
   opened.migrate<database.Migrations>()
+  with Db = opened { entries.reread_saved() }
 
   // Up to four cores serve requests. They share what's created above, and the database's
   // connections. Each has its own copy of anything that's created inside this call

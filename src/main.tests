@@ -843,6 +843,81 @@ test "the glossary takes a 2,000th entry and no more, even when requests race" {
   })
 }
 
+// Starts on a glossary with the readings that the build before the groups of letters saved.
+fn with_older_glossary(autostart: Bool, scene: fn()) {
+  saved: Sql = """
+    insert into glossary_entry (kind, terms) values
+      ('same', array['مبخرة', 'censer']),
+      ('same', array['مبخره', 'burner']),
+      ('ignored', array['علي']),
+      ('same', array['skis'])
+    """
+
+  readings: Sql = """
+    insert into reserved_term (reading, entry_id) values
+      ('مبخرة', 1), ('censer', 1), ('مبخره', 2), ('burner', 2), ('علي', 3), ('ski', 4)
+    """
+
+  older = database.Migrations.steps[..21]  // Those before "reread_letters_and_short_words".
+  test_db.run(main, older, autostart, inserts: [saved, readings], scene)
+}
+
+test "saved terms that now clash or have no words go, and new ones meet the new readings" {
+  with_older_glossary(autostart: true, () => {
+    supervisor = stock([["censer"]], ["مبخره"])
+    expect supervisor.get("/glossary").json_at("items")
+      == `[{"id":1,"kind":"same","terms":["مبخرة","censer"]},`
+        + `{"id":2,"kind":"same","terms":["burner"]},{"id":4,"kind":"same","terms":["skis"]}]`
+    expect totals(supervisor, "bags") == [57]
+    for term in ["مبخره", "ski", "burners"] {
+      expect supervisor.post("/glossary", entry("same", [term])).status() == 409
+    }
+
+    _ = add_entry(supervisor, entry("same", ["sky"]))
+    listed = supervisor.get("/glossary").body
+    scenarios.kill()
+    scenarios.start([])
+    expect supervisor.get("/glossary").body == listed
+
+    // The reading is the older entry's, and goes with it.
+    expect supervisor.delete("/glossary/1").status() == 204
+    _ = add_entry(supervisor, entry("same", ["مبخره"]))
+  })
+}
+
+fn reserved_terms() -> Text {
+  rows = test_db.rows("select entry_id || ' ' || reading from reserved_term order by 1")
+  rows.filter_map(row => row[0]).join(", ")
+}
+
+test "whatever fails as an older glossary is read again, each term that's left is reserved" {
+  set_time_limit(5m)
+  with_older_glossary(autostart: false, () => {
+    simulate(() => {
+      scenarios.start([])
+      scenarios.wait(1s)
+    })
+
+    // The server rightly stops if it's refused its port, so this asks the database.
+    expect scenarios.becomes_true(
+      1m,
+      () => reserved_terms() == "1 censer, 1 مبخره, 2 burner, 4 ski",
+    )
+    expect test_db.rows("select terms::text from glossary_entry order by id")
+      == [[some(`{مبخرة,censer}`)], [some(`{burner}`)], [some(`{skis}`)]]
+  })
+}
+
+test "several copies can read an older glossary again at the same time" {
+  with_older_glossary(autostart: false, () => {
+    with db.Pool = db.new_pool(), db.Db = test_db.of_scene() {
+      _ = tasks.map_index(4, _ => entries.reread_saved())
+    }
+
+    expect reserved_terms() == "1 censer, 1 مبخره, 2 burner, 4 ski"
+  })
+}
+
 // ## Matching by the glossary
 // As before, looks give 30 points. Bags and reports are entered before the entries.
 
