@@ -1,5 +1,7 @@
+import ./looks { Color, Shape }
 import ./luggage { Description }
 import ./samples { bag, described, entry, report }
+import ./tags { Tag }
 
 // The shelf has the two bags, and 30 more with a laptop each.
 fn rarity_with(bags: [Description]) -> Rarity {
@@ -93,4 +95,136 @@ fn details(description: Description, about: Topic) -> List<Text> {
     :shape => [description.shape.name]
     :photo => []
   }
+}
+
+// ## Against a plain model
+
+// On the shelf below, these are either side of the weight that makes a word unusual.
+table Word | weight: Int {
+  oud      | 30
+  drone    | 21
+  laptop   | 5
+  date     | 4
+  blue     | 2
+}
+
+fn sample_rarity() -> Rarity {
+  var rarity = Rarity()
+  holders: List<(Text, Int)> = [("oud", 1), ("drone", 3), ("laptop", 45), ("date", 60)]
+  for n in 0..100 {
+    rarity.count_bag(Set.of(holders.filter(each => n < each.1).map(each => each.0)))
+  }
+
+  expect Word.all.all(word => rarity.weight(word.name) == word.weight)
+  rarity
+}
+
+type Phrase = List<Word> where 1 <= it.size <= 3
+type Phrases = List<Phrase> where it.size <= 3
+
+table Reading | tag: Tag {
+  nothing     | "??????????"
+  first       | "0?????????"
+  last        | "?????????6"
+  both        | "0????????6"
+  other       | "?????????7"
+}
+
+data Sketch { items: Phrases, reading: Reading, is_navy: Bool, is_box: Bool }
+
+fn text_of(item: Phrase) -> contents.Item {
+  contents.Item.of(item.map(word => word.name).join(" ")) else panic("too long for an item")
+}
+
+fn Sketch.description(self) -> Description {
+  (color, shape) =
+    (if @is_navy { Color.navy } else { :black }, if @is_box { Shape.box } else { :trunk })
+  described(@items.map(item => text_of(item)), color, shape, @reading.tag)
+}
+
+fn Sketch.has(self, word: Word) -> Bool { @items.any(item => item.has(word)) }
+
+// The clue from the first of a bag's items that has the heaviest of the words that `counts`.
+fn plain_clue(id: Int, found: Sketch, counts: fn(Phrase, Word) -> Bool) -> List<Text> {
+  for word in Word.all {
+    for item in found.items {
+      if item.has(word) and counts(item, word) { return ["{id} {text_of(item)}"] }
+    }
+  }
+
+  []
+}
+
+// The clue from an unusual word that none of `others` or `reports` has.
+fn unusual_clue(
+  id: Int,
+  found: Sketch,
+  others: [Sketch],
+  reports: [Sketch],
+  partly: Bool,
+) -> List<Text> {
+  plain_clue(id, found, (item, word) => {
+    is_partly_named = item.any(own => own.weight >= 5 and reports.any(lost => lost.has(own)))
+    word.weight >= 5
+      and is_partly_named == partly
+      and not (others + reports).any(each => each.has(word))
+  })
+}
+
+// The clue from a tag that has a digit which none of the others has in that place.
+fn tag_clue(id: Int, found: Sketch, others: [Sketch]) -> List<Text> {
+  tag = found.reading.tag
+  for at in 0..10 {
+    if tag[at] != '?' and others.all(each => each.reading.tag[at] != tag[at]) {
+      return ["{id} {tag}"]
+    }
+  }
+
+  []
+}
+
+fn first_with_clues(steps: [(Str, List<Text>)]) -> Text {
+  (topic, clues) = steps.first_where(step => not step.1.is_empty()) else return "photo: "
+  "{topic}: {clues.join(", ")}"
+}
+
+test "the question between two bags agrees with a plain model" (
+  lost: Sketch,
+  a: Sketch,
+  b: Sketch,
+) {
+  (first, second) = (a.description(), b.description())
+  colors: List<Text> = ["1 {first.color.name}", "2 {second.color.name}"]
+  shapes: List<Text> = ["1 {first.shape.name}", "2 {second.shape.name}"]
+  expected = first_with_clues([
+    ("contents", unusual_clue(1, a, [b], [lost], false) + unusual_clue(2, b, [a], [lost], false)),
+    ("tag", tag_clue(1, a, [b, lost]) + tag_clue(2, b, [a, lost])),
+    ("contents", unusual_clue(1, a, [b], [lost], true) + unusual_clue(2, b, [a], [lost], true)),
+    ("color", colors.filter(_ => a.is_navy != b.is_navy)),
+    ("shape", shapes.filter(_ => a.is_box != b.is_box)),
+    (
+      "contents",
+      plain_clue(1, a, (_, w) => not b.has(w)) + plain_clue(2, b, (_, w) => not a.has(w)),
+    ),
+  ])
+
+  told = report(1, lost.description())
+  asked = between_bags(told, bag(1, first), bag(2, second), Glossary(), sample_rarity())
+  expect summary(asked) == expected
+}
+
+test "the question between two reports agrees with a plain model" (
+  found: Sketch,
+  a: Sketch,
+  b: Sketch,
+) {
+  expected = first_with_clues([
+    ("contents", unusual_clue(7, found, [], [a, b], false)),
+    ("tag", (tag_clue(7, found, [a]) + tag_clue(7, found, [b])).first_items(1).map(each => each)),
+    ("contents", unusual_clue(7, found, [], [a, b], true)),
+  ])
+
+  (first, second) = (report(1, a.description()), report(2, b.description()))
+  asked = between_reports(bag(7, found.description()), first, second, Glossary(), sample_rarity())
+  expect summary(asked) == expected
 }

@@ -117,6 +117,19 @@ pub spec fn shows_all_rivals(pool: Pool, report_at: Int, shown: [Ranked]) -> Boo
   }
 }
 
+// Rule 20: if more of the passenger's digits could tell the best bag from a close one that's
+// listed, there's a question, and it isn't for a photo.
+pub spec fn asks_for_no_needless_photo(told: Tag, shown: [Ranked], asked: Question?) -> Bool {
+  every at in 1..shown.size {
+    (best, other) = (shown[0].description.tag, shown[at].description.tag)
+    if tags.is_whole_match(told, best) == tags.is_whole_match(told, other)
+        and shown[at].total >= shown[0].total - 10
+        and tags.receipt_would_tell(told, best, other) {
+      asked is some(question) and question.about != :photo
+    }
+  }
+}
+
 pub fn of_report(pool: Pool, report_at: Size) -> ReportReview {
   claim result.report_id == pool.reports[report_at].id
   claim offers_only_possible(pool, report_at, result.bags)
@@ -124,6 +137,7 @@ pub fn of_report(pool: Pool, report_at: Size) -> ReportReview {
 
   spec tag = pool.reports[report_at].description.tag
   claim has_whole_tags_first(result.bags, tag)
+  claim asks_for_no_needless_photo(tag, result.bags, result.question)
   claim every bag_at, bag in pool.bags {
     if pool.allows(report_at, bag_at) {
       is_shown_or_outranked(result.bags, tag, bag.id, pool.standing(report_at, bag_at))
@@ -138,6 +152,7 @@ fn review(pool: Pool, report: Report, matches: [Match]) -> ReportReview {
   proved require every each in matches { pool.scores(each) and each.candidate.report == report }
   claim result.report_id == report.id and result.bags.size == matches.size
   claim has_whole_tags_first(result.bags, report.description.tag)
+  claim asks_for_no_needless_photo(report.description.tag, result.bags, result.question)
   claim every at, shown in result.bags {
     shown.id == matches[at].candidate.bag.id
       and shown.description == matches[at].candidate.bag.description
@@ -250,6 +265,7 @@ pub spec fn is_sound(pool: Pool, item: ReportReview) -> Bool {
       and offers_only_possible(pool, report_at, item.bags)
       and shows_all_rivals(pool, report_at, item.bags)
       and has_whole_tags_first(item.bags, report.description.tag)
+      and asks_for_no_needless_photo(report.description.tag, item.bags, item.question)
   }
 }
 

@@ -181,3 +181,32 @@ test "each bag has the rival that the report would have if it were the only bag 
     }
   }
 }
+
+// ## Questions
+
+// There are few ways to differ, so that many pairs of bags would get the photo question.
+data Twin { has_drone: Bool, is_navy: Bool, has_digit: Bool }
+type Twins = List<Twin> where it.size <= 14
+
+test "the question is the first that isn't for a photo, of the best bag and each close one" (
+  shelf: Twins,
+) {
+  bags = List.filled_by(shelf.size, id => {
+    var found = described(["violin"])
+    if shelf[id].has_drone { found.contents.push("drone") }
+    if shelf[id].is_navy { found.color = :navy }
+    if shelf[id].has_digit { found.tag = "?????????6" }
+    bag(id, found)
+  })
+
+  lost = report(1, described(["violin"], each(Color.black, :blue), tag: each(Legible.all).tag))
+  pool = Pool(bags, [lost], [])
+  for item in [of_report(pool, 0)] + queue(pool, -1, 20, 20).items {
+    best = item.bags.first() else continue
+    asked = item.bags[1..].filter(each => each.total >= best.total - 10).map(each => {
+      questions.between_bags(lost, bags[best.id], bags[each.id], pool.glossary, pool.rarity)
+    })
+
+    expect item.question == (asked.first_where(each => each.about != :photo) else asked.first())
+  }
+}

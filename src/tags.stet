@@ -33,6 +33,11 @@ pub spec fn is_whole_match(a: Tag, b: Tag) -> Bool {
   every at in 0..10 { '0' <= a[at] <= '9' and a[at] == b[at] }
 }
 
+// The passenger hasn't given some digit, and the two bags' tags aren't alike in that place.
+pub spec fn receipt_would_tell(told: Tag, a: Tag, b: Tag) -> Bool {
+  any at in 0..10 { told[at] == '?' and a[at] != b[at] }
+}
+
 // Returns whether these could be two readings of one tag.
 pub fn agree(a: Tag, b: Tag) -> Bool {
   claim result == digits_agree(a, b)
