@@ -25,6 +25,7 @@ They hold for any glossary, of the words that it leaves.
 17. A search shows me only rows that the same list shows me without it, and its pages give each row once.
 18. A bag is never shown for my report without a rival, if another report in its own list fits it about as well or better.
 19. Typing another letter of the same group, as README.md lists them, never changes a score, or what a search finds.
+20. The question between my bags is never for a photo, if digits that my report lacks could tell the best from a close one that's listed.
 
 ## Other rules
 - The time to fly here is an estimate. A bag can have flown here once three quarters of the longest flight on the way has passed since check-in. If the journey starts here, or never calls here, only check-in counts. A bag that's found at the very moment is a candidate.
@@ -53,7 +54,10 @@ They hold for any glossary, of the words that it leaves.
 - Rarity is counted as if there were 400 more bags, half of which hold each everyday word, such as "socks" or "blue". So socks aren't rare on a nearly empty shelf.
 - Of two matches with one total, if both or neither have the whole tag, the one whose shared words weigh more comes first. If that ties too, it's the bag or report that was entered first.
 - A whole tag moves a bag to the top of its report's entry in the queue. The reports there are still oldest first.
-- Between two bags, the question is about the first of these that differs: an unusual item that the passenger hasn't named, the tag, the color, the shape, or any item. Between two reports, it's an unusual item that neither has named, or else the tag. Failing all that, it asks for a photo.
+- Between two bags, the question is about the first of these that differs: an unusual item that the passenger hasn't named, the tag, an unusual item that's partly named, the color, the shape, or any item. Between two reports, it's an unusual item that neither has named, the tag, or an unusual item that's partly named. Failing all that, it asks for a photo.
+- Between two bags, the tag differs if either has a readable digit that neither the report nor the other bag has in that place. Each such bag's tag is a clue.
+- An item is partly named if it shares a word that weighs 5 or more with the report, or with either of two reports. That includes a word that's there only as part of a longer term.
+- If a report's first two bags would get the photo question, the best is tried against each later listed bag that's close to it, in order. The first question that isn't for a photo is given. A bag's own list only compares its first two reports.
 - A supervisor may release a weak match, but not one that's ruled out or rejected. A rejection outlasts corrections to the bag and the report, until it's undone.
 - Releasing, disposing and withdrawing are final, and the bag or report can't be corrected afterward.
 - No bag, report or release is ever deleted, so a passenger's data is kept for good.

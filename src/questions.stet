@@ -38,15 +38,21 @@ pub fn between_bags(
   glossary: Glossary,
   rarity: Rarity,
 ) -> Question {
-  mentioned = glossary.words_of_all(report.description.contents)
-  unmentioned = items_in_only_one(a, b, mentioned, telling_weight, glossary, rarity)
-  if not unmentioned.is_empty() { return question(:contents, unmentioned) }
-
-  (first, second) = (a.description, b.description)
-  if not tags.agree(first.tag, second.tag) {
-    return question(:tag, [clue(a, first.tag), clue(b, second.tag)])
+  claim if tags.receipt_would_tell(report.description.tag, a.description.tag, b.description.tag) {
+    result.about != :photo
   }
 
+  mentioned = glossary.words_of_all(report.description.contents)
+  unnamed = items_in_only_one(a, b, mentioned, mentioned, telling_weight, glossary, rarity)
+  if not unnamed.is_empty() { return question(:contents, unnamed) }
+
+  digits = tag_clue(a, report, b) + tag_clue(b, report, a)
+  if not digits.is_empty() { return question(:tag, digits) }
+
+  partly_named = items_in_only_one(a, b, mentioned, Set(), telling_weight, glossary, rarity)
+  if not partly_named.is_empty() { return question(:contents, partly_named) }
+
+  (first, second) = (a.description, b.description)
   if first.color != second.color {
     return question(:color, [clue(a, first.color.name), clue(b, second.color.name)])
   }
@@ -55,7 +61,7 @@ pub fn between_bags(
     return question(:shape, [clue(a, first.shape.name), clue(b, second.shape.name)])
   }
 
-  others = items_in_only_one(a, b, Set(), 0, glossary, rarity)
+  others = items_in_only_one(a, b, Set(), Set(), 0, glossary, rarity)
   question(if others.is_empty() { :photo } else { :contents }, others)
 }
 
@@ -70,7 +76,7 @@ pub fn between_reports(
 ) -> Question {
   mentioned = glossary.words_of_all(a.description.contents)
     .union(glossary.words_of_all(b.description.contents))
-  if rarest_item(bag, mentioned, telling_weight, glossary, rarity) is some(item) {
+  if rarest_item(bag, mentioned, mentioned, telling_weight, glossary, rarity) is some(item) {
     return question(:contents, [item])
   }
 
@@ -79,7 +85,18 @@ pub fn between_reports(
     return question(:tag, [clue(bag, tag)])
   }
 
+  if rarest_item(bag, mentioned, Set(), telling_weight, glossary, rarity) is some(item) {
+    return question(:contents, [item])
+  }
+
   question(:photo, [])
+}
+
+// Returns the bag's tag, if it has a digit that neither the report nor the other bag has.
+fn tag_clue(bag: Bag, report: Report, other: Bag) -> List<Clue> {
+  tag = bag.description.tag
+  is_telling = tags.has_digit_of_its_own(tag, report.description.tag, other.description.tag)
+  if is_telling { [clue(bag, tag)] } else { [] }
 }
 
 fn has_unconfirmed_digit(tag: tags.Tag, report: Report) -> Bool {
@@ -94,20 +111,23 @@ fn items_in_only_one(
   a: Bag,
   b: Bag,
   ignored: Set<Text>,
+  named: Set<Text>,
   least: Int,
   glossary: Glossary,
   rarity: Rarity,
 ) -> List<Clue> {
   [(a, b), (b, a)].filter_map(((bag, other)) => {
     in_other = glossary.words_of_all(other.description.contents)
-    rarest_item(bag, in_other.union(ignored), least, glossary, rarity)
+    rarest_item(bag, in_other.union(ignored), named, least, glossary, rarity)
   })
 }
 
 // Returns the item with the heaviest word that isn't `ignored`, if that weighs at least `least`.
+// It passes over any item that the words in `named` partly name.
 fn rarest_item(
   bag: Bag,
   ignored: Set<Text>,
+  named: Set<Text>,
   least: Int,
   glossary: Glossary,
   rarity: Rarity,
@@ -116,12 +136,18 @@ fn rarest_item(
   for item in bag.description.contents {
     for word in glossary.clue_words(item) {
       weight = rarity.weight(word)
-      if weight > best_weight and not ignored.has(word) {
-        best = clue(bag, item)
-        best_weight = weight
-      }
+      if weight <= best_weight or ignored.has(word) { continue }
+      if is_partly_named(item, named, glossary, rarity) { break }
+      best = clue(bag, item)
+      best_weight = weight
     }
   }
 
   best
+}
+
+// Someone who has said "saxophone" could guess "alto saxophone", but "blue" is no help with "blue
+// kettle".
+fn is_partly_named(item: Str, named: Set<Text>, glossary: Glossary, rarity: Rarity) -> Bool {
+  glossary.words_of(item).any(word => named.has(word) and rarity.weight(word) >= telling_weight)
 }

@@ -42,9 +42,11 @@ test "failing that, it's the tag, the color, the shape, any other item, and last
   a = described(["drone", "socks"], tag: "?????????1")
   expect about_bags(a, described([], :navy, :box, "????????72"))
     == "tag: 1 ?????????1, 2 ????????72"
-  expect about_bags(a, described([], :navy, :box, "????????7?")) == "color: 1 black, 2 navy"
-  expect about_bags(a, described([], :black, :box)) == "shape: 1 hard_suitcase, 2 box"
-  expect about_bags(a, described(["drone", "shirt"])) == "contents: 1 socks, 2 shirt"
+  expect about_bags(a, described([], :navy, :box, "????????7?"))
+    == "tag: 1 ?????????1, 2 ????????7?"
+  expect about_bags(a, described([], :navy, :box, a.tag)) == "color: 1 black, 2 navy"
+  expect about_bags(a, described([], :black, :box, a.tag)) == "shape: 1 hard_suitcase, 2 box"
+  expect about_bags(a, described(["drone", "shirt"], tag: a.tag)) == "contents: 1 socks, 2 shirt"
   expect about_bags(a, a) == "photo: "
 }
 
@@ -75,6 +77,13 @@ test "nobody is asked for a thing that's been named by another of its terms" {
   red = bag(2, described([], :red))
   expect between_bags(named, found, red, glossary, Rarity()).about == :color
   expect summary(between_bags(silent, found, red, glossary, Rarity())) == "contents: 1 {logged}"
+}
+
+test "an item is partly named by any word that earns for it, whatever the glossary has" {
+  glossary = Glossary([entry(1, :same, ["hair dryer", "blowdryer"])])
+  found = bag(1, described(["Dyson hair dryer", "kettle"]))
+  (named, silent) = (report(1, described([each("blowdryer", "dryer")])), report(2, described()))
+  expect summary(between_reports(found, named, silent, glossary, Rarity())) == "contents: 1 kettle"
 }
 
 test "a clue is never true of both bags" (lost: Description, a: Description, b: Description) {
@@ -172,7 +181,7 @@ fn unusual_clue(
 }
 
 // The clue from a tag that has a digit which none of the others has in that place.
-fn tag_clue(id: Int, found: Sketch, others: [Sketch]) -> List<Text> {
+fn digit_clue(id: Int, found: Sketch, others: [Sketch]) -> List<Text> {
   tag = found.reading.tag
   for at in 0..10 {
     if tag[at] != '?' and others.all(each => each.reading.tag[at] != tag[at]) {
@@ -198,7 +207,7 @@ test "the question between two bags agrees with a plain model" (
   shapes: List<Text> = ["1 {first.shape.name}", "2 {second.shape.name}"]
   expected = first_with_clues([
     ("contents", unusual_clue(1, a, [b], [lost], false) + unusual_clue(2, b, [a], [lost], false)),
-    ("tag", tag_clue(1, a, [b, lost]) + tag_clue(2, b, [a, lost])),
+    ("tag", digit_clue(1, a, [b, lost]) + digit_clue(2, b, [a, lost])),
     ("contents", unusual_clue(1, a, [b], [lost], true) + unusual_clue(2, b, [a], [lost], true)),
     ("color", colors.filter(_ => a.is_navy != b.is_navy)),
     ("shape", shapes.filter(_ => a.is_box != b.is_box)),
@@ -220,7 +229,10 @@ test "the question between two reports agrees with a plain model" (
 ) {
   expected = first_with_clues([
     ("contents", unusual_clue(7, found, [], [a, b], false)),
-    ("tag", (tag_clue(7, found, [a]) + tag_clue(7, found, [b])).first_items(1).map(each => each)),
+    (
+      "tag",
+      (digit_clue(7, found, [a]) + digit_clue(7, found, [b])).first_items(1).map(each => each),
+    ),
     ("contents", unusual_clue(7, found, [], [a, b], true)),
   ])
 

@@ -173,12 +173,39 @@ fn review(pool: Pool, report: Report, matches: [Match]) -> ReportReview {
     description: report.description,
     rival: if bags.first() is some(best) { best.rival else none } else { none },
     bags,
-    question: close_pair(matches).map(((best, next)) => {
-      questions.between_bags(
-        report, best.candidate.bag, next.candidate.bag, pool.glossary, pool.rarity,
-      )
-    }),
+    question: question_about_bags(pool, report, matches),
   }
+}
+
+// Tries the best bag against each that's close to it, until the question isn't for a photo.
+fn question_about_bags(pool: Pool, report: Report, matches: [Match]) -> Question? {
+  claim every at in 1..matches.size {
+    (best, other) = (matches[0].candidate.bag, matches[at].candidate.bag)
+    if matches[0].score.is_rivaled_by(matches[at].score)
+        and tags.receipt_would_tell(
+          report.description.tag, best.description.tag, other.description.tag,
+        ) {
+      result is some(question) and question.about != :photo
+    }
+  }
+
+  best = try matches.first()
+  var photo: Question? = none
+  for at in 1..matches.size {
+    if not best.score.is_rivaled_by(matches[at].score) { continue }
+    asked = questions.between_bags(
+      report,
+      best.candidate.bag,
+      matches[at].candidate.bag,
+      pool.glossary,
+      pool.rarity,
+    )
+
+    if asked.about != :photo { return asked }
+    photo = asked
+  }
+
+  photo
 }
 
 fn close_pair(matches: [Match]) -> (Match, Match)? {

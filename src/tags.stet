@@ -49,6 +49,17 @@ pub fn agree(a: Tag, b: Tag) -> Bool {
   true
 }
 
+// Returns whether this tag has a readable digit that neither of the others has in that place.
+pub fn has_digit_of_its_own(tag: Tag, a: Tag, b: Tag) -> Bool {
+  claim result == any at in 0..10 { tag[at] != '?' and tag[at] != a[at] and tag[at] != b[at] }
+
+  for at in 0..size {
+    if tag[at] != unreadable and tag[at] != a[at] and tag[at] != b[at] { return true }
+  }
+
+  false
+}
+
 pub spec fn same_digits(a: Tag, b: Tag, from: Int, to: Int) -> Int {
   require 0 <= from <= to <= size
 
