@@ -57,8 +57,13 @@ claim before access.releases(_) inside http.run_route { caller_is(:supervisor) }
 claim before access.rejections(_) inside http.run_route { caller_is(:supervisor) }
 
 // The same goes for the glossary.
-claim before access.all_entries() inside http.run_route { caller_is(:supervisor) }
-claim before access.all_reserved_terms() inside http.run_route { caller_is(:supervisor) }
+claim before access.entries(_) inside http.run_route { caller_is(:supervisor) }
+claim before access.reserved_terms(_) inside http.run_route { caller_is(:supervisor) }
+
+// Startup reads it too, before there are any requests.
+claim never uses access.all_entries except [access.entries, entries.reread_saved]
+claim never uses access.all_reserved_terms except [access.reserved_terms, entries.reread_saved]
+claim before entries.reread_saved() { not http.serve called }
 
 // There's no other way to those tables.
 claim never uses tables.Shared.whole

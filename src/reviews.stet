@@ -164,9 +164,14 @@ fn review(pool: Pool, report: Report, matches: [Match]) -> ReportReview {
       and shows_rival(pool, matches[at].report_at, matches[at].bag_at, rival)
   }
 
-  bags = matches.map(each => {
-    ranked(each.candidate.bag.id, each.candidate.bag.description, each, some(rival(pool, each)))
-  })
+  var bags = List<Ranked>()
+  for done, each in matches {
+    invariant bags.size == done
+      and every at, shown in bags { shown.description == matches[at].candidate.bag.description }
+
+    bag = each.candidate.bag
+    bags.push(ranked(bag.id, bag.description, each, some(rival(pool, each))))
+  }
 
   ReportReview {
     report_id: report.id,
