@@ -277,6 +277,7 @@ pub fn Pool.reports_for(self, bag_at: Size, most: Size) -> List<Match> {
         and @allows(found.report_at, bag_at)
     }
 
+    // No report so far has been passed over, except for `most` that are ahead of it.
     invariant every done in 0..report_at {
       if @allows(done, bag_at) { accounts_for(best, most, @standing(done, bag_at)) }
     }
@@ -288,7 +289,6 @@ pub fn Pool.reports_for(self, bag_at: Size, most: Size) -> List<Match> {
     if best.size == most and best.last() is some(last) and last.rank() >= best_rank {
       spec pair = @standing(report_at, bag_at)
       prove pair.total <= best_rank.1 and pair.shared == best_rank.2
-      prove best_rank.0 or not pair.has_whole_tag
       prove is_ahead(last.standing(), pair)
       prove accounts_for(best, most, pair)
       continue
