@@ -1,7 +1,7 @@
 # Notes
 
 ## Open questions about the spec
-- **Should a handler's or an agent's search use the glossary?** It doesn't. A search is meant to compare words as matching does, but rule 15 says that nothing those roles are sent depends on the glossary, and the rule wins. So with a "laptop" and "MacBook" entry, "MacBook" finds a "laptop" only for a supervisor. Giving up the rule would let an agent test guesses at entries, which supervisors may have written from what's in the bags (rule 4).
+None.
 
 ## Rules that must always hold
 They hold for any glossary, of the words that it leaves.
@@ -14,13 +14,13 @@ They hold for any glossary, of the words that it leaves.
 6. An unusual item of mine that's in a bag never earns less than a common one, however many words either takes.
 7. A bag that was found before it could have flown here, going by the estimated time, is never offered or released as mine.
 8. Only supervisors see scores and questions, since either would give away what's in a found bag.
-9. Changing how many of an item I say there were, with a count as README.md defines it, never changes a score.
+9. Swapping one count in an item for another, as README.md defines a count, never changes a score. Nothing is promised of adding or removing one.
 10. On a nearly empty shelf, sharing only counts and one of README.md's shades never beats sharing one unusual item.
 11. A bag that shares an unusual item with my report always earns points for it, however much else I list.
 12. A bag whose whole tag agrees with mine is never listed behind one with fewer readable digits.
 13. If a handler and I name an item by two terms of one glossary entry that isn't ignored, the bag earns points for it.
 14. A bag that has points for my contents still has some after an entry is added, unless that entry is ignored.
-15. Nothing that an agent, a handler or an admin is sent depends on the glossary.
+15. Nothing that an agent, a handler or an admin is sent depends on the glossary. So only a supervisor's search uses it.
 16. If I search for an item just as it was typed, and the search isn't refused, its bag or report is found.
 17. A search shows me only rows that the same list shows me without it, and its pages give each row once.
 18. A bag is never shown for my report without a rival, if another report in its own list fits it about as well or better.

@@ -137,18 +137,24 @@ Terms are sought among an item's words before any entry applies. They may overla
 
 ## Limits
 
-- **The time to fly here is an estimate.** It goes by the passenger's longest flight, since the service doesn't know where airports are. So a bag that's found here a minute after check-in at London for New York is offered. So is one that's found 5 h 20 after check-in at New York, by way of London. And one that was sent straight here from Muscat, while its owner came by Istanbul, is ruled out if it's found within about four hours, even with a whole tag.
+- **The time to fly here is an estimate.** It goes by the passenger's longest flight, since the service doesn't know where airports are. So a bag that's found here a minute after check-in at London for New York is offered. So is one that's found 5 h 20 after check-in at New York, by way of London, and either can be released. And one that was sent straight here from Muscat, while its owner came by Istanbul, is ruled out if it's found within about four hours, even with a whole tag. Nobody can overrule that.
 - **No simple rule knows every plural.** Longer words that differ only in a final y, i or ie, or in o or oe, are taken for one, so "Sony" matches "Soni". So are "tie" and "Ty". "Go" misses "goes", and "mouse" misses "mice". The glossary can join two words, but can't part them.
-- **A single Western digit isn't compared.** "PlayStation 5" ties with "PlayStation 4", and the question asks for a photo.
-- **The built-in lists of counts, filler and everyday words are short.** On a small shelf, one shared word that isn't on them makes like-looking bags a strong match. That includes "2x", "x2", "pcs", "his", the "000" of "1,000", the 12 of "10-12", and everyday words and filler in languages such as Hindi. The glossary can ignore them, or make them everyday.
+- **A single Western digit isn't compared.** "PlayStation 5" ties with "PlayStation 4", so the older bag comes first, and the question asks for a photo.
+- **Adding or removing a count can change a score.** The 12 is a count in "12-string guitar", but in "two 12-string guitars" it matches an "iPhone 12". And since only the first group of digits is a count, "1,000 socks" can cost more than "500 socks".
+- **The built-in lists of counts, filler and everyday words are short.** On a small shelf, one shared word that isn't on them makes like-looking bags a strong match, as "3 pcs socks" is for "6 pcs spoons". That includes "2x", "x2", "pcs", "his", the "000" of "1,000", the 12 of "10-12", and everyday words and filler in languages such as Hindi. The glossary can ignore them, or make them everyday.
 - **A longer term's own words keep their weight,** even in an `everyday` entry. To make "hair dryer" ordinary, "hair" and "dryer" need everyday entries too.
 - **A number by itself can't be a term or a search,** since it's read as a count. Write "my 501" for the word "501", or "1,000" for "000".
 - **Arabic with an attached "the" or "and", or with other digits, is a different word.** "العود" doesn't match "عود", nor does "١٤" match "14".
+- **Other ways to spell one word don't meet either.** "tshirt" misses "T-shirt", and "Loreal" misses "L'Oréal". Chinese has no spaces, so "电脑" misses "笔记本电脑". The French "thé" is read as the filler "the", so it earns nothing and can't be searched for.
+- **Words earn wherever they are in a bag,** so one thing can earn several times. For a report of "Apple pencil", "MacBook sleeve", "Pro controller", "violin" and "drone", a bag with only an "Apple MacBook Pro" scores 101, and one with the violin and the drone 66. Likewise, "silver ring" and "gold watch" tie with a reported "gold ring" and "silver watch".
+- **A search can miss an item that's there, with no warning.** A handler's or an agent's "MacBook" doesn't find a "laptop", whatever the glossary says. Once "hair dryer" is a term, a supervisor's search for it misses "hair blow dryer". And "gold bangle 22 karat" misses "22 karat gold bangle", whose 22 is a count, though "18 karat gold" finds it.
 - **A missing item costs even for a word that no bag has,** which can put a commoner item's bag first. Three bags hold a "drone" and four a "hair dryer", and a report lists "drone" and "Dyson hair dryer". The drone earns 19 and the dryer 17, but the missing "Dyson" costs 6 and the missing drone 3, so the dryers' bags lead by 44 to 43. One such item gives a lead of at most 6.
 - **A long report needs no more points to be strong,** so chance words add up. With 10,000 made-up bags, and 50 items in every bag and report, 40 of them of three random words, each of 100 reports whose bags weren't there had a wrong strong match. With 7 items of one word, 3 in 100 do.
 - **A `rival` that alone has the whole tag still has a question,** as any rival that's far ahead does. That doesn't mean that the two are close, and the bag's own list has none.
 - **A request for matches that takes about 2 s can, rarely, get 500.** Matching may run past that limit on CPU time, but a request that reaches it just as matching ends is stopped. It's safe to ask again.
-- **Accounts have no quota.** One agent's 1,500 reports of the costliest text make each request for matches take over 5 s, and only an agent can withdraw them.
+- **A release doesn't notice that the report has changed.** If an agent replaces its passenger or contents just after a supervisor has looked, the release still goes through, and is final.
+- **An admin can act as a supervisor,** by replacing that account's token. A release is then recorded as the supervisor's.
+- **Accounts have no quota, so one agent can slow matching, or stop it.** 1,500 reports of the costliest text make each request for matches, and a search of the reports, take over 5 s. With 7,000, matches and `/unmatched-words` get 504 after 30 s. Only an agent can withdraw them.
 
 ## What's proved, and what's tested
 
