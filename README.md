@@ -92,7 +92,9 @@ No program can tell what every word is doing, and these rules are all that this 
 
 A match is **strong** at 50 points. That rises by 3 each time the shelf doubles from 100 bags, up to 80, since a fuller shelf has better chance matches.
 
-Two matches within 10 points are **close**, and the reply then has a `question`. Its `ask` gives nothing away, and its `clues` say which answer points to which bag. Each bag in a report's list, and in the queue, has a `rival`, which is null unless another report fits that bag about as well or better. It names the best such report, and has a question for both passengers. The report's own `rival` is its best bag's.
+Two matches within 10 points are **close**, and the reply then has a `question`. Its `ask` gives nothing away, and its `clues` say which answer points to which bag. If a report's first two bags would get the question for a photo, the best is tried against each later one that's close.
+
+Each bag in a report's list, and in the queue, has a `rival`, which is null unless another report fits that bag about as well or better. It names the best such report, and has a question for both passengers. The report's own `rival` is its best bag's.
 
 A match whose ten digits all agree has the **whole tag**. It comes before every match without that, whatever their totals, and the two are never close. If only one of two reports has a bag's whole tag, it's the other's rival for that bag, and never the reverse.
 
@@ -164,12 +166,14 @@ A bag "had time to fly here" if three quarters of the passenger's longest flight
 
 **Proved, for every route:**
 - (1, 2, 7) A release is only saved for a held bag and an open report that its transaction has locked, and only if the bag was found after check-in, had time to fly here, and has no readable digit that differs. Only a bag that fails one of those is refused as impossible.
-- (3, 4, 8, 15) Only a handler's or a supervisor's request can query the bags, and only an agent's or a supervisor's the reports. Only a supervisor's can reach releases, rejections or the glossary, or work out a score or a question. Only an agent's can write to a report, other than to mark it as matched, so no route can copy a bag's contents into one. This trusts sign-in to find the caller's role. That a reply gives nothing away by other means is only tested.
+- (3, 4, 8, 15) Only a handler's or a supervisor's request can query the bags, and only an agent's or a supervisor's the reports. Only a supervisor's can reach releases, rejections or the glossary, or work out a score or a question. Apart from requests, only startup reaches the glossary. Only an agent's can write to a report, other than to mark it as matched, so no route can copy a bag's contents into one. This trusts sign-in to find the caller's role. That a reply gives nothing away by other means is only tested.
 
 **Proved, for every shelf and glossary.** A "word" here is one that's left once an item has been read and the glossary applied.
 - (1, 2, 7) The lists of matches, and the queue, offer only pairs that pass those three checks and haven't been rejected.
 - (12) In each of those lists, whole tags come before all other matches.
 - (5) A report's or a bag's list has every such pair, unless it has ten that rank at least as high, by whole tag and then by total. If the reports are loaded in order, a page of the queue skips no report that has a strong match.
+- (18) Each bag in a report's list, or in the queue, has a rival just when another report that it could go to fits it about as well or better. The rival that's shown is such a report, with its own total.
+- (20) If a digit that the report lacks differs between its best bag and a close one that's listed, or is readable on only one, there's a question, and it isn't for a photo.
 - (5) Looks and contents never rule a pair out. A bag that's found after its owner's flight has landed here, with no digit misread, passes all three checks.
 - Each total in those lists follows the table above, given each word's weight and the points for color and shape. Each word belongs to the first item that has it, and rarity counts each held bag once for each of its words.
 - (6) A rarer word never weighs less than a commoner one, unless only the rarer is an everyday word. An item earns for its heaviest shared word, however many words it has.
@@ -192,11 +196,11 @@ A bag "had time to fly here" if three quarters of the passenger's longest flight
 **Only tested:**
 - Saving and loading the right rows (against a plain model), sign-in, and that the routes accept a valid release.
 - That the routes send the lists that were proved. That a reply keeps the proved order, beyond having whole tags first, and marks the right matches strong. That the queue has only reports with a strong match, that it shows their strong bags, and that its pages come to an end.
-- Splitting items into words, that the shades are on the everyday list, the weights' exact values, where a match becomes strong between 50 and 80, which colors and shapes are alike and their points, and whether flights call here.
-- Which entries are refused, that each entry's word is its own, and the unmatched words (against a plain model).
+- Splitting items into words, including plurals, and (19) that a group's letters read alike. That the shades are on the everyday list, the weights' exact values, where a match becomes strong between 50 and 80, which colors and shapes are alike and their points, and whether flights call here.
+- Which entries are refused, that each entry's word is its own, and the unmatched words (against a plain model). Which saved terms a new build takes out, even if it crashes or several copies start at once.
 - When there are entries, which words a search requires, and so whether it's refused for having none (against a plain model). (17) That a search shows only rows of its list, and that its pages give each once and skip none, even if a bag leaves meanwhile.
-- Choosing questions and rivals, including that a whole tag is never close to a match without one, that a count never changes a question, and that part of a longer term is never a clue.
+- Which question is asked and its clues (against a plain model), that a rival is the best of those that fit, and that a report's rival is its best bag's. That a whole tag is never close to a match without one, that a count never changes a question, and that part of a longer term is never a clue.
 - Who may call each route, and that a token stops working once it's replaced or revoked. That nothing an agent is sent depends on the bags, apart from a report being matched, and that nothing a handler or an admin is sent depends on how well a report fits. (15) That nothing any of the three is sent depends on the glossary. How long a reply takes isn't compared.
 - Releases that race with each other, with corrections and with rejections, or that meet crashes and lost replies. Entries that race for a term, or for the last place.
 
-Each request for matches reads the whole backlog. With 10,000 bags and 5,000 reports, one report's matches take about 0.2 s, and a page of `/matches` up to 1 s. At five times that size they take five times as long. With 50 items in each bag and report, they take about 0.8 s and 1.3 s. Those times are about the same with a glossary of 1,000 entries of five terms. The largest glossary adds about half a second. `/unmatched-words` takes about as long as one report's matches, and a page of a search no longer. On the made-up bags in test/busy_airport.py, 96 in 100 owners' bags are strong and ranked first, and 3 in 100 reports whose bags aren't there get a wrong strong match. Far more do if the reports are long. The points haven't been tuned on real bags.
+Each request for matches reads the whole backlog. With 10,000 bags and 5,000 reports, one report's matches take about 0.2 s, and a page of `/matches` up to 1 s. At five times that size they take five times as long. With 50 items in each bag and report, they take about 0.8 s and up to 2 s, which is for a page of 1,000 bags that each need a rival found. Those times are about the same with a glossary of 1,000 entries of five terms. The largest glossary adds about half a second, to those and to startup. `/unmatched-words` takes about as long as one report's matches, and a page of a search no longer. On the made-up bags in test/busy_airport.py, 96 in 100 owners' bags are strong and ranked first, and 3 in 100 reports whose bags aren't there get a wrong strong match. Far more do if the reports are long. The points haven't been tuned on real bags.
