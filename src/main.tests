@@ -10,26 +10,38 @@ import server/scenarios { Reply, TestClient, anonymous, as_user }
 import server/test_db
 import server/two_worlds
 import ./contents
+import ./scenes/helpers {
+  Staff, add_entry, admin, bag_body, bag_totals, database_refuses, described, dryer_entry,
+  entry_body, file_report, gist, hire, hire_staff, ids, laptop_entry, log_bag, ranking, release,
+  report_body, report_totals, search, stock, stock_all, unmatched_words, with_token,
+}
 
 with scenarios
 
-const admin_token: Str = "the admin's token for tests"
+pub const admin_token: Str = "the admin's token for tests"
 
 // The test database accepts any client, so its password is empty.
 with Keys, KeyChecks =
   FakeKeys.with_keys([("DATABASE_URL", "".bytes), ("ADMIN_TOKEN", admin_token.bytes)])
 
-fn with_server(scene: fn()) { test_db.run(main, database.Migrations.steps, scene) }
+// Runs a scene on an empty database.
+pub fn with_server(scene: fn()) { test_db.run(main, database.Migrations.steps, scene) }
 
-fn with_token(name: Str, token: Str) -> TestClient {
-  as_user(name).with_header("authorization", "Bearer {token}")
+pub fn with_settings(settings: [Str], scene: fn()) {
+  test_db.run(main, database.Migrations.steps, settings: settings, scene)
 }
 
-fn admin() -> TestClient { with_token("admin", admin_token) }
+pub fn with_rows(inserts: [Sql], scene: fn()) {
+  test_db.run(main, database.Migrations.steps, inserts: inserts, scene)
+}
 
-fn hire(name: Str, role: Role) -> TestClient {
-  body = json.object().put("name", name).put("role", role).finish()
-  with_token(name, admin().post("/accounts", body).text_at("token"))
+// Runs a scene on rows that an older build saved. That build had the migrations before the first
+// whose statement mentions `before`, and the server runs the rest as it starts.
+pub fn with_older_database(before: Str, inserts: [Sql], autostart: Bool = true, scene: fn()) {
+  steps = database.Migrations.steps
+  end = steps.find_where(step => step.statement().with_placeholders().contains(before))
+    else panic("no migration mentions that")
+  test_db.run(main, steps[..end], autostart, inserts: inserts, scene)
 }
 
 // ## Accounts
@@ -74,11 +86,10 @@ test "the first admin's token can't be revoked or replaced by a route, since it'
 }
 
 test "a token that an older build stored for the first admin is removed, and can't come back" {
-  older = database.Migrations.steps[..18]  // Those before "first_admin_has_no_stored_token".
   stored: Sql = "update account set token_hash = sha256('leaked') where id = 1"
-  test_db.run(main, older, inserts: [stored], () => {
+  with_older_database(before: "first_admin_has_no_stored_token", inserts: [stored], () => {
     expect test_db.rows("select count(token_hash) from account") == [[some("0")]]
-    expect is_refused(stored)
+    expect database_refuses(stored)
   })
 }
 
@@ -122,24 +133,6 @@ test "a token works just until a reply says that it was replaced or revoked" (st
 }
 
 // ## Bags
-// The clock starts at 09:00 on 2027-03-01. Times here are on the day before.
-
-fn described(items: [Str], color: Str = "black", tag: Str = "??????????") -> Text {
-  json.object()
-    .put("color", color)
-    .put("shape", "hard_suitcase")
-    .put("tag", tag)
-    .put("contents", items)
-    .finish()
-}
-
-fn bag_body(description: Str, found_at: Str = "2027-02-28T20:00:00Z") -> Text {
-  `{"found_at":"` + found_at + `","place":"Belt 4","description":` + description + "}"
-}
-
-fn log_bag(handler: TestClient, description: Str, found_at: Str = "2027-02-28T20:00:00Z") -> Int {
-  handler.post("/bags", bag_body(description, found_at)).int_at("id")
-}
 
 test "a handler logs a bag and corrects it, and a supervisor reads it" {
   with_server(() => {
@@ -200,18 +193,6 @@ test "an agent can't reach the bags" {
 
 // ## Reports
 
-// The passenger checks in at 08:00, and flies from London at 10:00 to land here at 18:00.
-fn report_body(description: Str) -> Text {
-  journey = `"checked_in_at":"2027-02-28T08:00:00Z","flights":[{"number":"EK2","from":"LHR",`
-    + `"to":"DXB","departs_at":"2027-02-28T10:00:00Z","arrives_at":"2027-02-28T18:00:00Z"}]`
-  `{"passenger":"Priya Nair","contact":"+971 50 555 0100",`
-    + "{journey},\"description\":{description}}"
-}
-
-fn file_report(agent: TestClient, description: Str) -> Int {
-  agent.post("/reports", report_body(description)).int_at("id")
-}
-
 test "an agent files a report, another corrects it, and a supervisor reads it" {
   with_server(() => {
     id = file_report(hire("ali", :agent), described(["violin"]))
@@ -261,16 +242,6 @@ test "no odd flight time is saved that would stop the reports being read" {
 }
 
 // ## Matches
-
-data Staff { handler: TestClient, agent: TestClient, supervisor: TestClient }
-
-fn hire_staff() -> Staff {
-  Staff {
-    handler: hire("hana", :handler),
-    agent: hire("ali", :agent),
-    supervisor: hire("sam", :supervisor),
-  }
-}
 
 test "a supervisor sees the possible bags, best first, and no others" {
   with_server(() => {
@@ -353,7 +324,7 @@ test "a report joins the queue when its bag is found, and leaves when that's rel
 }
 
 test "the AIRPORT setting says where the service is" {
-  test_db.run(main, database.Migrations.steps, settings: ["AIRPORT=AUH"], () => {
+  with_settings(["AIRPORT=AUH"], () => {
     Staff { handler, agent, supervisor } = hire_staff()
     _ = log_bag(handler, described([]))
     id = file_report(agent, described([]))
@@ -362,18 +333,6 @@ test "the AIRPORT setting says where the service is" {
 }
 
 // ## Counts and shades
-// Every bag and report here is a black hard suitcase without tag digits, so looks give 30 points.
-
-// Logs the bags and files the report on an empty shelf, and returns the supervisor. Ids start at 1.
-fn stock(bags: [List<Str>], lost: [Str]) -> TestClient { stock_all(bags, [copy lost]) }
-
-// Returns each bag's id, its total and whether it's strong, best first.
-fn ranking(reply: Reply, path: Str = "bags") -> List<(Int, Int, Bool)> {
-  List.filled_by(reply.int_at("{path}.size"), at => {
-    is_strong = reply.json_at("{path}.{at}.is_strong") == "true"
-    (reply.int_at("{path}.{at}.id"), reply.int_at("{path}.{at}.total"), is_strong)
-  })
-}
 
 test "a shared count earns nothing" {
   (found, lost) =
@@ -532,7 +491,7 @@ test "skis aren't a sky blue shirt, in matches, searches, unmatched words or the
       expect ids(search(client, "/bags", "sky")) == [a]
     }
 
-    for body in [entry("ignored", ["sky"]), entry("same", ["skis"])] {
+    for body in [entry_body("ignored", ["sky"]), entry_body("same", ["skis"])] {
       _ = add_entry(supervisor, body)
     }
 
@@ -719,22 +678,14 @@ test "a bag that isn't my best still warns of a report that has its whole tag" {
 
 // ## Questions
 
-// Returns a question's topic and its clues.
-fn gist(reply: Reply, path: Str = "question") -> Text {
-  clues = List.filled_by(reply.int_at("{path}.clues.size"), at => {
-    "{reply.int_at("{path}.clues.{at}.bag_id")} {reply.text_at("{path}.clues.{at}.detail")}"
-  })
-
-  "{reply.text_at("{path}.about")}: {clues.join(", ")}"
-}
-
 // Checks the totals and the question for one report on an empty shelf, in its list and the queue.
 fn check_question(bags: [Text], lost: Str, expected_totals: [Int], expected: Str) {
   with_server(() => {
     Staff { handler, agent, supervisor } = hire_staff()
     for found in bags { _ = log_bag(handler, found) }
-    review = supervisor.get("/reports/{file_report(agent, lost)}/matches")
-    expect totals(supervisor, "bags") == expected_totals and gist(review) == expected
+    id = file_report(agent, lost)
+    review = supervisor.get("/reports/{id}/matches")
+    expect bag_totals(supervisor, id) == expected_totals and gist(review) == expected
     if review.json_at("bags.0.is_strong") == "true" {
       expect gist(supervisor.get("/matches"), "items.0.question") == expected
     }
@@ -793,28 +744,15 @@ test "two passengers are only asked about an item that they've partly named if t
 
 // ## The glossary's entries
 
-fn entry(kind: Str, terms: [Str]) -> Text {
-  json.object().put("kind", kind).put("terms", terms).finish()
-}
-
-fn laptop_entry() -> Text { entry("same", ["laptop", "MacBook", "حاسوب"]) }
-
-fn dryer_entry() -> Text { entry("same", ["hair dryer", "blowdryer"]) }
-
-fn add_entry(supervisor: TestClient, body: Str) -> Int {
-  reply = supervisor.post("/glossary", body)
-  expect reply.status() == 201
-  reply.int_at("id")
-}
-
 test "a supervisor adds, replaces and removes entries, which are listed as typed, oldest first" {
   with_server(() => {
     supervisor = hire("sam", :supervisor)
-    for body in [laptop_entry(), dryer_entry(), entry("ignored", ["pcs"])] {
+    for body in [laptop_entry(), dryer_entry(), entry_body("ignored", ["pcs"])] {
       _ = add_entry(supervisor, body)
     }
 
-    expect supervisor.put("/glossary/1", entry("everyday", [" Dates ", "date"])).status() == 204
+    expect supervisor.put("/glossary/1", entry_body("everyday", [" Dates ", "date"])).status()
+      == 204
     expect supervisor.delete("/glossary/2").status() == 204
 
     first = supervisor.get("/glossary?limit=1")
@@ -824,7 +762,7 @@ test "a supervisor adds, replaces and removes entries, which are listed as typed
 
     expect supervisor.delete("/glossary/2").status() == 404
     for terms in [["oud"], ["pcs"]] {
-      expect supervisor.put("/glossary/2", entry("same", terms)).status() == 404
+      expect supervisor.put("/glossary/2", entry_body("same", terms)).status() == 404
     }
   })
 }
@@ -832,21 +770,21 @@ test "a supervisor adds, replaces and removes entries, which are listed as typed
 test "an entry that makes no sense is refused, whether it's new or a replacement" {
   with_server(() => {
     supervisor = hire("sam", :supervisor)
-    id = add_entry(supervisor, entry("same", List.filled(20, "é".repeat(80)[..])))
-    _ = add_entry(supervisor, entry("everyday", ["a pair of red Yamaha alto saxophones"]))
-    _ = add_entry(supervisor, entry("ignored", ["a few pcs"]))
+    id = add_entry(supervisor, entry_body("same", List.filled(20, "é".repeat(80)[..])))
+    _ = add_entry(supervisor, entry_body("everyday", ["a pair of red Yamaha alto saxophones"]))
+    _ = add_entry(supervisor, entry_body("ignored", ["a few pcs"]))
     for body in [
-      entry("same", []),
-      entry("same", ["three"]),
-      entry("same", ["501"]),
-      entry("same", ["red Yamaha alto saxophone case"]),
-      entry("ignored", ["hair clip"]),
-      entry("ignored", ["oud", "hair clip"]),
-      entry("same", ["oud", ""]),
-      entry("same", ["o\u{0}ud"]),
-      entry("same", ["x".repeat(81)]),
-      entry("same", List.filled(21, "oud")),
-      entry("similar", ["oud"]),
+      entry_body("same", []),
+      entry_body("same", ["three"]),
+      entry_body("same", ["501"]),
+      entry_body("same", ["red Yamaha alto saxophone case"]),
+      entry_body("ignored", ["hair clip"]),
+      entry_body("ignored", ["oud", "hair clip"]),
+      entry_body("same", ["oud", ""]),
+      entry_body("same", ["o\u{0}ud"]),
+      entry_body("same", ["x".repeat(81)]),
+      entry_body("same", List.filled(21, "oud")),
+      entry_body("similar", ["oud"]),
       `{"terms":["oud"]}`,
     ] {
       expect (body, supervisor.post("/glossary", body).status()) == (body, 400)
@@ -859,12 +797,12 @@ test "a term can't read the same as another entry's, until that entry gives it u
   with_server(() => {
     supervisor = hire("sam", :supervisor)
     (laptop, dryer) = (add_entry(supervisor, laptop_entry()), add_entry(supervisor, dryer_entry()))
-    other = add_entry(supervisor, entry("same", ["dryer", "dryers"]))
+    other = add_entry(supervisor, entry_body("same", ["dryer", "dryers"]))
     before = supervisor.get("/glossary").body
     for body in [
-      entry("same", ["LAPTOPS"]),
-      entry("same", ["hair-dryers"]),
-      entry("ignored", ["oud", "2 laptops"]),
+      entry_body("same", ["LAPTOPS"]),
+      entry_body("same", ["hair-dryers"]),
+      entry_body("ignored", ["oud", "2 laptops"]),
     ] {
       expect supervisor.post("/glossary", body).status() == 409
       expect supervisor.put("/glossary/{other}", body).status() == 409
@@ -872,10 +810,10 @@ test "a term can't read the same as another entry's, until that entry gives it u
 
     // A refusal changes nothing, and an entry doesn't clash with what it replaces.
     expect supervisor.get("/glossary").body == before
-    expect supervisor.post("/glossary", entry("same", ["dryer"])).status() == 409
-    expect supervisor.put("/glossary/{laptop}", entry("same", ["MacBook"])).status() == 204
+    expect supervisor.post("/glossary", entry_body("same", ["dryer"])).status() == 409
+    expect supervisor.put("/glossary/{laptop}", entry_body("same", ["MacBook"])).status() == 204
     expect supervisor.delete("/glossary/{dryer}").status() == 204
-    _ = add_entry(supervisor, entry("same", ["LAPTOPS", "hair-dryers", "oud"]))
+    _ = add_entry(supervisor, entry_body("same", ["LAPTOPS", "hair-dryers", "oud"]))
   })
 }
 
@@ -883,9 +821,9 @@ test "of eight entries that are sent at once with one term, only one is saved" {
   replacing = each(0, 4)
   with_server(() => {
     supervisors = [hire("sam", :supervisor), hire("sue", :supervisor)]
-    ids = List.filled_by(replacing, n => add_entry(supervisors[0], entry("same", ["lute{n}"])))
+    ids = List.filled_by(replacing, n => add_entry(supervisors[0], entry_body("same", ["lute{n}"])))
     statuses = tasks.map_index(8, n => {
-      (supervisor, body) = (supervisors[n % 2], entry("same", ["lute{n}", "oud"]))
+      (supervisor, body) = (supervisors[n % 2], entry_body("same", ["lute{n}", "oud"]))
       if n < replacing { return supervisor.put("/glossary/{ids[n]}", body).status() }
       supervisor.post("/glossary", body).status()
     })
@@ -904,16 +842,18 @@ test "the glossary takes a 2,000th entry and no more, even when requests race" {
     select 'same', array['thing' || n] from generate_series(1, 1999) as n
     """
 
-  test_db.run(main, database.Migrations.steps, inserts: [nearly_full], () => {
+  with_rows([nearly_full], () => {
     supervisor = hire("sam", :supervisor)
-    statuses =
-      tasks.map_index(4, n => supervisor.post("/glossary", entry("same", ["lute{n}"])).status())
+    statuses = tasks.map_index(
+      4,
+      n => supervisor.post("/glossary", entry_body("same", ["lute{n}"])).status(),
+    )
     expect statuses.sorted() == [201, 409, 409, 409]
 
     expect supervisor.put("/glossary/1", laptop_entry()).status() == 204
     expect supervisor.delete("/glossary/2").status() == 204
     _ = add_entry(supervisor, dryer_entry())
-    expect supervisor.post("/glossary", entry("same", ["oud"])).status() == 409
+    expect supervisor.post("/glossary", entry_body("same", ["oud"])).status() == 409
   })
 }
 
@@ -932,8 +872,7 @@ fn with_older_glossary(autostart: Bool, scene: fn()) {
       ('مبخرة', 1), ('censer', 1), ('مبخره', 2), ('burner', 2), ('علي', 3), ('ski', 4)
     """
 
-  older = database.Migrations.steps[..21]  // Those before "reread_letters_and_short_words".
-  test_db.run(main, older, autostart, inserts: [saved, readings], scene)
+  with_older_database(before: "reread_letters_and_short_words", [saved, readings], autostart, scene)
 }
 
 test "saved terms that now clash or have no words go, and new ones meet the new readings" {
@@ -942,12 +881,12 @@ test "saved terms that now clash or have no words go, and new ones meet the new 
     expect supervisor.get("/glossary").json_at("items")
       == `[{"id":1,"kind":"same","terms":["مبخرة","censer"]},`
         + `{"id":2,"kind":"same","terms":["burner"]},{"id":4,"kind":"same","terms":["skis"]}]`
-    expect totals(supervisor, "bags") == [57]
+    expect bag_totals(supervisor, report_id: 1) == [57]
     for term in ["مبخره", "ski", "burners"] {
-      expect supervisor.post("/glossary", entry("same", [term])).status() == 409
+      expect supervisor.post("/glossary", entry_body("same", [term])).status() == 409
     }
 
-    _ = add_entry(supervisor, entry("same", ["sky"]))
+    _ = add_entry(supervisor, entry_body("same", ["sky"]))
     listed = supervisor.get("/glossary").body
     scenarios.kill()
     scenarios.start([])
@@ -955,7 +894,7 @@ test "saved terms that now clash or have no words go, and new ones meet the new 
 
     // The reading is the older entry's, and goes with it.
     expect supervisor.delete("/glossary/1").status() == 204
-    _ = add_entry(supervisor, entry("same", ["مبخره"]))
+    _ = add_entry(supervisor, entry_body("same", ["مبخره"]))
   })
 }
 
@@ -993,30 +932,16 @@ test "several copies can read an older glossary again at the same time" {
 }
 
 // ## Matching by the glossary
-// As before, looks give 30 points. Bags and reports are entered before the entries.
-
-// Like `stock`, for any number of reports.
-fn stock_all(bags: [List<Str>], reports: [List<Str>]) -> TestClient {
-  Staff { handler, agent, supervisor } = hire_staff()
-  for items in bags { _ = log_bag(handler, described(items)) }
-  for items in reports { _ = file_report(agent, described(items)) }
-  supervisor
-}
-
-// Returns the totals in the first report's list of bags, or the first bag's of reports, by id.
-fn totals(supervisor: TestClient, of: Str) -> List<Int> {
-  reply = supervisor.get(if of == "bags" { "/reports/1/matches" } else { "/bags/1/matches" })
-  ranking(reply, of).sorted().map(each => each.1)
-}
+// Bags and reports are entered before the entries.
 
 test "an entry applies to older bags and reports, until it's replaced or deleted" {
   with_server(() => {
     supervisor = stock_all([["laptop"]], [["MacBooks"], ["حاسوب"]])
-    expect totals(supervisor, "reports") == [30, 30]
+    expect report_totals(supervisor, bag_id: 1) == [30, 30]
     expect supervisor.get("/matches").int_at("items.size") == 0
 
     id = add_entry(supervisor, laptop_entry())
-    expect totals(supervisor, "reports") == [57, 57]
+    expect report_totals(supervisor, bag_id: 1) == [57, 57]
     queue = supervisor.get("/matches")
     expect queue.int_at("items.size") == 2
     for at, typed in ["MacBooks", "حاسوب"] {
@@ -1025,11 +950,12 @@ test "an entry applies to older bags and reports, until it's replaced or deleted
       expect queue.text_at("items.{at}.bags.0.description.contents.0") == "laptop"
     }
 
-    expect supervisor.put("/glossary/{id}", entry("same", ["laptop", "MacBook"])).status() == 204
-    expect totals(supervisor, "reports") == [57, 30]
+    expect supervisor.put("/glossary/{id}", entry_body("same", ["laptop", "MacBook"])).status()
+      == 204
+    expect report_totals(supervisor, bag_id: 1) == [57, 30]
 
     expect supervisor.delete("/glossary/{id}").status() == 204
-    expect totals(supervisor, "reports") == [30, 30]
+    expect report_totals(supervisor, bag_id: 1) == [30, 30]
     expect supervisor.delete("/glossary/{id}").status() == 404
   })
 }
@@ -1041,9 +967,9 @@ test "an entry's word counts once in a bag, and belongs to a report's first item
       ["MacBook", "laptop", "kettle"],
     )
 
-    expect totals(supervisor, "bags") == [74, 42, 30, 48]
+    expect bag_totals(supervisor, report_id: 1) == [74, 42, 30, 48]
     _ = add_entry(supervisor, laptop_entry())
-    expect totals(supervisor, "bags") == [44, 44, 44, 54]
+    expect bag_totals(supervisor, report_id: 1) == [44, 44, 44, 54]
   })
 }
 
@@ -1055,16 +981,16 @@ test "a longer term's words have to stand together and in order, within one item
     )
 
     _ = add_entry(supervisor, dryer_entry())
-    expect totals(supervisor, "reports") == [57, 57, 30, 30]
+    expect report_totals(supervisor, bag_id: 1) == [57, 57, 30, 30]
   })
 }
 
 test "an item keeps the words of a longer term" {
   with_server(() => {
     supervisor = stock([["hair dryer"]], ["dryer"])
-    expect totals(supervisor, "bags") == [57]
+    expect bag_totals(supervisor, report_id: 1) == [57]
     _ = add_entry(supervisor, dryer_entry())
-    expect totals(supervisor, "bags") == [57]
+    expect bag_totals(supervisor, report_id: 1) == [57]
   })
 }
 
@@ -1077,18 +1003,18 @@ test "an entry is everyday by its kind, or by a term that has only everyday word
 
   with_server(() => {
     supervisor = stock_all([[found]], [[found], [other]])
-    expect totals(supervisor, "reports") == [57, 30]
-    _ = add_entry(supervisor, entry(kind, [found, other]))
-    expect totals(supervisor, "reports") == [31, 31]
+    expect report_totals(supervisor, bag_id: 1) == [57, 30]
+    _ = add_entry(supervisor, entry_body(kind, [found, other]))
+    expect report_totals(supervisor, bag_id: 1) == [31, 31]
   })
 }
 
 test "an ignored word earns nothing, and costs nothing" {
   with_server(() => {
     supervisor = stock([["6 pcs socks"], ["violin"]], ["3 pcs shirts", "violin"])
-    expect totals(supervisor, "bags") == [52, 52]
-    _ = add_entry(supervisor, entry("ignored", ["pcs", "2x"]))
-    expect totals(supervisor, "bags") == [30, 57]
+    expect bag_totals(supervisor, report_id: 1) == [52, 52]
+    _ = add_entry(supervisor, entry_body("ignored", ["pcs", "2x"]))
+    expect bag_totals(supervisor, report_id: 1) == [30, 57]
   })
 }
 
@@ -1098,11 +1024,11 @@ test "two terms of one entry don't tell two bags apart" {
     _ = log_bag(handler, described(["violin", "laptop", "hair dryer"]))
     second = log_bag(handler, described(["violin", "MacBook", "blowdryer"]))
     path = "/reports/{file_report(agent, described(["violin"]))}/matches"
-    expect totals(supervisor, "bags") == [52, 52]
+    expect bag_totals(supervisor, report_id: 1) == [52, 52]
     expect supervisor.get(path).text_at("question.about") == "contents"
 
     for body in [laptop_entry(), dryer_entry()] { _ = add_entry(supervisor, body) }
-    expect totals(supervisor, "bags") == [52, 52]
+    expect bag_totals(supervisor, report_id: 1) == [52, 52]
     expect supervisor.get(path).text_at("question.about") == "photo"
 
     with_drone = described(["violin", "MacBook", "blowdryer", "drone"])
@@ -1114,11 +1040,6 @@ test "two terms of one entry don't tell two bags apart" {
 }
 
 // ## Unmatched words
-
-fn unmatched_words(supervisor: TestClient) -> List<Text> {
-  reply = supervisor.get("/unmatched-words")
-  List.filled_by(reply.int_at("items.size"), at => reply.json_at("items.{at}"))
-}
 
 test "a supervisor sees the words that reports have and bags lack, apart from terms" {
   with_server(() => {
@@ -1158,14 +1079,6 @@ test "unmatched words go by the held bags and the open reports" {
 
 // ## Searches
 
-fn search(client: TestClient, list: Str, item: Str) -> Reply {
-  client.get("{list}?item={item.percent_encode()}")
-}
-
-fn ids(page: Reply) -> List<Int> {
-  List.filled_by(page.int_at("items.size"), at => page.int_at("items.{at}.id"))
-}
-
 // Follows `next` until it's null, and returns the ids on each page.
 fn pages(client: TestClient, path: Str) -> List<List<Int>> {
   var page = client.get(path)
@@ -1187,7 +1100,7 @@ fn with_shelf(size: Int, violins: [Int], scene: fn()) {
     from generate_series(1, {size}) as n
     """
 
-  test_db.run(main, database.Migrations.steps, inserts: [shelf], scene)
+  with_rows([shelf], scene)
 }
 
 test "a bag is found, once, if one of its items has all of the search's words" {
@@ -1261,7 +1174,7 @@ test "a supervisor's search drops an ignored word" {
     supervisor = stock_all([["6 pcs socks"], ["socks"]], [])
     expect ids(search(supervisor, "/bags", "pcs socks")) == [1]
 
-    _ = add_entry(supervisor, entry("ignored", ["pcs"]))
+    _ = add_entry(supervisor, entry_body("ignored", ["pcs"]))
     expect ids(search(supervisor, "/bags", "pcs socks")) == [1, 2]
     expect search(supervisor, "/bags", "pcs").status() == 400
   })
@@ -1319,7 +1232,7 @@ test "a search that's too long or has no words is refused, as is one by the wron
 test "an item is found by a search for it just as it was typed" (text: Text) {
   with_server(() => {
     Staff { handler, supervisor, .. } = hire_staff()
-    for body in [dryer_entry(), entry("ignored", ["hair"])] { _ = add_entry(supervisor, body) }
+    for body in [dryer_entry(), entry_body("ignored", ["hair"])] { _ = add_entry(supervisor, body) }
     odd = text.first_bytes(60)
     for item in ["{odd}", "hair dryer {odd}", " 50% R&B + 12\" LPs\t#1\n"] {
       logged = handler.post("/bags", bag_body(described([item])))
@@ -1375,10 +1288,6 @@ test "a search skips no bag when its page's last one is disposed of meanwhile" {
 }
 
 // ## Releases
-
-fn release(client: TestClient, bag_id: Int, report_id: Int) -> Reply {
-  client.post("/releases", json.object().put("bag_id", bag_id).put("report_id", report_id).finish())
-}
 
 test "a release closes the bag and the report for good" {
   with_server(() => {
@@ -1476,14 +1385,6 @@ test "whatever fails during a release, a retry finishes it once" {
   })
 }
 
-fn is_refused(statement: Sql) -> Bool {
-  with db.Pool = db.new_pool(), db.Db = test_db.of_scene() {
-    _ = db.execute(db.unchecked(statement)) catch _ { return true }
-  }
-
-  false
-}
-
 test "the database itself refuses to release a bag twice, or to undo a release" {
   with_server(() => {
     Staff { handler, agent, supervisor } = hire_staff()
@@ -1492,22 +1393,22 @@ test "the database itself refuses to release a bag twice, or to undo a release" 
     }
 
     expect release(supervisor, 1, 1).status() == 201
-    expect not is_refused("update bag set place = 'Store' where id = 2")
+    expect not database_refuses("update bag set place = 'Store' where id = 2")
 
-    expect is_refused("""
+    expect database_refuses("""
       with closed as (update report set status = 'matched' where id = 2)
       insert into release (bag_id, report_id, released_by) values (1, 2, 4)
       """)
-    expect is_refused("""
+    expect database_refuses("""
       with gone as (update bag set status = 'released' where id = 2)
       insert into release (bag_id, report_id, released_by) values (2, 1, 4)
       """)
-    expect is_refused("update release set released_by = 1")
-    expect is_refused("delete from release")
-    expect is_refused("update bag set tag = '1111111111' where id = 1")
-    expect is_refused("update report set tag = '1111111111' where id = 1")
-    expect is_refused("update bag set status = 'released' where id = 2")
-    expect is_refused("update report set status = 'matched' where id = 2")
+    expect database_refuses("update release set released_by = 1")
+    expect database_refuses("delete from release")
+    expect database_refuses("update bag set tag = '1111111111' where id = 1")
+    expect database_refuses("update report set tag = '1111111111' where id = 1")
+    expect database_refuses("update bag set status = 'released' where id = 2")
+    expect database_refuses("update report set status = 'matched' where id = 2")
   })
 }
 
@@ -1525,8 +1426,11 @@ test "the database itself refuses a release by anyone but a supervisor" {
   with_server(() => {
     Staff { handler, agent, supervisor: _ } = hire_staff()
     (bag, report) = (log_bag(handler, described([])), file_report(agent, described([])))
-    for account in 1..=3 { expect is_refused(forced_release(bag, report, by: account)) }
-    expect not is_refused(forced_release(bag, report))
+    for account in 1..=3 {
+      expect database_refuses(forced_release(bag, report, by: account))
+    }
+
+    expect not database_refuses(forced_release(bag, report))
   })
 }
 
@@ -1536,11 +1440,13 @@ test "the database itself refuses a release if any one tag digit differs" {
     report = file_report(agent, described([], tag: "0176123456"))
     for at in 0..10 {
       torn = log_bag(handler, described([], tag: "?".repeat(at) + "9" + "?".repeat(9 - at)))
-      expect is_refused(forced_release(torn, report))
+      expect database_refuses(forced_release(torn, report))
     }
 
     bag = log_bag(handler, described([], tag: "0176?2????"))
-    expect not is_refused(forced_release(bag, file_report(agent, described([], tag: "??7612345?"))))
+    expect not database_refuses(
+      forced_release(bag, file_report(agent, described([], tag: "??7612345?")))
+    )
   })
 }
 
@@ -1585,7 +1491,7 @@ test "the server and the database agree, to the microsecond, on when a bag could
       early = log_bag(handler, described([]), "2027-02-28T{too_soon}Z")
       expect supervisor.get("/bags/{early}/matches").int_at("reports.size") == 0
       expect release(supervisor, early, report).status() == 409
-      expect is_refused(forced_release(early, report))
+      expect database_refuses(forced_release(early, report))
 
       bag = log_bag(handler, described([]), "2027-02-28T{earliest}Z")
       expect supervisor.get("/bags/{bag}/matches").int_at("reports.0.id") == report
@@ -1942,7 +1848,7 @@ test "nothing that an agent, a handler or an admin is sent depends on the glossa
     bag = log_bag(handler, described(["laptop"]))
     report = file_report(agent, described(["MacBook"]))
     _ = worlds.secretly(owner: supervisor, outsiders: [agent, handler, admin()], () => {
-      _ = add_entry(supervisor, entry("ignored", ["pcs"]))
+      _ = add_entry(supervisor, entry_body("ignored", ["pcs"]))
       supervisor.post("/glossary", laptop_entry())
     })
 
