@@ -6,240 +6,17 @@ import tasks
 import server/access_test { Customer }
 import server/db { Schema }
 import server/request_search
-import server/scenarios { Reply, TestClient, anonymous, as_user }
+import server/scenarios { Reply, TestClient, anonymous }
 import server/test_db
 import server/two_worlds
 import ./contents
 import ./scenes/helpers {
   Staff, add_entry, admin, bag_body, bag_totals, database_refuses, described, dryer_entry,
   entry_body, file_report, gist, hire, hire_staff, ids, laptop_entry, log_bag, ranking, release,
-  report_body, report_totals, search, stock, stock_all, unmatched_words, with_token,
+  report_body, report_totals, search, stock, stock_all, unmatched_words,
 }
 
-with scenarios
-
-pub const admin_token: Str = "the admin's token for tests"
-
-// The test database accepts any client, so its password is empty.
-with Keys, KeyChecks =
-  FakeKeys.with_keys([("DATABASE_URL", "".bytes), ("ADMIN_TOKEN", admin_token.bytes)])
-
-// Runs a scene on an empty database.
-pub fn with_server(scene: fn()) { test_db.run(main, database.Migrations.steps, scene) }
-
-pub fn with_settings(settings: [Str], scene: fn()) {
-  test_db.run(main, database.Migrations.steps, settings: settings, scene)
-}
-
-pub fn with_rows(inserts: [Sql], scene: fn()) {
-  test_db.run(main, database.Migrations.steps, inserts: inserts, scene)
-}
-
-// Runs a scene on rows that an older build saved. That build had the migrations before the first
-// whose statement mentions `before`, and the server runs the rest as it starts.
-pub fn with_older_database(before: Str, inserts: [Sql], autostart: Bool = true, scene: fn()) {
-  steps = database.Migrations.steps
-  end = steps.find_where(step => step.statement().with_placeholders().contains(before))
-    else panic("no migration mentions that")
-  test_db.run(main, steps[..end], autostart, inserts: inserts, scene)
-}
-
-// ## Accounts
-
-test "only an admin adds accounts" {
-  with_server(() => {
-    body = `{"name": "eve", "role": "supervisor"}`
-    expect anonymous().post("/accounts", body).status() == 401
-    for role in [Role.agent, Role.handler, Role.supervisor] {
-      expect hire("ann", role).post("/accounts", body).status() == 403
-    }
-
-    expect hire("bo", :admin).post("/accounts", body).status() == 201
-  })
-}
-
-test "a token stops working once it's replaced or revoked" {
-  with_server(() => {
-    agent = hire("ali", :agent)
-    expect agent.post("/accounts/2/token", "").status() == 403
-    renewed = with_token("ali", admin().post("/accounts/2/token", "").text_at("token"))
-    expect agent.get("/reports").status() == 401 and renewed.get("/reports").status() == 200
-
-    expect admin().delete("/accounts/2/token").status() == 204
-    expect renewed.get("/reports").status() == 401
-    expect admin().get("/accounts").json_at("items.1")
-      == `{"id":2,"name":"ali","role":"agent","has_token":false}`
-    expect admin().delete("/accounts/99/token").status() == 404
-  })
-}
-
-test "the first admin's token can't be revoked or replaced by a route, since it's a setting" {
-  with_server(() => {
-    for client in [admin(), hire("bo", :admin)] {
-      for reply in [client.delete("/accounts/1/token"), client.post("/accounts/1/token", "")] {
-        expect reply.status() == 409 and reply.contains("ADMIN_TOKEN")
-      }
-    }
-
-    expect admin().get("/accounts").json_at("items.0.has_token") == "true"
-  })
-}
-
-test "a token that an older build stored for the first admin is removed, and can't come back" {
-  stored: Sql = "update account set token_hash = sha256('leaked') where id = 1"
-  with_older_database(before: "first_admin_has_no_stored_token", inserts: [stored], () => {
-    expect test_db.rows("select count(token_hash) from account") == [[some("0")]]
-    expect database_refuses(stored)
-  })
-}
-
-// Account 1 is the first admin's, and the rest are one of each role.
-type AccountId = Int where 1 <= it <= 5
-type TokenStep = replace(AccountId) | revoke(AccountId)
-type TokenSteps = List<TokenStep> where it.size <= 4
-
-test "a token works just until a reply says that it was replaced or revoked" (steps: TokenSteps) {
-  with_server(() => {
-    var issued: List<(Int, Text)> = [(1, admin_token)]
-    for role in Role.all {
-      added = admin().post("/accounts", json.object().put("name", "ann").put("role", role).finish())
-      issued.push((added.int_at("id"), added.text_at("token")))
-    }
-
-    var current = Map.of_pairs(issued)
-    operator = hire("bo", :admin)
-    for step in steps {
-      match step {
-        :replace(id) => {
-          reply = operator.post("/accounts/{id}/token", "")
-          if reply.status() == 201 {
-            issued.push((id, reply.text_at("token")))
-            current[id] = reply.text_at("token")
-          }
-        }
-        :revoke(id) => if operator.delete("/accounts/{id}/token").status() == 204 {
-          _ = current.swap_remove(id)
-        }
-      }
-    }
-
-    listed = operator.get("/accounts")
-    for (id, token) in issued {
-      works = with_token("ann", token).get("/accounts").status() != 401
-      expect (id, works) == (id, current.get(id) == token)
-      expect listed.json_at("items.{id - 1}.has_token") == "{current.has(id)}"
-    }
-  })
-}
-
-// ## Bags
-
-test "a handler logs a bag and corrects it, and a supervisor reads it" {
-  with_server(() => {
-    (handler, supervisor) = (hire("hana", :handler), hire("sam", :supervisor))
-    id = log_bag(handler, described(["Oud", `12" record, {signed}`], tag: "0176????5?"))
-    expect supervisor.get("/bags/{id}").text_at("description.contents.1") == `12" record, {signed}`
-
-    corrected = described(["عود"], "navy", "0176????6?")
-    expect handler.put("/bags/{id}", bag_body(corrected, "2027-02-28T23:00:00+04:00")).status()
-      == 204
-    listed = handler.get("/bags")
-    expect listed.int_at("items.size") == 1 and listed.json_at("items.0.description") == corrected
-    expect listed.text_at("items.0.found_at") == "2027-02-28T19:00:00.000Z"
-    expect handler.get("/bags?status=released").int_at("items.size") == 0
-    expect handler.get("/bags/99").status() == 404
-    expect handler.put("/bags/99", bag_body(corrected)).status() == 404
-  })
-}
-
-test "a bag that makes no sense is refused, whether it's new or corrected" {
-  with_server(() => {
-    handler = hire("hana", :handler)
-    id = log_bag(handler, described([]))
-    for body in [
-      bag_body(described([], tag: "3456")),
-      bag_body(described([], color: "blackish")),
-      bag_body(described([" "])),
-      bag_body(described(["a\u{0}b"])),
-      bag_body(described(List.filled(51, "socks"))),
-      bag_body(described([]), "2027-03-01T10:00:00Z"),
-      bag_body(described([]), "0000-01-01T00:00:00Z"),
-      bag_body(described([]), "2027-02-28T20:00:00"),
-    ] {
-      expect handler.post("/bags", body).status() == 400
-      expect handler.put("/bags/{id}", body).status() == 400
-    }
-  })
-}
-
-test "a retry doesn't log a bag twice, even if a reply is lost" {
-  with_server(() => {
-    handler = hire("hana", :handler).with_header("idempotency-key", "k")
-    _ = simulate(only: [:lost_reply], () => handler.post("/bags", bag_body(described([]))))
-    expect handler.post("/bags", bag_body(described([]))).status() == 201
-    expect handler.get("/bags").int_at("items.size") == 1
-  })
-}
-
-test "an agent can't reach the bags" {
-  with_server(() => {
-    id = log_bag(hire("hana", :handler), described(["saxophone"]))
-    agent = hire("ali", :agent)
-    for path in ["/bags", "/bags/{id}", "/bags/99"] { expect agent.get(path).status() == 403 }
-    expect agent.post("/bags", bag_body(described([]))).status() == 403
-    expect agent.put("/bags/{id}", bag_body(described([]))).status() == 403
-  })
-}
-
-// ## Reports
-
-test "an agent files a report, another corrects it, and a supervisor reads it" {
-  with_server(() => {
-    id = file_report(hire("ali", :agent), described(["violin"]))
-    (agent, corrected) = (hire("amy", :agent), described(["viola"], "navy", "0176123456"))
-    expect agent.put("/reports/{id}", report_body(corrected).replace("LHR", "LGW")).status() == 204
-
-    report = hire("sam", :supervisor).get("/reports/{id}")
-    expect report.json_at("description") == corrected and report.text_at("flights.0.from") == "LGW"
-    expect report.text_at("status") == "open" and report.text_at("passenger") == "Priya Nair"
-    expect agent.get("/reports").json_at("items.0") == report.body
-    expect agent.get("/reports?status=matched").int_at("items.size") == 0
-    expect agent.get("/reports/99").status() == 404
-    expect hire("hana", :handler).get("/reports/{id}").status() == 403
-  })
-}
-
-test "a journey that makes no sense is refused, whether it's new or corrected" {
-  with_server(() => {
-    agent = hire("ali", :agent)
-    id = file_report(agent, described([]))
-    for (right, wrong) in [
-      ("T08:00", "T10:01"),  // Check-in is after take-off.
-      ("T18:00", "T09:00"),  // The flight lands before it leaves.
-      ("2027-02-28", "2028-02-28"),
-      ("LHR", "London"),
-      ("Priya Nair", ""),
-    ] {
-      body = report_body(described([])).replace(right, wrong)
-      expect agent.post("/reports", body).status() == 400
-      expect agent.put("/reports/{id}", body).status() == 400
-    }
-  })
-}
-
-test "no odd flight time is saved that would stop the reports being read" {
-  with_server(() => {
-    agent = hire("ali", :agent)
-    body = report_body(described([]))
-    late = body.replace("2027-02-28T18:00:00Z", "9999-12-31T23:59:59-23:00")
-    expect agent.post("/reports", late).status() == 400
-
-    // These are apart by less than the millisecond that times are shown to.
-    brief = body.replace("T18:00:00Z", "T10:00:00.000001Z")
-    expect agent.post("/reports", brief).status() == 201
-    expect agent.get("/reports").int_at("items.size") == 1
-  })
-}
+with main
 
 // ## Matches
 

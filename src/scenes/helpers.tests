@@ -1,4 +1,4 @@
-// The helpers that scenes of several subjects use. src/main.tests has those that start the server.
+// The helpers that scenes of several subjects use. src/main.fakes has those that start the server.
 //
 // Each scene has a new database, so ids start at 1. Its clock starts at 09:00 on 2027-03-01, and
 // the times here are on the day before.
