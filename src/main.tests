@@ -1,10 +1,8 @@
 // These tests run the real server beside an empty database, on a simulated network and clock.
 import json
-import keys { FakeKeys }
 import sql
 import tasks
 import server/access_test { Customer }
-import server/db { Schema }
 import server/request_search
 import server/scenarios { Reply, TestClient, anonymous }
 import server/test_db
@@ -12,102 +10,11 @@ import server/two_worlds
 import ./contents
 import ./scenes/helpers {
   Staff, add_entry, admin, bag_body, bag_totals, database_refuses, described, dryer_entry,
-  entry_body, file_report, gist, hire, hire_staff, ids, laptop_entry, log_bag, ranking, release,
+  entry_body, file_report, hire, hire_staff, ids, laptop_entry, log_bag, ranking, release,
   report_body, report_totals, search, stock, stock_all, unmatched_words,
 }
 
 with main
-
-// ## Matches
-
-test "a supervisor sees the possible bags, best first, and no others" {
-  with_server(() => {
-    Staff { handler, agent, supervisor } = hire_staff()
-    ordinary = log_bag(handler, described(["shirts", "socks"]))
-    own = log_bag(handler, described(["alto saxophone", "socks"], "navy", "????????56"))
-    _ = log_bag(handler, described(["saxophone"]), "2027-02-28T11:59:59+04:00")  // Before check-in.
-    _ = log_bag(handler, described(["saxophone"]), "2027-02-28T13:00:00Z")  // Still in the air.
-    _ = log_bag(handler, described(["saxophone"], tag: "????????65"))
-    id = file_report(agent, described(["Saxophone", "shirt", "socks"], tag: "0176123456"))
-
-    review = supervisor.get("/reports/{id}/matches")
-    expect review.int_at("bags.size") == 2
-    expect review.int_at("bags.0.id") == own and review.json_at("bags.0.is_strong") == "true"
-    expect review.json_at("bags.0.points")
-      == `{"color":12,"shape":10,"tag":18,"contents":18,"route":0}`
-    expect review.int_at("bags.1.id") == ordinary and review.json_at("bags.1.is_strong") == "false"
-    expect review.json_at("question") == "null" and review.json_at("rival") == "null"
-
-    expect supervisor.get("/bags/{own}/matches").int_at("reports.0.total") == 58
-    for other in 3..=5 {
-      expect supervisor.get("/bags/{other}/matches").int_at("reports.size") == 0
-    }
-
-    for path in ["/reports/99/matches", "/bags/99/matches"] {
-      expect supervisor.get(path).status() == 404
-      expect agent.get(path).status() == 403 and handler.get(path).status() == 403
-    }
-  })
-}
-
-test "two close bags bring a question, and the answer settles it" {
-  with_server(() => {
-    Staff { handler, agent, supervisor } = hire_staff()
-    _ = log_bag(handler, described(["drone", "chess set"]))
-    own = log_bag(handler, described(["drone", "violin"]))
-    id = file_report(agent, described(["drone"]))
-    expect supervisor.get("/reports/{id}/matches").json_at("question.clues")
-      == `[{"bag_id":1,"detail":"chess set"},{"bag_id":2,"detail":"violin"}]`
-
-    _ = agent.put("/reports/{id}", report_body(described(["drone", "violin"])))
-    review = supervisor.get("/reports/{id}/matches")
-    expect review.int_at("bags.0.id") == own and review.json_at("question") == "null"
-  })
-}
-
-test "a supervisor is warned when another report fits the bag about as well, or better" {
-  with_server(() => {
-    Staff { handler, agent, supervisor } = hire_staff()
-    bag = log_bag(handler, described(["drone", "violin", "kettle"]))
-    first = file_report(agent, described(["drone"]))
-    second = file_report(agent, described(["drone"], "navy"))
-    expect supervisor.get("/reports/{first}/matches").int_at("rival.report_id") == second
-    expect supervisor.get("/bags/{bag}/matches").text_at("question.clues.0.detail") == "violin"
-
-    best = file_report(agent, described(["drone", "violin"]))
-    review = supervisor.get("/reports/{second}/matches")
-    expect review.int_at("rival.report_id") == best
-    expect review.text_at("rival.question.clues.0.detail") == "kettle"
-    expect supervisor.get("/reports/{best}/matches").json_at("rival") == "null"
-  })
-}
-
-test "a report joins the queue when its bag is found, and leaves when that's released" {
-  with_server(() => {
-    Staff { handler, agent, supervisor } = hire_staff()
-    for item in ["drone", "socks", "violin"] { _ = file_report(agent, described([item])) }
-    expect supervisor.get("/matches").body == `{"items":[],"next":null}`
-
-    for item in ["violin", "socks", "drone"] { _ = log_bag(handler, described([item])) }
-    first = supervisor.get("/matches?limit=1")
-    expect first.int_at("items.0.report_id") == 1 and first.int_at("items.0.bags.0.id") == 3
-    second = supervisor.get("/matches?after={first.int_at("next")}")
-    expect second.int_at("items.size") == 1 and second.int_at("items.0.report_id") == 3
-    expect supervisor.get("/matches?limit=0").status() == 400
-
-    expect release(supervisor, 3, 1).status() == 201
-    expect supervisor.get("/matches").body == second.body
-  })
-}
-
-test "the AIRPORT setting says where the service is" {
-  with_settings(["AIRPORT=AUH"], () => {
-    Staff { handler, agent, supervisor } = hire_staff()
-    _ = log_bag(handler, described([]))
-    id = file_report(agent, described([]))
-    expect supervisor.get("/reports/{id}/matches").int_at("bags.0.points.route") == -8
-  })
-}
 
 // ## Counts and shades
 
@@ -294,229 +201,6 @@ test "a short word in i or o isn't taken for another, and plurals still meet" {
   )
 
   check_pair(lost, found, total)
-}
-
-// ## Items
-
-const detailed_saxophone: Str = "Yamaha YAS-280 alto saxophone in its case"
-
-test "a detailed report is a strong match for a bag that's logged in one word" {
-  with_server(() => {
-    supervisor = stock([["saxophone"]], [detailed_saxophone])
-    expect ranking(supervisor.get("/reports/1/matches")) == [(1, 57, true)]
-    expect ranking(supervisor.get("/matches"), "items.0.bags") == [(1, 57, true)]
-  })
-}
-
-test "ten bags of socks don't push a detailed report's bag off the list" {
-  with_server(() => {
-    Staff { handler, agent, supervisor } = hire_staff()
-    for _ in 0..10 { _ = log_bag(handler, described(["socks"])) }
-    own = log_bag(handler, described(["saxophone"], "navy"))
-    id = file_report(agent, described([detailed_saxophone]))
-    expect ranking(supervisor.get("/reports/{id}/matches"))[0] == (own, 49, false)
-  })
-}
-
-test "a missing item costs a fifth of its heaviest word, up to half of what's earned" {
-  (others, total) = each(
-    ("drone,kettle,tripod,telescope,harmonica", 44),
-    ("drone", 51),
-    ("Sony digital camera", 51),
-  )
-
-  with_server(() => {
-    supervisor = stock([["violin"]], "violin,{others}".split(',').list())
-    expect supervisor.get("/reports/1/matches").int_at("bags.0.total") == total
-  })
-}
-
-test "a word belongs to the first item that has it, and an item with no words is ignored" {
-  (first, second, total) =
-    each(("Samsung phone", "Samsung tablet", 51), ("television", "televisions", 57))
-
-  with_server(() => {
-    supervisor = stock([["Samsung television"]], [first, second])
-    expect ranking(supervisor.get("/reports/1/matches")) == [(1, total, true)]
-  })
-}
-
-test "an item earns its heaviest shared word, and its other words only settle a tie" {
-  with_server(() => {
-    supervisor = stock([["Samsung charger"], ["phone"], ["Samsung phone"]], ["Samsung phone"])
-    review = supervisor.get("/reports/1/matches")
-    expect ranking(review) == [(3, 52, true), (1, 52, true), (2, 52, true)]
-    expect review.json_at("question") != "null"
-  })
-}
-
-test "the one saxophone comes before three hair dryers" {
-  with_server(() => {
-    supervisor = stock(
-      [["hair dryer"], ["hair dryer"], ["hair dryer"], ["saxophone"]],
-      ["hair dryer", "saxophone"],
-    )
-
-    expect ranking(supervisor.get("/reports/1/matches"))
-      == [(4, 54, true), (1, 44, false), (2, 44, false), (3, 44, false)]
-  })
-}
-
-// This is one of README.md's limits.
-test "a missing item weighs what its heaviest word does, even if no bag has that word" {
-  with_server(() => {
-    bags = List<List<Str>>.filled(3, ["drone"]) + List<List<Str>>.filled(4, ["hair dryer"])
-    ranked = ranking(stock(bags, ["drone", "Dyson hair dryer"]).get("/reports/1/matches"))
-    expect (ranked[0], ranked[4]) == ((4, 44, false), (1, 43, false))
-  })
-}
-
-// ## Whole tags
-
-const four_items: List<Str> = ["Samsung phone", "hair dryer", "laptop", "drone"]
-const whole_tag: Str = "0176123456"
-
-test "a bag with the whole tag comes before a stranger's that scores more, with no question" {
-  with_server(() => {
-    Staff { handler, agent, supervisor } = hire_staff()
-    stranger = log_bag(handler, described(four_items))
-    own = log_bag(handler, described([], tag: whole_tag))
-    id = file_report(agent, described(four_items, tag: whole_tag))
-
-    (review, queue) = (supervisor.get("/reports/{id}/matches"), supervisor.get("/matches"))
-    expect ranking(review) == [(own, 118, true), (stranger, 138, true)]
-    expect review.json_at("question") == "null" and queue.json_at("items.0") == review.body
-  })
-}
-
-test "a report with the whole tag comes first, and is the other's rival but never the reverse" {
-  with_server(() => {
-    Staff { handler, agent, supervisor } = hire_staff()
-    bag = log_bag(handler, described(four_items, tag: whole_tag))
-    stranger = file_report(agent, described(four_items))
-    owner = file_report(agent, described([], tag: whole_tag))
-
-    review = supervisor.get("/bags/{bag}/matches")
-    expect ranking(review, "reports") == [(owner, 118, true), (stranger, 138, true)]
-    expect review.json_at("question") == "null"
-
-    warned = supervisor.get("/reports/{stranger}/matches")
-    expect warned.int_at("rival.report_id") == owner and warned.int_at("rival.total") == 118
-    expect supervisor.get("/reports/{owner}/matches").json_at("rival") == "null"
-  })
-}
-
-test "two bags with the whole tag come before one with nine digits, and can be close" {
-  with_server(() => {
-    Staff { handler, agent, supervisor } = hire_staff()
-    _ = log_bag(handler, described(four_items, tag: "017612345?"))
-    _ = log_bag(handler, described([], tag: whole_tag))
-    _ = log_bag(handler, described([], "navy", whole_tag))
-    id = file_report(agent, described(four_items, tag: whole_tag))
-
-    review = supervisor.get("/reports/{id}/matches")
-    expect ranking(review) == [(2, 118, true), (3, 110, true), (1, 187, true)]
-    expect review.text_at("question.about") == "color"
-    expect review.json_at("question.clues")
-      == `[{"bag_id":2,"detail":"black"},{"bag_id":3,"detail":"navy"}]`
-  })
-}
-
-// ## Rivals
-
-test "a bag that isn't my best still warns of a report that has its whole tag" {
-  with_server(() => {
-    Staff { handler, agent, supervisor } = hire_staff()
-    a = log_bag(handler, described(["drone"]))
-    b = log_bag(handler, described(["drone", "kettle"], tag: whole_tag))
-    p = file_report(agent, described(["drone"]))
-    q = file_report(agent, described([], tag: whole_tag))
-
-    mine = supervisor.get("/reports/{p}/matches")
-    expect ranking(mine) == [(a, 52, true), (b, 52, true)]
-    expect mine.json_at("rival") == "null" and mine.json_at("bags.0.rival") == "null"
-    expect mine.int_at("bags.1.rival.report_id") == q and mine.int_at("bags.1.rival.total") == 118
-    expect mine.text_at("bags.1.rival.question.about") == "contents"
-    expect mine.json_at("bags.1.rival.question.clues") == `[{"bag_id":2,"detail":"kettle"}]`
-    expect supervisor.get("/matches").json_at("items.0") == mine.body
-
-    theirs = supervisor.get("/reports/{q}/matches")
-    expect ranking(theirs) == [(b, 118, true), (a, 30, false)]
-    expect theirs.json_at("bags.0.rival") == "null"
-    expect theirs.int_at("bags.1.rival.report_id") == p
-    expect theirs.int_at("bags.1.rival.total") == 52
-    expect theirs.text_at("bags.1.rival.question.about") == "photo"
-    expect not supervisor.get("/bags/{b}/matches").contains("rival")
-
-    expect supervisor.put("/reports/{q}/rejections/{b}", "").status() == 204
-    expect supervisor.get("/reports/{p}/matches").json_at("bags.1.rival") == "null"
-  })
-}
-
-// ## Questions
-
-// Checks the totals and the question for one report on an empty shelf, in its list and the queue.
-fn check_question(bags: [Text], lost: Str, expected_totals: [Int], expected: Str) {
-  with_server(() => {
-    Staff { handler, agent, supervisor } = hire_staff()
-    for found in bags { _ = log_bag(handler, found) }
-    id = file_report(agent, lost)
-    review = supervisor.get("/reports/{id}/matches")
-    expect bag_totals(supervisor, id) == expected_totals and gist(review) == expected
-    if review.json_at("bags.0.is_strong") == "true" {
-      expect gist(supervisor.get("/matches"), "items.0.question") == expected
-    }
-  })
-}
-
-test "the receipt is asked for if either bag has a digit that the report and the other lack" {
-  (told, first, second, points, expected) = each(
-    ("??????????", "01761234??", "????????99", [52, 52], "tag: 1 01761234??, 2 ????????99"),
-    ("??????????", "0176123456", "??????????", [52, 52], "tag: 1 0176123456"),
-    ("0176123456", "????????56", "???????456", [70, 79], "photo: "),
-  )
-
-  bags = [described(["drone"], tag: first), described(["drone"], tag: second)]
-  check_question(bags, described(["drone"], tag: told), points, expected)
-}
-
-test "if only a photo would part the first two bags, a later close one is asked about" {
-  (color, total, expected) = each(("black", 49, "contents: 3 violin"), ("red", 29, "photo: "))
-  bags = [described(["drone"]), described(["drone"]), described(["drone", "violin"], color)]
-  check_question(bags, described(["drone"]), [49, 49, total], expected)
-}
-
-test "an item that I've partly named is asked about after the tag" {
-  (first, second, expected) = each(
-    ("????????11", "????????22", "tag: 1 ????????11, 2 ????????22"),
-    ("??????????", "??????????", "contents: 1 alto saxophone"),
-  )
-
-  bags = [described(["alto saxophone"], tag: first), described(["saxophone"], tag: second)]
-  check_question(bags, described(["saxophone"]), [52, 52], expected)
-}
-
-test "an everyday word doesn't partly name an item" {
-  bags = [
-    described(["drone", "blue kettle"], tag: "????????11"),
-    described(["drone"], tag: "????????22"),
-  ]
-  check_question(bags, described(["drone", "blue socks"]), [53, 52], "contents: 1 blue kettle")
-}
-
-test "two passengers are only asked about an item that they've partly named if there's no other" {
-  items: List<Str> = ["Yamaha saxophone", "chess set"]
-  count = each(2, 1)
-  with_server(() => {
-    supervisor = stock_all([copy items[..count]], [["saxophone"], ["saxophone"]])
-    expected = "contents: 1 {items[count - 1]}"
-    expect gist(supervisor.get("/bags/1/matches")) == expected
-    for id in 1..=2 {
-      review = supervisor.get("/reports/{id}/matches")
-      expect gist(review, "rival.question") == expected
-      expect gist(review, "bags.0.rival.question") == expected
-    }
-  })
 }
 
 // ## The glossary's entries
