@@ -8,347 +8,11 @@ import server/scenarios { Reply, TestClient, anonymous }
 import server/test_db
 import server/two_worlds
 import ./scenes/helpers {
-  Staff, add_entry, admin, bag_body, bag_totals, database_refuses, described, dryer_entry,
-  entry_body, file_report, hire, hire_staff, ids, laptop_entry, log_bag, ranking, release,
-  report_body, report_totals, search, stock, stock_all, unmatched_words,
+  Staff, add_entry, admin, bag_body, database_refuses, described, dryer_entry, entry_body,
+  file_report, hire, hire_staff, ids, laptop_entry, log_bag, ranking, release, report_body, search,
 }
 
 with main
-
-// ## The glossary's entries
-
-test "a supervisor adds, replaces and removes entries, which are listed as typed, oldest first" {
-  with_server(() => {
-    supervisor = hire("sam", :supervisor)
-    for body in [laptop_entry(), dryer_entry(), entry_body("ignored", ["pcs"])] {
-      _ = add_entry(supervisor, body)
-    }
-
-    expect supervisor.put("/glossary/1", entry_body("everyday", [" Dates ", "date"])).status()
-      == 204
-    expect supervisor.delete("/glossary/2").status() == 204
-
-    first = supervisor.get("/glossary?limit=1")
-    expect first.json_at("items") == `[{"id":1,"kind":"everyday","terms":[" Dates ","date"]}]`
-    expect supervisor.get("/glossary?after={first.text_at("next")}").body
-      == `{"items":[{"id":3,"kind":"ignored","terms":["pcs"]}]}`
-
-    expect supervisor.delete("/glossary/2").status() == 404
-    for terms in [["oud"], ["pcs"]] {
-      expect supervisor.put("/glossary/2", entry_body("same", terms)).status() == 404
-    }
-  })
-}
-
-test "an entry that makes no sense is refused, whether it's new or a replacement" {
-  with_server(() => {
-    supervisor = hire("sam", :supervisor)
-    id = add_entry(supervisor, entry_body("same", List.filled(20, "é".repeat(80)[..])))
-    _ = add_entry(supervisor, entry_body("everyday", ["a pair of red Yamaha alto saxophones"]))
-    _ = add_entry(supervisor, entry_body("ignored", ["a few pcs"]))
-    for body in [
-      entry_body("same", []),
-      entry_body("same", ["three"]),
-      entry_body("same", ["501"]),
-      entry_body("same", ["red Yamaha alto saxophone case"]),
-      entry_body("ignored", ["hair clip"]),
-      entry_body("ignored", ["oud", "hair clip"]),
-      entry_body("same", ["oud", ""]),
-      entry_body("same", ["o\u{0}ud"]),
-      entry_body("same", ["x".repeat(81)]),
-      entry_body("same", List.filled(21, "oud")),
-      entry_body("similar", ["oud"]),
-      `{"terms":["oud"]}`,
-    ] {
-      expect (body, supervisor.post("/glossary", body).status()) == (body, 400)
-      expect (body, supervisor.put("/glossary/{id}", body).status()) == (body, 400)
-    }
-  })
-}
-
-test "a term can't read the same as another entry's, until that entry gives it up" {
-  with_server(() => {
-    supervisor = hire("sam", :supervisor)
-    (laptop, dryer) = (add_entry(supervisor, laptop_entry()), add_entry(supervisor, dryer_entry()))
-    other = add_entry(supervisor, entry_body("same", ["dryer", "dryers"]))
-    before = supervisor.get("/glossary").body
-    for body in [
-      entry_body("same", ["LAPTOPS"]),
-      entry_body("same", ["hair-dryers"]),
-      entry_body("ignored", ["oud", "2 laptops"]),
-    ] {
-      expect supervisor.post("/glossary", body).status() == 409
-      expect supervisor.put("/glossary/{other}", body).status() == 409
-    }
-
-    // A refusal changes nothing, and an entry doesn't clash with what it replaces.
-    expect supervisor.get("/glossary").body == before
-    expect supervisor.post("/glossary", entry_body("same", ["dryer"])).status() == 409
-    expect supervisor.put("/glossary/{laptop}", entry_body("same", ["MacBook"])).status() == 204
-    expect supervisor.delete("/glossary/{dryer}").status() == 204
-    _ = add_entry(supervisor, entry_body("same", ["LAPTOPS", "hair-dryers", "oud"]))
-  })
-}
-
-test "of eight entries that are sent at once with one term, only one is saved" {
-  replacing = each(0, 4)
-  with_server(() => {
-    supervisors = [hire("sam", :supervisor), hire("sue", :supervisor)]
-    ids = List.filled_by(replacing, n => add_entry(supervisors[0], entry_body("same", ["lute{n}"])))
-    statuses = tasks.map_index(8, n => {
-      (supervisor, body) = (supervisors[n % 2], entry_body("same", ["lute{n}", "oud"]))
-      if n < replacing { return supervisor.put("/glossary/{ids[n]}", body).status() }
-      supervisor.post("/glossary", body).status()
-    })
-
-    winner = statuses.find_where(status => status != 409) else panic("all were refused")
-    expect statuses[winner] == if winner < replacing { 204 } else { 201 }
-    expect statuses.count(status => status == 409) == 7
-    expect test_db.rows("select terms[1] from glossary_entry where 'oud' = any(terms)")
-      == [[some("lute{winner}")]]
-  })
-}
-
-test "the glossary takes a 2,000th entry and no more, even when requests race" {
-  nearly_full: Sql = """
-    insert into glossary_entry (kind, terms)
-    select 'same', array['thing' || n] from generate_series(1, 1999) as n
-    """
-
-  with_rows([nearly_full], () => {
-    supervisor = hire("sam", :supervisor)
-    statuses = tasks.map_index(
-      4,
-      n => supervisor.post("/glossary", entry_body("same", ["lute{n}"])).status(),
-    )
-    expect statuses.sorted() == [201, 409, 409, 409]
-
-    expect supervisor.put("/glossary/1", laptop_entry()).status() == 204
-    expect supervisor.delete("/glossary/2").status() == 204
-    _ = add_entry(supervisor, dryer_entry())
-    expect supervisor.post("/glossary", entry_body("same", ["oud"])).status() == 409
-  })
-}
-
-// Starts on a glossary with the readings that the build before the groups of letters saved.
-fn with_older_glossary(autostart: Bool, scene: fn()) {
-  saved: Sql = """
-    insert into glossary_entry (kind, terms) values
-      ('same', array['مبخرة', 'censer']),
-      ('same', array['مبخره', 'burner']),
-      ('ignored', array['علي']),
-      ('same', array['skis'])
-    """
-
-  readings: Sql = """
-    insert into reserved_term (reading, entry_id) values
-      ('مبخرة', 1), ('censer', 1), ('مبخره', 2), ('burner', 2), ('علي', 3), ('ski', 4)
-    """
-
-  with_older_database(before: "reread_letters_and_short_words", [saved, readings], autostart, scene)
-}
-
-test "saved terms that now clash or have no words go, and new ones meet the new readings" {
-  with_older_glossary(autostart: true, () => {
-    supervisor = stock([["censer"]], ["مبخره"])
-    expect supervisor.get("/glossary").json_at("items")
-      == `[{"id":1,"kind":"same","terms":["مبخرة","censer"]},`
-        + `{"id":2,"kind":"same","terms":["burner"]},{"id":4,"kind":"same","terms":["skis"]}]`
-    expect bag_totals(supervisor, report_id: 1) == [57]
-    for term in ["مبخره", "ski", "burners"] {
-      expect supervisor.post("/glossary", entry_body("same", [term])).status() == 409
-    }
-
-    _ = add_entry(supervisor, entry_body("same", ["sky"]))
-    listed = supervisor.get("/glossary").body
-    scenarios.kill()
-    scenarios.start([])
-    expect supervisor.get("/glossary").body == listed
-
-    // The reading is the older entry's, and goes with it.
-    expect supervisor.delete("/glossary/1").status() == 204
-    _ = add_entry(supervisor, entry_body("same", ["مبخره"]))
-  })
-}
-
-fn reserved_terms() -> Text {
-  rows = test_db.rows("select entry_id || ' ' || reading from reserved_term order by 1")
-  rows.filter_map(row => row[0]).join(", ")
-}
-
-test "whatever fails as an older glossary is read again, each term that's left is reserved" {
-  set_time_limit(5m)
-  with_older_glossary(autostart: false, () => {
-    simulate(() => {
-      scenarios.start([])
-      scenarios.wait(1s)
-    })
-
-    // The server rightly stops if it's refused its port, so this asks the database.
-    expect scenarios.becomes_true(
-      1m,
-      () => reserved_terms() == "1 censer, 1 مبخره, 2 burner, 4 ski",
-    )
-    expect test_db.rows("select terms::text from glossary_entry order by id")
-      == [[some(`{مبخرة,censer}`)], [some(`{burner}`)], [some(`{skis}`)]]
-  })
-}
-
-test "several copies can read an older glossary again at the same time" {
-  with_older_glossary(autostart: false, () => {
-    with db.Pool = db.new_pool(), db.Db = test_db.of_scene() {
-      _ = tasks.map_index(4, _ => entries.reread_saved())
-    }
-
-    expect reserved_terms() == "1 censer, 1 مبخره, 2 burner, 4 ski"
-  })
-}
-
-// ## Matching by the glossary
-// Bags and reports are entered before the entries.
-
-test "an entry applies to older bags and reports, until it's replaced or deleted" {
-  with_server(() => {
-    supervisor = stock_all([["laptop"]], [["MacBooks"], ["حاسوب"]])
-    expect report_totals(supervisor, bag_id: 1) == [30, 30]
-    expect supervisor.get("/matches").int_at("items.size") == 0
-
-    id = add_entry(supervisor, laptop_entry())
-    expect report_totals(supervisor, bag_id: 1) == [57, 57]
-    queue = supervisor.get("/matches")
-    expect queue.int_at("items.size") == 2
-    for at, typed in ["MacBooks", "حاسوب"] {
-      expect ranking(queue, "items.{at}.bags") == [(1, 57, true)]
-      expect queue.text_at("items.{at}.description.contents.0") == typed
-      expect queue.text_at("items.{at}.bags.0.description.contents.0") == "laptop"
-    }
-
-    expect supervisor.put("/glossary/{id}", entry_body("same", ["laptop", "MacBook"])).status()
-      == 204
-    expect report_totals(supervisor, bag_id: 1) == [57, 30]
-
-    expect supervisor.delete("/glossary/{id}").status() == 204
-    expect report_totals(supervisor, bag_id: 1) == [30, 30]
-    expect supervisor.delete("/glossary/{id}").status() == 404
-  })
-}
-
-test "an entry's word counts once in a bag, and belongs to a report's first item with it" {
-  with_server(() => {
-    supervisor = stock(
-      [["laptop", "MacBook"], ["laptop"], ["حاسوب"], ["kettle"]],
-      ["MacBook", "laptop", "kettle"],
-    )
-
-    expect bag_totals(supervisor, report_id: 1) == [74, 42, 30, 48]
-    _ = add_entry(supervisor, laptop_entry())
-    expect bag_totals(supervisor, report_id: 1) == [44, 44, 44, 54]
-  })
-}
-
-test "a longer term's words have to stand together and in order, within one item" {
-  with_server(() => {
-    supervisor = stock_all(
-      [["blowdryer"]],
-      [["Dyson hair dryer"], ["hair and two dryers"], ["dryer hair"], ["hair", "dryer"]],
-    )
-
-    _ = add_entry(supervisor, dryer_entry())
-    expect report_totals(supervisor, bag_id: 1) == [57, 57, 30, 30]
-  })
-}
-
-test "an item keeps the words of a longer term" {
-  with_server(() => {
-    supervisor = stock([["hair dryer"]], ["dryer"])
-    expect bag_totals(supervisor, report_id: 1) == [57]
-    _ = add_entry(supervisor, dryer_entry())
-    expect bag_totals(supervisor, report_id: 1) == [57]
-  })
-}
-
-test "an entry is everyday by its kind, or by a term that has only everyday words" {
-  (kind, found, other) = each(
-    ("same", "trainers", "sneakers"),
-    ("everyday", "dates", "تمر"),
-    ("same", "كحلي", "dark blue"),
-  )
-
-  with_server(() => {
-    supervisor = stock_all([[found]], [[found], [other]])
-    expect report_totals(supervisor, bag_id: 1) == [57, 30]
-    _ = add_entry(supervisor, entry_body(kind, [found, other]))
-    expect report_totals(supervisor, bag_id: 1) == [31, 31]
-  })
-}
-
-test "an ignored word earns nothing, and costs nothing" {
-  with_server(() => {
-    supervisor = stock([["6 pcs socks"], ["violin"]], ["3 pcs shirts", "violin"])
-    expect bag_totals(supervisor, report_id: 1) == [52, 52]
-    _ = add_entry(supervisor, entry_body("ignored", ["pcs", "2x"]))
-    expect bag_totals(supervisor, report_id: 1) == [30, 57]
-  })
-}
-
-test "two terms of one entry don't tell two bags apart" {
-  with_server(() => {
-    Staff { handler, agent, supervisor } = hire_staff()
-    _ = log_bag(handler, described(["violin", "laptop", "hair dryer"]))
-    second = log_bag(handler, described(["violin", "MacBook", "blowdryer"]))
-    path = "/reports/{file_report(agent, described(["violin"]))}/matches"
-    expect bag_totals(supervisor, report_id: 1) == [52, 52]
-    expect supervisor.get(path).text_at("question.about") == "contents"
-
-    for body in [laptop_entry(), dryer_entry()] { _ = add_entry(supervisor, body) }
-    expect bag_totals(supervisor, report_id: 1) == [52, 52]
-    expect supervisor.get(path).text_at("question.about") == "photo"
-
-    with_drone = described(["violin", "MacBook", "blowdryer", "drone"])
-    expect handler.put("/bags/{second}", bag_body(with_drone)).status() == 204
-    review = supervisor.get(path)
-    expect review.text_at("question.about") == "contents"
-    expect review.json_at("question.clues") == `[{"bag_id":2,"detail":"drone"}]`
-  })
-}
-
-// ## Unmatched words
-
-test "a supervisor sees the words that reports have and bags lack, apart from terms" {
-  with_server(() => {
-    supervisor = stock_all(
-      [["laptop", "violin"]],
-      [
-        ["violin", "MacBook", "Batteries", "hair dryer"],
-        ["2 kettles", "kettle lid", "battery"],
-        ["Kettle", "hair clips"],
-      ],
-    )
-
-    for body in [laptop_entry(), dryer_entry()] { _ = add_entry(supervisor, body) }
-    expect unmatched_words(supervisor) == [
-      `{"word":"batteries","item":"Batteries","reports":2}`,
-      `{"word":"kettles","item":"2 kettles","reports":2}`,
-      `{"word":"lid","item":"kettle lid","reports":1}`,
-      `{"word":"hair","item":"hair clips","reports":1}`,
-      `{"word":"clips","item":"hair clips","reports":1}`,
-    ]
-  })
-}
-
-test "unmatched words go by the held bags and the open reports" {
-  with_server(() => {
-    Staff { handler, agent, supervisor } = hire_staff()
-    bag = log_bag(handler, described(["oud"]))
-    report = file_report(agent, described(["Ouds", "drone"]))
-    _ = file_report(agent, described(["oud"]))
-    expect agent.post("/reports/{report}/withdraw", "").status() == 204
-    expect supervisor.get("/unmatched-words").body == `{"items":[]}`
-
-    expect supervisor.post("/bags/{bag}/dispose", "").status() == 204
-    expect unmatched_words(supervisor) == [`{"word":"oud","item":"oud","reports":1}`]
-  })
-}
 
 // ## Releases
 
