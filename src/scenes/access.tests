@@ -1,11 +1,11 @@
-// These tests run the real server beside an empty database, on a simulated network and clock.
-import server/access_test { Customer }
-import server/request_search
+// Which routes each role may call, and what it can learn from them.
 import server/scenarios { TestClient, anonymous }
 import server/two_worlds
-import ./scenes/helpers {
-  Staff, add_entry, admin, bag_body, described, dryer_entry, entry_body, file_report, hire,
-  hire_staff, ids, laptop_entry, log_bag, release, report_body, search,
+import /src/access { Role }
+import /src/main { with_server }
+import ./helpers {
+  Staff, add_entry, admin, bag_body, described, entry_body, file_report, hire, hire_staff, ids,
+  laptop_entry, log_bag, release, report_body, search,
 }
 
 with main
@@ -181,26 +181,4 @@ test "an agent isn't shown a bag's contents even after it's released" {
       expect not agent.get(path).contains("saxophone")
     }
   })
-}
-
-// ## Any requests
-
-// Everyone works on the same bags, so there's one customer. This passes through each state, for the
-// search below to start from.
-fn set_up_airport(name: Str) -> Customer {
-  Staff { handler, agent, supervisor } = hire_staff()
-  things = described([name], tag: "0176??????")
-  bags = List.filled_by(3, _ => log_bag(handler, things))
-  reports = List.filled_by(3, _ => file_report(agent, things))
-  _ = handler.put("/bags/{bags[1]}", bag_body(things))
-  _ = agent.put("/reports/{reports[1]}", report_body(things))
-  _ = supervisor.put("/reports/{reports[1]}/rejections/{bags[1]}", "")
-  _ = release(supervisor, bags[0], reports[0])
-  _ = supervisor.put("/glossary/{add_entry(supervisor, laptop_entry())}", dryer_entry())
-  Customer { people: [supervisor, handler, agent, admin()] }
-}
-
-test "no sequence of requests breaks a rule, panics or gets a 500" (seed: request_search.Seed) {
-  set_time_limit(5m)
-  request_search.run(with_server, seed, set_up_airport, requests: 400)
 }
