@@ -5,7 +5,7 @@ import server/scenarios { anonymous }
 import server/test_db
 import /src/access { Role }
 import /src/main { admin_token, with_older_database, with_server }
-import ./helpers { admin, database_refuses, hire, with_token }
+import ./helpers { admin, database_refuses, hire, ids, with_token }
 
 with main
 
@@ -18,6 +18,21 @@ test "only an admin adds accounts" {
     }
 
     expect hire("bo", :admin).post("/accounts", body).status() == 201
+  })
+}
+
+test "a repeated request adds one account, and only the first reply has its token" {
+  with_server(() => {
+    retrying = admin().with_header("idempotency-key", "k")
+    body = `{"name": "ali", "role": "agent"}`
+    (first, second) = (retrying.post("/accounts", body), retrying.post("/accounts", body))
+    token = first.text_at("token")
+    expect first.status() == 201 and second.status() == 409
+    expect not second.contains(token) and not second.body.contains(`"token":`)
+
+    listed = admin().get("/accounts")
+    expect ids(listed) == [1, first.int_at("id")] and listed.text_at("items.1.name") == "ali"
+    expect with_token("ali", token).get("/reports").status() == 200
   })
 }
 

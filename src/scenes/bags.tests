@@ -1,4 +1,5 @@
 // Logging and correcting bags.
+import time
 import /src/main { with_server }
 import ./helpers { bag_body, described, hire, log_bag }
 
@@ -39,6 +40,15 @@ test "a bag that makes no sense is refused, whether it's new or corrected" {
       expect handler.post("/bags", body).status() == 400
       expect handler.put("/bags/{id}", body).status() == 400
     }
+  })
+}
+
+test "a handler's clock may be four minutes ahead, but not six" {
+  (ahead, status) = each((4m, 201), (6m, 400))
+  with_server(() => {
+    handler = hire("hana", :handler)
+    body = bag_body(described([]), time.format(Clock.now() + ahead))
+    expect handler.post("/bags", body).status() == status
   })
 }
 

@@ -66,6 +66,27 @@ pub fn report_body(description: Str) -> Text {
     + "{journey},\"description\":{description}}"
 }
 
+// A report whose passenger checks in at 01:00. Each leg is from, to, and the times of day at which
+// it leaves and lands.
+pub fn journey_body(legs: [(Str, Str, Str, Str)]) -> Text {
+  flights = legs.map(((from, to, departs, arrives)) => {
+    json.object()
+      .put("number", "EK2")
+      .put("from", from)
+      .put("to", to)
+      .put("departs_at", "2027-02-28T{departs}Z")
+      .put("arrives_at", "2027-02-28T{arrives}Z")
+      .finish()
+  })
+
+  `{"passenger":"Priya Nair","contact":"+971 50 555 0100","checked_in_at":"2027-02-28T01:00:00Z",`
+    + `"flights":[`
+    + flights.join(",")
+    + `],"description":`
+    + described([])
+    + "}"
+}
+
 pub fn file_report(agent: TestClient, description: Str) -> Int {
   agent.post("/reports", report_body(description)).int_at("id")
 }

@@ -1,6 +1,8 @@
 // What a report's items earn and cost. Looks give 30 points, unless a scene names a color.
 import /src/main { with_server }
-import ./helpers { Staff, described, file_report, hire_staff, log_bag, ranking, stock }
+import ./helpers {
+  Staff, described, file_report, hire_staff, log_bag, ranking, report_totals, stock,
+}
 
 with main
 
@@ -74,5 +76,21 @@ test "a missing item weighs what its heaviest word does, even if no bag has that
     bags = List<List<Str>>.filled(3, ["drone"]) + List<List<Str>>.filled(4, ["hair dryer"])
     ranked = ranking(stock(bags, ["drone", "Dyson hair dryer"]).get("/reports/1/matches"))
     expect (ranked[0], ranked[4]) == ((4, 44, false), (1, 43, false))
+  })
+}
+
+// So is this.
+test "one thing in a bag can earn for several of a report's items" {
+  with_server(() => {
+    supervisor = stock(
+      [["violin", "drone"], ["Apple MacBook Pro"]],
+      ["Apple pencil", "MacBook sleeve", "Pro controller", "violin", "drone"],
+    )
+
+    review = supervisor.get("/reports/1/matches")
+    expect ranking(review) == [(2, 101, true), (1, 66, true)]
+    expect review.json_at("question") == "null"
+    expect report_totals(supervisor, bag_id: 1) == [66]
+    expect report_totals(supervisor, bag_id: 2) == [101]
   })
 }

@@ -1,7 +1,8 @@
 // Which matches a supervisor is shown, in what order, and with which rivals.
+import server/scenarios { TestClient }
 import /src/main { with_server, with_settings }
 import ./helpers {
-  Staff, described, file_report, hire_staff, log_bag, ranking, release, report_body,
+  Staff, described, file_report, gist, hire_staff, log_bag, ranking, release, report_body,
 }
 
 with main
@@ -150,6 +151,12 @@ test "two bags with the whole tag come before one with nine digits, and can be c
 
 // ## Rivals
 
+// Returns the rival's id, its total and its question.
+fn rival_of(supervisor: TestClient, report_id: Int) -> (Int, Int, Text) {
+  review = supervisor.get("/reports/{report_id}/matches")
+  (review.int_at("rival.report_id"), review.int_at("rival.total"), gist(review, "rival.question"))
+}
+
 test "a bag that isn't my best still warns of a report that has its whole tag" {
   with_server(() => {
     Staff { handler, agent, supervisor } = hire_staff()
@@ -176,5 +183,26 @@ test "a bag that isn't my best still warns of a report that has its whole tag" {
 
     expect supervisor.put("/reports/{q}/rejections/{b}", "").status() == 204
     expect supervisor.get("/reports/{p}/matches").json_at("bags.1.rival") == "null"
+  })
+}
+
+test "my rival is the best of the other open reports, and its question is for the two of us" {
+  with_server(() => {
+    Staff { handler, agent, supervisor } = hire_staff()
+    bag = log_bag(handler, described(["drone"], tag: "????????56"))
+    p = file_report(agent, described(["drone"], tag: whole_tag))
+    q = file_report(agent, described(["drone"], tag: whole_tag))
+    r = file_report(agent, described(["drone"], tag: "?????????6"))
+    about_tag = "tag: {bag} ????????56"
+
+    listed = supervisor.get("/bags/{bag}/matches")
+    expect ranking(listed, "reports") == [(p, 75, true), (q, 75, true), (r, 66, true)]
+    expect gist(listed) == "photo: "
+    expect rival_of(supervisor, p) == (q, 75, "photo: ")
+    expect rival_of(supervisor, r) == (p, 75, about_tag)
+
+    expect agent.post("/reports/{q}/withdraw", "").status() == 204
+    expect rival_of(supervisor, p) == (r, 66, about_tag)
+    expect gist(supervisor.get("/bags/{bag}/matches")) == about_tag
   })
 }

@@ -1,12 +1,11 @@
 // Releasing a bag, rejecting it for a report, and closing either without a match.
-import json
 import sql
 import tasks
 import server/test_db
 import /src/main { with_server }
 import ./helpers {
-  Staff, bag_body, database_refuses, described, file_report, hire, hire_staff, log_bag, release,
-  report_body,
+  Staff, bag_body, database_refuses, described, file_report, hire, hire_staff, journey_body,
+  log_bag, release, report_body,
 }
 
 with main
@@ -174,26 +173,6 @@ test "the database itself refuses a release if any one tag digit differs" {
       forced_release(bag, file_report(agent, described([], tag: "??7612345?")))
     )
   })
-}
-
-// Each leg is from, to, and the times on 2027-02-28 at which it leaves and lands.
-fn journey_body(legs: [(Str, Str, Str, Str)]) -> Text {
-  flights = legs.map(((from, to, departs, arrives)) => {
-    json.object()
-      .put("number", "EK2")
-      .put("from", from)
-      .put("to", to)
-      .put("departs_at", "2027-02-28T{departs}Z")
-      .put("arrives_at", "2027-02-28T{arrives}Z")
-      .finish()
-  })
-
-  `{"passenger":"Priya Nair","contact":"+971 50 555 0100","checked_in_at":"2027-02-28T01:00:00Z",`
-    + `"flights":[`
-    + flights.join(",")
-    + `],"description":`
-    + described([])
-    + "}"
 }
 
 test "the server and the database agree, to the microsecond, on when a bag could be here" {

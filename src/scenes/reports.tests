@@ -1,6 +1,7 @@
 // Filing and correcting reports.
+import time
 import /src/main { with_server }
-import ./helpers { described, file_report, hire, report_body }
+import ./helpers { described, file_report, hire, journey_body, report_body }
 
 with main
 
@@ -49,5 +50,44 @@ test "no odd flight time is saved that would stop the reports being read" {
     brief = body.replace("T18:00:00Z", "T10:00:00.000001Z")
     expect agent.post("/reports", brief).status() == 201
     expect agent.get("/reports").int_at("items.size") == 1
+  })
+}
+
+fn one_flight_body(checked_in_at: Moment, departs_at: Moment, arrives_at: Moment) -> Text {
+  report_body(described([]))
+    .replace("2027-02-28T08:00:00Z", time.format(checked_in_at))
+    .replace("2027-02-28T10:00:00Z", time.format(departs_at))
+    .replace("2027-02-28T18:00:00Z", time.format(arrives_at))
+}
+
+test "an agent's clock may be four minutes ahead, but not six" {
+  (ahead, status) = each((4m, 201), (6m, 400))
+  with_server(() => {
+    agent = hire("ali", :agent)
+    checked_in_at = Clock.now() + ahead
+    body = one_flight_body(checked_in_at, checked_in_at + 1h, checked_in_at + 9h)
+    expect agent.post("/reports", body).status() == status
+  })
+}
+
+test "a flight may leave at check-in, and land up to 365 days later" {
+  (over, status) = each((0s, 201), (1s, 400))
+  with_server(() => {
+    now = Clock.now()
+    body = one_flight_body(now, now, now + 24h * 365 + over)
+    expect hire("ali", :agent).post("/reports", body).status() == status
+  })
+}
+
+test "a report may have 12 flights, each leaving as the last one lands, but not 13" {
+  (flights, status) = each((12, 201), (13, 400))
+  airports: List<Str> = ["LHR", "DXB"]
+  times = List.filled_by(flights + 1, n => "{(n + 2).zero_pad(2)}:00:00")
+  legs = List.filled_by(flights, n => {
+    (airports[n % 2], airports[(n + 1) % 2], times[n][..], times[n + 1][..])
+  })
+
+  with_server(() => {
+    expect hire("ali", :agent).post("/reports", journey_body(legs)).status() == status
   })
 }

@@ -112,6 +112,22 @@ test "a supervisor's search drops an ignored word" {
   })
 }
 
+// This is one of README.md's limits.
+test "a count or a longer term can make a search miss an item that's there" {
+  with_server(() => {
+    Staff { handler, supervisor, .. } = hire_staff()
+    bangle = log_bag(handler, described(["22 karat gold bangle"]))
+    dryer = log_bag(handler, described(["hair blow dryer"]))
+    expect ids(search(supervisor, "/bags", "gold bangle 22 karat")) == []
+    expect ids(search(supervisor, "/bags", "18 karat gold")) == [bangle]
+    expect ids(search(supervisor, "/bags", "hair dryer")) == [dryer]
+
+    _ = add_entry(supervisor, dryer_entry())
+    expect ids(search(supervisor, "/bags", "hair dryer")) == []
+    expect ids(search(handler, "/bags", "hair dryer")) == [dryer]
+  })
+}
+
 test "a search's limit counts the rows found, and it goes by their status and contents now" {
   with_shelf(250, [1, 120, 121, 240, 250], () => {
     Staff { handler, supervisor, .. } = hire_staff()

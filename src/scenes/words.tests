@@ -2,8 +2,8 @@
 // of 30 means that no word is shared.
 import /src/main { with_server }
 import ./helpers {
-  Staff, add_entry, described, entry_body, file_report, hire_staff, ids, log_bag, ranking, search,
-  stock, unmatched_words,
+  Staff, add_entry, described, entry_body, file_report, gist, hire_staff, ids, log_bag, ranking,
+  search, stock, unmatched_words,
 }
 
 with main
@@ -125,6 +125,27 @@ test "a short word in i or o isn't taken for another, and plurals still meet" {
   )
 
   check_pair(lost, found, total)
+}
+
+test "a digit counts as one of a short word's letters, and some short words are misread" {
+  (lost, found, total) = each(
+    ("X1i", "X1y", 30),
+    ("X10i", "X10y", 57),
+    ("go", "goes", 30),  // These two are among README.md's limits.
+    ("tie", "Ty", 57),
+  )
+
+  check_pair(lost, found, total)
+}
+
+// This is one of README.md's limits.
+test "a single Western digit isn't compared, even where it names a model" {
+  with_server(() => {
+    supervisor = stock([["PlayStation 4"], ["PlayStation 5"]], ["PlayStation 5"])
+    review = supervisor.get("/reports/1/matches")
+    expect ranking(review) == [(1, 52, true), (2, 52, true)] and gist(review) == "photo: "
+    expect ids(search(supervisor, "/bags", "PlayStation 5")) == [1, 2]
+  })
 }
 
 // ## Counts and shades
