@@ -1,5 +1,5 @@
 import ./glossary { Glossary }
-import ./samples { Count, CountWord, counted, shades }
+import ./samples { Count, CountWord, counted }
 
 test "two ways of writing one thing have the same words" {
   (a, b) = each(
@@ -97,7 +97,7 @@ test "a character that can't be seen changes no word, unless it's a space" {
 const letter_groups: List<Str> = ["ةهہ", "ىيی", "كک", "ıiI", "øoØO", "łlŁL"]
 
 // Returns the text with each of its grouped letters in turn replaced by each letter of that group.
-fn retypings(text: Str) -> List<Text> {
+pub fn retypings(text: Str) -> List<Text> {
   letters = text.char_list().map(c => "{c}")
   var retyped = List<Text>()
   for at, letter in letters {
@@ -121,17 +121,13 @@ test "another letter of the same group changes no word, whatever is around it" (
   }
 }
 
-test "another letter of the same group changes no count, filler, everyday word or plural" {
+test "another letter of the same group changes no count, filler or plural" {
   listed = count_words.keys() + filler.keys() + singulars_in_s
   plural = "batteries mangoes shelves knives skis".words().list()
-  for word in listed.map(each => "{each}") + everyday.keys() + plural.map(each => "{each}") {
+  for word in listed.map(each => "{each}") + plural.map(each => "{each}") {
     for retyped in retypings(word) {
       expect (retyped, words_of(retyped)) == (retyped, words_of(word))
     }
-  }
-
-  for word in retypings("أحذية عباية قميص clothing").flat_map(each => words_of(each)) {
-    expect (word, is_built_in_everyday(word)) == (word, true)
   }
 }
 
@@ -272,47 +268,3 @@ test "a word counts once, however often it's listed" {
 }
 
 test "an item can't be blank" { expect Item.of(each("", " ", "\u{a0}")) is none }
-
-test "on a shelf of one bag, socks are still ordinary" {
-  var rarity = Rarity()
-  rarity.count_bag(Glossary().words_of_all(["socks", "saxophone"]))
-  expect rarity.weight("sock") == 1 and rarity.weight("saxophone") == 27
-}
-
-test "a word loses weight as more bags turn up with it" {
-  var rarity = Rarity()
-  for n in 0..10_000 {
-    var items: List<Item> = []
-    if n % 2 == 0 { items.push("dates") }
-    if n % 10 == 0 { items.push("laptop") }
-    if n % 100 == 0 { items.push("drone") }
-    if n == 0 { items.push("saxophone") }
-    rarity.count_bag(Glossary().words_of_all(items))
-  }
-
-  weights = ["date", "laptop", "drone", "saxophone"].map(word => Int(rarity.weight(word)))
-  expect weights == [1, 5, 19, 30]
-}
-
-// Returns the weight of a one-word item on a shelf of `bags`, when `holders` of them have it.
-fn weight_on_shelf(item: Str, holders: Int, bags: Int) -> Int {
-  words = words_of(item)
-  var rarity = Rarity()
-  for n in 0..bags {
-    rarity.count_bag(if n < holders { Set.of(words) } else { Set() })
-  }
-
-  rarity.weight(words[0])
-}
-
-test "a shade weighs what blue does, and gold, silver and olive what a drone does" {
-  (holders, bags) = each((0, 0), (1, 1), (3, 40), (1, 2_000), (900, 2_000))
-  for shade in shades() {
-    expect (shade, weight_on_shelf(shade, holders, bags))
-      == (shade, weight_on_shelf("blue", holders, bags))
-  }
-
-  for thing in ["gold", "silver", "olive"] {
-    expect weight_on_shelf(thing, holders, bags) == weight_on_shelf("drone", holders, bags)
-  }
-}

@@ -45,22 +45,3 @@ proof fn same_among(a: [Str], b: [Str], count: Int) {
 proof fn count_is_dropped(word: Str, at: Int) {
   claim if is_readme_count(word, at) { compared_form(word, at == 0) is none }
 }
-
-pub proof fn same_shelf_same_weights(a: Rarity, b: Rarity, items: [Set<Text>], bag: Set<Text>) {
-  require identical(a.shelf, b.shelf), identical(a.also_everyday, b.also_everyday)
-  claim a.shared(items, bag) == b.shared(items, bag)
-  claim a.earned(items, bag) == b.earned(items, bag)
-  claim a.missing(items, bag) == b.missing(items, bag)
-
-  if items.last() is some(item) {
-    same_shelf_same_weights(a, b, items[..items.size - 1], bag)
-    same_weights_among(a, b, item.keys(), bag.keys())
-    same_weights_among(a, b, item.keys(), item.keys())
-  }
-}
-
-proof fn same_weights_among(a: Rarity, b: Rarity, words: [Text], among: [Text]) {
-  require identical(a.shelf, b.shelf), identical(a.also_everyday, b.also_everyday)
-  claim a.weight_among(words, among) == b.weight_among(words, among)
-  claim a.heaviest_among(words, among) == b.heaviest_among(words, among)
-}

@@ -58,12 +58,12 @@ pub proof fn unusual_never_counts_for_less(
 
   spec unusual = items[unusual_at]
   spec common = items[common_at]
-  contents.unusual_item_never_weighs_less(pool.rarity, word, unusual, own, common, other)
+  weighing.unusual_item_never_weighs_less(pool.rarity, word, unusual, own, common, other)
   if every each in common { pool.rarity.is_as_unusual(word, each) } {
-    contents.unusual_item_never_weighs_less(pool.rarity, word, unusual, unusual, common, common)
+    weighing.unusual_item_never_weighs_less(pool.rarity, word, unusual, unusual, common, common)
   }
 
-  contents.swap_items(pool.rarity, items, own, other, unusual_at, common_at)
+  weighing.swap_items(pool.rarity, items, own, other, unusual_at, common_at)
 }
 
 // Rule 10: on a shelf of under 100, a bag that shares a word that isn't everyday is listed ahead of
@@ -88,11 +88,11 @@ pub proof fn shade_never_beats_unusual(
   claim pool.total(report_at, own_at) >= pool.total(report_at, other_at)
   claim is_ahead(pool.standing(report_at, own_at), pool.standing(report_at, other_at))
 
-  contents.everyday_word_is_lightest(pool.rarity, shade, unusual)
+  weighing.everyday_word_is_lightest(pool.rarity, shade, unusual)
   spec items = pool.reported[report_at]
-  contents.one_word_earns(pool.rarity, items, pool.rarity.shelf[own_at], unusual)
-  contents.only_word_is_all(pool.rarity, items, pool.rarity.shelf[other_at], shade)
-  contents.earned_is_shared(pool.rarity, items, pool.rarity.shelf[other_at])
+  weighing.one_word_earns(pool.rarity, items, pool.rarity.shelf[own_at], unusual)
+  weighing.only_word_is_all(pool.rarity, items, pool.rarity.shelf[other_at], shade)
+  weighing.earned_is_shared(pool.rarity, items, pool.rarity.shelf[other_at])
   scoring.whole_tag_outweighs_looks(pool.reports[report_at], pool.bags[other_at], pool.bags[own_at])
 }
 
@@ -106,7 +106,7 @@ pub proof fn shared_word_always_earns(pool: Pool, report_at: Size, bag_at: Size,
     - scoring.outside_points(pool.reports[report_at], pool.bags[bag_at])
   claim points > 0 and points * 2 >= pool.rarity.weight(word)
 
-  contents.one_word_earns(pool.rarity, pool.reported[report_at], pool.rarity.shelf[bag_at], word)
+  weighing.one_word_earns(pool.rarity, pool.reported[report_at], pool.rarity.shelf[bag_at], word)
 }
 
 spec fn Pool.has_contents_points(self, report_at: Int, bag_at: Int) -> Bool {
@@ -160,8 +160,8 @@ pub proof fn added_entry_keeps_points(
   claim after.has_contents_points(report_at, bag_at)
 
   spec items = before.reported[report_at]
-  contents.earned_is_shared(before.rarity, items, before.rarity.shelf[bag_at])
-  contents.only_shared_words_earn(before.rarity, items, before.rarity.shelf[bag_at])
+  weighing.earned_is_shared(before.rarity, items, before.rarity.shelf[bag_at])
+  weighing.only_shared_words_earn(before.rarity, items, before.rarity.shelf[bag_at])
   prove any word: Text { before.both_have(report_at, bag_at, word) }
   prove every word: Text {
     if before.both_have(report_at, bag_at, word) { after.has_contents_points(report_at, bag_at) }
@@ -203,7 +203,7 @@ pub proof fn same_words_same_total(a: Pool, b: Pool, report_at: Size, bag_at: Si
 
   claim a.total(report_at, bag_at) == b.total(report_at, bag_at)
 
-  contents.same_shelf_same_weights(
+  weighing.same_shelf_same_weights(
     a.rarity,
     b.rarity,
     a.reported[report_at],

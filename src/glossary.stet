@@ -5,6 +5,7 @@ part glossary_proof
 import json { Json }
 import sql { Row }
 import ./contents { Item, Items }
+import ./weighing
 
 pub type Kind = same | everyday | ignored
 pub Kind is Json
@@ -41,7 +42,7 @@ fn Reading.word_to_use(self) -> Text? {
 fn Reading.is_everyday(self) -> Bool {
   claim result == @counts_as_everyday()
 
-  @kind == :everyday or @terms.any(term => term.all(word => contents.is_built_in_everyday(word)))
+  @kind == :everyday or @terms.any(term => term.all(word => weighing.is_built_in_everyday(word)))
 }
 
 pub type Glossary {

@@ -13,7 +13,7 @@ pub spec fn Glossary.is_of(self, entries: [Entry]) -> Bool {
 
 pub spec fn Reading.counts_as_everyday(self) -> Bool {
   @kind == :everyday or any term in @terms {
-    every word in term { contents.is_built_in_everyday(word) }
+    every word in term { weighing.is_built_in_everyday(word) }
   }
 }
 
@@ -134,7 +134,7 @@ pub proof fn added_entry_loses_no_word(
 
 // Rule 10: no entry makes a shade, or any built-in everyday word, into an unusual one.
 pub proof fn everyday_stays_everyday(glossary: Glossary, usual: Text, word: Text) {
-  require contents.is_built_in_everyday(usual), leaves(glossary.entries, [usual], word)
+  require weighing.is_built_in_everyday(usual), leaves(glossary.entries, [usual], word)
   claim word == usual or glossary.everyday.has(word)
 }
 

@@ -2,11 +2,12 @@
 part fairness
 
 import sql { Row }
-import ./contents { Rarity }
+import ./contents
 import ./glossary { Glossary }
 import ./luggage { Bag, Candidate, Report }
 import ./scoring { Bar, Overlap, Score }
 import ./tags
+import ./weighing { Rarity }
 import ./word_index { Shares, WordIndex }
 
 pub data Match {
@@ -315,7 +316,7 @@ simd fn Pool.add_up(self, report_at: Size, shares: Shares, bag: Set<Text>) -> Ov
     invariant overlap.is_between(@reported[report_at][..done], bag, @rarity)
 
     // `is_between` goes through the item's words, and here it was the bag's.
-    proof contents.sharing_is_mutual(@rarity, bag, @reported[report_at][done])
+    proof weighing.sharing_is_mutual(@rarity, bag, @reported[report_at][done])
     overlap.earned += heaviest[done]
     overlap.shared += all[done]
     overlap.missing += u8(heaviest[done] == 0) * weight

@@ -3,10 +3,10 @@
 // The wording never names the detail, since anyone can say yes to "was there a saxophone?". The
 // details are beside it, for the supervisor to compare with the answer.
 import json { Json }
-import ./contents { Rarity }
 import ./glossary { Glossary }
 import ./luggage { Bag, Report }
 import ./tags
+import ./weighing { Rarity }
 
 pub table Topic | ask: Str {
   contents      | "What else was in the bag, and what does each thing look like?"

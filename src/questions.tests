@@ -1,3 +1,4 @@
+import ./contents { Item }
 import ./looks { Color, Shape }
 import ./luggage { Description }
 import ./samples { bag, described, entry, report }
@@ -141,8 +142,8 @@ table Reading | tag: Tag {
 
 data Sketch { items: Phrases, reading: Reading, is_navy: Bool, is_box: Bool }
 
-fn text_of(item: Phrase) -> contents.Item {
-  contents.Item.of(item.map(word => word.name).join(" ")) else panic("too long for an item")
+fn text_of(item: Phrase) -> Item {
+  Item.of(item.map(word => word.name).join(" ")) else panic("too long for an item")
 }
 
 fn Sketch.description(self) -> Description {

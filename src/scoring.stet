@@ -1,9 +1,9 @@
 // How much speaks for a candidate, in points.
 import json { Json }
-import ./contents { Rarity }
 import ./looks { Likeness }
 import ./luggage { Bag, Candidate, Report }
 import ./tags { Tag }
+import ./weighing { Rarity }
 
 // The total at which a match is strong.
 pub type Bar = Int where 50 <= it <= 80

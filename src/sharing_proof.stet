@@ -1,5 +1,5 @@
 // Lemmas about the weight of shared words.
-part of contents
+part of weighing
 
 // It doesn't matter from which side they're added up.
 pub proof fn sharing_is_mutual(rarity: Rarity, a: Set<Text>, b: Set<Text>) {
@@ -67,17 +67,9 @@ pub proof fn unusual_item_never_weighs_less(
   }
 }
 
-pub spec fn have_no_word_twice(items: [Set<Text>]) -> Bool {
-  every later in 0..items.size {
-    every earlier in 0..later {
-      every word in items[later] { not items[earlier].has(word) }
-    }
-  }
-}
-
 // A bag that has only one of a report's words shares no more than its weight.
 pub proof fn only_word_is_all(rarity: Rarity, items: [Set<Text>], bag: Set<Text>, only: Text) {
-  require have_no_word_twice(items)
+  require contents.have_no_word_twice(items)
   require every item in items {
     every word in item {
       if bag.has(word) { word == only }
@@ -138,4 +130,23 @@ pub proof fn swap_items(
   if items.size > 0 {
     swap_items(rarity, items[..items.size - 1], own, other, gained, lost)
   }
+}
+
+pub proof fn same_shelf_same_weights(a: Rarity, b: Rarity, items: [Set<Text>], bag: Set<Text>) {
+  require identical(a.shelf, b.shelf), identical(a.also_everyday, b.also_everyday)
+  claim a.shared(items, bag) == b.shared(items, bag)
+  claim a.earned(items, bag) == b.earned(items, bag)
+  claim a.missing(items, bag) == b.missing(items, bag)
+
+  if items.last() is some(item) {
+    same_shelf_same_weights(a, b, items[..items.size - 1], bag)
+    same_weights_among(a, b, item.keys(), bag.keys())
+    same_weights_among(a, b, item.keys(), item.keys())
+  }
+}
+
+proof fn same_weights_among(a: Rarity, b: Rarity, words: [Text], among: [Text]) {
+  require identical(a.shelf, b.shelf), identical(a.also_everyday, b.also_everyday)
+  claim a.weight_among(words, among) == b.weight_among(words, among)
+  claim a.heaviest_among(words, among) == b.heaviest_among(words, among)
 }

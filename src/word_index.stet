@@ -1,7 +1,7 @@
 // Finds what many bags share with one report, or many reported items with one bag, without going
 // through each of them.
-import ./contents { Rarity, Weight }
 import ./scoring { Overlap }
+import ./weighing { Rarity, Weight }
 
 // The positions of the bags, or of the items, that have each word.
 pub type WordIndex {
