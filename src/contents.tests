@@ -117,7 +117,10 @@ test "another letter of the same group changes no word, whatever is around it" (
 ) {
   for group in letter_groups {
     expected = words_of("{before}{group.char_list()[0]}{after}")
-    for letter in group.chars { expect words_of("{before}{letter}{after}") == expected }
+    for letter in group.chars {
+      item = "{before}{letter}{after}"
+      expect words_of(item) == expected and spellings_of(item).size == expected.size
+    }
   }
 }
 
