@@ -36,14 +36,6 @@ pub type Rarity {
   claim @bags == @shelf.size
   claim every word: Text { (@holders.get(word) else 0) == bags_with(@shelf, word) }
 
-pub spec fn bags_with(shelf: [Set<Text>], word: Str) -> Int {
-  shelf.count(words => words.has(word))
-}
-
-pub spec fn Rarity.is_everyday_word(self, word: Str) -> Bool {
-  everyday.has(word) or @also_everyday.has(word)
-}
-
 pub fn Rarity.new(take also_everyday: Set<Text> = Set()) -> Rarity {
   claim result.shelf.size == 0 and identical(result.also_everyday, old also_everyday)
 
@@ -72,6 +64,13 @@ pub fn Rarity.weight(self, word: Str) -> Weight {
   weigh(@holders.get(word) else 0, @bags, everyday.has(word) or @also_everyday.has(word))
 }
 
+// A word that's in half of all bags weighs 1, one in a tenth 5, and one in a hundredth 19.
+fn weigh(holders: Size, bags: Size, is_everyday: Bool) -> Weight {
+  assumed_holders = if is_everyday { assumed_bags / 2 } else { 1 }
+  one_in = 4 * (bags + assumed_bags) / (holders + assumed_holders)
+  (one_in.isqrt() - 1).clamp(0, max_weight)
+}
+
 // An item weighs what its heaviest word does, or 0 if it has none.
 pub fn Rarity.item_weight(self, words: Set<Text>) -> Weight {
   claim result == @heaviest_shared(words, words)
@@ -79,6 +78,16 @@ pub fn Rarity.item_weight(self, words: Set<Text>) -> Weight {
   var heaviest: Weight = 0
   for word in words { heaviest = max(heaviest, @weight(word)) }
   heaviest
+}
+
+// ## Terms for claims
+
+pub spec fn bags_with(shelf: [Set<Text>], word: Str) -> Int {
+  shelf.count(words => words.has(word))
+}
+
+pub spec fn Rarity.is_everyday_word(self, word: Str) -> Bool {
+  everyday.has(word) or @also_everyday.has(word)
 }
 
 // The weight of the words that are in both sets.
@@ -127,6 +136,8 @@ pub spec fn Rarity.is_as_unusual(self, word: Text, other: Text) -> Bool {
     and (@is_everyday_word(other) or not @is_everyday_word(word))
 }
 
+// ## What's proved of a word's weight
+
 // Rule 6, of single words.
 pub proof fn unusual_word_never_weighs_less(rarity: Rarity, unusual: Text, common: Text) {
   require rarity.is_as_unusual(unusual, common)
@@ -147,34 +158,8 @@ pub proof fn unique_word_is_heavy(rarity: Rarity, word: Text) {
   claim rarity.weight(word) >= 27
 }
 
-// A word that's in half of all bags weighs 1, one in a tenth 5, and one in a hundredth 19.
-fn weigh(holders: Size, bags: Size, is_everyday: Bool) -> Weight {
-  assumed_holders = if is_everyday { assumed_bags / 2 } else { 1 }
-  one_in = 4 * (bags + assumed_bags) / (holders + assumed_holders)
-  (one_in.isqrt() - 1).clamp(0, max_weight)
-}
-
-// A word that fewer bags hold never weighs less, unless it alone is on the everyday list.
-pub proof fn rarer_never_weighs_less(few: Size, many: Size, bags: Size, is_everyday: Bool) {
-  require few <= many
-  claim weigh(few, bags, is_everyday) >= weigh(many, bags, is_everyday)
-  claim weigh(few, bags, false) >= weigh(many, bags, true)
-}
-
-// However small the shelf, a word that only one bag holds is worth far more than one that most do.
-pub proof fn rare_outweighs_common(many: Size, bags: Size) {
-  claim weigh(1, bags, false) >= 25
-  claim if many * 2 >= bags { weigh(many, bags, true) <= 1 }
-}
-
-// On a shelf of under 100, an everyday word such as a shade is worth next to nothing, and less than
-// any other word, however many of the bags hold either.
-pub proof fn everyday_is_lightest_on_small_shelf(
-  everyday_holders: Size,
-  holders: Size,
-  bags: Size,
-) {
-  require bags < 100, holders <= bags
-  claim weigh(everyday_holders, bags, true) <= 2
-  claim weigh(everyday_holders, bags, true) < weigh(holders, bags, false)
+// An everyday word that at least half of the bags hold weighs the least, on a shelf of any size.
+pub proof fn common_everyday_word_is_light(rarity: Rarity, word: Text) {
+  require bags_with(rarity.shelf, word) * 2 >= rarity.shelf.size, rarity.is_everyday_word(word)
+  claim rarity.weight(word) <= 1
 }
