@@ -21,15 +21,9 @@ fn summary(asked: Question) -> Text {
 
 // The passenger has mentioned only a drone.
 fn about_bags(a: Description, b: Description) -> Text {
-  summary(
-    between_bags(
-      report(1, described(["drone"])),
-      bag(1, a),
-      bag(2, b),
-      Glossary(),
-      rarity_with([a, b]),
-    )
-  )
+  (glossary, rarity) = (Glossary(), rarity_with([a, b]))
+  lost = report(1, described(["drone"]))
+  summary(between_bags(lost, bag(1, a), bag(2, b), Vocabulary { glossary, rarity }))
 }
 
 test "it's each bag's rarest item that the other lacks and the passenger hasn't named" {
@@ -52,9 +46,9 @@ test "failing that, it's the tag, the color, the shape, any other item, and last
 }
 
 fn about_reports(found: Description, a: Description, b: Description) -> Text {
-  summary(
-    between_reports(bag(7, found), report(1, a), report(2, b), Glossary(), rarity_with([found]))
-  )
+  (glossary, rarity) = (Glossary(), rarity_with([found]))
+  vocabulary = Vocabulary { glossary, rarity }
+  summary(between_reports(bag(7, found), report(1, a), report(2, b), vocabulary))
 }
 
 test "two passengers are asked for something that neither has said" {
@@ -68,27 +62,31 @@ test "two passengers are asked for something that neither has said" {
 
 test "nobody is asked for a thing that's been named by another of its terms" {
   glossary = Glossary([entry(1, :same, ["hair dryer", "blowdryer"]), entry(2, :ignored, ["pcs"])])
+  rarity = Rarity()
+  vocabulary = Vocabulary { glossary, rarity }
   (logged, told) = each(("hair dryer", "blowdryer"), ("blowdryer", "hair dryer"))
   found = bag(1, described([logged, "pcs"]))
   (named, silent) = (report(1, described([told])), report(2, described()))
-  expect summary(between_reports(found, named, silent, glossary, Rarity())) == "photo: "
-  expect summary(between_reports(found, silent, silent, glossary, Rarity()))
-    == "contents: 1 {logged}"
+  expect summary(between_reports(found, named, silent, vocabulary)) == "photo: "
+  expect summary(between_reports(found, silent, silent, vocabulary)) == "contents: 1 {logged}"
 
   red = bag(2, described([], :red))
-  expect between_bags(named, found, red, glossary, Rarity()).about == :color
-  expect summary(between_bags(silent, found, red, glossary, Rarity())) == "contents: 1 {logged}"
+  expect between_bags(named, found, red, vocabulary).about == :color
+  expect summary(between_bags(silent, found, red, vocabulary)) == "contents: 1 {logged}"
 }
 
 test "an item is partly named by any word that earns for it, whatever the glossary has" {
   glossary = Glossary([entry(1, :same, ["hair dryer", "blowdryer"])])
+  rarity = Rarity()
+  vocabulary = Vocabulary { glossary, rarity }
   found = bag(1, described(["Dyson hair dryer", "kettle"]))
   (named, silent) = (report(1, described([each("blowdryer", "dryer")])), report(2, described()))
-  expect summary(between_reports(found, named, silent, glossary, Rarity())) == "contents: 1 kettle"
+  expect summary(between_reports(found, named, silent, vocabulary)) == "contents: 1 kettle"
 }
 
 test "a clue is never true of both bags" (lost: Description, a: Description, b: Description) {
-  asked = between_bags(report(1, lost), bag(1, a), bag(2, b), Glossary(), rarity_with([a, b]))
+  (glossary, rarity) = (Glossary(), rarity_with([a, b]))
+  asked = between_bags(report(1, lost), bag(1, a), bag(2, b), Vocabulary { glossary, rarity })
   expect asked.clues.is_empty() == (asked.about == :photo)
   for each in asked.clues {
     (own, other) = if each.bag_id == 1 { (a, b) } else { (b, a) }
@@ -219,7 +217,8 @@ test "the question between two bags agrees with a plain model" (
   ])
 
   told = report(1, lost.description())
-  asked = between_bags(told, bag(1, first), bag(2, second), Glossary(), sample_rarity())
+  (glossary, rarity) = (Glossary(), sample_rarity())
+  asked = between_bags(told, bag(1, first), bag(2, second), Vocabulary { glossary, rarity })
   expect summary(asked) == expected
 }
 
@@ -238,6 +237,8 @@ test "the question between two reports agrees with a plain model" (
   ])
 
   (first, second) = (report(1, a.description()), report(2, b.description()))
-  asked = between_reports(bag(7, found.description()), first, second, Glossary(), sample_rarity())
+  (glossary, rarity) = (Glossary(), sample_rarity())
+  asked =
+    between_reports(bag(7, found.description()), first, second, Vocabulary { glossary, rarity })
   expect summary(asked) == expected
 }

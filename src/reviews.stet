@@ -2,7 +2,7 @@
 import json { Json }
 import ./luggage { Description, Report }
 import ./matching { Match, Pool, Standing }
-import ./questions { Question }
+import ./questions { Question, Vocabulary }
 import ./scoring { Score }
 import ./tags { Tag }
 
@@ -182,6 +182,10 @@ fn review(pool: Pool, report: Report, matches: [Match]) -> ReportReview {
   }
 }
 
+fn vocabulary(pool: Pool) -> Vocabulary {
+  Vocabulary { glossary: pool.glossary, rarity: pool.rarity }
+}
+
 // Tries the best bag against each that's close to it, until the question isn't for a photo.
 fn question_about_bags(pool: Pool, report: Report, matches: [Match]) -> Question? {
   claim every at in 1..matches.size {
@@ -202,8 +206,7 @@ fn question_about_bags(pool: Pool, report: Report, matches: [Match]) -> Question
       report,
       best.candidate.bag,
       matches[at].candidate.bag,
-      pool.glossary,
-      pool.rarity,
+      vocabulary(pool),
     )
 
     if asked.about != :photo { return asked }
@@ -238,7 +241,10 @@ fn rival(pool: Pool, own: Match) -> Rival? {
     report_id: other.candidate.report.id,
     total: other.score.total(),
     question: questions.between_reports(
-      own.candidate.bag, own.candidate.report, other.candidate.report, pool.glossary, pool.rarity,
+      own.candidate.bag,
+      own.candidate.report,
+      other.candidate.report,
+      vocabulary(pool),
     ),
   }
 }
@@ -280,9 +286,7 @@ pub fn of_bag(pool: Pool, bag_at: Size) -> BagReview {
       ranked(each.candidate.report.id, each.candidate.report.description, each)
     }),
     question: close_pair(matches).map(((best, next)) => {
-      questions.between_reports(
-        bag, best.candidate.report, next.candidate.report, pool.glossary, pool.rarity,
-      )
+      questions.between_reports(bag, best.candidate.report, next.candidate.report, vocabulary(pool))
     }),
   }
 }

@@ -204,7 +204,7 @@ test "the question is the first that isn't for a photo, of the best bag and each
   for item in [of_report(pool, 0)] + queue(pool, -1, 20, 20).items {
     best = item.bags.first() else continue
     asked = item.bags[1..].filter(each => each.total >= best.total - 10).map(each => {
-      questions.between_bags(lost, bags[best.id], bags[each.id], pool.glossary, pool.rarity)
+      questions.between_bags(lost, bags[best.id], bags[each.id], vocabulary(pool))
     })
 
     expect item.question == (asked.first_where(each => each.about != :photo) else asked.first())

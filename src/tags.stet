@@ -49,12 +49,14 @@ pub fn agree(a: Tag, b: Tag) -> Bool {
   true
 }
 
-// Returns whether this tag has a readable digit that neither of the others has in that place.
-pub fn has_digit_of_its_own(tag: Tag, a: Tag, b: Tag) -> Bool {
-  claim result == any at in 0..10 { tag[at] != '?' and tag[at] != a[at] and tag[at] != b[at] }
+// Returns whether this tag has a readable digit that none of the others has in that place.
+pub fn has_digit_of_its_own(tag: Tag, others: [Tag]) -> Bool {
+  claim result == any at in 0..10 {
+    tag[at] != '?' and every other in others { other[at] != tag[at] }
+  }
 
   for at in 0..size {
-    if tag[at] != unreadable and tag[at] != a[at] and tag[at] != b[at] { return true }
+    if tag[at] != unreadable and others.all(other => other[at] != tag[at]) { return true }
   }
 
   false
