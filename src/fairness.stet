@@ -5,7 +5,7 @@ part of matching
 spec fn Pool.both_have(self, report_at: Int, bag_at: Int, word: Text) -> Bool {
   require 0 <= report_at < @reports.size, 0 <= bag_at < @bags.size
 
-  @rarity.shelf[bag_at].has(word) and any item in @reported[report_at] { item.has(word) }
+  @rarity.shelf[bag_at].has(word) and any item in @reported(report_at) { item.has(word) }
 }
 
 spec fn Pool.looks_as_good(self, report_at: Int, bag_at: Int, other_at: Int) -> Bool {
@@ -29,7 +29,7 @@ pub proof fn unusual_never_counts_for_less(
   require report_at < pool.reports.size, own_at < pool.bags.size, other_at < pool.bags.size
   require pool.looks_as_good(report_at, own_at, other_at)
 
-  spec items = pool.reported[report_at]
+  spec items = pool.reported(report_at)
   spec own = pool.rarity.shelf[own_at]
   spec other = pool.rarity.shelf[other_at]
 
@@ -89,7 +89,7 @@ pub proof fn shade_never_beats_unusual(
   claim is_ahead(pool.standing(report_at, own_at), pool.standing(report_at, other_at))
 
   weighing.everyday_word_is_lightest(pool.rarity, shade, unusual)
-  spec items = pool.reported[report_at]
+  spec items = pool.reported(report_at)
   weighing.one_word_earns(pool.rarity, items, pool.rarity.shelf[own_at], unusual)
   weighing.only_word_is_all(pool.rarity, items, pool.rarity.shelf[other_at], shade)
   weighing.earned_is_shared(pool.rarity, items, pool.rarity.shelf[other_at])
@@ -106,7 +106,7 @@ pub proof fn shared_word_always_earns(pool: Pool, report_at: Size, bag_at: Size,
     - scoring.outside_points(pool.reports[report_at], pool.bags[bag_at])
   claim points > 0 and points * 2 >= pool.rarity.weight(word)
 
-  weighing.one_word_earns(pool.rarity, pool.reported[report_at], pool.rarity.shelf[bag_at], word)
+  weighing.one_word_earns(pool.rarity, pool.reported(report_at), pool.rarity.shelf[bag_at], word)
 }
 
 spec fn Pool.has_contents_points(self, report_at: Int, bag_at: Int) -> Bool {
@@ -159,7 +159,7 @@ pub proof fn added_entry_keeps_points(
   require before.has_contents_points(report_at, bag_at)
   claim after.has_contents_points(report_at, bag_at)
 
-  spec items = before.reported[report_at]
+  spec items = before.reported(report_at)
   weighing.earned_is_shared(before.rarity, items, before.rarity.shelf[bag_at])
   weighing.only_shared_words_earn(before.rarity, items, before.rarity.shelf[bag_at])
   prove any word: Text { before.both_have(report_at, bag_at, word) }
@@ -206,7 +206,7 @@ pub proof fn same_words_same_total(a: Pool, b: Pool, report_at: Size, bag_at: Si
   weighing.same_shelf_same_weights(
     a.rarity,
     b.rarity,
-    a.reported[report_at],
+    a.reported(report_at),
     a.rarity.shelf[bag_at],
   )
 }

@@ -5,10 +5,10 @@ import sql { Row }
 import ./contents
 import ./glossary { Glossary }
 import ./luggage { Bag, Candidate, Report }
+import ./overlaps { BagIndex, ReportIndex }
 import ./scoring { Bar, Overlap, Score }
 import ./tags
 import ./weighing { Rarity }
-import ./word_index { Shares, WordIndex }
 
 pub data Match {
   report_at: Size,
@@ -29,9 +29,6 @@ fn Match.rank(self) -> (Bool, Int, Size) {
 pub data Rejection { report_id: Int, bag_id: Int }
 pub Rejection is Row
 
-// The weights of a report's items, which are side by side in `Pool.item_words` from `start` on.
-data ReportedItems { start: Size, weights: List<u8> }
-
 // Every held bag and open report, at one moment. Bags and reports are named by their positions.
 pub type Pool {
   pub readonly bags: List<Bag>,
@@ -39,52 +36,42 @@ pub type Pool {
   pub readonly glossary: Glossary,
   pub readonly rarity: Rarity,
   pub readonly bar: Bar,
-  bag_words: WordIndex,
-  item_words: WordIndex,  // The items of all the reports.
-  report_items: List<ReportedItems>,
-  reported: ProofOnly<List<List<Set<Text>>>>,  // The words of each report, by item.
+  bag_index: BagIndex,
+  report_index: ReportIndex,
   rejections: Set<Rejection>,
 }
   claim @bar == scoring.bar_for(@bags.size)
   claim identical(@rarity.also_everyday, @glossary.everyday)
 
   // Rarity is counted from each bag once, and the indexes have the words of the right descriptions.
-  claim @rarity.shelf.size == @bags.size and identical(@bag_words.added, @rarity.shelf)
-  claim @reported.size == @reports.size and @report_items.size == @reports.size
+  claim @rarity.shelf.size == @bags.size and identical(@bag_index.bags.added, @rarity.shelf)
+  claim @report_index.added.size == @reports.size and @report_index.is_weighed_by(@rarity)
   claim every at, bag in @bags {
     identical(@rarity.shelf[at], @glossary.words_of_all(bag.description.contents))
   }
   claim every at, report in @reports {
-    identical(@reported[at], @glossary.words_by_item(report.description.contents))
-      and are_indexed(@report_items[at], @reported[at], @item_words.added, @rarity)
+    identical(@report_index.added[at], @glossary.words_by_item(report.description.contents))
   }
 
-spec fn are_indexed(
-  items: ReportedItems,
-  words: [Set<Text>],
-  index: [Set<Text>],
-  rarity: Rarity,
-) -> Bool {
-  items.weights.size == words.size
-    and items.start + words.size <= index.size
-    and every n, weight in items.weights {
-      identical(index[items.start + n], words[n])
-        and weight == rarity.heaviest_shared(words[n], words[n])
-    }
+// The words of a report, by item.
+spec fn Pool.reported(self, report_at: Int) -> [Set<Text>] {
+  require 0 <= report_at < @reports.size
+
+  @report_index.added[report_at]
 }
 
 // The weight of the words that a report and a bag share.
 pub spec fn Pool.shared(self, report_at: Int, bag_at: Int) -> Int {
   require 0 <= report_at < @reports.size, 0 <= bag_at < @bags.size
 
-  @rarity.shared(@reported[report_at], @rarity.shelf[bag_at])
+  @rarity.shared(@reported(report_at), @rarity.shelf[bag_at])
 }
 
 // A pair's total, by README.md's table.
 pub spec fn Pool.total(self, report_at: Int, bag_at: Int) -> Int {
   require 0 <= report_at < @reports.size, 0 <= bag_at < @bags.size
 
-  (items, bag) = (@reported[report_at], @rarity.shelf[bag_at])
+  (items, bag) = (@reported(report_at), @rarity.shelf[bag_at])
   scoring.outside_points(@reports[report_at], @bags[bag_at])
     + scoring.contents_points(@rarity.earned(items, bag), @rarity.missing(items, bag))
 }
@@ -176,19 +163,16 @@ pub fn Pool.new(
   claim identical(result.glossary, old glossary)
   claim every pair: Rejection { result.has_rejection(pair) == rejections.has(pair) }
 
-  var rarity = Rarity(glossary.everyday), bag_words = WordIndex()
+  var rarity = Rarity(glossary.everyday), bag_index = BagIndex()
   for bag in bags {
     words = glossary.words_of_all(bag.description.contents)
     rarity.count_bag(words)
-    bag_words.add(words)
+    bag_index.add(words)
   }
 
-  var item_words = WordIndex(), report_items = List<ReportedItems>()
-  var reported: ProofOnly<List<List<Set<Text>>>> = proof_only([])
+  var report_index = ReportIndex()
   for report in reports {
-    items = glossary.words_by_item(report.description.contents)
-    report_items.push(index_items(edit item_words, items, rarity))
-    reported = proof_only(reported + [items])
+    report_index.add(glossary.words_by_item(report.description.contents), rarity)
   }
 
   bar = scoring.bar_for(bags.size)
@@ -198,25 +182,10 @@ pub fn Pool.new(
     glossary,
     rarity,
     bar,
-    bag_words,
-    item_words,
-    report_items,
-    reported,
+    bag_index,
+    report_index,
     rejections: Set.of(rejections),
   }
-}
-
-fn index_items(edit index: WordIndex, items: [Set<Text>], rarity: Rarity) -> ReportedItems {
-  claim identical(index.added, old index.added + items)
-  claim are_indexed(result, items, index.added, rarity)
-
-  var indexed = ReportedItems { start: index.size, weights: [] }
-  for words in items {
-    indexed.weights.push(u8(rarity.item_weight(words)))
-    index.add(words)
-  }
-
-  indexed
 }
 
 // Returns the best `most` bags for a report, in the order of `is_ahead`.
@@ -231,7 +200,7 @@ pub fn Pool.bags_for(self, report_at: Size, most: Size) -> List<Match> {
   }
 
   items = @glossary.words_by_item(@reports[report_at].description.contents)
-  overlaps = @bag_words.overlaps(items, @rarity)
+  overlaps = @bag_index.overlaps(items, @rarity)
   var best = List<Match>()
   for bag_at in 0..@bags.size {
     invariant every found in best {
@@ -266,7 +235,7 @@ pub fn Pool.reports_for(self, bag_at: Size, most: Size) -> List<Match> {
   }
 
   words = @glossary.words_of_all(@bags[bag_at].description.contents)
-  shares = @item_words.shares(words, @rarity)
+  shares = @report_index.shares(words, @rarity)
   outside = scoring.best_outside(@bags[bag_at])
   var best = List<Match>()
   for report_at in 0..@reports.size {
@@ -285,7 +254,7 @@ pub fn Pool.reports_for(self, bag_at: Size, most: Size) -> List<Match> {
 
     // A page of the queue asks this of up to 1,000 bags, so only a report that might be among the
     // best has its looks and tag compared.
-    overlap = @add_up(report_at, shares, words)
+    overlap = @report_index.overlap(report_at, shares, words, @rarity)
     best_rank = (outside.has_whole_tag(), outside.total() + overlap.points(), overlap.shared)
     if best.size == most and best.last() is some(last) and last.rank() >= best_rank {
       spec pair = @standing(report_at, bag_at)
@@ -303,32 +272,10 @@ pub fn Pool.reports_for(self, bag_at: Size, most: Size) -> List<Match> {
   best
 }
 
-// Returns a report's overlap with a bag, given what each reported item shares with that bag.
-simd fn Pool.add_up(self, report_at: Size, shares: Shares, bag: Set<Text>) -> Overlap {
-  proved require report_at < @reports.size
-  proved require shares.are_between(bag.keys(), @item_words.added, @rarity)
-  claim result.is_between(@reported[report_at], bag, @rarity)
-
-  ReportedItems { start, weights } = @report_items[report_at]
-  (all, heaviest) = (shares.all[start..][..weights.size], shares.heaviest[start..][..weights.size])
-  var overlap = Overlap {}
-  for done, weight in weights {
-    invariant overlap.is_between(@reported[report_at][..done], bag, @rarity)
-
-    // `is_between` goes through the item's words, and here it was the bag's.
-    proof weighing.sharing_is_mutual(@rarity, bag, @reported[report_at][done])
-    overlap.earned += heaviest[done]
-    overlap.shared += all[done]
-    overlap.missing += u8(heaviest[done] == 0) * weight
-  }
-
-  overlap
-}
-
 fn Pool.compare(self, report_at: Size, bag_at: Size, overlap: Overlap) -> Match? {
   proved require report_at < @reports.size
     and bag_at < @bags.size
-    and overlap.is_between(@reported[report_at], @rarity.shelf[bag_at], @rarity)
+    and overlap.is_between(@reported(report_at), @rarity.shelf[bag_at], @rarity)
   claim (result is not none) == luggage.is_possible(@reports[report_at], @bags[bag_at])
   claim if result is some(found) {
     found.report_at == report_at and found.bag_at == bag_at and @scores(found)
