@@ -1,6 +1,8 @@
 import ./glossary { Glossary }
 import ./samples { Count, CountWord, counted }
 
+type ShortText = Text where it.char_count() <= 50
+
 test "two ways of writing one thing have the same words" {
   (a, b) = each(
     ("Saxophone", " SAXOPHONES "),
@@ -112,8 +114,8 @@ pub fn retypings(text: Str) -> List<Text> {
 
 // Rule 19. Scores and searches are proved to go by an item's words alone.
 test "another letter of the same group changes no word, whatever is around it" (
-  before: Thing,
-  after: Thing,
+  before: ShortText,
+  after: ShortText,
 ) {
   for group in letter_groups {
     expected = words_of("{before}{group.char_list()[0]}{after}")
@@ -147,7 +149,10 @@ test "a letter with an accent, or in another form, is in its plain letter's grou
 const english_filler: Str =
   "an and for from in my of on ones or pair pairs set sets some the to twos with"
 
-test "filler between any two things adds no word, in English or in Arabic" (a: Thing, b: Thing) {
+test "filler between any two things adds no word, in English or in Arabic" (
+  a: ShortText,
+  b: ShortText,
+) {
   for word in "{english_filler} و أو او من في على إلى الى مع بعض زوج طقم".words() {
     expect (word, words_of("{a} drone {word} {b}")) == (word, words_of("{a} drone {b}"))
   }
@@ -254,10 +259,8 @@ test "any text can be split into words, and none is empty" (item: Text) {
   expect spellings_of(item).size == words_of(item).size
 }
 
-type Thing = Text where it.char_count() <= 50
-
 // This is the part of rule 9 that isn't proved: a count is split off whole, whatever is beside it.
-test "any two counts before any text leave the same words" (thing: Thing, a: Count, b: Count) {
+test "any two counts before any text leave the same words" (thing: ShortText, a: Count, b: Count) {
   leading = [a, b].map(count => match count {
     :spelled(word, _) => counted(Count.spelled(word, :before), thing)
     else => counted(count, thing)

@@ -1,4 +1,4 @@
-fn hour(n: Int) -> Moment { Moment.epoch() + 1h * n }
+import ./samples { hour }
 
 fn leg(from: Airport, to: Airport, departs: Int, arrives: Int) -> Flight {
   Flight { number: "EK2", from, to, departs_at: hour(departs), arrives_at: hour(arrives) }

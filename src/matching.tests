@@ -3,10 +3,22 @@ import ./glossary { Entry, Kind }
 import ./looks { Color }
 import ./luggage { Description }
 import ./samples {
-  Count, Draft, Wording, bag, counted, described, entries_of, entry, hour, plain_words, report,
-  shades, spelled,
+  Count, Draft, SampleTag, Wordings, bag, counted, described, entries_of, entry, hour, item_of,
+  plain_words, report, shades, spelled_all,
 }
-import ./tags { Tag }
+
+table SampleItem | text: Str {
+  socks          | "socks"
+  drone          | "drone"
+  saxophone      | "saxophone"
+  kettle         | "kettle"
+  phone          | "iphone 14"
+  film           | "35mm film"
+  coat           | "dark teal coat"
+  scarf          | "dark gold scarf"
+  camera         | "35mm drone"
+  ring           | "gold ring"
+}
 
 fn bag_ids(matches: [Match]) -> List<Int> { matches.map(each => each.candidate.bag.id) }
 
@@ -43,7 +55,7 @@ test "an empty shelf has no matches" {
 
 test "on a nearly empty shelf, sharing only counts and a shade never beats one unusual item" (
   counts: (Count, Count),
-  also_lost: Set<Thing>,
+  also_lost: Set<SampleItem>,
 ) {
   for shade in shades() {
     own = bag(1, described(["violin"]))
@@ -70,49 +82,53 @@ test "older bags that share only a shade don't crowd out one whose owner lists m
 
 // ## Items
 
-type Words = Int where 1 <= it <= 8
+type WordCount = Int where 1 <= it <= 8
 type Holders = Int where 1 <= it <= 40
-type OtherItems = List<Words> where it.size <= 48
+type OtherItems = List<WordCount> where it.size <= 48
 
 // An item of so many words, which no item of another name has.
-fn phrase(name: Str, words: Words) -> Item {
-  Item.of(List.filled_by(words, n => "{name}x{n}").join(" ")) else panic("too long for an item")
+fn item_named(name: Str, words: WordCount) -> Item {
+  item_of(List.filled_by(words, n => "{name}x{n}").join(" "))
 }
 
 fn other_items(sizes: OtherItems) -> List<Item> {
-  List.filled_by(sizes.size, at => phrase("other{at}", sizes[at]))
+  List.filled_by(sizes.size, at => item_named("other{at}", sizes[at]))
 }
 
-fn listing(items: [Item]) -> Description {
+fn described_by(items: [Item]) -> Description {
   described(Items.of(copy items) else panic("too many items"))
 }
 
 test "a shared item keeps half its points, however it's described and whatever else is listed" (
   holders: Holders,
-  told: Words,
+  told: WordCount,
   others: OtherItems,
 ) {
-  bags = List.filled_by(holders, id => bag(id, listing([phrase("own", 1)])))
-  lost = [[phrase("own", 1)], [phrase("own", told)], other_items(others) + [phrase("own", told)]]
-  pool = Pool(bags, List.filled_by(3, id => report(id, listing(lost[id]))), [])
+  bags = List.filled_by(holders, id => bag(id, described_by([item_named("own", 1)])))
+  lost = [
+    [item_named("own", 1)],
+    [item_named("own", told)],
+    other_items(others) + [item_named("own", told)],
+  ]
+  pool = Pool(bags, List.filled_by(3, id => report(id, described_by(lost[id]))), [])
   points = List.filled_by(3, at => pool.bags_for(at, 1)[0].score.contents)
   expect points[0] > 0 and points[1] == points[0] and points[2] * 2 >= points[0]
 }
 
 test "an unusual item comes before a common one, however many words either takes" (
-  words: (Words, Words),
+  words: (WordCount, WordCount),
   holders: (Holders, Holders),
   others: OtherItems,
   is_listed_first: Bool,
 ) {
-  (unusual, common) = (phrase("unusual", words.0), phrase("common", words.1))
+  (unusual, common) = (item_named("unusual", words.0), item_named("common", words.1))
   (few, many) = (holders.0, holders.0 + holders.1)
   bags = List.filled_by(many + few, id => {
-    bag(id, listing([if id < many { common } else { unusual }]))
+    bag(id, described_by([if id < many { common } else { unusual }]))
   })
 
   both = if is_listed_first { [unusual, common] } else { [common, unusual] }
-  pool = Pool(bags, [report(1, listing(other_items(others) + both))], [])
+  pool = Pool(bags, [report(1, described_by(other_items(others) + both))], [])
   matches = pool.bags_for(0, bags.size)
   (own, strangers) = (matches.filter(m => m.bag_at >= many), matches.filter(m => m.bag_at < many))
   expect own[0].score.total() >= strangers[0].score.total()
@@ -123,14 +139,10 @@ test "an unusual item comes before a common one, however many words either takes
 
 // ## Any glossary
 
-type Wordings = List<Wording> where it.size <= 3
-
-fn contents_points(found: [Item], lost: [Item], entries: [Entry]) -> Int {
-  pool = Pool([bag(1, listing(found))], [report(1, listing(lost))], [], Glossary(entries))
+fn points_for_contents(found: [Item], lost: [Item], entries: [Entry]) -> Int {
+  pool = Pool([bag(1, described_by(found))], [report(1, described_by(lost))], [], Glossary(entries))
   pool.bags_for(0, 1)[0].score.contents
 }
-
-fn spelled_all(items: Wordings) -> List<Item> { items.map(item => spelled(item)) }
 
 test "any two terms of an entry that isn't ignored earn points, whatever else is listed" (
   drafts: List<Draft>,
@@ -143,7 +155,7 @@ test "any two terms of an entry that isn't ignored earn points, whatever else is
     for logged in kept.terms {
       for told in kept.terms {
         in_bag = spelled_all(found) + [counted(none, logged)]
-        expect contents_points(in_bag, spelled_all(lost) + [counted(count, told)], entries) > 0
+        expect points_for_contents(in_bag, spelled_all(lost) + [counted(count, told)], entries) > 0
       }
     }
   }
@@ -156,7 +168,7 @@ test "only an ignored entry can take the last of a bag's points for contents" (
 ) {
   entries = entries_of(drafts)
   points = List.filled_by(entries.size + 1, size => {
-    contents_points(spelled_all(found), spelled_all(lost), entries[..size])
+    points_for_contents(spelled_all(found), spelled_all(lost), entries[..size])
   })
 
   for at, added in entries {
@@ -167,68 +179,50 @@ test "only an ignored entry can take the last of a bag's points for contents" (
 // ## Against a plain model
 // It has few values of each kind, so that ties, conflicts and shared words are common.
 
-table Thing | text: Str {
-  socks     | "socks"
-  drone     | "drone"
-  saxophone | "saxophone"
-  kettle    | "kettle"
-  phone     | "iphone 14"
-  film      | "35mm film"
-  coat      | "dark teal coat"
-  scarf     | "dark gold scarf"
-  camera    | "35mm drone"
-  ring      | "gold ring"
-}
-
 // Entries that the glossary may have. A comma separates their terms.
-table Listing  | kind: Kind | terms: Str {
-  synonyms     | :same      | "drone,kettle"
-  like_socks   | :same      | "socks,film"
-  like_a_shade | :same      | "dark teal,ring"
-  longer       | :same      | "35mm film,iphone,dark gold scarf"
-  overlapping  | :same      | "gold scarf,35mm drone"
-  usual        | :everyday  | "saxophone,iphone 14"
-  noise        | :ignored   | "gold,coat"
-  noise_too    | :ignored   | "dark,35mm"
+table SampleEntry | kind: Kind | terms: Str {
+  synonyms        | :same      | "drone,kettle"
+  like_socks      | :same      | "socks,film"
+  like_a_shade    | :same      | "dark teal,ring"
+  longer          | :same      | "35mm film,iphone,dark gold scarf"
+  overlapping     | :same      | "gold scarf,35mm drone"
+  usual           | :everyday  | "saxophone,iphone 14"
+  noise           | :ignored   | "gold,coat"
+  noise_too       | :ignored   | "dark,35mm"
 }
 
-fn Listing.entry(self) -> Entry {
+fn SampleEntry.entry(self) -> Entry {
   entry(Int(self), @kind, @terms.split(',').map(term => "{term}"))
 }
 
 fn is_everyday(word: Str) -> Bool {
   word is "socks" | "coat" | "scarf" | "dark" | "teal"
-    or [Listing.like_socks, :like_a_shade, :usual].any(each => word == "#{Int(each)}")
+    or [SampleEntry.like_socks, :like_a_shade, :usual].any(each => word == "#{Int(each)}")
 }
 
-type Shade = black | navy | red
+type BagColor = black | navy | red
 
-table Reading | tag: Tag {
-  unreadable  | "??????????"
-  one         | "?????????1"
-  two         | "?????????2"
-  nine_digits | "?176123451"
-  whole       | "0176123451"
-}
+// Two of these may conflict, or agree in one, nine or ten digits.
+type ScoredTag = SampleTag where it is :unreadable | :last | :other_last | :all_but_first | :whole
 
 type Hour = Int where -1 <= it <= 8
 type Few = Int where 0 <= it <= 3
 
-data Sketch {
-  things: Map<Thing, Count?>,
-  shade: Shade,
-  reading: Reading,
+data ScoredSketch {
+  things: Map<SampleItem, Count?>,
+  color: BagColor,
+  digits: ScoredTag,
   found_at: Hour,
   starts_here: Bool,
 }
 
-fn Sketch.description(self) -> Description {
-  color = Color.from_name(@shade.name) else panic("each shade is a color")
-  described(@things.map((thing, count) => counted(count, thing.text)), color, tag: @reading.tag)
+fn ScoredSketch.description(self) -> Description {
+  color = Color.from_name(@color.name) else panic("each is a color")
+  described(@things.map((thing, count) => counted(count, thing.text)), color, tag: @digits.tag)
 }
 
 // The model never looks at a count.
-fn Sketch.words(self, entries: [Entry]) -> Set<Text> {
+fn ScoredSketch.words(self, entries: [Entry]) -> Set<Text> {
   Set.of(@things.keys().flat_map(thing => plain_words(thing.text, entries).keys()))
 }
 
@@ -241,11 +235,16 @@ fn plain_weight(word: Str, shelf: [Set<Text>]) -> Int {
 type Rank = (Bool, Int, Int)
 
 // Returns none if the bag is ruled out.
-fn plain_rank(lost: Sketch, found: Sketch, shelf: [Set<Text>], entries: [Entry]) -> Rank? {
+fn plain_rank(
+  lost: ScoredSketch,
+  found: ScoredSketch,
+  shelf: [Set<Text>],
+  entries: [Entry],
+) -> Rank? {
   if found.found_at < if lost.starts_here { 0 } else { 6 } { return none }
   var digits = 0, tag_points = 0
   for at in 0..10 {
-    (told, seen) = (lost.reading.tag[at], found.reading.tag[at])
+    (told, seen) = (lost.digits.tag[at], found.digits.tag[at])
     if told == '?' or seen == '?' { continue }
     if told != seen { return none }
     digits += 1
@@ -267,17 +266,17 @@ fn plain_rank(lost: Sketch, found: Sketch, shelf: [Set<Text>], entries: [Entry])
     }
   }
 
-  is_red = lost.shade == :red or found.shade == :red
-  color = if lost.shade == found.shade { 20 } else if is_red { 0 } else { 12 }
+  is_red = lost.color == :red or found.color == :red
+  color = if lost.color == found.color { 20 } else if is_red { 0 } else { 12 }
   (digits == 10, color + 10 + tag_points + earned - min(missing / 5, earned / 2), shared)
 }
 
 test "both rankings agree with scoring every pair and sorting" (
-  shelf: List<Sketch>,
-  lost: List<Sketch>,
+  shelf: List<ScoredSketch>,
+  lost: List<ScoredSketch>,
   rejected: List<(Few, Few)>,
   most: Few,
-  listed: Set<Listing>,
+  listed: Set<SampleEntry>,
 ) {
   entries = listed.map(each => each.entry())
   pool = Pool(
@@ -301,16 +300,17 @@ test "both rankings agree with scoring every pair and sorting" (
 
   pairs.sort_by(pair => (not pair.2.0, -pair.2.1, -pair.2.2))
   for id in 0..lost.size {
-    expect summary(pool.bags_for(id, most)) == pairs.filter(pair => pair.0 == id).first_items(most)
+    expect ranked_pairs(pool.bags_for(id, most))
+      == pairs.filter(pair => pair.0 == id).first_items(most)
   }
 
   for id in 0..shelf.size {
-    expect summary(pool.reports_for(id, most))
+    expect ranked_pairs(pool.reports_for(id, most))
       == pairs.filter(pair => pair.1 == id).first_items(most)
   }
 }
 
-fn summary(matches: [Match]) -> List<(Int, Int, Rank)> {
+fn ranked_pairs(matches: [Match]) -> List<(Int, Int, Rank)> {
   matches.map(found => {
     rank = (found.score.has_whole_tag(), found.score.total(), Int(found.overlap.shared))
     (found.candidate.report.id, found.candidate.bag.id, rank)

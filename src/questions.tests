@@ -1,8 +1,7 @@
 import ./contents { Item }
 import ./looks { Color, Shape }
 import ./luggage { Description }
-import ./samples { bag, described, entry, report }
-import ./tags { Tag }
+import ./samples { SampleTag, bag, described, entry, item_of, report }
 
 // The shelf has the two bags, and 30 more with a laptop each.
 fn rarity_with(bags: [Description]) -> Rarity {
@@ -15,7 +14,7 @@ fn rarity_with(bags: [Description]) -> Rarity {
   rarity
 }
 
-fn summary(asked: Question) -> Text {
+fn gist(asked: Question) -> Text {
   "{asked.about.name}: {asked.clues.map(each => "{each.bag_id} {each.detail}").join(", ")}"
 }
 
@@ -23,7 +22,7 @@ fn summary(asked: Question) -> Text {
 fn about_bags(a: Description, b: Description) -> Text {
   (glossary, rarity) = (Glossary(), rarity_with([a, b]))
   lost = report(1, described(["drone"]))
-  summary(between_bags(lost, bag(1, a), bag(2, b), Vocabulary { glossary, rarity }))
+  gist(between_bags(lost, bag(1, a), bag(2, b), Vocabulary { glossary, rarity }))
 }
 
 test "it's each bag's rarest item that the other lacks and the passenger hasn't named" {
@@ -48,7 +47,7 @@ test "failing that, it's the tag, the color, the shape, any other item, and last
 fn about_reports(found: Description, a: Description, b: Description) -> Text {
   (glossary, rarity) = (Glossary(), rarity_with([found]))
   vocabulary = Vocabulary { glossary, rarity }
-  summary(between_reports(bag(7, found), report(1, a), report(2, b), vocabulary))
+  gist(between_reports(bag(7, found), report(1, a), report(2, b), vocabulary))
 }
 
 test "two passengers are asked for something that neither has said" {
@@ -67,12 +66,12 @@ test "nobody is asked for a thing that's been named by another of its terms" {
   (logged, told) = each(("hair dryer", "blowdryer"), ("blowdryer", "hair dryer"))
   found = bag(1, described([logged, "pcs"]))
   (named, silent) = (report(1, described([told])), report(2, described()))
-  expect summary(between_reports(found, named, silent, vocabulary)) == "photo: "
-  expect summary(between_reports(found, silent, silent, vocabulary)) == "contents: 1 {logged}"
+  expect gist(between_reports(found, named, silent, vocabulary)) == "photo: "
+  expect gist(between_reports(found, silent, silent, vocabulary)) == "contents: 1 {logged}"
 
   red = bag(2, described([], :red))
   expect between_bags(named, found, red, vocabulary).about == :color
-  expect summary(between_bags(silent, found, red, vocabulary)) == "contents: 1 {logged}"
+  expect gist(between_bags(silent, found, red, vocabulary)) == "contents: 1 {logged}"
 }
 
 test "an item is partly named by any word that earns for it, whatever the glossary has" {
@@ -81,7 +80,7 @@ test "an item is partly named by any word that earns for it, whatever the glossa
   vocabulary = Vocabulary { glossary, rarity }
   found = bag(1, described(["Dyson hair dryer", "kettle"]))
   (named, silent) = (report(1, described([each("blowdryer", "dryer")])), report(2, described()))
-  expect summary(between_reports(found, named, silent, vocabulary)) == "contents: 1 kettle"
+  expect gist(between_reports(found, named, silent, vocabulary)) == "contents: 1 kettle"
 }
 
 test "a clue is never true of both bags" (lost: Description, a: Description, b: Description) {
@@ -108,12 +107,12 @@ fn details(description: Description, about: Topic) -> List<Text> {
 // ## Against a plain model
 
 // On the shelf below, these are either side of the weight that makes a word unusual.
-table Word | weight: Int {
-  oud      | 30
-  drone    | 21
-  laptop   | 5
-  date     | 4
-  blue     | 2
+table WeighedWord | weight: Int {
+  oud             | 30
+  drone           | 21
+  laptop          | 5
+  date            | 4
+  blue            | 2
 }
 
 fn sample_rarity() -> Rarity {
@@ -123,38 +122,35 @@ fn sample_rarity() -> Rarity {
     rarity.count_bag(Set.of(holders.filter(each => n < each.1).map(each => each.0)))
   }
 
-  expect Word.all.all(word => rarity.weight(word.name) == word.weight)
+  expect WeighedWord.all.all(word => rarity.weight(word.name) == word.weight)
   rarity
 }
 
-type Phrase = List<Word> where 1 <= it.size <= 3
-type Phrases = List<Phrase> where it.size <= 3
+type WeighedItem = List<WeighedWord> where 1 <= it.size <= 3
+type WeighedItems = List<WeighedItem> where it.size <= 3
 
-table Reading | tag: Tag {
-  nothing     | "??????????"
-  first       | "0?????????"
-  last        | "?????????6"
-  both        | "0????????6"
-  other       | "?????????7"
-}
+// Each of two places may be unreadable, so that one tag often has a digit that another lacks.
+type TornTag = SampleTag where it is :unreadable | :first | :last | :first_and_last | :other_last
 
-data Sketch { items: Phrases, reading: Reading, is_navy: Bool, is_box: Bool }
+data QuestionSketch { items: WeighedItems, digits: TornTag, is_navy: Bool, is_box: Bool }
 
-fn text_of(item: Phrase) -> Item {
-  Item.of(item.map(word => word.name).join(" ")) else panic("too long for an item")
-}
+fn text_of(item: WeighedItem) -> Item { item_of(item.map(word => word.name).join(" ")) }
 
-fn Sketch.description(self) -> Description {
+fn QuestionSketch.description(self) -> Description {
   (color, shape) =
     (if @is_navy { Color.navy } else { :black }, if @is_box { Shape.box } else { :trunk })
-  described(@items.map(item => text_of(item)), color, shape, @reading.tag)
+  described(@items.map(item => text_of(item)), color, shape, @digits.tag)
 }
 
-fn Sketch.has(self, word: Word) -> Bool { @items.any(item => item.has(word)) }
+fn QuestionSketch.has(self, word: WeighedWord) -> Bool { @items.any(item => item.has(word)) }
 
 // The clue from the first of a bag's items that has the heaviest of the words that `counts`.
-fn plain_clue(id: Int, found: Sketch, counts: fn(Phrase, Word) -> Bool) -> List<Text> {
-  for word in Word.all {
+fn plain_clue(
+  id: Int,
+  found: QuestionSketch,
+  counts: fn(WeighedItem, WeighedWord) -> Bool,
+) -> List<Text> {
+  for word in WeighedWord.all {
     for item in found.items {
       if item.has(word) and counts(item, word) { return ["{id} {text_of(item)}"] }
     }
@@ -166,9 +162,9 @@ fn plain_clue(id: Int, found: Sketch, counts: fn(Phrase, Word) -> Bool) -> List<
 // The clue from an unusual word that none of `others` or `reports` has.
 fn unusual_clue(
   id: Int,
-  found: Sketch,
-  others: [Sketch],
-  reports: [Sketch],
+  found: QuestionSketch,
+  others: [QuestionSketch],
+  reports: [QuestionSketch],
   partly: Bool,
 ) -> List<Text> {
   plain_clue(id, found, (item, word) => {
@@ -180,10 +176,10 @@ fn unusual_clue(
 }
 
 // The clue from a tag that has a digit which none of the others has in that place.
-fn digit_clue(id: Int, found: Sketch, others: [Sketch]) -> List<Text> {
-  tag = found.reading.tag
+fn digit_clue(id: Int, found: QuestionSketch, others: [QuestionSketch]) -> List<Text> {
+  tag = found.digits.tag
   for at in 0..10 {
-    if tag[at] != '?' and others.all(each => each.reading.tag[at] != tag[at]) {
+    if tag[at] != '?' and others.all(each => each.digits.tag[at] != tag[at]) {
       return ["{id} {tag}"]
     }
   }
@@ -197,9 +193,9 @@ fn first_with_clues(steps: [(Str, List<Text>)]) -> Text {
 }
 
 test "the question between two bags agrees with a plain model" (
-  lost: Sketch,
-  a: Sketch,
-  b: Sketch,
+  lost: QuestionSketch,
+  a: QuestionSketch,
+  b: QuestionSketch,
 ) {
   (first, second) = (a.description(), b.description())
   colors: List<Text> = ["1 {first.color.name}", "2 {second.color.name}"]
@@ -219,13 +215,13 @@ test "the question between two bags agrees with a plain model" (
   told = report(1, lost.description())
   (glossary, rarity) = (Glossary(), sample_rarity())
   asked = between_bags(told, bag(1, first), bag(2, second), Vocabulary { glossary, rarity })
-  expect summary(asked) == expected
+  expect gist(asked) == expected
 }
 
 test "the question between two reports agrees with a plain model" (
-  found: Sketch,
-  a: Sketch,
-  b: Sketch,
+  found: QuestionSketch,
+  a: QuestionSketch,
+  b: QuestionSketch,
 ) {
   expected = first_with_clues([
     ("contents", unusual_clue(7, found, [], [a, b], false)),
@@ -240,5 +236,5 @@ test "the question between two reports agrees with a plain model" (
   (glossary, rarity) = (Glossary(), sample_rarity())
   asked =
     between_reports(bag(7, found.description()), first, second, Vocabulary { glossary, rarity })
-  expect summary(asked) == expected
+  expect gist(asked) == expected
 }

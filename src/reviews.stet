@@ -1,6 +1,8 @@
 // What a supervisor is shown about a report or a bag: its best matches, and what to ask.
+part reviews_proof
+
 import json { Json }
-import ./luggage { Description, Report }
+import ./luggage { Bag, Description, Report }
 import ./matching { Match, Pool, Standing }
 import ./questions { Question, Vocabulary }
 import ./scoring { Score }
@@ -8,127 +10,35 @@ import ./tags { Tag }
 
 const most_shown = 10
 
-// A bag in a report's list, or a report in a bag's.
-pub data Ranked {
+fn vocabulary(pool: Pool) -> Vocabulary {
+  Vocabulary { glossary: pool.glossary, rarity: pool.rarity }
+}
+
+// ## A report's bags
+
+pub data ReportReview {
+  report_id: Int,
+  description: Description,
+  bags: List<RankedBag>,
+  question: Question?,
+  rival: Rival?,  // The best bag's.
+}
+
+pub ReportReview is Json { writes_null = true }
+
+pub data RankedBag {
   id: Int,
   total: Int,
   is_strong: Bool,
   points: Score,
   description: Description,
-  rival: Rival??,  // A bag's is null if it has none, and a report's is left out.
-}
-
-fn ranked(id: Int, description: Description, found: Match, take rival: Rival?? = none) -> Ranked {
-  Ranked {
-    id,
-    total: found.score.total(),
-    is_strong: found.is_strong,
-    points: found.score,
-    description,
-    rival,
-  }
-}
-
-// Another report that fits a bag about as well, or better.
-pub data Rival { report_id: Int, total: Int, question: Question }
-
-pub data ReportReview {
-  report_id: Int,
-  description: Description,
-  bags: List<Ranked>,
-  question: Question?,
   rival: Rival?,
 }
 
-pub ReportReview is Json { writes_null = true }
+pub RankedBag is Json { writes_null = true }
 
-// Each bag shown could be the report's, and is shown with its own description and total.
-pub spec fn offers_only_possible(pool: Pool, report_at: Int, shown: [Ranked]) -> Bool {
-  0 <= report_at < pool.reports.size and every each in shown {
-    any bag_at, bag in pool.bags {
-      (each.id, each.description) == (bag.id, bag.description)
-        and pool.allows(report_at, bag_at)
-        and each.total == pool.total(report_at, bag_at)
-    }
-  }
-}
-
-// Rule 5: this id is shown, unless ten others are that rank at least as high. One that has the
-// whole of this tag outranks one that hasn't, and otherwise it's by their totals.
-pub spec fn is_shown_or_outranked(shown: [Ranked], tag: Tag, id: Int, pair: Standing) -> Bool {
-  (any each in shown { each.id == id })
-    or (shown.size == 10 and every each in shown {
-      if tags.is_whole_match(tag, each.description.tag) == pair.has_whole_tag {
-        each.total >= pair.total
-      } else {
-        not pair.has_whole_tag
-      }
-    })
-}
-
-// Rule 12: nothing that has the whole of this tag is listed behind something that hasn't.
-pub spec fn has_whole_tags_first(shown: [Ranked], tag: Tag) -> Bool {
-  every later in 0..shown.size {
-    every earlier in 0..later {
-      tags.is_whole_match(tag, shown[earlier].description.tag)
-        or not tags.is_whole_match(tag, shown[later].description.tag)
-    }
-  }
-}
-
-// The bag could be the other report's too, and fits that about as well or better.
-pub spec fn is_rival(pool: Pool, report_at: Int, bag_at: Int, other_at: Int) -> Bool {
-  require 0 <= report_at < pool.reports.size, 0 <= other_at < pool.reports.size
-  require 0 <= bag_at < pool.bags.size
-
-  (own, other) = (pool.standing(report_at, bag_at), pool.standing(other_at, bag_at))
-  other_at != report_at
-    and pool.allows(other_at, bag_at)
-    and if own.has_whole_tag == other.has_whole_tag {
-      other.total >= own.total - 10
-    } else {
-      other.has_whole_tag
-    }
-}
-
-// A rival is shown just when there is one, with its own id and total.
-pub spec fn shows_rival(pool: Pool, report_at: Int, bag_at: Int, shown: Rival?) -> Bool {
-  opaque
-
-  require 0 <= report_at < pool.reports.size, 0 <= bag_at < pool.bags.size
-
-  if shown is some(found) {
-    any at, other in pool.reports {
-      is_rival(pool, report_at, bag_at, at)
-        and found.report_id == other.id
-        and found.total == pool.total(at, bag_at)
-    }
-  } else {
-    every at in 0..pool.reports.size { not is_rival(pool, report_at, bag_at, at) }
-  }
-}
-
-// Rule 18: that goes for every bag that's listed.
-pub spec fn shows_all_rivals(pool: Pool, report_at: Int, shown: [Ranked]) -> Bool {
-  0 <= report_at < pool.reports.size and every each in shown {
-    each.rival is some(rival) and any bag_at, bag in pool.bags {
-      each.id == bag.id and shows_rival(pool, report_at, bag_at, rival)
-    }
-  }
-}
-
-// Rule 20: if more of the passenger's digits could tell the best bag from a close one that's
-// listed, there's a question, and it isn't for a photo.
-pub spec fn asks_for_no_needless_photo(told: Tag, shown: [Ranked], asked: Question?) -> Bool {
-  every at in 1..shown.size {
-    (best, other) = (shown[0].description.tag, shown[at].description.tag)
-    if tags.is_whole_match(told, best) == tags.is_whole_match(told, other)
-        and shown[at].total >= shown[0].total - 10
-        and tags.receipt_would_tell(told, best, other) {
-      asked is some(question) and question.about != :photo
-    }
-  }
-}
+// Another report that fits a bag about as well, or better.
+pub data Rival { report_id: Int, total: Int, question: Question }
 
 pub fn of_report(pool: Pool, report_at: Size) -> ReportReview {
   claim result.report_id == pool.reports[report_at].id
@@ -136,11 +46,11 @@ pub fn of_report(pool: Pool, report_at: Size) -> ReportReview {
   claim shows_all_rivals(pool, report_at, result.bags)
 
   spec tag = pool.reports[report_at].description.tag
-  claim has_whole_tags_first(result.bags, tag)
+  claim has_whole_tags_first(result.lines(), tag)
   claim asks_for_no_needless_photo(tag, result.bags, result.question)
   claim every bag_at, bag in pool.bags {
     if pool.allows(report_at, bag_at) {
-      is_shown_or_outranked(result.bags, tag, bag.id, pool.standing(report_at, bag_at))
+      is_shown_or_outranked(result.lines(), tag, bag.id, pool.standing(report_at, bag_at))
     }
   }
 
@@ -151,7 +61,7 @@ fn review(pool: Pool, report: Report, matches: [Match]) -> ReportReview {
   proved require matching.is_in_order(matches)
   proved require every each in matches { pool.scores(each) and each.candidate.report == report }
   claim result.report_id == report.id and result.bags.size == matches.size
-  claim has_whole_tags_first(result.bags, report.description.tag)
+  claim has_whole_tags_first(result.lines(), report.description.tag)
   claim asks_for_no_needless_photo(report.description.tag, result.bags, result.question)
   claim every at, shown in result.bags {
     shown.id == matches[at].candidate.bag.id
@@ -160,30 +70,63 @@ fn review(pool: Pool, report: Report, matches: [Match]) -> ReportReview {
   }
 
   claim every at, shown in result.bags {
-    shown.rival is some(rival)
-      and shows_rival(pool, matches[at].report_at, matches[at].bag_at, rival)
+    shows_rival(pool, matches[at].report_at, matches[at].bag_at, shown.rival)
   }
 
-  var bags = List<Ranked>()
+  var bags = List<RankedBag>()
   for done, each in matches {
     invariant bags.size == done
       and every at, shown in bags { shown.description == matches[at].candidate.bag.description }
 
-    bag = each.candidate.bag
-    bags.push(ranked(bag.id, bag.description, each, some(rival(pool, each))))
+    bags.push(ranked_bag(each, find_rival(pool, each)))
   }
 
   ReportReview {
     report_id: report.id,
     description: report.description,
-    rival: if bags.first() is some(best) { best.rival else none } else { none },
+    rival: bags.first()?.rival,
     bags,
     question: question_about_bags(pool, report, matches),
   }
 }
 
-fn vocabulary(pool: Pool) -> Vocabulary {
-  Vocabulary { glossary: pool.glossary, rarity: pool.rarity }
+fn ranked_bag(found: Match, take rival: Rival?) -> RankedBag {
+  RankedBag {
+    id: found.candidate.bag.id,
+    total: found.score.total(),
+    is_strong: found.is_strong,
+    points: found.score,
+    description: found.candidate.bag.description,
+    rival,
+  }
+}
+
+// A bag can be by far the best for one report, and still belong to someone else.
+fn find_rival(pool: Pool, own: Match) -> Rival? {
+  proved require pool.scores(own)
+  claim shows_rival(pool, own.report_at, own.bag_at, result)
+
+  best_two = pool.reports_for(own.bag_at, 2)
+  prove every each in best_two { each.standing() == pool.standing(each.report_at, own.bag_at) }
+  prove best_two.size < 2 or best_two[0].report_at != best_two[1].report_at
+  other = try best_two.first_where(each => each.report_at != own.report_at)
+  prove every at in 0..pool.reports.size {
+    if at != own.report_at and at != other.report_at and pool.allows(at, own.bag_at) {
+      matching.is_ahead(other.standing(), pool.standing(at, own.bag_at))
+    }
+  }
+
+  if not own.score.is_rivaled_by(other.score) { return none }
+  Rival {
+    report_id: other.candidate.report.id,
+    total: other.score.total(),
+    question: questions.between_reports(
+      own.candidate.bag,
+      own.candidate.report,
+      other.candidate.report,
+      vocabulary(pool),
+    ),
+  }
 }
 
 // Tries the best bag against each that's close to it, until the question isn't for a photo.
@@ -216,53 +159,30 @@ fn question_about_bags(pool: Pool, report: Report, matches: [Match]) -> Question
   photo
 }
 
-fn close_pair(matches: [Match]) -> (Match, Match)? {
-  [best, next, ..] = matches else return none
-  if best.score.is_rivaled_by(next.score) { (best, next) } else { none }
-}
-
-// A bag can be by far the best for one report, and still belong to someone else.
-fn rival(pool: Pool, own: Match) -> Rival? {
-  proved require pool.scores(own)
-  claim shows_rival(pool, own.report_at, own.bag_at, result)
-
-  claims = pool.reports_for(own.bag_at, 2)
-  prove every each in claims { each.standing() == pool.standing(each.report_at, own.bag_at) }
-  prove claims.size < 2 or claims[0].report_at != claims[1].report_at
-  other = try claims.first_where(each => each.report_at != own.report_at)
-  prove every at in 0..pool.reports.size {
-    if at != own.report_at and at != other.report_at and pool.allows(at, own.bag_at) {
-      matching.is_ahead(other.standing(), pool.standing(at, own.bag_at))
-    }
-  }
-
-  if not own.score.is_rivaled_by(other.score) { return none }
-  Rival {
-    report_id: other.candidate.report.id,
-    total: other.score.total(),
-    question: questions.between_reports(
-      own.candidate.bag,
-      own.candidate.report,
-      other.candidate.report,
-      vocabulary(pool),
-    ),
-  }
-}
+// ## A bag's reports
 
 pub data BagReview {
   bag_id: Int,
   description: Description,
-  reports: List<Ranked>,
+  reports: List<RankedReport>,
   question: Question?,
 }
 
 pub BagReview is Json { writes_null = true }
 
+pub data RankedReport {
+  id: Int,
+  total: Int,
+  is_strong: Bool,
+  points: Score,
+  description: Description,
+}
+
 pub fn of_bag(pool: Pool, bag_at: Size) -> BagReview {
   claim result.bag_id == pool.bags[bag_at].id
 
   spec tag = pool.bags[bag_at].description.tag
-  claim has_whole_tags_first(result.reports, tag)
+  claim has_whole_tags_first(result.lines(), tag)
   claim every each in result.reports {
     any report_at, report in pool.reports {
       (each.id, each.description) == (report.id, report.description)
@@ -273,7 +193,7 @@ pub fn of_bag(pool: Pool, bag_at: Size) -> BagReview {
 
   claim every report_at, report in pool.reports {
     if pool.allows(report_at, bag_at) {
-      is_shown_or_outranked(result.reports, tag, report.id, pool.standing(report_at, bag_at))
+      is_shown_or_outranked(result.lines(), tag, report.id, pool.standing(report_at, bag_at))
     }
   }
 
@@ -282,40 +202,33 @@ pub fn of_bag(pool: Pool, bag_at: Size) -> BagReview {
   BagReview {
     bag_id: bag.id,
     description: bag.description,
-    reports: matches.map(each => {
-      ranked(each.candidate.report.id, each.candidate.report.description, each)
-    }),
-    question: close_pair(matches).map(((best, next)) => {
-      questions.between_reports(bag, best.candidate.report, next.candidate.report, vocabulary(pool))
-    }),
+    reports: matches.map(each => ranked_report(each)),
+    question: question_about_reports(pool, bag, matches),
   }
 }
+
+fn ranked_report(found: Match) -> RankedReport {
+  RankedReport {
+    id: found.candidate.report.id,
+    total: found.score.total(),
+    is_strong: found.is_strong,
+    points: found.score,
+    description: found.candidate.report.description,
+  }
+}
+
+// Only the first two reports are compared, and only if they're close.
+fn question_about_reports(pool: Pool, bag: Bag, matches: [Match]) -> Question? {
+  [best, next, ..] = matches else return none
+  if not best.score.is_rivaled_by(next.score) { return none }
+  questions.between_reports(bag, best.candidate.report, next.candidate.report, vocabulary(pool))
+}
+
+// ## The queue
 
 // One page of the reports that have a strong match. `next` is the `after` for the following page.
 pub data Queue { items: List<ReportReview>, next: Int? }
 pub Queue is Json { writes_null = true }
-
-pub spec fn is_sound(pool: Pool, item: ReportReview) -> Bool {
-  any report_at, report in pool.reports {
-    item.report_id == report.id
-      and offers_only_possible(pool, report_at, item.bags)
-      and shows_all_rivals(pool, report_at, item.bags)
-      and has_whole_tags_first(item.bags, report.description.tag)
-      and asks_for_no_needless_photo(report.description.tag, item.bags, item.question)
-  }
-}
-
-pub spec fn has_strong_match(pool: Pool, report_at: Int) -> Bool {
-  0 <= report_at < pool.reports.size and any bag_at in 0..pool.bags.size {
-    pool.allows(report_at, bag_at) and pool.total(report_at, bag_at) >= pool.bar
-  }
-}
-
-pub spec fn is_in_id_order(reports: [Report]) -> Bool {
-  every later in 0..reports.size {
-    every earlier in 0..later { reports[earlier].id < reports[later].id }
-  }
-}
 
 // Goes through the reports whose ids are above `after`, until it has found `limit` with a strong
 // match or has tried `most_tried`. Each is tried against the whole shelf, so without that second

@@ -1,7 +1,7 @@
 import ./glossary { Entry, Glossary }
 import ./looks { Color }
 import ./matching { Rejection }
-import ./samples { Count, bag, counted, described, entry, report }
+import ./samples { Count, SampleTag, bag, counted, described, entry, report }
 
 type Small = Int where 1 <= it <= 4
 
@@ -51,7 +51,7 @@ type Thing = shirts | drone | kettle | violin
 type Packing = Map<Thing, (Count?, Count?)>
 type Packings = List<Packing> where it.size <= 4
 
-fn pool_of(
+fn pool_of_packings(
   shelf: Packings,
   lost: Packings,
   entries: [Entry],
@@ -66,10 +66,8 @@ fn pool_of(
   Pool(bags, reports, [], Glossary(entries))
 }
 
-fn scores(matches: [Ranked]) -> List<(Int, Score)> { matches.map(each => (each.id, each.points)) }
-
 // A clue shows its item as it was typed, so it's compared by the thing that it names.
-fn gist(question: Question?) -> (questions.Topic, List<(Int, Thing?)>)? {
+fn without_counts(question: Question?) -> (questions.Topic, List<(Int, Thing?)>)? {
   asked = try question
   named = asked.clues.map(clue => {
     (clue.bag_id, Thing.all.filter(thing => clue.detail.contains(thing.name)).first())
@@ -84,71 +82,74 @@ test "changing how many there were never changes a score or a question" (
 ) {
   all = [entry(1, :same, ["two drones", "kettle"]), entry(2, :ignored, ["12 shirts"])]
   entries = all[..each(0..=all.size)]
-  first = pool_of(shelf, lost, entries, counts => counts.0)
-  second = pool_of(shelf, lost, entries, counts => counts.1)
+  first = pool_of_packings(shelf, lost, entries, counts => counts.0)
+  second = pool_of_packings(shelf, lost, entries, counts => counts.1)
   for at in 0..lost.size {
     (a, b) = (of_report(first, at), of_report(second, at))
-    expect scores(a.bags) == scores(b.bags)
-    expect gist(a.question) == gist(b.question)
-    expect gist(a.rival?.question) == gist(b.rival?.question)
+    expect a.bags.map(each => (each.id, each.points)) == b.bags.map(each => (each.id, each.points))
+    expect without_counts(a.question) == without_counts(b.question)
+    expect without_counts(a.rival?.question) == without_counts(b.rival?.question)
   }
 
   for at in 0..shelf.size {
     (a, b) = (of_bag(first, at), of_bag(second, at))
-    expect scores(a.reports) == scores(b.reports)
-    expect gist(a.question) == gist(b.question)
+    expect a.reports.map(each => (each.id, each.points))
+      == b.reports.map(each => (each.id, each.points))
+    expect without_counts(a.question) == without_counts(b.question)
   }
 }
 
 // ## Whole tags
 
-table Legible   | tag: Tag {
-  nothing       | "??????????"
-  serial        | "????123456"
-  all_but_first | "?176123456"
-  all_but_last  | "017612345?"
-  whole         | "0176123456"
-}
+// These all agree, so every pair is a candidate.
+type AgreeingTag = SampleTag
+  where it is :unreadable | :serial | :all_but_first | :all_but_last | :whole
 
-data Piece { things: Set<Thing>, color: Color, legible: Legible }
+data Piece { things: Set<Thing>, color: Color, digits: AgreeingTag }
 type Pieces = List<Piece> where it.size <= 14
 
 fn Piece.description(self) -> Description {
-  described(@things.map(thing => counted(none, thing.name)), @color, tag: @legible.tag)
+  described(@things.map(thing => counted(none, thing.name)), @color, tag: @digits.tag)
+}
+
+fn pool_of_pieces(shelf: Pieces, lost: Pieces, rejections: [Rejection]) -> Pool {
+  bags = List.filled_by(shelf.size, id => bag(id, shelf[id].description()))
+  Pool(bags, List.filled_by(lost.size, id => report(id, lost[id].description())), rejections)
 }
 
 fn is_whole(a: Description, b: Description) -> Bool { a.tag == b.tag and not a.tag.has('?') }
 
-// Checks one list, given how many of all the candidates have the whole tag.
-fn check_order(own: Description, shown: [Ranked], question: Question?, wholes: Int) {
-  has_tag = shown.map(each => is_whole(own, each.description))
+// Checks one list of descriptions and totals, given how many of all the candidates have the whole
+// tag.
+fn check_order(own: Description, shown: [(Description, Int)], question: Question?, wholes: Int) {
+  has_tag = shown.map(((other, _)) => is_whole(own, other))
   expect has_tag == List.filled_by(shown.size, at => at < wholes)
   expect (question is not none)
-    == (shown.size >= 2 and has_tag[0] == has_tag[1] and shown[0].total - shown[1].total <= 10)
+    == (shown.size >= 2 and has_tag[0] == has_tag[1] and shown[0].1 - shown[1].1 <= 10)
 }
 
 test "whatever else they share, whole tags come first, and are only close to each other" (
   shelf: Pieces,
   lost: Pieces,
 ) {
-  bags = List.filled_by(shelf.size, id => bag(id, shelf[id].description()))
-  reports = List.filled_by(lost.size, id => report(id, lost[id].description()))
-  pool = Pool(bags, reports, [])
-  for found in bags {
+  pool = pool_of_pieces(shelf, lost, [])
+  for found in pool.bags {
     review = of_bag(pool, found.id)
-    wholes = reports.count(each => is_whole(each.description, found.description))
-    check_order(found.description, review.reports, review.question, wholes)
+    wholes = pool.reports.count(each => is_whole(each.description, found.description))
+    shown = review.reports.map(each => (each.description, each.total))
+    check_order(found.description, shown, review.question, wholes)
   }
 
   queued = queue(pool, -1, 20, 20).items
-  for item in reports.map(each => of_report(pool, each.id)) + queued {
-    wholes = bags.count(each => is_whole(each.description, item.description))
-    check_order(item.description, item.bags, item.question, wholes)
+  for item in pool.reports.map(each => of_report(pool, each.id)) + queued {
+    wholes = pool.bags.count(each => is_whole(each.description, item.description))
+    shown = item.bags.map(each => (each.description, each.total))
+    check_order(item.description, shown, item.question, wholes)
     expect wholes == 0 or queued.any(each => each.report_id == item.report_id)
 
     best = item.bags.first() else continue
-    claims = of_bag(pool, best.id).reports
-    other = claims.first_where(each => each.id != item.report_id) else continue
+    fitting = of_bag(pool, best.id).reports
+    other = fitting.first_where(each => each.id != item.report_id) else continue
     (has_tag, other_has_tag) =
       (is_whole(item.description, best.description), is_whole(other.description, best.description))
     is_rival = if has_tag == other_has_tag { other.total >= best.total - 10 } else { other_has_tag }
@@ -157,11 +158,6 @@ test "whatever else they share, whole tags come first, and are only close to eac
 }
 
 // ## Rivals
-
-fn pool_of_pieces(shelf: Pieces, lost: Pieces, rejections: [Rejection]) -> Pool {
-  bags = List.filled_by(shelf.size, id => bag(id, shelf[id].description()))
-  Pool(bags, List.filled_by(lost.size, id => report(id, lost[id].description())), rejections)
-}
 
 test "each bag has the rival that the report would have if it were the only bag left" (
   shelf: Pieces,
@@ -177,7 +173,7 @@ test "each bag has the rival that the report would have if it were the only bag 
         .map(each => { Rejection { report_id: item.report_id, bag_id: each.id } })
 
       alone = of_report(pool_of_pieces(shelf, lost, rejections + others), item.report_id)
-      expect shown.rival == some(alone.rival)
+      expect shown.rival == alone.rival
     }
   }
 }
@@ -199,7 +195,8 @@ test "the question is the first that isn't for a photo, of the best bag and each
     bag(id, found)
   })
 
-  lost = report(1, described(["violin"], each(Color.black, :blue), tag: each(Legible.all).tag))
+  told = each(SampleTag.all.filter(digits => AgreeingTag.of(digits) is not none)).tag
+  lost = report(1, described(["violin"], each(Color.black, :blue), tag: told))
   pool = Pool(bags, [lost], [])
   for item in [of_report(pool, 0)] + queue(pool, -1, 20, 20).items {
     best = item.bags.first() else continue

@@ -1,4 +1,4 @@
-// Bags and reports for the tests of matching. Times are in hours.
+// The values that the tests of several modules use. Times are in hours.
 import ./contents { Item, Items }
 import ./glossary { Entry, Kind }
 import ./journeys { Airport, Flight }
@@ -7,6 +7,8 @@ import ./luggage { Bag, Description, Report }
 import ./tags { Tag }
 
 pub fn hour(n: Int) -> Moment { Moment.epoch() + 1h * n }
+
+pub fn item_of(take text: Text) -> Item { Item.of(text) else panic("too long for an item") }
 
 pub fn described(
   take items: Items = [],
@@ -30,6 +32,22 @@ pub fn report(
 ) -> Report {
   flight = Flight { number: "EK2", from, to, departs_at: hour(2), arrives_at: hour(10) }
   Report(id, hour(0), [flight], description, "DXB")
+}
+
+// ## Tags
+
+// What may be left of one tag, and one digit of another. Each test draws from just a few of these,
+// so that the cases that it's about come up often.
+pub table SampleTag | tag: Tag {
+  unreadable        | "??????????"
+  first             | "0?????????"
+  last              | "?????????6"
+  first_and_last    | "0????????6"
+  serial            | "????123456"
+  all_but_first     | "?176123456"
+  all_but_last      | "017612345?"
+  whole             | "0176123456"
+  other_last        | "?????????7"
 }
 
 // ## Counts
@@ -68,7 +86,7 @@ pub fn counted(count: Count?, thing: Str) -> Item {
     some(:spelled(word, :inside)) => "a set of {word.name} {thing}"
   }
 
-  Item.of(text) else panic("too long for an item")
+  item_of(text)
 }
 
 fn in_arabic_digits(n: u32) -> Text {
@@ -91,15 +109,16 @@ pub fn entry(id: Int, kind: Kind, take terms: List<Text>) -> Entry { Entry { id,
 
 // There are few words, so that terms overlap and turn up in items. Each is its own stem.
 pub type Word = hair | dryer | oud | dark | blue
-pub type Phrase = List<Word> where 1 <= it.size <= 4
 pub type Wording = List<Word> where 1 <= it.size <= 6
+pub type Wordings = List<Wording> where it.size <= 3
 
-pub fn spelled(words: [Word]) -> Item {
-  Item.of(words.map(word => word.name).join(" ")) else panic("too long for an item")
-}
+pub fn spelled(words: [Word]) -> Item { item_of(words.map(word => word.name).join(" ")) }
 
-pub type Phrases = List<Phrase> where 1 <= it.size <= 3
-pub data Draft { kind: Kind, terms: Phrases }
+pub fn spelled_all(items: [Wording]) -> List<Item> { items.map(item => spelled(item)) }
+
+pub type DraftTerm = List<Word> where 1 <= it.size <= 4
+pub type DraftTerms = List<DraftTerm> where 1 <= it.size <= 3
+pub data Draft { kind: Kind, terms: DraftTerms }
 
 // Returns entries that the server would take: an ignored term is cut to one word, and a term that
 // an earlier entry has is left out. An entry's id is its draft's position.

@@ -1,7 +1,7 @@
 import ./glossary { Entry }
-import ./samples { Draft, Wording, entries_of, entry, plain_words, spelled }
+import ./samples { Draft, Wording, entries_of, entry, item_of, plain_words, spelled, spelled_all }
 
-fn sample() -> Glossary {
+fn glossary_of_longer_terms() -> Glossary {
   Glossary([
     entry(1, :same, ["hair dryer", "blowdryer"]),
     entry(2, :same, ["hair dryer brush", "airwrap"]),
@@ -25,14 +25,14 @@ test "one item has to have all of a search's words, apart from those inside a lo
     ("travel iron", "iron", false),
   )
 
-  expect Search(search, sample()).finds(["red scarf", item]) == is_found
+  expect Search(search, glossary_of_longer_terms()).finds(["red scarf", item]) == is_found
 }
 
 test "a search that's left with no words is refused" {
-  expect Search(each("three", "501", "of the", "?", "2 travel"), sample()) fails error.Error {
-    status: 400,
-    ..,
-  }
+  expect Search(
+    each("three", "501", "of the", "?", "2 travel"),
+    glossary_of_longer_terms(),
+  ) fails error.Error { status: 400, .. }
 }
 
 // Takes each word and term of the search that no longer term surrounds.
@@ -68,7 +68,7 @@ test "a search agrees with a plain model" (
   expect Glossary(entries).required_words(spelled(search)) == required
   if required.is_empty() { return }
 
-  items = bag.first_items(3).map(item => spelled(item))
+  items = spelled_all(bag.first_items(3))
   expect Search(spelled(search), Glossary(entries)).finds(items)
     == items.any(item => plain_words(item, entries).has_all(Set.of(required)))
 }
@@ -78,9 +78,7 @@ test "each of an entry's terms finds the others, whatever else has an entry" (dr
   for found in all.filter(each => each.kind != :ignored) {
     for term in found.terms {
       search = Search(term, Glossary(all))
-      for other in found.terms {
-        expect search.finds([Item.of(other) else panic("it's short")])
-      }
+      for other in found.terms { expect search.finds([item_of(other)]) }
     }
   }
 }

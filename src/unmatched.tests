@@ -1,4 +1,4 @@
-import ./samples { Draft, Wording, entries_of, spelled }
+import ./samples { Draft, Wording, Wordings, entries_of, spelled, spelled_all }
 
 fn summary(found: UnmatchedWords) -> List<(Text, Text, Int)> {
   found.items.map(each => (each.word, each.item, Int(each.reports)))
@@ -25,7 +25,6 @@ test "only the 50 commonest are shown, however late they were written" {
     == ["thing59"] + List.filled_by(49, n => "thing{n}")
 }
 
-type Wordings = List<Wording> where it.size <= 3
 type OneBag = List<Wording> where it.size <= 1
 
 // An item's words, with those of every term that's found in it struck out.
@@ -62,8 +61,8 @@ test "the words agree with a plain model" (drafts: List<Draft>, bag: OneBag, los
   }
 
   found = most_reported(
-    [bag.map(item => spelled(item))],
-    lost.map(items => Items.of(items.map(item => spelled(item))) else panic("too many items")),
+    [spelled_all(bag)],
+    lost.map(items => Items.of(spelled_all(items)) else panic("too many items")),
     Glossary(entries),
   )
 

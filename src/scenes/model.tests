@@ -4,6 +4,7 @@
 // any corrections and decisions. There are two bags and two reports, and every pair is strong.
 import server/scenarios { Reply, TestClient }
 import /src/main { with_server }
+import /src/samples { SampleTag }
 import ./helpers {
   Staff, bag_body, described, file_report, hire_staff, log_bag, ranking, release, report_body,
 }
@@ -12,11 +13,7 @@ with main
 
 type OneOrTwo = Int where 1 <= it <= 2
 
-table LastDigit | tag: Str {
-  unreadable    | "??????????"
-  one           | "?????????1"
-  two           | "?????????2"
-}
+type LastDigit = SampleTag where it is :unreadable | :last | :other_last
 
 table Found    | at: Str {
   before_both  | "2027-02-28T01:00:00Z"
