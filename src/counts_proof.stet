@@ -1,7 +1,7 @@
 // Rule 9, from the point where an item has been folded and split into words.
 part of contents
 
-// A count as README.md defines it. "Dozens" is from NOTES.md.
+// A count as README.md defines it.
 spec fn is_readme_count(word: Str, at: Int) -> Bool {
   word is "one" | "two" | "three" | "four" | "five" | "six" | "seven" | "eight" | "nine" | "ten"
     or word is "eleven" | "twelve" | "dozen" | "dozens" | "few" | "several" | "many" | "assorted"

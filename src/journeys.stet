@@ -34,8 +34,8 @@ pub fn calls_at(flights: [Flight], airport: Str) -> Bool {
   flights.any(flight => flight.from == airport or flight.to == airport)
 }
 
-// NOTES.md's rule: three quarters of each flight, up to the first that lands here, has passed since
-// check-in. It asks nothing of a journey that starts here or never lands here.
+// README.md's rule: three quarters of each flight, up to the first that lands here, has passed
+// since check-in. It asks nothing of a journey that starts here or never lands here.
 pub spec fn had_time_to_fly(
   checked_in_at: Moment,
   flights: Flights,
