@@ -1,8 +1,5 @@
 # Notes
 
-## Open questions about the spec
-None.
-
 ## Rules that must always hold
 They hold for any glossary, of the words that it leaves.
 
@@ -28,40 +25,33 @@ They hold for any glossary, of the words that it leaves.
 20. The question between my bags is never for a photo, if digits that my report lacks could tell the best from a close one that's listed.
 
 ## Other rules
-- The time to fly here is an estimate. A bag can have flown here once three quarters of the longest flight on the way has passed since check-in. If the journey starts here, or never calls here, only check-in counts. A bag that's found at the very moment is a candidate.
-- Flights that never call here only lower the score, since bags are misrouted.
+These are the ones that neither SPEC.md nor README.md gives.
+
+### Times and flights
+- A bag that's found at the very moment that it could first be here is a candidate.
 - `found_at` and `checked_in_at` can't be before 1970, or more than five minutes ahead. Every time needs its offset from UTC.
-- A report has 1 to 12 flights. Each leaves from where the last landed, and no earlier. The first doesn't leave before check-in, and the last lands within a year of it.
-- A word ends at a space, a punctuation mark or a symbol such as ™. It counts once in a description.
-- Words are compared without case, accents, Arabic and Hebrew vowel marks, Hindi's dot below a letter, invisible characters, regular English plural endings, English and Arabic filler such as "of" and "and", or single ASCII letters and digits. Other marks, such as the vowels of Indian scripts and Thai, are part of the spelling.
-- For the rule on short words in i or o, a digit counts as a letter. "Iris" still meets "irises", though it could be read as "iri" with an s.
-- Irregular plurals such as "mice" aren't known. Of nouns that end in one s, only a few such as "lens" and "thermos" meet their plurals.
-- Only the first group of digits is a count, as in "1,000" or "12-string guitar". "Dozens" is a count, but other plurals of count words aren't, as in "TENS unit". Arabic digits include their Persian and Urdu forms.
-- A single Western digit isn't compared, even where it names a model.
-- Only the words on the built-in lists are counts or filler, apart from an item's first number. Any other word is weighed as an unusual one, unless it's on the built-in everyday list or the glossary says otherwise.
-- Arabic with an attached "the" or "and", or with other digits, is a different word.
-- Contents are only translated, and only have synonyms, where the glossary has an entry.
-- A glossary's terms are sought among an item's words before any entry applies. So counts and filler don't break up a longer term, but an ignored word does, unless it's one of that term's own words.
-- A word of a longer term is still dropped if it's ignored, and still replaced if it's a term by itself.
-- A word that's in an item only as part of a longer term is never the reason for a clue, and nor is the entry's word that replaces it. A longer term's own entry can be, even inside a still longer term.
-- Supervisors share one glossary. An entry keeps its place in the list when it's replaced, and that place says which of two is the newer. No record is kept of who changed it, or of what it was.
-- An unmatched word counts once for each report, and keeps the letter of a group that was typed. Its spelling, its item and its place in a tie come from where it isn't a term or part of one.
-- A word that a bag has only inside a longer term isn't unmatched, since it still earns points. A bag's "hair dryer" keeps the "hair" of a report's "hair clips" off the list.
-- A search requires nothing that lies wholly inside one of its longer terms, not even another term. So "hair dryer brush" finds all of its entry's terms, whether or not "hair dryer" has an entry. Terms that only overlap are both required.
-- A missing item weighs what its heaviest word does, even if no bag has that word. Rule 6 is about what an item earns, and not about its bag's place.
-- A long report needs no more points to be strong.
-- A rival that alone has the whole tag still comes with its question.
+- A report has 1 to 12 flights. Each leaves from where the last landed, and no earlier. The first doesn't leave before check-in, and the last lands within 365 days of it.
+
+### Ranking
 - Rarity is counted as if there were 400 more bags, half of which hold each everyday word, such as "socks" or "blue". So socks aren't rare on a nearly empty shelf.
 - Of two matches with one total, if both or neither have the whole tag, the one whose shared words weigh more comes first. If that ties too, it's the bag or report that was entered first.
-- A whole tag moves a bag to the top of its report's entry in the queue. The reports there are still oldest first.
-- Between two bags, the question is about the first of these that differs: an unusual item that the passenger hasn't named, the tag, an unusual item that's partly named, the color, the shape, or any item. Between two reports, it's an unusual item that neither has named, the tag, or an unusual item that's partly named. Failing all that, it asks for a photo.
-- Between two bags, the tag differs if either has a readable digit that neither the report nor the other bag has in that place. Each such bag's tag is a clue.
-- An item is partly named if it shares a word that weighs 5 or more with the report, or with either of two reports. That includes a word that's there only as part of a longer term.
-- If a report's first two bags would get the photo question, the best is tried against each later listed bag that's close to it, in order. The first question that isn't for a photo is given. A bag's own list only compares its first two reports.
+
+### Questions
+- Between two bags, the question is about the first of these that differs: an unusual item that the passenger hasn't named, the tag, an unusual item that's partly named, the color, the shape, or any item. The tag differs if either bag has a readable digit that neither the report nor the other bag has in that place, and each such tag is a clue. If nothing differs, the best bag is tried against each later listed bag that's close to it, in order, and only then does the question ask for a photo.
+- Between two reports, it's about an unusual item that neither has named, then the tag, then an unusual item that's partly named, and last a photo. A bag's own list only compares its first two reports.
+- An item is partly named if it shares a word that weighs 5 or more with the report, or with either of two reports.
+
+### The glossary
+- Counts and filler don't break up a longer term. An ignored word does, unless it's one of that term's own words.
+- A word inside a longer term is still a word of its item. It's dropped if it's ignored, and replaced if it's a term by itself. It can partly name the item, and a bag's "hair dryer" keeps the "hair" of a report's "hair clips" off the unmatched words. But if it's there only as part of the term, neither it nor the word that replaces it is the reason for a clue.
+- A longer term inside a still longer one can be the reason for a clue, but a search doesn't require it. So "hair dryer brush" finds all of its entry's terms, whether or not "hair dryer" has an entry. Terms that only overlap are both required.
+- An entry keeps its place in the list when it's replaced, and that place says which of two is the newer. No record is kept of who changed it, or of what it was.
+- An unmatched word counts once for each report, and keeps the letter of a group that was typed. Its spelling, its item and its place in a tie come from where it isn't a term or part of one.
+
+### Decisions
 - A supervisor may release a weak match, but not one that's ruled out or rejected. A rejection outlasts corrections to the bag and the report, until it's undone.
-- Releasing, disposing and withdrawing are final, and the bag or report can't be corrected afterward.
-- No bag, report or release is ever deleted, so a passenger's data is kept for good.
-- Accounts have no quota.
-- Agents share all reports. Each can read and correct any of them, whatever the airline.
-- An agent learns that a report was matched, but not to which bag. A handler sees no reports.
-- An admin sees neither bags nor reports, but can issue a token for any role. The first admin's only token is the `ADMIN_TOKEN` setting, and is revoked by changing that. Tokens that an admin issued outlast the admin's own.
+- Releasing, disposing and withdrawing are final, and the bag or report can't be corrected afterward. No bag, report or release is ever deleted, so a passenger's data is kept for good.
+
+### People
+- Each agent can read and correct any report, whatever the airline, and learns that it was matched, but not to which bag.
+- An admin can issue a token for any role, and those tokens outlast the admin's own.
