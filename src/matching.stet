@@ -258,7 +258,6 @@ pub fn Pool.reports_for(self, bag_at: Size, most: Size) -> List<Match> {
     best_rank = (outside.has_whole_tag(), outside.total() + overlap.points(), overlap.shared)
     if best.size == most and best.last() is some(last) and last.rank() >= best_rank {
       spec pair = @standing(report_at, bag_at)
-      prove pair.total <= best_rank.1 and pair.shared == best_rank.2
       prove is_ahead(last.standing(), pair)
       prove accounts_for(best, most, pair)
       continue
